@@ -1,0 +1,226 @@
+// Checks a Request, and turns it into the form that the planner works with, where panels,
+// customers and parents are referred to by their positions in a list.
+import time
+import ./plate { Grid }
+import ./request { Customer, Money, Price, Request }
+
+const days_between_runs = 7
+
+pub type Week {
+  pub readonly results_date: time.Date,
+  pub readonly max_plates: Size,
+  pub readonly panels: List<Panel>,
+  pub readonly customers: List<Customer>,
+  pub readonly orders: List<Order>,
+}
+
+pub data Panel {
+  name: Text,
+  grid: Grid,
+  controls: List<Size>,
+  capacity: Capacity,  // the wells on a plate that aren't for controls
+  min_samples: Size,   // how many samples make a plate worth running
+  reagent_wells: Size,
+  plate_cost: Price,
+  well_cost: Price,
+}
+
+pub type Capacity = Int where 1 <= it <= 1536
+
+pub data Order {
+  id: Text,
+  customer: Size,
+  panels: List<Size>,
+  deadline: time.Date,
+  timing: Timing,
+  is_rerun: Bool,
+  parents: List<Text>,
+  families: List<Family>,  // largest first, which is the order that they're packed in
+  singles: List<Text>,
+  sample_count: Size,  // A parent counts once, however many wells it takes.
+}
+
+pub data Family { parents: List<Size>, offspring: List<Text> }
+
+// The cases are in order of priority.
+pub type Timing =
+  | last_chance  // This week's results are in time, and next week's wouldn't be.
+  | late         // Even this week's results miss the deadline.
+  | can_wait
+
+// Why a request can't be planned. `place` names the panel, customer or order that's at fault.
+pub data Invalid { place: Text, problem: Problem }
+
+pub type Problem =
+  | listed_twice
+  | unknown_well(Text)
+  | repeated_well(Text)
+  | only_controls
+  | costs_overflow
+  | unknown_customer(Text)
+  | unknown_panel(Text)
+  | no_panels
+  | no_samples
+  | incomplete_family
+  | repeated_sample(Text)
+
+pub Invalid is Shown {
+  fn text(self) -> Text {
+    message = match @problem {
+      :listed_twice => "is listed twice"
+      :unknown_well(name) => "has no well \"{name}\""
+      :repeated_well(name) => "lists the control well {name} twice"
+      :only_controls => "has no wells left for samples"
+      :costs_overflow => "has costs that are too large to add up"
+      :unknown_customer(name) => "is for \"{name}\", who isn't among the customers"
+      :unknown_panel(name) => "asks for \"{name}\", which isn't among the panels"
+      :no_panels => "names no panel"
+      :no_samples => "has no samples"
+      :incomplete_family => "has a family with no parents or no offspring"
+      :repeated_sample(name) => "lists \"{name}\" twice, and only a parent may be in two families"
+    }
+
+    "{@place} {message}"
+  }
+}
+
+pub fn Week.new(given: Request) -> Week {
+  panel_at = positions("panel", given.panels.map(panel => copy panel.name))
+  customer_at = positions("customer", given.customers.map(customer => copy customer.name))
+  _ = positions("order", given.orders.map(order => copy order.id))
+
+  var orders = List<Order>(), panels = List<Panel>()
+  for order in given.orders {
+    checked = check_order(order, given.results_date, panel_at, customer_at) catch problem {
+      fail Invalid { place: "order {order.id}", problem }
+    }
+
+    orders.push(checked)
+  }
+
+  sample_count = orders.sum(order => Int(order.sample_count))
+  for panel in given.panels {
+    checked = check_panel(panel, sample_count) catch problem {
+      fail Invalid { place: "panel {panel.name}", problem }
+    }
+
+    panels.push(checked)
+  }
+
+  Week {
+    results_date: given.results_date,
+    max_plates: given.max_plates,
+    panels,
+    customers: given.customers,
+    orders,
+  }
+}
+
+fn positions(kind: Str, names: [Text]) -> Map<Text, Size> {
+  var found = Map<Text, Size>()
+  for at, name in names {
+    if found.has(name) {
+      fail Invalid { place: "{kind} {name}", problem: :listed_twice }
+    }
+
+    found[name] = at
+  }
+
+  found
+}
+
+fn check_panel(panel: request.Panel, sample_count: Int) -> Panel {
+  grid = Grid { rows: panel.rows, columns: panel.columns }
+  var controls = List<Size>()
+  for name in panel.controls {
+    well = grid.find_well(name) else fail Problem.unknown_well(name)
+    if controls.has(well) { fail Problem.repeated_well(grid.well_name(well)) }
+    controls.push(well)
+  }
+
+  capacity = Capacity.of(grid.size() - controls.size) else fail Problem.only_controls
+
+  // Every plate has a sample of its own, so no plan costs more than a full plate for each sample on
+  // the dearest panel. If that fits, so does every sum of money in the planner.
+  full_plate = i128(panel.plate_cost.units) + i128(panel.well_cost.units) * grid.size()
+  if full_plate > Int.max_value() / max(sample_count, 1) { fail Problem.costs_overflow }
+
+  Panel {
+    name: panel.name,
+    grid,
+    controls,
+    capacity,
+    min_samples: (capacity * panel.min_fill_percent).ceil_div(100),
+    reagent_wells: panel.reagent_wells,
+    plate_cost: panel.plate_cost,
+    well_cost: panel.well_cost,
+  }
+}
+
+fn check_order(
+  order: request.Order,
+  results_date: time.Date,
+  panel_at: Map<Text, Size>,
+  customer_at: Map<Text, Size>,
+) -> Order {
+  customer = customer_at.get(order.customer) else fail Problem.unknown_customer(order.customer)
+
+  var panels = List<Size>()
+  for name in order.panels {
+    panels.push_unique(panel_at.get(name) else fail Problem.unknown_panel(name))
+  }
+
+  if panels.is_empty() { fail Problem.no_panels }
+
+  var parent_at = Map<Text, Size>(), families = List<Family>()
+  for family in order.families {
+    if family.parents.is_empty() or family.offspring.is_empty() { fail Problem.incomplete_family }
+
+    // A selfed plant may be given as both parents.
+    var parents = List<Size>()
+    for name in family.parents {
+      next = parent_at.size
+      parents.push_unique(parent_at.get_or_insert(name, next))
+    }
+
+    families.push(Family { parents, offspring: family.offspring.map(name => Text(name)) })
+  }
+
+  families.sort_by(family => -family.offspring.size)
+  singles = order.samples.map(name => Text(name))
+
+  var names = Set.of(parent_at.keys())
+  for name in families.flat_map(family => family.offspring) + singles {
+    if not names.add(name) { fail Problem.repeated_sample(name) }
+  }
+
+  if names.is_empty() { fail Problem.no_samples }
+
+  Order {
+    id: order.id,
+    customer,
+    panels,
+    deadline: order.deadline,
+    timing: timing(results_date, order.deadline),
+    is_rerun: order.is_rerun,
+    parents: parent_at.keys(),
+    families,
+    singles,
+    sample_count: names.size,
+  }
+}
+
+fn timing(results_date: time.Date, deadline: time.Date) -> Timing {
+  days_to_spare = time.days_between(results_date, deadline)
+  if days_to_spare < 0 { return :late }
+  if days_to_spare < days_between_runs { :last_chance } else { :can_wait }
+}
+
+// Returns the reagent that a run of this panel uses, in wells. `sample_wells` includes repeats.
+pub fn Panel.reagent_for(self, plates: Int, sample_wells: Int) -> Int {
+  sample_wells + plates * @controls.size
+}
+
+pub fn Panel.cost_of(self, plates: Int, sample_wells: Int) -> Money {
+  @plate_cost * plates + @well_cost * @reagent_for(plates, sample_wells)
+}

@@ -1,0 +1,70 @@
+import ./fixtures { day, family, lab, order, panel }
+
+fn refusal(given: Request) -> Text {
+  _ = Week.new(given) catch invalid { return "{invalid}" }
+  "accepted"
+}
+
+fn order_refusal(given: request.Order) -> Text { refusal(lab(1, [given])) }
+
+fn panel_refusal(given: request.Panel) -> Text {
+  refusal(Request { ..lab(1, [order("a", 2)]), panels: [given] })
+}
+
+test "an order can wait if next week's results are still in time" {
+  expect [-1, 0, 6, 7, 900_000].map(days => timing(day(0), day(days)))
+    == [:late, :last_chance, :last_chance, :can_wait, :can_wait]
+}
+
+test "a parent counts once, even if it's selfed or in two families" {
+  families = [family("a a", "x", 1), family("a b", "y", 3)]
+  checked = Week.new(lab(1, [order("o", 2, families: families)])).orders[0]
+  expect checked.sample_count == 8
+  expect checked.parents == ["a", "b"]
+  expect checked.families.map(each => each.parents) == [[0, 1], [0]]
+}
+
+test "controls take up wells and reagent" {
+  checked = Week.new(lab(1, [])).panels[0]
+  expect checked.capacity == 10 and checked.min_samples == 7
+  expect checked.reagent_for(2, 15) == 19
+  expect checked.cost_of(2, 15) == 219
+}
+
+test "names have to be unique" {
+  given = lab(1, [order("a", 1)])
+  expect refusal(lab(1, [order("a", 1), order("a", 2)])) == "order a is listed twice"
+  expect refusal(Request { ..given, panels: given.panels + given.panels })
+    == "panel p is listed twice"
+  expect refusal(Request { ..given, customers: given.customers + given.customers })
+    == "customer ann is listed twice"
+}
+
+test "a faulty panel is refused" {
+  expect panel_refusal(request.Panel { ..panel("p"), controls: ["D1"] })
+    == `panel p has no well "D1"`
+  expect panel_refusal(request.Panel { ..panel("p"), controls: ["A1", "a01"] })
+    == "panel p lists the control well A1 twice"
+  expect panel_refusal(request.Panel { ..panel("p"), rows: 1, columns: 1, controls: ["A1"] })
+    == "panel p has no wells left for samples"
+  expect panel_refusal(request.Panel { ..panel("p"), plate_cost: 50_000_000_000_000_000 })
+    == "panel p has costs that are too large to add up"
+}
+
+test "a faulty order is refused" {
+  expect order_refusal(order("a", 1, customer: "cy"))
+    == `order a is for "cy", who isn't among the customers`
+  expect order_refusal(order("a", 1, "p r")) == `order a asks for "r", which isn't among the panels`
+  expect order_refusal(order("a", 1, "")) == "order a names no panel"
+  expect order_refusal(order("a", 0)) == "order a has no samples"
+  expect order_refusal(order("a", 1, families: [each(family("", "x", 1), family("m", "x", 0))]))
+    == "order a has a family with no parents or no offspring"
+}
+
+test "a sample has one role in its order" {
+  clash = each(family("m", "s", 1), family("s1", "x", 1))
+  expect order_refusal(order("a", 1, families: [clash]))
+    == `order a lists "s1" twice, and only a parent may be in two families`
+  expect order_refusal(order("a", 0, families: [family("m", "x", 1), family("x1", "y", 1)]))
+    == `order a lists "x1" twice, and only a parent may be in two families`
+}
