@@ -1,0 +1,135 @@
+// Packs the orders of one panel onto plates. It aims for the fewest plates, and then the fewest
+// repeated parents. This is bin packing, so it's a heuristic, and may miss the very best packing.
+import ./plate { Plate }
+import ./week { Capacity, Family, Order, Week }
+
+// Where the samples go, as counts. It's cheap enough to work out for every plan that's considered.
+pub type Packing {
+  pub readonly plate_count: Size,
+  pub readonly sample_wells: Int,  // This includes the repeats of parents.
+  pieces: List<Piece>,
+}
+
+// The offspring of a family, or the single samples if `family` is none, from `start` to `end`.
+data Piece { plate: Size, order: Size, family: Size?, start: Int, end: Int }
+
+// Returns none if a family's parents would leave no room on a plate for any offspring.
+pub fn pack(week: Week, panel: Size, members: [Size]) -> Packing? {
+  capacity = week.panels[panel].capacity
+  if not members.all(member => has_room_for_families(week.orders[member], capacity)) { return none }
+
+  largest_first = members.sorted_by(member => (-week.orders[member].sample_count, member))
+  sample_count = members.sum(member => Int(week.orders[member].sample_count))
+  fewest_plates = sample_count.ceil_div(capacity)
+  tight = pack_onto(week, largest_first, capacity, fewest_plates)
+  if tight.plate_count == fewest_plates { return tight }
+
+  // Plates had to be added along the way. With all of them there from the start, fewer families may
+  // need splitting.
+  roomy = pack_onto(week, largest_first, capacity, tight.plate_count)
+  is_better = (roomy.plate_count, roomy.sample_wells) < (tight.plate_count, tight.sample_wells)
+  if is_better { roomy } else { tight }
+}
+
+fn has_room_for_families(order: Order, capacity: Capacity) -> Bool {
+  order.families.all(family => family.parents.size < capacity)
+}
+
+type Packer { capacity: Capacity, room: List<Int>, pieces: List<Piece> = [] }
+
+// Starts with `plate_count` plates, and adds or drops plates as needed.
+fn pack_onto(week: Week, members: [Size], capacity: Capacity, plate_count: Int) -> Packing {
+  var packer = Packer { capacity, room: List.filled(plate_count, Int(capacity)) }
+
+  // Single samples go last, since they can fill any gap.
+  for member in members { packer.add_families(member, week.orders[member]) }
+  for member in members { packer.add_singles(member, week.orders[member].singles.size) }
+
+  // Of two plates that are equally good the earlier is chosen, so any empty ones are at the end.
+  while packer.room.last() == capacity { _ = packer.room.pop() }
+
+  Packing {
+    plate_count: packer.room.size,
+    sample_wells: packer.room.sum(room => capacity - room),
+    pieces: take packer.pieces,
+  }
+}
+
+fn Packer.add_plate(edit self) -> Size {
+  @room.push(@capacity)
+  @room.size - 1
+}
+
+fn Packer.add_families(edit self, member: Size, order: Order) {
+  // For each parent, these are the plates that it's on.
+  var parent_plates = List.filled(order.parents.size, List<Size>())
+
+  for at, family in order.families {
+    var start = 0
+    while start < family.offspring.size {
+      left = family.offspring.size - start
+      plate = @best_plate(family, left, parent_plates) else @add_plate()
+      for parent in family.parents {
+        if parent_plates[parent].has(plate) { continue }
+        parent_plates[parent].push(plate)
+        @room[plate] -= 1
+      }
+
+      count = min(left, @room[plate])
+      @room[plate] -= count
+      @pieces.push(Piece { plate, order: member, family: at, start, end: start + count })
+      start += count
+    }
+  }
+}
+
+// Finds the plate that takes the most of a family's `left` offspring. Ties go to the one that needs
+// the fewest parents added, and then to the fullest. Returns none if no plate takes any.
+fn Packer.best_plate(self, family: Family, left: Int, parent_plates: [List<Size>]) -> Size? {
+  var best: Size? = none, best_rank = (0, 0, 0)
+  for plate, room in @room {
+    if room == 0 { continue }
+    missing = family.parents.count(parent => not parent_plates[parent].has(plate))
+    taken = min(left, room - missing)
+    rank = (taken, -missing, -room)
+    if taken > 0 and rank > best_rank {
+      best = plate
+      best_rank = rank
+    }
+  }
+
+  best
+}
+
+fn Packer.add_singles(edit self, member: Size, single_count: Size) {
+  var start = 0
+  while start < single_count {
+    plate = @room.find_where(room => room > 0) else @add_plate()
+    count = min(single_count - start, @room[plate])
+    @room[plate] -= count
+    @pieces.push(Piece { plate, order: member, family: none, start, end: start + count })
+    start += count
+  }
+}
+
+// Puts the samples in their wells. On each plate, an order's samples stay together.
+pub fn Packing.plates(self, week: Week, panel: Size) -> List<Plate> {
+  design = week.panels[panel]
+  var plates = List.filled(@plate_count, Plate.new(design.name, design.grid, design.controls))
+
+  for piece in @pieces.sorted_by(each => each.order) {
+    order = week.orders[piece.order]
+    edit target = plates[piece.plate]
+    if piece.family is some(at) {
+      family = order.families[at]
+      parents = family.parents.map(parent => order.parents[parent])
+      for name in family.offspring[piece.start..piece.end] {
+        target.add_offspring(order.id, name, parents)
+      }
+    } else {
+      for name in order.singles[piece.start..piece.end] { target.add_single(order.id, name) }
+    }
+  }
+
+  plates
+}
