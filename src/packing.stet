@@ -31,7 +31,7 @@ pub fn pack(week: Week, panel: Size, members: [Size]) -> Packing? {
   if is_better { roomy } else { tight }
 }
 
-fn has_room_for_families(order: Order, capacity: Capacity) -> Bool {
+pub fn has_room_for_families(order: Order, capacity: Capacity) -> Bool {
   order.families.all(family => family.parents.size < capacity)
 }
 

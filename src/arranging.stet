@@ -1,0 +1,176 @@
+// Decides which panel each chosen order runs on, and so which panels run at all. The aim is the
+// lowest cost that's within the lab's plates and reagent.
+import ./packing
+import ./request { Money }
+import ./week { Week }
+
+// How much work one search may do before it settles for the best that it has seen. It's a count and
+// not a time, so that the same request always gets the same plan.
+const search_steps = 20_000
+
+// The orders that run on one panel, and what they take up when they're packed.
+pub data Run { members: List<Size> = [], plate_count: Size = 0, sample_wells: Int = 0 }
+
+// There's a run for each of the week's panels, and together they fit the lab's limits.
+pub type Arrangement { pub readonly runs: List<Run>, pub readonly cost: Money }
+
+pub fn Arrangement.empty(week: Week) -> Arrangement {
+  Arrangement { runs: List.filled(week.panels.size, Run {}), cost: 0 }
+}
+
+pub fn Arrangement.plate_count(self) -> Int { @runs.sum(run => Int(run.plate_count)) }
+
+// Returns none if a family has too many parents for the panel's plates.
+pub fn packed_run(week: Week, panel: Size, take members: List<Size>) -> Run? {
+  packed = try packing.pack(week, panel, members)
+  Run { members, plate_count: packed.plate_count, sample_wells: packed.sample_wells }
+}
+
+pub fn Run.has_reagent(self, design: week.Panel) -> Bool {
+  design.reagent_for(@plate_count, @sample_wells) <= design.reagent_wells
+}
+
+pub fn Run.cost(self, design: week.Panel) -> Money { design.cost_of(@plate_count, @sample_wells) }
+
+fn within_limits(week: Week, take runs: List<Run>) -> Arrangement? {
+  var cost: Money = 0
+  for panel, run in runs {
+    if not run.has_reagent(week.panels[panel]) { return none }
+    cost += run.cost(week.panels[panel])
+  }
+
+  arrangement = Arrangement { runs, cost }
+  if arrangement.plate_count() <= week.max_plates { arrangement } else { none }
+}
+
+// Adds an order to one panel, and leaves the other orders on theirs. Returns none if it doesn't
+// fit.
+pub fn Arrangement.adding_to(self, week: Week, panel: Size, order: Size) -> Arrangement? {
+  var runs = copy @runs
+  runs[panel] = try packed_run(week, panel, @runs[panel].members + [order])
+  within_limits(week, runs)
+}
+
+// Adds an order in the cheapest way that can be found, which may move other orders to another of
+// their panels. Returns none if no way was found.
+pub fn Arrangement.adding(self, week: Week, order: Size) -> Arrangement? {
+  direct = week.orders[order].panels.filter_map(panel => @adding_to(week, panel, order))
+  members = @runs.flat_map(run => run.members) + [order]
+  cheapest(week, members, if direct.min_by(each => each.cost) is some(best) { best } else { none })
+}
+
+// An order that could go on any of several panels.
+data Choice { order: Size, panels: List<Size>, sample_count: Int, least_well_cost: Money }
+
+// A branch-and-bound search, which gives a panel to one Choice at each level.
+type Search {
+  members: List<List<Size>>,  // for each panel
+  sample_counts: List<Int>,   // for each panel
+  best: Arrangement?,
+  packing_steps: Int,  // what it takes to pack all of the orders
+  steps_left: Int = search_steps,
+}
+
+// Looks for an arrangement of `members` that's cheaper than `known`, and returns the best.
+fn cheapest(week: Week, members: [Size], take known: Arrangement?) -> Arrangement? {
+  var choices = List<Choice>()
+  var search = Search {
+    members: List.filled(week.panels.size, List<Size>()),
+    sample_counts: List.filled(week.panels.size, 0),
+    best: known,
+    packing_steps: members.sum(member => 1 + week.orders[member].families.size),
+  }
+
+  for member in members {
+    order = week.orders[member]
+    panels = order.panels.filter(panel => {
+      packing.has_room_for_families(order, week.panels[panel].capacity)
+    })
+
+    well_cost = try panels.map(panel => Money(week.panels[panel].well_cost)).min()
+    if panels is [only] {
+      search.members[only].push(member)
+      search.sample_counts[only] += order.sample_count
+    } else {
+      least_well_cost = well_cost * order.sample_count
+      choices.push(Choice {
+        order: member,
+        panels,
+        sample_count: order.sample_count,
+        least_well_cost,
+      })
+    }
+  }
+
+  // The large orders settle which plates are needed, and the small ones fill the gaps.
+  choices.sort_by(choice => -choice.sample_count)
+  if not choices.is_empty() {
+    unplaced = choices.sum(choice => choice.sample_count)
+    search.visit(week, choices, unplaced, choices.sum(choice => choice.least_well_cost))
+  }
+
+  take search.best
+}
+
+// `unplaced` and `well_cost` are the totals of the choices that are left.
+fn Search.visit(edit self, week: Week, choices: [Choice], unplaced: Int, well_cost: Money) {
+  @steps_left -= week.panels.size
+  floor = @cost_floor(week, unplaced) else return
+  if @best is some(best) and floor + well_cost >= best.cost { return }
+  choice = choices.first() else return @try_packing(week)
+
+  for panel in choice.panels.sorted_by(each => @added_cost(week, each, choice.sample_count)) {
+    if @steps_left <= 0 { return }
+    @members[panel].push(choice.order)
+    @sample_counts[panel] += choice.sample_count
+    @visit(week, choices[1..], unplaced - choice.sample_count, well_cost - choice.least_well_cost)
+    @sample_counts[panel] -= choice.sample_count
+    _ = @members[panel].pop()
+  }
+}
+
+// Returns what a panel's samples would cost if no parent had to be repeated.
+fn ideal_cost(design: week.Panel, sample_count: Int) -> Money {
+  design.cost_of(sample_count.ceil_div(design.capacity), sample_count)
+}
+
+fn Search.added_cost(self, week: Week, panel: Size, sample_count: Int) -> Money {
+  design = week.panels[panel]
+  ideal_cost(design, @sample_counts[panel] + sample_count)
+    - ideal_cost(design, @sample_counts[panel])
+}
+
+// Returns the least that the placed orders can cost, along with the plates that `unplaced` more
+// samples would add. Returns none if they can't fit the lab's limits however they're packed.
+fn Search.cost_floor(self, week: Week, unplaced: Int) -> Money? {
+  var cost: Money = 0, plate_count = 0, room = 0
+  var largest_capacity = 1, least_plate_cost: Money = week.panels[0].plate_cost
+
+  for panel, design in week.panels {
+    sample_count = @sample_counts[panel]
+    plates = sample_count.ceil_div(design.capacity)
+    if design.reagent_for(plates, sample_count) > design.reagent_wells { return none }
+    cost += design.cost_of(plates, sample_count)
+    plate_count += plates
+    room += plates * design.capacity - sample_count
+    largest_capacity = max(largest_capacity, design.capacity)
+    least_plate_cost = min(least_plate_cost, design.plate_cost)
+  }
+
+  more_plates = max(unplaced - room, 0).ceil_div(largest_capacity)
+  if plate_count + more_plates > week.max_plates { return none }
+  cost + least_plate_cost * more_plates
+}
+
+fn Search.try_packing(edit self, week: Week) {
+  @steps_left -= @packing_steps
+
+  var runs = List<Run>()
+  for panel, members in @members {
+    runs.push(packed_run(week, panel, members) else panic("orders only get panels that suit them"))
+  }
+
+  found = within_limits(week, runs) else return
+  if @best is some(best) and best.cost <= found.cost { return }
+  @best = found
+}
