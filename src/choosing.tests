@@ -1,0 +1,62 @@
+import ./fixtures { family, lab, order, panel }
+import ./request { Customer, Request }
+
+// Returns the orders that were left out, each with its reason.
+fn deferrals(given: Request) -> Text {
+  week = Week.new(given)
+  choose(week).deferred.map(each => "{week.orders[each.order].id} {each.reason.name}").join(", ")
+}
+
+fn with_cap(given: Request, cap: Size) -> Request {
+  Request {
+    ..given,
+    customers: [Customer { name: "ann", max_samples: cap }, Customer { name: "bo" }],
+  }
+}
+
+test "a rerun comes before a new order, whatever their deadlines" {
+  rerun = order("rerun", 1, "q", days: each(-30, 0, 300), is_rerun: true)
+  expect deferrals(lab(1, [order("new", 10), rerun])) == "new no_plates"
+}
+
+test "a rerun gets the reagent first" {
+  given = lab(5, [order("new", 5), order("rerun", 5, is_rerun: true)])
+  expect deferrals(Request { ..given, panels: [panel("p", 11)] }) == "new no_reagent"
+}
+
+test "the earlier deadline wins, and then the order that's listed first" {
+  expect deferrals(lab(1, [order("a", 8, days: 3), order("b", 8, days: 2)])) == "a no_plates"
+  expect deferrals(lab(1, [order("b", 8), order("a", 8)])) == "a no_plates"
+}
+
+test "a late order comes after a last chance, and before one that can wait" {
+  late = order("late", 8, days: -1)
+  expect deferrals(lab(1, [late, order("now", 8, days: 6)])) == "late no_plates"
+  expect deferrals(lab(1, [order("later", 8, days: 7), late])) == "later no_plates"
+}
+
+test "a small order can use room that a larger one couldn't" {
+  expect deferrals(lab(1, [order("a", 6), order("b", 6), order("c", 4)])) == "b no_plates"
+}
+
+test "a cap limits one customer's new samples" {
+  orders = [
+    order("a", 4),
+    order("b", 3),
+    order("c", 2),
+    order("d", 7),
+    order("e", 9, customer: "bo"),
+  ]
+  expect deferrals(with_cap(lab(5, orders), 6)) == "b cap_reached, d larger_than_cap"
+}
+
+test "reruns and repeated parents don't count toward a cap" {
+  orders = [order("a", 0, families: [family("m f", "x", 11)]), order("b", 20, is_rerun: true)]
+  expect deferrals(with_cap(lab(5, orders), 13)) == ""
+}
+
+test "an order that can never fit is reported, and holds up nothing" {
+  crowded = order("crowded", 0, families: [family("a b c d e f g h i j", "x", 1)])
+  orders = [order("huge", 21, is_rerun: true), crowded, order("a", 20)]
+  expect deferrals(lab(2, orders)) == "huge too_large, crowded too_large"
+}
