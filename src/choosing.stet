@@ -4,6 +4,10 @@ import json { Json }
 import ./arranging { Arrangement }
 import ./week { Order, Week }
 
+// How many plates beyond its own an order may open, to gather the company that makes it worth
+// running.
+const max_extra_plates = 2
+
 pub data Selection { arrangement: Arrangement, deferred: List<Deferral> }
 pub data Deferral { order: Size, reason: Reason }
 
@@ -13,19 +17,21 @@ pub table Reason  | explanation: Str {
   too_large       | "it wouldn't fit on this week's plates even alone: split it"
   no_reagent      | "there isn't enough reagent left"
   no_plates       | "there isn't enough room left on this week's plates"
+  plate_too_empty | "it can wait a week for a fuller plate"
 }
 
 pub Reason is Json
 
 pub fn choose(week: Week) -> Selection {
-  var draft = Draft.new(week), deferred = List<Deferral>()
-  for order in queue(week, is_rerun: true) + queue(week, is_rerun: false) {
-    if draft.adding(week, order) is some(next) {
-      draft = next
-    } else {
-      deferred.push(Deferral { order, reason: draft.obstacle(week, order) })
-    }
-  }
+  var draft = Draft.new(week)
+  var deferred = draft.add_each(week, queue(week, is_rerun: true))
+
+  new_orders = queue(week, is_rerun: false)
+  deferred += draft.add_each(week, new_orders.filter(at => week.orders[at].timing != :can_wait))
+  deferred += draft.add_if_worthwhile(
+    week,
+    new_orders.filter(at => week.orders[at].timing == :can_wait),
+  )
 
   Selection { arrangement: draft.arrangement, deferred }
 }
@@ -41,10 +47,14 @@ fn queue(week: Week, is_rerun: Bool) -> List<Size> {
 }
 
 // The orders that have been chosen so far.
-type Draft { arrangement: Arrangement, cap_used: List<Int> }
+type Draft { arrangement: Arrangement, is_chosen: List<Bool>, cap_used: List<Int> }
 
 fn Draft.new(week: Week) -> Draft {
-  Draft { arrangement: Arrangement.empty(week), cap_used: List.filled(week.customers.size, 0) }
+  Draft {
+    arrangement: Arrangement.empty(week),
+    is_chosen: List.filled(week.orders.size, false),
+    cap_used: List.filled(week.customers.size, 0),
+  }
 }
 
 // A rerun is the lab's fault, so it doesn't count toward the customer's cap.
@@ -59,14 +69,122 @@ fn Draft.is_within_cap(self, week: Week, order: Order) -> Bool {
 
 fn Draft.adding(self, week: Week, order: Size) -> Draft? {
   if not @is_within_cap(week, week.orders[order]) { return none }
-  @after(week.orders[order], try @arrangement.adding(week, order))
+  @after(week, order, try @arrangement.adding(week, order))
+}
+
+fn Draft.adding_to(self, week: Week, panel: Size, order: Size) -> Draft? {
+  if not @is_within_cap(week, week.orders[order]) { return none }
+  @after(week, order, try @arrangement.adding_to(week, panel, order))
 }
 
 // Returns the draft in which `order` has been added, to give `arrangement`.
-fn Draft.after(self, order: Order, take arrangement: Arrangement) -> Draft {
-  var cap_used = copy @cap_used
-  cap_used[order.customer] += capped_samples(order)
-  Draft { arrangement, cap_used }
+fn Draft.after(self, week: Week, order: Size, take arrangement: Arrangement) -> Draft {
+  var next = Draft { arrangement, is_chosen: @is_chosen, cap_used: @cap_used }
+  next.is_chosen[order] = true
+  next.cap_used[week.orders[order].customer] += capped_samples(week.orders[order])
+  next
+}
+
+// Adds each order that fits, however empty that leaves a plate. Returns the others.
+fn Draft.add_each(edit self, week: Week, orders: [Size]) -> List<Deferral> {
+  var deferred = List<Deferral>()
+  for order in orders {
+    if @adding(week, order) is some(next) {
+      self = next
+    } else {
+      deferred.push(Deferral { order, reason: @obstacle(week, order) })
+    }
+  }
+
+  deferred
+}
+
+// Adds the orders that fit in gaps, or that bring enough samples for the plates that they open.
+// Returns the others.
+fn Draft.add_if_worthwhile(edit self, week: Week, orders: [Size]) -> List<Deferral> {
+  // A new plate may have a gap for an order that was passed over, so go round until none is added.
+  loop {
+    var deferred = List<Deferral>(), has_grown = false
+    for order in orders {
+      if @is_chosen[order] { continue }
+      alone = @adding(week, order) else {
+        deferred.push(Deferral { order, reason: @obstacle(week, order) })
+        continue
+      }
+
+      if @worthwhile_batch(week, order, alone, orders) is some(next) {
+        self = next
+        has_grown = true
+      } else {
+        deferred.push(Deferral { order, reason: :plate_too_empty })
+      }
+    }
+
+    if not has_grown { return deferred }
+  }
+}
+
+// Returns the samples beyond those that it takes to make each plate worth running. An addition is
+// worthwhile if it doesn't lower this, so full plates never excuse opening a nearly empty one
+// later.
+fn Draft.surplus(self, week: Week) -> Int {
+  var total = 0
+  for panel, run in @arrangement.runs {
+    total += run.members.sum(member => Int(week.orders[member].sample_count))
+    total -= run.plate_count * week.panels[panel].min_samples
+  }
+
+  total
+}
+
+// Finds a worthwhile way to add `lead`, if need be with some of the `others` for company. `alone`
+// is the cheapest way to add it by itself.
+fn Draft.worthwhile_batch(self, week: Week, lead: Size, alone: Draft, others: [Size]) -> Draft? {
+  target = @surplus(week)
+  if alone.surplus(week) >= target { return alone }
+
+  for extra_plates in 0..=max_extra_plates {
+    for panel in week.orders[lead].panels {
+      start = if alone.arrangement.runs[panel].members.has(lead) {
+        alone
+      } else {
+        @adding_to(week, panel, lead) else continue
+      }
+
+      if start.topped_up(week, panel, others, extra_plates, target) is some(batch) { return batch }
+    }
+  }
+
+  none
+}
+
+// Adds `others` to a panel in turn, until the surplus reaches `target`. Returns none if it doesn't.
+fn Draft.topped_up(
+  self,
+  week: Week,
+  panel: Size,
+  others: [Size],
+  extra_plates: Int,
+  target: Int,
+) -> Draft? {
+  if @surplus(week) >= target { return self }
+
+  var batch = copy self
+  plate_limit = @arrangement.runs[panel].plate_count + extra_plates
+  for other in others {
+    order = week.orders[other]
+    room = plate_limit * week.panels[panel].capacity - batch.arrangement.runs[panel].sample_wells
+    if batch.is_chosen[other] or not order.panels.has(panel) or order.sample_count > room {
+      continue
+    }
+
+    next = batch.adding_to(week, panel, other) else continue
+    if next.arrangement.runs[panel].plate_count > plate_limit { continue }
+    if next.surplus(week) >= target { return next }
+    batch = next
+  }
+
+  none
 }
 
 // Says why an order couldn't be added. Reasons that waiting won't cure come first.

@@ -60,3 +60,44 @@ test "an order that can never fit is reported, and holds up nothing" {
   orders = [order("huge", 21, is_rerun: true), crowded, order("a", 20)]
   expect deferrals(lab(2, orders)) == "huge too_large, crowded too_large"
 }
+
+test "an order that can wait needs the minimum fill" {
+  expect deferrals(lab(5, [order("a", 6, days: 7)])) == "a plate_too_empty"
+  expect deferrals(lab(5, [order("a", 7, days: 7)])) == ""
+}
+
+test "a rerun, a last chance or a late order runs on a nearly empty plate" {
+  pressing =
+    each(order("a", 1, days: 70, is_rerun: true), order("a", 1, days: 6), order("a", 1, days: -1))
+  expect deferrals(lab(5, [pressing])) == ""
+}
+
+test "an order that can wait fills a gap, even on a plate that stays thin" {
+  expect deferrals(lab(5, [order("a", 1, "p q"), order("b", 1, "q", days: 30)])) == ""
+}
+
+test "full plates don't excuse a nearly empty one" {
+  orders = [order("a", 40, days: each(0, 7)), order("b", 1, days: 30)]
+  expect deferrals(lab(5, orders)) == "b plate_too_empty"
+}
+
+test "one order's plates are judged together" {
+  expect deferrals(lab(5, [order("a", 11, days: 7)])) == "a plate_too_empty"
+  expect deferrals(lab(5, [order("a", 21, days: 7)])) == ""
+}
+
+test "small orders make up a plate together, on the panel that they share" {
+  orders = [order("a", 3, "p q", days: 7), order("b", 9, "q", days: 8), order("c", 4, "q", days: 9)]
+  expect deferrals(lab(1, orders)) == "b no_plates"
+}
+
+test "orders that can't share one plate may fill two" {
+  orders = [order("a", 6, days: 7), order("b", 6, days: 7), order("c", 6, days: 7)]
+  expect deferrals(lab(2, orders)) == ""
+  expect deferrals(lab(2, orders[..2])) == "a plate_too_empty, b plate_too_empty"
+}
+
+test "the company that an order gathers stays within its caps" {
+  orders = [order("a", 4, days: 7), order("b", 4, days: 7)]
+  expect deferrals(with_cap(lab(2, orders), 7)) == "a plate_too_empty, b plate_too_empty"
+}
