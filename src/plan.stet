@@ -1,0 +1,34 @@
+// What the planner decides for one week.
+import time
+import ./billing { Costs }
+import ./choosing { Reason }
+import ./plate { Plate }
+
+// Each of the request's orders is in `scheduled` or in `deferred`, which keep the request's order.
+pub data Plan {
+  results_date: time.Date,
+  plates: List<Plate>,
+  scheduled: List<Scheduled>,
+  deferred: List<Deferred>,
+  costs: Costs,
+}
+
+pub data Scheduled {
+  order: Text,
+  customer: Text,
+  is_rerun: Bool,
+  samples: Size,
+  deadline: time.Date,
+  misses_deadline: Bool,
+  panel: Text,
+}
+
+pub data Deferred {
+  order: Text,
+  customer: Text,
+  is_rerun: Bool,
+  samples: Size,
+  deadline: time.Date,
+  misses_deadline: Bool,  // even if it runs next week
+  reason: Reason,
+}

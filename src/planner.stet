@@ -1,0 +1,71 @@
+// The library's entry point: `plan_week` turns a request.Request into a plan.Plan. It uses no
+// files, clock or randomness, so the same request always gets the same plan.
+import ./arranging { Run }
+import ./billing
+import ./choosing { Deferral }
+import ./packing
+import ./plan { Deferred, Plan, Scheduled }
+import ./plate { Plate }
+import ./request { Request }
+import ./week { Week }
+
+// Fails with a week.Invalid if the request contradicts itself. An order that doesn't fit is no
+// failure: it's deferred.
+pub fn plan_week(given: Request) -> Plan uses nothing {
+  week = Week.new(given)
+  selection = choosing.choose(week)
+  runs = selection.arrangement.runs
+
+  Plan {
+    results_date: week.results_date,
+    plates: plates_of(week, runs),
+    scheduled: scheduled_orders(week, runs),
+    deferred: deferred_orders(week, selection.deferred),
+    costs: billing.share_costs(week, runs),
+  }
+}
+
+fn plates_of(week: Week, runs: [Run]) -> List<Plate> {
+  var plates = List<Plate>()
+  for panel, run in runs {
+    packed = packing.pack(week, panel, run.members) else panic("a run has been packed before")
+    plates.append(packed.plates(week, panel))
+  }
+
+  plates
+}
+
+fn scheduled_orders(week: Week, runs: [Run]) -> List<Scheduled> {
+  var placements = List<(Size, Size)>()
+  for panel, run in runs {
+    for member in run.members { placements.push((member, panel)) }
+  }
+
+  placements.sorted().map(((member, panel)) => {
+    order = week.orders[member]
+    Scheduled {
+      order: order.id,
+      customer: week.customers[order.customer].name,
+      is_rerun: order.is_rerun,
+      samples: order.sample_count,
+      deadline: order.deadline,
+      misses_deadline: order.timing == :late,
+      panel: week.panels[panel].name,
+    }
+  })
+}
+
+fn deferred_orders(week: Week, deferrals: [Deferral]) -> List<Deferred> {
+  deferrals.sorted_by(deferral => deferral.order).map(deferral => {
+    order = week.orders[deferral.order]
+    Deferred {
+      order: order.id,
+      customer: week.customers[order.customer].name,
+      is_rerun: order.is_rerun,
+      samples: order.sample_count,
+      deadline: order.deadline,
+      misses_deadline: order.timing != :can_wait,
+      reason: deferral.reason,
+    }
+  })
+}
