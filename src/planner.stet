@@ -1,6 +1,7 @@
 // The library's entry point: `plan_week` turns a request.Request into a plan.Plan. It uses no
 // files, clock or randomness, so the same request always gets the same plan.
 import ./arranging { Run }
+import ./audit
 import ./billing
 import ./choosing { Deferral }
 import ./packing
@@ -12,17 +13,26 @@ import ./week { Week }
 // Fails with a week.Invalid if the request contradicts itself. An order that doesn't fit is no
 // failure: it's deferred.
 pub fn plan_week(given: Request) -> Plan uses nothing {
+  claim if succeeds { audit.find_breach(given, result) is none }
+
   week = Week.new(given)
   selection = choosing.choose(week)
   runs = selection.arrangement.runs
 
-  Plan {
+  planned = Plan {
     results_date: week.results_date,
     plates: plates_of(week, runs),
     scheduled: scheduled_orders(week, runs),
     deferred: deferred_orders(week, selection.deferred),
     costs: billing.share_costs(week, runs),
   }
+
+  // A wrong plate map would waste samples that can't be replaced, so none leaves unchecked.
+  if audit.find_breach(given, planned) is some(breach) {
+    panic("the plan is faulty: {breach.name}")
+  }
+
+  planned
 }
 
 fn plates_of(week: Week, runs: [Run]) -> List<Plate> {
