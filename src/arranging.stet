@@ -59,6 +59,11 @@ pub fn Arrangement.adding(self, week: Week, order: Size) -> Arrangement? {
   cheapest(week, members, if direct.min_by(each => each.cost) is some(best) { best } else { none })
 }
 
+// Returns the cheapest arrangement of the same orders that can be found.
+pub fn Arrangement.improved(self, week: Week) -> Arrangement {
+  cheapest(week, @runs.flat_map(run => run.members), self) else panic("this one is known to fit")
+}
+
 // An order that could go on any of several panels.
 data Choice { order: Size, panels: List<Size>, sample_count: Int, least_well_cost: Money }
 

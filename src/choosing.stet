@@ -143,15 +143,19 @@ fn Draft.worthwhile_batch(self, week: Week, lead: Size, alone: Draft, others: [S
   target = @surplus(week)
   if alone.surplus(week) >= target { return alone }
 
-  for extra_plates in 0..=max_extra_plates {
-    for panel in week.orders[lead].panels {
-      start = if alone.arrangement.runs[panel].members.has(lead) {
-        alone
-      } else {
-        @adding_to(week, panel, lead) else continue
-      }
+  // `alone` may have moved other orders to save money, so leaving them where they are is tried too.
+  var starts = List<(Size, Draft)>()
+  for panel in week.orders[lead].panels {
+    if alone.arrangement.runs[panel].members.has(lead) { starts.insert(0, (panel, alone)) }
+    if @adding_to(week, panel, lead) is some(start) { starts.push((panel, start)) }
+  }
 
-      if start.topped_up(week, panel, others, extra_plates, target) is some(batch) { return batch }
+  for extra_plates in 0..=max_extra_plates {
+    for (panel, start) in starts {
+      batch = start.topped_up(week, panel, others, extra_plates, target) else continue
+
+      // The minimum fill is there to save money, so it's no reason to stay on a dearer panel.
+      return Draft { ..batch, arrangement: batch.arrangement.improved(week) }
     }
   }
 

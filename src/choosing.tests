@@ -101,3 +101,15 @@ test "the company that an order gathers stays within its caps" {
   orders = [order("a", 4, days: 7), order("b", 4, days: 7)]
   expect deferrals(with_cap(lab(2, orders), 7)) == "a plate_too_empty, b plate_too_empty"
 }
+
+test "the minimum fill never keeps an order on a dearer panel, or out of a gap" {
+  dear = request.Panel { ..panel("q"), plate_cost: 500, min_fill_percent: 50 }
+  orders = [
+    order("a", 7, "r", is_rerun: true),
+    order("b", 11, "p q", days: 7),
+    order("c", 2, "r", days: 8),
+  ]
+
+  week = Week.new(Request { ..lab(5, orders), panels: [panel("p"), dear, panel("r")] })
+  expect choose(week).arrangement.runs.map(run => run.members.sorted()) == [[1], [], [0, 2]]
+}

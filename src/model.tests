@@ -1,0 +1,197 @@
+// Tries the planner on generated weeks. It audits each of its own plans, so these tests are for
+// what the audit can't see: that the right orders were chosen, and that the right people pay.
+import random
+import time
+import ./fixtures { family, lab, order }
+import ./plan { Plan }
+import ./planner { plan_week }
+import ./request { Customer, Family, Money, Order, Panel, Request }
+
+fn random_panel(edit rng: random.Rng, name: Str) -> Panel {
+  Panel {
+    name,
+    rows: 3,
+    columns: 2 + rng.below(4),
+    controls: ["A1", "C2", "B1"][..rng.below(4)].map(well => Text(well)),
+    reagent_wells: rng.below(70),
+    plate_cost: Money.units(rng.below(10_000)),
+    well_cost: Money.units(rng.below(300)),
+    min_fill_percent: 10 * rng.below(11),
+  }
+}
+
+// Deadlines are from 3 days before the results to `latest` days after them.
+fn random_week(seed: u64, latest: Int, has_families: Bool) -> Request {
+  var rng = random.new(seed), orders = List<Order>()
+  for at in 0..rng.below(8) {
+    var families = List<Family>()
+    for number in 0..if has_families { rng.below(3) } else { 0 } {
+      parents = ["m", "m f", "f g", "m f g"][rng.below(4)]
+      families.push(family(parents, "x{number}-", 1 + rng.below(9)))
+    }
+
+    orders.push(
+      order(
+        "o{at}",
+        1 + rng.below(if has_families { 4 } else { 12 }),
+        ["p", "q", "r", "p q", "q r", "r p", "p q r"][rng.below(7)],
+        days: rng.below(latest + 4) - 3,
+        customer: ["ann", "bo"][rng.below(2)],
+        is_rerun: rng.below(3) == 0,
+        families: families,
+      )
+    )
+  }
+
+  Request {
+    ..lab(rng.below(7), orders),
+    panels: ["p", "q", "r"].map(name => random_panel(edit rng, name)),
+    customers: [Customer { name: "ann", max_samples: rng.below(30) }, Customer { name: "bo" }],
+  }
+}
+
+fn room_on(panel: Panel) -> Int { panel.rows * panel.columns - panel.controls.size }
+
+// Tries every way to give `orders` their panels, and returns the lowest cost that fits. The orders
+// have no families, and `loads` has the samples that are already on each panel.
+fn lowest_cost(given: Request, orders: [Order], loads: [Int]) -> Money? {
+  next = orders.first() else return cost_of_loads(given, loads)
+  var costs = List<Money>()
+  for at, panel in given.panels {
+    if not next.panels.has(panel.name) { continue }
+    var more = copy loads
+    more[at] += next.samples.size
+    if lowest_cost(given, orders[1..], more) is some(cost) { costs.push(cost) }
+  }
+
+  costs.min()
+}
+
+fn cost_of_loads(given: Request, loads: [Int]) -> Money? {
+  var cost: Money = 0, all_plates = 0
+  for at, panel in given.panels {
+    plates = loads[at].ceil_div(room_on(panel))
+    filled = loads[at] + plates * panel.controls.size
+    if filled > panel.reagent_wells { return none }
+    all_plates += plates
+    cost += panel.plate_cost * plates + panel.well_cost * filled
+  }
+
+  if all_plates <= given.max_plates { cost } else { none }
+}
+
+fn is_within_caps(given: Request, orders: [Order]) -> Bool {
+  given.customers.all(customer => {
+    theirs = orders.filter(each => each.customer == customer.name and not each.is_rerun)
+    customer.max_samples is not some(cap) or theirs.sum(each => Int(each.samples.size)) <= cap
+  })
+}
+
+test "pressing orders are chosen and costed as a search of every arrangement would" (seed: u64) {
+  given = random_week(seed, latest: 6, has_families: false)
+  in_turn = given.orders.sorted_by(each => {
+    (not each.is_rerun, each.deadline < given.results_date, each.deadline)
+  })
+
+  var chosen = List<Order>()
+  for candidate in in_turn {
+    together = chosen + [candidate]
+    if is_within_caps(given, together) and lowest_cost(given, together, [0, 0, 0]) is not none {
+      chosen = together
+    }
+  }
+
+  planned = plan_week(given)
+  expect planned.scheduled.map(each => each.order).sorted()
+    == chosen.map(each => Text(each.id)).sorted()
+  expect planned.costs.total == lowest_cost(given, chosen, [0, 0, 0])
+}
+
+fn scheduled_of(planned: Plan, orders: [Order]) -> List<Text> {
+  planned.scheduled.map(each => each.order).filter(id => orders.any(each => each.id == id))
+}
+
+fn can_wait(given: Request, candidate: Order) -> Bool {
+  not candidate.is_rerun and time.days_between(given.results_date, candidate.deadline) >= 7
+}
+
+test "the same reruns are run as if there were no new orders" (seed: u64) {
+  given = random_week(seed, latest: 20, has_families: true)
+  reruns = given.orders.filter(each => each.is_rerun)
+  expect scheduled_of(plan_week(given), reruns)
+    == scheduled_of(plan_week(Request { ..given, orders: reruns }), reruns)
+}
+
+test "an order that can wait never displaces one that can't" (seed: u64) {
+  given = random_week(seed, latest: 20, has_families: true)
+  pressing = given.orders.filter(each => not can_wait(given, each))
+  expect scheduled_of(plan_week(given), pressing)
+    == scheduled_of(plan_week(Request { ..given, orders: pressing }), pressing)
+}
+
+test "the orders that run couldn't be run more cheaply" (seed: u64) {
+  given = random_week(seed, latest: 30, has_families: false)
+  planned = plan_week(given)
+  chosen =
+    given.orders.filter(candidate => planned.scheduled.any(each => each.order == candidate.id))
+  expect planned.costs.total == lowest_cost(given, chosen, [0, 0, 0])
+}
+
+// Each order has one panel here, since an order with a choice may move to a cheaper, emptier plate.
+test "when every order can wait, the plates average at least their minimum fill" (seed: u64) {
+  mixed = random_week(seed, latest: 60, has_families: true)
+  orders = mixed.orders.filter(each => can_wait(mixed, each))
+  given = Request {
+    ..mixed,
+    orders: orders.map(each => Order { ..each, panels: each.panels[..1] }),
+  }
+
+  planned = plan_week(given)
+
+  wanted_percent = given.panels.sum(panel => {
+    planned.plates.count(each => each.panel == panel.name) * room_on(panel) * panel.min_fill_percent
+  })
+
+  expect 100 * planned.scheduled.sum(each => Int(each.samples)) >= wanted_percent
+}
+
+test "no order waits for a fuller plate while there's a gap that would hold it" (seed: u64) {
+  given = random_week(seed, latest: 30, has_families: false)
+  planned = plan_week(given)
+  for deferred in planned.deferred.filter(each => each.reason == :plate_too_empty) {
+    waiting = given.orders.first_where(each => each.id == deferred.order) else panic("it's listed")
+    expect can_wait(given, waiting)
+
+    for panel in given.panels.filter(each => waiting.panels.has(each.name)) {
+      plates = planned.plates.filter(each => each.panel == panel.name)
+      gap = plates.sum(each => Int(each.wells.count(well => well is :empty)))
+      reagent_left = panel.reagent_wells - plates.sum(each => Int(each.filled_wells()))
+      expect waiting.samples.size > min(gap, reagent_left)
+    }
+  }
+}
+
+test "a customer is charged for their new samples, at no more than the panel's average" (
+  seed: u64,
+) {
+  given = random_week(seed, latest: 20, has_families: true)
+  planned = plan_week(given)
+  for bill in planned.costs.bills {
+    for panel in given.panels {
+      on_panel = planned.scheduled.filter(each => each.panel == panel.name)
+      theirs = on_panel.filter(each => each.customer == bill.customer and not each.is_rerun)
+      charges = bill.charges.filter(charge => charge.panel == panel.name)
+      expect charges.size == min(theirs.size, 1)
+      [charge] = charges else continue
+
+      plates = planned.plates.filter(each => each.panel == panel.name)
+      cost = plates.sum(each => panel.plate_cost + panel.well_cost * each.filled_wells())
+      average = cost.mul_div(charge.samples, on_panel.sum(each => Int(each.samples)), :up)
+        else panic("it's small")
+      expect charge.samples == theirs.sum(each => Int(each.samples))
+      expect charge.amount <= average
+    }
+  }
+
+  if not planned.scheduled.any(each => each.is_rerun) { expect planned.costs.lab_share == 0 }
+}
