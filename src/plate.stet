@@ -11,6 +11,9 @@ pub data Grid { rows: RowCount, columns: ColumnCount }
 
 pub fn Grid.size(self) -> Size { @rows * @columns }
 
+// Rows and columns count from 0 here.
+pub fn Grid.well_at(self, row: Int, column: Int) -> Size { column * @rows + row }
+
 // Rows are named A to Z, and then AA to AF.
 pub fn row_name(row: Size) -> Text {
   letter = Char(u8('A' + row % 26))
@@ -27,7 +30,7 @@ pub fn Grid.find_well(self, name: Str) -> Size? {
 
   letters = name[..digits_at].upper_ascii()
   for row in 0..@rows {
-    if row_name(row) == letters { return (Int(column) - 1) * @rows + row }
+    if row_name(row) == letters { return @well_at(row, Int(column) - 1) }
   }
 
   none
