@@ -1,4 +1,4 @@
-// wells [FILE]
+// wells [FILE] [--format text|json|csv]
 //
 // Reads a week's request as JSON, and prints its plan. It exits with 1 if the request is faulty,
 // and with 2 if the command line is wrong or the file can't be read. Deferring orders is no
@@ -7,16 +7,29 @@ import cli
 import io
 import json
 import system
+import ./exports
+import ./plan { Plan }
 import ./planner
 import ./report
 import ./request { Request }
 
 // Plans a week of genotyping plates.
 data Options {
-  file: cli.File?,  // the week's request, as JSON. Standard input is read if there's none
+  file: cli.File?,         // the week's request, as JSON. Standard input is read if there's none
+  format: Format = :text,  // json has the whole plan, and csv has a row for each well
 }
 
-Options is cli.Cli { file as "FILE" }
+type Format = text | json | csv
+
+Options is cli.Cli { file as "FILE", format as "--format" }
+
+fn render(planned: Plan, format: Format) -> Text {
+  match format {
+    :text => report.text(planned)
+    :json => exports.json_text(planned)
+    :csv => exports.csv_text(planned)
+  }
+}
 
 fn report_error(exit_code: u8, message: Str) -> u8 {
   io.report(exit_code, "wells: {system.unquoted_line(message)}")
@@ -32,7 +45,7 @@ fn main() -> u8 {
   given = json.decode_strict<Request>(input) catch e { return report_error(1, "{e}") }
   planned = planner.plan_week(given) catch e { return report_error(1, "{e}") }
 
-  io.with_stdout(add => add(report.text(planned))) catch e {
+  io.with_stdout(add => add(render(planned, options.format))) catch e {
     return report_error(3, "the output is incomplete: {e.text()}")
   }
 

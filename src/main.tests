@@ -48,6 +48,57 @@ test "a plan is printed for people" with scenarios {
   })
 }
 
+test "the plate maps are printed as CSV" with scenarios {
+  expected = """
+    plate,panel,well,holds,order,sample
+    1,wheat,A1,control,,
+    1,wheat,B1,parent,a,"m,1"
+    1,wheat,A2,parent,a,f
+    1,wheat,B2,offspring,a,x
+    1,wheat,A3,offspring,a,y
+    1,wheat,B3,single,b,x
+    1,wheat,A4,empty,,
+    1,wheat,B4,control,,
+
+    """
+
+  with_tool(() => {
+    expect run_command("--format csv", input: small_week.replace(`"m"`, `"m,1"`))
+      == CommandResult { stdout: expected }
+  })
+}
+
+test "the whole plan is printed as JSON" with scenarios {
+  expected = """
+    \{"results_date":"2027-03-01",
+    "scheduled":[
+    \{"order":"a","customer":"Ann","is_rerun":false,"samples":4,
+    "deadline":"2027-03-02","misses_deadline":false,"panel":"wheat"},
+    \{"order":"b","customer":"Bo","is_rerun":true,"samples":1,
+    "deadline":"2027-02-01","misses_deadline":true,"panel":"wheat"}],
+    "deferred":[
+    \{"order":"c","customer":"Bo","is_rerun":false,"samples":2,
+    "deadline":"2027-03-07","misses_deadline":true,"reason":"no_plates"}],
+    "costs":\{"total":2010.50,"lab_share":402.10,"bills":[
+    \{"customer":"Ann","total":1608.40,"charges":[\{"panel":"wheat","samples":4,"amount":1608.40}]},
+    \{"customer":"Bo","total":0.00,"charges":[]}]},
+    "plates":[\{"number":1,"panel":"wheat","wells":[
+    \{"well":"A1","holds":"control"},
+    \{"well":"B1","holds":"parent","order":"a","sample":"m"},
+    \{"well":"A2","holds":"parent","order":"a","sample":"f"},
+    \{"well":"B2","holds":"offspring","order":"a","sample":"x"},
+    \{"well":"A3","holds":"offspring","order":"a","sample":"y"},
+    \{"well":"B3","holds":"single","order":"b","sample":"x"},
+    \{"well":"A4","holds":"empty"},
+    \{"well":"B4","holds":"control"}]}]}
+    """
+
+  with_tool(() => {
+    expect run_command("week.json --format json")
+      == CommandResult { stdout: expected.replace("\n", "") + "\n" }
+  })
+}
+
 // Returns the complaint about the small week, after one change to its text.
 fn complaint(before: Str, after: Str) -> Text {
   outcome = run_command("", input: small_week.replace(before, after))

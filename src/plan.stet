@@ -1,4 +1,5 @@
 // What the planner decides for one week.
+import json { Json }
 import time
 import ./billing { Costs }
 import ./choosing { Reason }
@@ -32,3 +33,6 @@ pub data Deferred {
   misses_deadline: Bool,  // even if it runs next week
   reason: Reason,
 }
+
+pub Scheduled is Json
+pub Deferred is Json
