@@ -186,9 +186,20 @@ fn Draft.topped_up(
     if next.arrangement.runs[panel].plate_count > plate_limit { continue }
     if next.surplus(week) >= target { return next }
     batch = next
+
+    // Repeated parents can use up so many wells that filling all the others wouldn't be enough.
+    if batch.best_surplus(week, panel, plate_limit) < target { break }
   }
 
   none
+}
+
+// Returns what the surplus would be if a panel had `plate_count` plates, with no empty well.
+fn Draft.best_surplus(self, week: Week, panel: Size, plate_count: Int) -> Int {
+  run = @arrangement.runs[panel]
+  design = week.panels[panel]
+  more_samples = plate_count * design.capacity - run.sample_wells
+  @surplus(week) + more_samples - (plate_count - run.plate_count) * design.min_samples
 }
 
 // Says why an order couldn't be added. Reasons that waiting won't cure come first.

@@ -96,6 +96,8 @@ fn Packer.best_plate(self, family: Family, left: Int, parent_plates: [List<Size>
       best = plate
       best_rank = rank
     }
+
+    if room == @capacity { break }  // The rest are empty too.
   }
 
   best

@@ -1,0 +1,42 @@
+#!/bin/sh
+# Plans weeks far larger than a real lab's with the built program, $PROGRAM, and counts the wells.
+set -e
+
+# Prints a week with $1 orders. Each has a family of up to $2 offspring, and a choice of two of the
+# six panels, which have a minimum fill of $3 percent. There are enough plates and reagent for all.
+week() {
+  awk -v orders="$1" -v largest="$2" -v fill="$3" 'BEGIN {
+    printf "{\"results_date\":\"2027-03-01\",\"max_plates\":72057594037927936,\"panels\":["
+    for (p = 0; p < 6; p++) {
+      printf "%s{\"name\":\"p%d\",\"controls\":[\"A1\",\"H12\"],", p ? "," : "", p
+      printf "\"reagent_wells\":72057594037927936,\"plate_cost\":%d,\"well_cost\":2.25,", 300 + p
+      printf "\"min_fill_percent\":%d}", fill
+    }
+    printf "],\"customers\":[{\"name\":\"c\"}],\"orders\":["
+    for (o = 0; o < orders; o++) {
+      printf "%s{\"id\":\"o%d\",\"customer\":\"c\",", o ? "," : "", o
+      printf "\"panels\":[\"p%d\",\"p%d\"],", o % 6, int(o / 6) % 6
+      printf "\"deadline\":\"2027-03-%02d\",", 1 + o % 28
+      printf "\"families\":[{\"parents\":[\"m\",\"f\"],\"offspring\":["
+      for (x = 0; x < largest - (o * 37) % largest; x++) printf "%s\"x%d\"", x ? "," : "", x
+      printf "]}]}"
+    }
+    print "]}"
+  }'
+}
+
+# A thousand orders, with no minimum fill, so that every offspring gets a well.
+week 1000 200 0 > many.json
+"$PROGRAM" many.json --format csv > many.csv
+test "$(grep -c ',offspring,' many.csv)" = 100500
+
+# One family that spans 1,087 plates, each of which has both parents.
+week 1 100000 75 > family.json
+"$PROGRAM" family.json --format csv > family.csv
+test "$(grep -c ',parent,' family.csv)" = 2174
+
+# Tiny orders that can seldom reach the minimum fill make the longest search for company.
+week 1000 4 100 > tiny.json
+"$PROGRAM" tiny.json > tiny.txt
+grep -q 'fuller plate' tiny.txt
+if grep -q MISSED tiny.txt; then exit 1; fi
