@@ -23,8 +23,13 @@ pub table Reason  | explanation: Str {
 pub Reason is Json
 
 pub fn choose(week: Week) -> Selection {
-  var draft = Draft.new(week)
-  var deferred = draft.add_each(week, queue(week, is_rerun: true))
+  // A rerun is only deferred if it didn't fit while there was nothing but reruns on the plates.
+  claim every deferral in result.deferred {
+    if week.orders[deferral.order].is_rerun { choose_reruns(week).1.has(deferral) }
+  }
+
+  after_reruns = choose_reruns(week)
+  var draft = after_reruns.0, deferred = after_reruns.1
 
   new_orders = queue(week, is_rerun: false)
   deferred += draft.add_each(week, new_orders.filter(at => week.orders[at].timing != :can_wait))
@@ -36,8 +41,23 @@ pub fn choose(week: Week) -> Selection {
   Selection { arrangement: draft.arrangement, deferred }
 }
 
+fn choose_reruns(week: Week) -> (Draft, List<Deferral>) {
+  // No new order is chosen while the reruns are being decided.
+  claim every at, is_chosen in result.0.is_chosen {
+    if is_chosen { week.orders[at].is_rerun }
+  }
+
+  var draft = Draft.new(week)
+  deferred = draft.add_each(week, queue(week, is_rerun: true))
+  (draft, deferred)
+}
+
 // Returns the reruns or the new orders, most pressing first. Ties go to the one listed first.
 fn queue(week: Week, is_rerun: Bool) -> List<Size> {
+  claim every at in result {
+    at < week.orders.size and week.orders[at].is_rerun == is_rerun
+  }
+
   var orders = List<Size>()
   for at, order in week.orders {
     if order.is_rerun == is_rerun { orders.push(at) }
@@ -87,6 +107,12 @@ fn Draft.after(self, week: Week, order: Size, take arrangement: Arrangement) -> 
 
 // Adds each order that fits, however empty that leaves a plate. Returns the others.
 fn Draft.add_each(edit self, week: Week, orders: [Size]) -> List<Deferral> {
+  claim every deferral in result { orders.has(deferral.order) }
+  claim @is_chosen.size == old @is_chosen.size
+  claim every at, is_chosen in @is_chosen {
+    if is_chosen { (old @is_chosen)[at] or orders.has(at) }
+  }
+
   var deferred = List<Deferral>()
   for order in orders {
     if @adding(week, order) is some(next) {
@@ -102,6 +128,8 @@ fn Draft.add_each(edit self, week: Week, orders: [Size]) -> List<Deferral> {
 // Adds the orders that fit in gaps, or that bring enough samples for the plates that they open.
 // Returns the others.
 fn Draft.add_if_worthwhile(edit self, week: Week, orders: [Size]) -> List<Deferral> {
+  claim every deferral in result { orders.has(deferral.order) }
+
   // A new plate may have a gap for an order that was passed over, so go round until none is added.
   loop {
     var deferred = List<Deferral>(), has_grown = false
