@@ -74,16 +74,16 @@ fn usage_of(week: Week, panel: Size, run: Run) -> Usage {
     }
   }
 
+  // Without the reruns, the new orders might have needed fewer plates, or gone on a cheaper panel.
+  cost = run.cost(week.panels[panel])
   new_orders = run.members.filter(member => not week.orders[member].is_rerun)
-  without_reruns = arranging.packed_run(week, panel, new_orders)
-    else panic("orders only get panels that suit them")
-
-  Usage {
-    cost: run.cost(week.panels[panel]),
-    cost_without_reruns: without_reruns.cost(week.panels[panel]),
-    rerun_samples,
-    new_samples,
+  cost_without_reruns = if rerun_samples == 0 {
+    cost
+  } else {
+    arranging.cost_alone(week, panel, new_orders)
   }
+
+  Usage { cost, cost_without_reruns, rerun_samples, new_samples }
 }
 
 // Returns what each customer pays toward a panel's plates. The lab pays the rest.
