@@ -20,3 +20,21 @@ SPEC.md is a short brief. These are the choices that the owner is likeliest to w
 5. My order is either run in full, on one panel, or deferred with a reason. No sample is lost.
 6. The plan never needs more plates or reagent than the lab has, or goes over a customer's cap.
 7. The shares add up to the week's cost to the cent, and I don't pay for the lab's failures.
+
+## Other rules that a user would notice
+- A sample's name belongs to its order, so two orders never share a parent's well. Families in one
+  order do, when they name the same parent.
+- A sample has one role in an order. A plant that's both an offspring and a parent is refused, so
+  each generation goes in an order of its own.
+- A parent counts as one sample toward caps, bills and the minimum fill, however often it's repeated.
+- The minimum fill is an average over the plates that are added, so a large order's last plate may
+  be nearly empty. An order with a choice of panels may also move to an emptier plate that's cheaper.
+- An order that can wait may run ahead of an earlier deadline that can also wait, if it's needed to
+  fill a plate.
+- Panels are chosen for the lowest total cost, and not for each customer's. An order that accepts
+  several may be billed on a dearer one, if that saves a plate or the cheaper one's reagent is gone.
+- Names have to match exactly, including their case. Well names don't: `a01` is `A1`.
+- An unknown field in the JSON is refused, and so is a price with more than two decimal places.
+- The same request always gets the same plan. Nothing is saved, so the manager carries deferred
+  orders and reagent stocks over to the next week's request.
+- The CSV has names exactly as given, so a spreadsheet would run one that starts with `=`.
