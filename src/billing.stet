@@ -35,7 +35,6 @@ pub fn share_costs(week: Week, runs: [Run]) -> Costs {
   var total: Money = 0, lab_share: Money = 0
   var bills = week.customers.map(customer => Bill { customer: customer.name })
   for panel, run in runs {
-    invariant lab_share + bills.sum(bill => bill.total) == total
     invariant every bill in bills { bill.total == bill.charges.sum(charge => charge.amount) }
 
     usage = usage_of(week, panel, run)

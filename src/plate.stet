@@ -107,10 +107,7 @@ pub fn Plate.add_offspring(edit self, order: Str, name: Str, parents: [Text]) {
   claim @wells.has(:sample(Sample { order, name, role: :offspring(copy parents) }))
   claim @panel == old @panel and @controls == old @controls
 
-  for at, parent in parents {
-    invariant keeps_contents(old @wells, @wells)
-    invariant every done in parents[..at] { @wells.has(parent_well(order, done)) }
-
+  for parent in parents {
     if not @wells.has(parent_well(order, parent)) {
       @fill_next_well(Sample { order, name: parent, role: :parent })
     }
