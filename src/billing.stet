@@ -18,6 +18,69 @@ pub data Charge { panel: Text, samples: Size, amount: Money }
 
 pub Costs is Json
 
+pub fn Bill.new(customer: Str, take charges: List<Charge>) -> Bill {
+  Bill { customer, total: charges.sum(charge => charge.amount), charges }
+}
+
+// The lab pays whatever the bills leave.
+pub fn Costs.new(total: Money, take bills: List<Bill>) -> Costs {
+  Costs { total, lab_share: total - bills.sum(bill => bill.total), bills }
+}
+
+// Every cent is paid once, and each bill is the sum of its lines.
+pub spec fn Costs.adds_up(self) -> Bool {
+  @lab_share + @bills.sum(bill => bill.total) == @total
+    and every bill in @bills { bill.total == bill.charges.sum(charge => charge.amount) }
+}
+
+spec fn samples_of(week: Week, members: [Size]) -> Int {
+  members.sum(member => week.orders.get(member)?.sample_count else 0)
+}
+
+spec fn rerun_samples_of(week: Week, members: [Size]) -> Int {
+  members.sum(member => {
+    if week.orders.get(member) is some(order) and order.is_rerun { order.sample_count } else { 0 }
+  })
+}
+
+spec fn new_samples_of(week: Week, members: [Size], customer: Int) -> Int {
+  members.sum(member => {
+    if week.orders.get(member) is some(order)
+        and order.customer == customer
+        and not order.is_rerun {
+      order.sample_count
+    } else {
+      0
+    }
+  })
+}
+
+spec fn panels_used(week: Week, runs: [Run], customer: Int) -> [Int] {
+  range_list(0, runs.size).filter(panel => new_samples_of(week, runs[panel].members, customer) > 0)
+}
+
+spec fn cents_for(design: week.Panel, run: Run) -> Int {
+  filled_wells = run.sample_wells + run.plate_count * design.controls.size
+  run.plate_count * design.plate_cost.units + filled_wells * design.well_cost.units
+}
+
+// A share is less than a cent above the samples' part of the panel's cost. It's less than a cent
+// below it too, unless the lab is paying for a rerun there.
+spec fn is_fair_share(cents: Int, samples: Int, week: Week, panel: Int, run: Run) -> Bool {
+  design = week.panels.get(panel) else return false
+  all_samples = samples_of(week, run.members)
+  excess = cents * all_samples - cents_for(design, run) * samples
+  cents >= 0
+    and excess < all_samples
+    and (excess > -all_samples or rerun_samples_of(week, run.members) > 0)
+}
+
+spec fn is_fair(charge: Charge, week: Week, panel: Int, run: Run, customer: Int) -> Bool {
+  week.panels.get(panel)?.name == charge.panel
+    and charge.samples == new_samples_of(week, run.members, customer)
+    and is_fair_share(charge.amount.units, charge.samples, week, panel, run)
+}
+
 // What one panel's plates cost, and whose samples are on them.
 data Usage {
   cost: Price,
@@ -26,43 +89,115 @@ data Usage {
   new_samples: List<Int>,  // for each customer
 } where every count in new_samples { count >= 0 }
 
+// One panel's cost, with each customer's samples and share.
+data Split { panel: Text, cost: Money, samples: List<Int>, shares: List<Money> }
+
 // `runs` has a run for each of the week's panels.
 pub fn share_costs(week: Week, runs: [Run]) -> Costs {
-  // Every cent is paid once, and each bill is the sum of its lines.
-  claim result.lab_share + result.bills.sum(bill => bill.total) == result.total
-  claim every bill in result.bills { bill.total == bill.charges.sum(charge => charge.amount) }
+  claim result.adds_up()
 
-  var total: Money = 0, lab_share: Money = 0
-  var bills = week.customers.map(customer => Bill { customer: customer.name })
-  for panel, run in runs {
-    invariant every bill in bills { bill.total == bill.charges.sum(charge => charge.amount) }
-
-    usage = usage_of(week, panel, run)
-    shares = customer_shares(usage)
-    total += usage.cost
-    lab_share += usage.cost
-      - add_charges(edit bills, week.panels[panel].name, usage.new_samples, shares)
+  // Each customer has a bill, which has a line for every panel that their new samples are on.
+  claim result.bills.size == week.customers.size
+  claim every customer, bill in result.bills { bill.customer == week.customers[customer].name }
+  claim every customer, bill in result.bills {
+    spec panels = panels_used(week, runs, customer)
+    bill.charges.size == panels.size and every line, panel in panels {
+      is_fair(bill.charges[line], week, panel, runs[panel], customer)
+    }
   }
 
-  Costs { total, lab_share, bills }
+  splits = List.filled_by(runs.size, panel => split_of(week, panel, runs[panel]))
+  prove every customer in 0..week.customers.size {
+    range_list(0, splits.size).filter(panel => splits[panel].samples[customer] > 0)
+      == panels_used(week, runs, customer)
+  }
+
+  bills = List.filled_by(week.customers.size, customer => {
+    Bill.new(week.customers[customer].name, charges_of(splits, customer))
+  })
+
+  Costs.new(splits.sum(split => split.cost), bills)
 }
 
-// Adds each customer's share to their bill, and returns the sum that was charged.
-fn add_charges(edit bills: List<Bill>, panel: Str, samples: [Int], shares: [Money]) -> Money {
-  var charged: Money = 0
-  for customer, amount in shares {
-    invariant bills.sum(bill => bill.total) == (old bills).sum(bill => bill.total) + charged
-
-    if samples[customer] == 0 { continue }
-    bills[customer].charges.push(Charge { panel, samples: samples[customer], amount })
-    bills[customer].total += amount
-    charged += amount
+fn charges_of(splits: [Split], customer: Size) -> List<Charge> {
+  proved require every split in splits {
+    customer < split.samples.size and customer < split.shares.size
   }
 
-  charged
+  spec panels = range_list(0, splits.size).filter(panel => splits[panel].samples[customer] > 0)
+  claim result.size == panels.size
+  claim every line, panel in panels { result[line] == splits[panel].charge_to(customer) }
+
+  var charges = List<Charge>()
+  for at, split in splits {
+    spec done = range_list(0, at).filter(panel => splits[panel].samples[customer] > 0)
+
+    invariant charges.size == done.size
+    invariant every line, panel in done { charges[line] == splits[panel].charge_to(customer) }
+
+    if split.samples[customer] > 0 { charges.push(split.charge_to(customer)) }
+  }
+
+  charges
+}
+
+fn Split.charge_to(self, customer: Size) -> Charge {
+  Charge { panel: @panel, samples: @samples[customer], amount: @shares[customer] }
+}
+
+fn split_of(week: Week, panel: Size, run: Run) -> Split {
+  claim result.samples.size == week.customers.size and result.shares.size == week.customers.size
+  claim every customer, samples in result.samples {
+    samples == new_samples_of(week, run.members, customer)
+  }
+
+  claim result.panel == week.panels[panel].name
+  claim every customer, samples in result.samples {
+    if samples > 0 {
+      is_fair_share(result.shares[customer].units, samples, week, panel, run)
+    }
+  }
+
+  usage = usage_of(week, panel, run)
+  shares = customer_shares(usage)
+  spec new = usage.new_samples.sum()
+  spec all = new + usage.rerun_samples
+  spec paid = shares.sum(share => share.units)
+  prove if new > 0 { paid * all <= usage.cost.units * new }
+  prove every customer, samples in usage.new_samples {
+    if samples > 0 {
+      shares[customer].units * all - usage.cost.units * samples < all
+    }
+  } by {
+    part_of_part(shares[customer].units, samples, paid, new, usage.cost.units, all)
+  }
+
+  Split { panel: week.panels[panel].name, cost: usage.cost, samples: usage.new_samples, shares }
+}
+
+// A fair part of a fair part of the cost is a fair part of the cost.
+proof fn part_of_part(share: Int, samples: Int, paid: Int, new: Int, cost: Int, all: Int) {
+  require 0 < samples and 0 < new <= all
+  require share * new - paid * samples < new and paid * all <= cost * new
+
+  claim share * all - cost * samples < all
+
+  prove (share - 1) * new * all < paid * samples * all
+  prove paid * all * samples <= cost * new * samples
+  prove (share - 1) * all * new < cost * samples * new
 }
 
 fn usage_of(week: Week, panel: Size, run: Run) -> Usage {
+  claim result.cost.units == cents_for(week.panels[panel], run)
+  claim result.new_samples.size == week.customers.size
+  claim every customer, samples in result.new_samples {
+    samples == new_samples_of(week, run.members, customer)
+  }
+
+  claim result.rerun_samples == rerun_samples_of(week, run.members)
+  claim result.new_samples.sum() + result.rerun_samples == samples_of(week, run.members)
+  claim if result.rerun_samples == 0 { result.cost_without_reruns == result.cost }
+
   var rerun_samples = 0, new_samples = List.filled(week.customers.size, 0)
   for member in run.members {
     order = week.orders[member]
