@@ -8,7 +8,9 @@ SPEC.md is a short brief. These are the choices that the owner is likeliest to w
   before sowing. One that's too large for a week is deferred, and the manager is told to split it.
 - **Does a rerun that can't fit hold up new orders?** Here it doesn't. Reruns get the first pick of
   plates and reagent, and new orders use what's left, so that no plate stands idle.
-- **Who pays for a rerun?** Here the lab does.
+- **Who pays for a rerun?** Here the lab does, along with whatever it adds to anybody's bill. That
+  includes the case where it takes the place of an order that would have shared my plate: I pay what
+  I would have paid in that company.
 - **Is an order still run when its results will be late?** Here it is, marked as late and billed as
   usual, but after the orders for which this week is the last chance.
 
@@ -32,7 +34,10 @@ SPEC.md is a short brief. These are the choices that the owner is likeliest to w
 - An order that can wait may run ahead of an earlier deadline that can also wait, if it's needed to
   fill a plate.
 - Panels are chosen for the lowest total cost, and not for each customer's. An order that accepts
-  several may be billed on a dearer one, if that saves a plate or the cheaper one's reagent is gone.
+  several may be billed on a dearer one, if that saves a plate or other new orders have used up the
+  cheaper one's reagent.
+- A rebate for a rerun has no line of its own. It takes the same fraction off each line of the bill,
+  and a line still names the panel that was really used.
 - Names have to match exactly, including their case. Well names don't: `a01` is `A1`.
 - An unknown field in the JSON is refused, and so is a price with more than two decimal places.
 - The same request always gets the same plan. Nothing is saved, so the manager carries deferred

@@ -70,6 +70,12 @@ The cost of each panel's plates, with their controls, repeats and empty wells, i
 of samples. The lab pays the reruns' share, and more if need be, so that the new orders beside a
 rerun pay no more in all than they would have cost without it.
 
+A rerun can also raise a bill from another panel, or by displacing an order. So when one is run, the
+lab gives a rebate that brings each bill down to the lower of these:
+- What the customer would be billed if the same new orders were run with no reruns.
+- What they'd be billed if the week were planned again with no reruns. If that runs other orders of
+  theirs, those come off this figure, and any that it doesn't run are added as priced in the first.
+
 Packing and the choice of panels are bounded searches. They may miss a cheaper plan, or a way to fit
 one more order, most of all in a large week. On made-up weeks, 100 orders on 40 plates took 0.1 s,
 and 2,000 orders on 845 plates took 4 s.

@@ -64,6 +64,21 @@ pub fn Arrangement.improved(self, week: Week) -> Arrangement {
   cheapest(week, @runs.flat_map(run => run.members), self) else panic("this one is known to fit")
 }
 
+pub fn Arrangement.has_rerun(self, week: Week) -> Bool {
+  @runs.any(run => run.members.any(member => week.orders[member].is_rerun))
+}
+
+// Returns the cheapest runs that can be found for just the new orders.
+pub fn Arrangement.without_reruns(self, week: Week) -> List<Run> {
+  in_place = List.filled_by(@runs.size, panel => {
+    new_orders = @runs[panel].members.filter(member => not week.orders[member].is_rerun)
+    packed_run(week, panel, new_orders) else panic("orders only get panels that suit them")
+  })
+
+  members = in_place.flat_map(run => run.members)
+  cheapest(week, members, within_limits(week, in_place))?.runs else in_place
+}
+
 // Returns what some of a panel's orders would cost if the lab ran nothing else, there or on their
 // other panels.
 pub fn cost_alone(week: Week, panel: Size, members: [Size]) -> Money {

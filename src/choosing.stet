@@ -31,14 +31,15 @@ pub fn choose(week: Week) -> Selection {
   after_reruns = choose_reruns(week)
   var draft = after_reruns.0, deferred = after_reruns.1
 
-  new_orders = queue(week, is_rerun: false)
-  deferred += draft.add_each(week, new_orders.filter(at => week.orders[at].timing != :can_wait))
-  deferred += draft.add_if_worthwhile(
-    week,
-    new_orders.filter(at => week.orders[at].timing == :can_wait),
-  )
-
+  deferred += draft.add_new_orders(week)
   Selection { arrangement: draft.arrangement, deferred }
+}
+
+// Returns what would have been chosen if the lab had failed at nothing.
+pub fn choose_without_reruns(week: Week) -> Arrangement {
+  var draft = Draft.new(week)
+  _ = draft.add_new_orders(week)
+  draft.arrangement
 }
 
 fn choose_reruns(week: Week) -> (Draft, List<Deferral>) {
@@ -103,6 +104,15 @@ fn Draft.after(self, week: Week, order: Size, take arrangement: Arrangement) -> 
   next.is_chosen[order] = true
   next.cap_used[week.orders[order].customer] += capped_samples(week.orders[order])
   next
+}
+
+// Adds the new orders that should run this week. Returns the others.
+fn Draft.add_new_orders(edit self, week: Week) -> List<Deferral> {
+  new_orders = queue(week, is_rerun: false)
+  pressing = new_orders.filter(at => week.orders[at].timing != :can_wait)
+  waiting = new_orders.filter(at => week.orders[at].timing == :can_wait)
+  deferred = @add_each(week, pressing)
+  deferred + @add_if_worthwhile(week, waiting)
 }
 
 // Adds each order that fits, however empty that leaves a plate. Returns the others.

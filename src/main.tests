@@ -31,8 +31,8 @@ test "a plan is printed for people" with scenarios {
     c         Bo              2  2027-03-07 MISSED  there isn't enough room left on this week's plates
 
     Paid by     Share  For
-    Ann      1,608.40  4 on wheat (1,608.40)
-    The lab    402.10  reruns
+    Ann      1,341.33  4 on wheat (1,341.33)
+    The lab    669.17  reruns
 
     Plate 1: wheat, 1 well empty
        1      2   3  4
@@ -79,8 +79,8 @@ test "the whole plan is printed as JSON" with scenarios {
     "deferred":[
     \{"order":"c","customer":"Bo","is_rerun":false,"samples":2,
     "deadline":"2027-03-07","misses_deadline":true,"reason":"no_plates"}],
-    "costs":\{"total":2010.50,"lab_share":402.10,"bills":[
-    \{"customer":"Ann","total":1608.40,"charges":[\{"panel":"wheat","samples":4,"amount":1608.40}]},
+    "costs":\{"total":2010.50,"lab_share":669.17,"bills":[
+    \{"customer":"Ann","total":1341.33,"charges":[\{"panel":"wheat","samples":4,"amount":1341.33}]},
     \{"customer":"Bo","total":0.00,"charges":[]}]},
     "plates":[\{"number":1,"panel":"wheat","wells":[
     \{"well":"A1","holds":"control"},

@@ -195,3 +195,34 @@ test "a customer is charged for their new samples, at no more than the panel's a
 
   if not planned.scheduled.any(each => each.is_rerun) { expect planned.costs.lab_share == 0 }
 }
+
+fn without_reruns(given: Request) -> Request {
+  Request { ..given, orders: given.orders.filter(each => not each.is_rerun) }
+}
+
+fn new_orders_of(planned: Plan, customer: Str) -> List<Text> {
+  planned.scheduled
+    .filter(each => each.customer == customer and not each.is_rerun)
+    .map(each => each.order)
+}
+
+test "no bill is higher than if the lab had failed at nothing" (seed: u64) {
+  given = random_week(seed, latest: 20, has_families: true)
+  planned = plan_week(given)
+  undisturbed = plan_week(without_reruns(given))
+  for at, bill in planned.costs.bills {
+    would_run = new_orders_of(undisturbed, bill.customer)
+    if new_orders_of(planned, bill.customer).all(id => would_run.has(id)) {
+      expect bill.total <= undisturbed.costs.bills[at].total
+    }
+  }
+}
+
+test "the bills come to no more than the cheapest way to run just the new orders" (seed: u64) {
+  given = random_week(seed, latest: 20, has_families: false)
+  planned = plan_week(given)
+  new_orders = without_reruns(given).orders
+    .filter(candidate => planned.scheduled.any(each => each.order == candidate.id))
+  lowest = lowest_cost(given, new_orders, [0, 0, 0]) else panic("they fit beside the reruns")
+  expect planned.costs.bills.sum(bill => bill.total) <= lowest
+}

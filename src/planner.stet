@@ -1,12 +1,13 @@
 // The library's entry point: `plan_week` turns a request.Request into a plan.Plan. It uses no
 // files, clock or randomness, so the same request always gets the same plan.
+import parallel
 import ./arranging { Run }
 import ./audit
-import ./billing
 import ./choosing { Deferral }
 import ./packing
 import ./plan { Deferred, Plan, Scheduled }
 import ./plate { Plate }
+import ./rebating
 import ./request { Request }
 import ./week { Week }
 
@@ -16,7 +17,11 @@ pub fn plan_week(given: Request) -> Plan uses nothing {
   claim if succeeds { audit.find_breach(given, result) is none }
 
   week = Week.new(given)
-  selection = choosing.choose(week)
+
+  // The bills need a second plan, which takes as long as the real one, so both are made at once.
+  (selection, undisturbed) =
+    parallel.both_complete(() => choosing.choose(week), () => undisturbed_runs(week))
+
   runs = selection.arrangement.runs
 
   planned = Plan {
@@ -24,7 +29,7 @@ pub fn plan_week(given: Request) -> Plan uses nothing {
     plates: plates_of(week, runs),
     scheduled: scheduled_orders(week, runs),
     deferred: deferred_orders(week, selection.deferred),
-    costs: billing.share_costs(week, runs),
+    costs: rebating.final_costs(week, selection.arrangement, undisturbed),
   }
 
   // A wrong plate map would waste samples that can't be replaced, so none leaves unchecked.
@@ -33,6 +38,12 @@ pub fn plan_week(given: Request) -> Plan uses nothing {
   }
 
   planned
+}
+
+// Returns what would have been run without the reruns. A week that has none doesn't need it.
+fn undisturbed_runs(week: Week) -> List<Run> {
+  if not week.orders.any(order => order.is_rerun) { return [] }
+  choosing.choose_without_reruns(week).runs
 }
 
 fn plates_of(week: Week, runs: [Run]) -> List<Plate> {

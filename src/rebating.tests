@@ -1,0 +1,69 @@
+import ./fixtures { lab, order, panel }
+import ./planner { plan_week }
+import ./request { Order, Panel, Request }
+
+// Returns what ann, bo and the lab pay.
+fn paid(given: Request) -> List<Money> {
+  costs = plan_week(given).costs
+  costs.bills.map(bill => bill.total) + [costs.lab_share]
+}
+
+// There's only reagent for one plate of the cheap panel w.
+fn cheap_and_dear(orders: [Order]) -> Request {
+  cheap = Panel { ..panel("w", 96), rows: 8, columns: 12 }
+  dear = Panel { ..cheap, name: "x", reagent_wells: 9999, plate_cost: 900, well_cost: 9 }
+  Request { ..lab(3, orders), panels: [cheap, dear] }
+}
+
+fn rerun(samples: Int, panels: Str) -> Order {
+  order("rerun", samples, panels, customer: "bo", is_rerun: true)
+}
+
+test "an order costs no more when a rerun has used up the cheaper panel's reagent" {
+  new = order("new", 90, "w x", days: each(-1, 0, 30))
+  expect paid(cheap_and_dear([new])) == [192, 0, 0]
+  expect paid(cheap_and_dear([new, rerun(90, "w")])) == [192, 0, 1728]
+}
+
+test "an order costs no more when a rerun has pushed it onto a plate with dearer company" {
+  orders = [order("a", 45, "x"), order("b", 45, "w x", customer: "bo")]
+  expect paid(cheap_and_dear(orders)) == [1323, 147, 0]
+  expect paid(cheap_and_dear(orders + [rerun(90, "w")])) == [864, 147, 909]
+}
+
+test "an order costs no more when a rerun has taken the place of its company" {
+  orders = [order("a", 4), order("b", 6, customer: "bo")]
+  expect paid(lab(1, orders)) == [44.80, 67.20, 0]
+  expect paid(lab(1, orders + [rerun(1, "p")])) == [44.80, 0, 62.20]
+}
+
+test "an order costs no more when a rerun has taken the place of its customer's other order" {
+  expect paid(lab(1, [order("a", 4), order("b", 6), rerun(1, "p")])) == [44.80, 0, 62.20]
+}
+
+test "an order that only runs because of a rerun pays no more than it would without it" {
+  gap = order("gap", 10, "w x", days: 30)
+  expect paid(cheap_and_dear([gap])) == [0, 0, 0]
+  expect paid(cheap_and_dear([gap, rerun(1, "x")])) == [112, 0, 905]
+}
+
+test "a rerun that raises no bill earns no rebate" {
+  orders = [order("a", 1), order("b", 1), order("c", 1), order("d", 4, customer: "bo")]
+  expect paid(lab(2, orders + [rerun(1, "q")])) == [46.71, 62.29, 103]
+}
+
+test "a rebate takes the same fraction off each line" {
+  lines = [
+    Charge { panel: "p", samples: 1, amount: 30 },
+    Charge { panel: "q", samples: 5, amount: 10 },
+  ]
+
+  expect limited(Bill.new("ann", lines), 20.01).charges.map(line => line.amount) == [15.01, 5]
+}
+
+test "rebates work at the highest prices that are accepted" {
+  dear = Panel { ..panel("q"), plate_cost: 4_000_000_000_000_000 }
+  orders = [order("a", 10, "p q"), order("b", 1, "q"), rerun(10, "p")]
+  given = Request { ..lab(3, orders), panels: [panel("p", 12), dear] }
+  expect paid(given)[0] == 4_000_000_000_000_115
+}
