@@ -20,8 +20,20 @@ pub fn Arrangement.empty(week: Week) -> Arrangement {
 
 pub fn Arrangement.plate_count(self) -> Int { @runs.sum(run => Int(run.plate_count)) }
 
+fn Arrangement.members(self) -> List<Size> {
+  claim every order: Size { result.has(order) == @has(order) }
+
+  @runs.flat_map(run => run.members)
+}
+
+pub spec fn has_order(runs: [Run], order: Size) -> Bool {
+  any run in runs { run.members.has(order) }
+}
+
 // Returns none if a family has too many parents for the panel's plates.
 pub fn packed_run(week: Week, panel: Size, take members: List<Size>) -> Run? {
+  claim if result is some(run) { run.members == old members }
+
   packed = try packing.pack(week, panel, members)
   Run { members, plate_count: packed.plate_count, sample_wells: packed.sample_wells }
 }
@@ -33,6 +45,8 @@ pub fn Run.has_reagent(self, design: week.Panel) -> Bool {
 pub fn Run.cost(self, design: week.Panel) -> Money { design.cost_of(@plate_count, @sample_wells) }
 
 fn within_limits(week: Week, take runs: List<Run>) -> Arrangement? {
+  claim if result is some(found) { found.runs == old runs }
+
   var cost: Money = 0
   for panel, run in runs {
     if not run.has_reagent(week.panels[panel]) { return none }
@@ -43,9 +57,25 @@ fn within_limits(week: Week, take runs: List<Run>) -> Arrangement? {
   if arrangement.plate_count() <= week.max_plates { arrangement } else { none }
 }
 
+pub spec fn Arrangement.has(self, order: Size) -> Bool { has_order(@runs, order) }
+
+// Whether this has all the orders of `earlier`, and any others are among the `candidates`.
+pub spec fn Arrangement.grows(self, earlier: Arrangement, candidates: [Size]) -> Bool {
+  every order: Size {
+    if earlier.has(order) { @has(order) } else { not @has(order) or candidates.has(order) }
+  }
+}
+
+// Whether this has all the orders of `earlier`, and `order`, and no others.
+pub spec fn Arrangement.adds(self, earlier: Arrangement, order: Size) -> Bool {
+  every each: Size { @has(each) == (each == order or earlier.has(each)) }
+}
+
 // Adds an order to one panel, and leaves the other orders on theirs. Returns none if it doesn't
 // fit.
 pub fn Arrangement.adding_to(self, week: Week, panel: Size, order: Size) -> Arrangement? {
+  claim if result is some(next) { next.adds(self, order) }
+
   var runs = copy @runs
   runs[panel] = try packed_run(week, panel, @runs[panel].members + [order])
   within_limits(week, runs)
@@ -54,14 +84,18 @@ pub fn Arrangement.adding_to(self, week: Week, panel: Size, order: Size) -> Arra
 // Adds an order in the cheapest way that can be found, which may move other orders to another of
 // their panels. Returns none if no way was found.
 pub fn Arrangement.adding(self, week: Week, order: Size) -> Arrangement? {
+  claim if result is some(next) { next.adds(self, order) }
+
   direct = week.orders[order].panels.filter_map(panel => @adding_to(week, panel, order))
-  members = @runs.flat_map(run => run.members) + [order]
+  members = @members() + [order]
   cheapest(week, members, if direct.min_by(each => each.cost) is some(best) { best } else { none })
 }
 
 // Returns the cheapest arrangement of the same orders that can be found.
 pub fn Arrangement.improved(self, week: Week) -> Arrangement {
-  cheapest(week, @runs.flat_map(run => run.members), self) else panic("this one is known to fit")
+  claim every order: Size { result.has(order) == @has(order) }
+
+  cheapest(week, @members(), self) else panic("this one is known to fit")
 }
 
 pub fn Arrangement.has_rerun(self, week: Week) -> Bool {
@@ -70,6 +104,14 @@ pub fn Arrangement.has_rerun(self, week: Week) -> Bool {
 
 // Returns the cheapest runs that can be found for just the new orders.
 pub fn Arrangement.without_reruns(self, week: Week) -> List<Run> {
+  claim every order: Size {
+    if has_order(result, order) { @has(order) and not week.is_rerun(order) }
+  }
+
+  claim every order: Size {
+    if @has(order) and not week.is_rerun(order) { has_order(result, order) }
+  }
+
   in_place = List.filled_by(@runs.size, panel => {
     new_orders = @runs[panel].members.filter(member => not week.orders[member].is_rerun)
     packed_run(week, panel, new_orders) else panic("orders only get panels that suit them")
@@ -101,6 +143,13 @@ type Search {
 
 // Looks for an arrangement of `members` that's cheaper than `known`, and returns the best.
 fn cheapest(week: Week, members: [Size], take known: Arrangement?) -> Arrangement? {
+  // The search moves orders between panels, but never drops one or brings one in.
+  claim if result is some(found) {
+    result == old known or every order: Size { found.has(order) == members.has(order) }
+  }
+
+  claim if old known is not none { result is not none }
+
   var choices = List<Choice>()
   var search = Search {
     members: List.filled(week.panels.size, List<Size>()),
@@ -109,13 +158,19 @@ fn cheapest(week: Week, members: [Size], take known: Arrangement?) -> Arrangemen
     packing_steps: members.sum(member => 1 + week.orders[member].families.size),
   }
 
-  for member in members {
+  for at, member in members {
+    invariant search.best == old known
+    invariant every order: Size {
+      is_among(search.members, choices, order) == members[..at].has(order)
+    }
+
     order = week.orders[member]
     panels = order.panels.filter(panel => {
       packing.has_room_for_families(order, week.panels[panel].capacity)
     })
 
-    well_cost = try panels.map(panel => Money(week.panels[panel].well_cost)).min()
+    well_cost =
+      panels.map(panel => Money(week.panels[panel].well_cost)).min() else return search.best
     if panels is [only] {
       search.members[only].push(member)
       search.sample_counts[only] += order.sample_count
@@ -140,16 +195,35 @@ fn cheapest(week: Week, members: [Size], take known: Arrangement?) -> Arrangemen
   take search.best
 }
 
+// Whether an order has been given a panel, or is waiting for one.
+spec fn is_among(placed: [List<Size>], choices: [Choice], order: Size) -> Bool {
+  placed.any(members => members.has(order)) or choices.any(choice => choice.order == order)
+}
+
 // `unplaced` and `well_cost` are the totals of the choices that are left.
 fn Search.visit(edit self, week: Week, choices: [Choice], unplaced: Int, well_cost: Money) {
+  claim @members == old @members
+  claim @best == old @best
+    or (@best is some(found)
+      and every order: Size { found.has(order) == is_among(old @members, choices, order) })
+
   @steps_left -= week.panels.size
   floor = @cost_floor(week, unplaced) else return
   if @best is some(best) and floor + well_cost >= best.cost { return }
   choice = choices.first() else return @try_packing(week)
 
   for panel in choice.panels.sorted_by(each => @added_cost(week, each, choice.sample_count)) {
+    invariant @members == old @members
+    invariant @best == old @best
+      or (@best is some(found)
+        and every order: Size { found.has(order) == is_among(old @members, choices, order) })
+
     if @steps_left <= 0 { return }
     @members[panel].push(choice.order)
+    prove every order: Size {
+      is_among(@members, choices[1..], order) == is_among(old @members, choices, order)
+    }
+
     @sample_counts[panel] += choice.sample_count
     @visit(week, choices[1..], unplaced - choice.sample_count, well_cost - choice.least_well_cost)
     @sample_counts[panel] -= choice.sample_count
@@ -191,10 +265,18 @@ fn Search.cost_floor(self, week: Week, unplaced: Int) -> Money? {
 }
 
 fn Search.try_packing(edit self, week: Week) {
+  claim @members == old @members
+  claim @best == old @best
+    or (@best is some(found) and every order: Size {
+      found.has(order) == @members.any(members => members.has(order))
+    })
+
   @steps_left -= @packing_steps
 
   var runs = List<Run>()
   for panel, members in @members {
+    invariant runs.size == panel and every at, run in runs { run.members == @members[at] }
+
     runs.push(packed_run(week, panel, members) else panic("orders only get panels that suit them"))
   }
 

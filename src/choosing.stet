@@ -28,6 +28,13 @@ pub fn choose(week: Week) -> Selection {
     if week.orders[deferral.order].is_rerun { choose_reruns(week).1.has(deferral) }
   }
 
+  // New orders never take a rerun off the plates, and never put one there.
+  claim every order: Size {
+    if week.is_rerun(order) {
+      result.arrangement.has(order) == choose_reruns(week).0.arrangement.has(order)
+    }
+  }
+
   after_reruns = choose_reruns(week)
   var draft = after_reruns.0, deferred = after_reruns.1
 
@@ -37,6 +44,8 @@ pub fn choose(week: Week) -> Selection {
 
 // Returns what would have been chosen if the lab had failed at nothing.
 pub fn choose_without_reruns(week: Week) -> Arrangement {
+  claim every order: Size { not (result.has(order) and week.is_rerun(order)) }
+
   var draft = Draft.new(week)
   _ = draft.add_new_orders(week)
   draft.arrangement
@@ -108,6 +117,11 @@ fn Draft.after(self, week: Week, order: Size, take arrangement: Arrangement) -> 
 
 // Adds the new orders that should run this week. Returns the others.
 fn Draft.add_new_orders(edit self, week: Week) -> List<Deferral> {
+  claim every deferral in result { not week.is_rerun(deferral.order) }
+  claim every order: Size {
+    if week.is_rerun(order) { @arrangement.has(order) == (old @arrangement).has(order) }
+  }
+
   new_orders = queue(week, is_rerun: false)
   pressing = new_orders.filter(at => week.orders[at].timing != :can_wait)
   waiting = new_orders.filter(at => week.orders[at].timing == :can_wait)
@@ -118,6 +132,7 @@ fn Draft.add_new_orders(edit self, week: Week) -> List<Deferral> {
 // Adds each order that fits, however empty that leaves a plate. Returns the others.
 fn Draft.add_each(edit self, week: Week, orders: [Size]) -> List<Deferral> {
   claim every deferral in result { orders.has(deferral.order) }
+  claim @arrangement.grows(old @arrangement, orders)
   claim @is_chosen.size == old @is_chosen.size
   claim every at, is_chosen in @is_chosen {
     if is_chosen { (old @is_chosen)[at] or orders.has(at) }
@@ -125,6 +140,8 @@ fn Draft.add_each(edit self, week: Week, orders: [Size]) -> List<Deferral> {
 
   var deferred = List<Deferral>()
   for order in orders {
+    invariant @arrangement.grows(old @arrangement, orders)
+
     if @adding(week, order) is some(next) {
       self = next
     } else {
@@ -139,11 +156,16 @@ fn Draft.add_each(edit self, week: Week, orders: [Size]) -> List<Deferral> {
 // Returns the others.
 fn Draft.add_if_worthwhile(edit self, week: Week, orders: [Size]) -> List<Deferral> {
   claim every deferral in result { orders.has(deferral.order) }
+  claim @arrangement.grows(old @arrangement, orders)
 
   // A new plate may have a gap for an order that was passed over, so go round until none is added.
   loop {
+    invariant @arrangement.grows(old @arrangement, orders)
+
     var deferred = List<Deferral>(), has_grown = false
     for order in orders {
+      invariant @arrangement.grows(old @arrangement, orders)
+
       if @is_chosen[order] { continue }
       alone = @adding(week, order) else {
         deferred.push(Deferral { order, reason: @obstacle(week, order) })
@@ -178,12 +200,18 @@ fn Draft.surplus(self, week: Week) -> Int {
 // Finds a worthwhile way to add `lead`, if need be with some of the `others` for company. `alone`
 // is the cheapest way to add it by itself.
 fn Draft.worthwhile_batch(self, week: Week, lead: Size, alone: Draft, others: [Size]) -> Draft? {
+  proved require others.has(lead) and alone.arrangement.adds(@arrangement, lead)
+
+  claim if result is some(next) { next.arrangement.grows(@arrangement, others) }
+
   target = @surplus(week)
   if alone.surplus(week) >= target { return alone }
 
   // `alone` may have moved other orders to save money, so leaving them where they are is tried too.
   var starts = List<(Size, Draft)>()
   for panel in week.orders[lead].panels {
+    invariant every start in starts { start.1.arrangement.adds(@arrangement, lead) }
+
     if alone.arrangement.runs[panel].members.has(lead) { starts.insert(0, (panel, alone)) }
     if @adding_to(week, panel, lead) is some(start) { starts.push((panel, start)) }
   }
@@ -209,11 +237,15 @@ fn Draft.topped_up(
   extra_plates: Int,
   target: Int,
 ) -> Draft? {
+  claim if result is some(next) { next.arrangement.grows(@arrangement, others) }
+
   if @surplus(week) >= target { return self }
 
   var batch = copy self
   plate_limit = @arrangement.runs[panel].plate_count + extra_plates
   for other in others {
+    invariant batch.arrangement.grows(@arrangement, others)
+
     order = week.orders[other]
     room = plate_limit * week.panels[panel].capacity - batch.arrangement.runs[panel].sample_wells
     if batch.is_chosen[other] or not order.panels.has(panel) or order.sample_count > room {

@@ -116,6 +116,8 @@ pub fn Week.new(given: Request) -> Week {
   }
 }
 
+pub spec fn Week.is_rerun(self, order: Int) -> Bool { @orders.get(order)?.is_rerun else false }
+
 fn positions(kind: Str, names: [Text]) -> Map<Text, Size> {
   var found = Map<Text, Size>()
   for at, name in names {
