@@ -15,19 +15,17 @@ pub data Run { members: List<Size> = [], plate_count: Size = 0, sample_wells: In
 pub type Arrangement { pub readonly runs: List<Run>, pub readonly cost: Money }
 
 pub fn Arrangement.empty(week: Week) -> Arrangement {
+  claim result.is_sound(week) and every order: Size { not result.has(order) }
+
   Arrangement { runs: List.filled(week.panels.size, Run {}), cost: 0 }
 }
 
 pub fn Arrangement.plate_count(self) -> Int { @runs.sum(run => Int(run.plate_count)) }
 
-fn Arrangement.members(self) -> List<Size> {
-  claim every order: Size { result.has(order) == @has(order) }
+fn members_of(runs: [Run]) -> List<Size> {
+  claim every order: Size { result.count_of(order) == times_in(runs, order) }
 
-  @runs.flat_map(run => run.members)
-}
-
-pub spec fn has_order(runs: [Run], order: Size) -> Bool {
-  any run in runs { run.members.has(order) }
+  runs.flat_map(run => run.members)
 }
 
 // Returns none if a family has too many parents for the panel's plates.
@@ -45,6 +43,7 @@ pub fn Run.has_reagent(self, design: week.Panel) -> Bool {
 pub fn Run.cost(self, design: week.Panel) -> Money { design.cost_of(@plate_count, @sample_wells) }
 
 fn within_limits(week: Week, take runs: List<Run>) -> Arrangement? {
+  claim (result is not none) == fit_the_lab(week, old runs)
   claim if result is some(found) { found.runs == old runs }
 
   var cost: Money = 0
@@ -57,27 +56,22 @@ fn within_limits(week: Week, take runs: List<Run>) -> Arrangement? {
   if arrangement.plate_count() <= week.max_plates { arrangement } else { none }
 }
 
-pub spec fn Arrangement.has(self, order: Size) -> Bool { has_order(@runs, order) }
-
-// Whether this has all the orders of `earlier`, and any others are among the `candidates`.
-pub spec fn Arrangement.grows(self, earlier: Arrangement, candidates: [Size]) -> Bool {
-  every order: Size {
-    if earlier.has(order) { @has(order) } else { not @has(order) or candidates.has(order) }
-  }
-}
-
-// Whether this has all the orders of `earlier`, and `order`, and no others.
-pub spec fn Arrangement.adds(self, earlier: Arrangement, order: Size) -> Bool {
-  every each: Size { @has(each) == (each == order or earlier.has(each)) }
+fn run_with(week: Week, panel: Size, run: Run, order: Size) -> Run? {
+  packed_run(week, panel, run.members + [order])
 }
 
 // Adds an order to one panel, and leaves the other orders on theirs. Returns none if it doesn't
 // fit.
 pub fn Arrangement.adding_to(self, week: Week, panel: Size, order: Size) -> Arrangement? {
   claim if result is some(next) { next.adds(self, order) }
+  claim if @is_sound(week) and week.accepts(order, panel) and result is some(next) {
+    next.is_sound(week)
+  }
+
+  claim (result is not none) == @has_room(week, panel, order)
 
   var runs = copy @runs
-  runs[panel] = try packed_run(week, panel, @runs[panel].members + [order])
+  runs[panel] = try run_with(week, panel, @runs[panel], order)
   within_limits(week, runs)
 }
 
@@ -85,9 +79,13 @@ pub fn Arrangement.adding_to(self, week: Week, panel: Size, order: Size) -> Arra
 // their panels. Returns none if no way was found.
 pub fn Arrangement.adding(self, week: Week, order: Size) -> Arrangement? {
   claim if result is some(next) { next.adds(self, order) }
+  claim if @is_sound(week) and result is some(next) { next.is_sound(week) }
+  claim if result is none {
+    every panel in week.orders[order].panels { not @has_room(week, panel, order) }
+  }
 
   direct = week.orders[order].panels.filter_map(panel => @adding_to(week, panel, order))
-  members = @members() + [order]
+  members = members_of(@runs) + [order]
   cheapest(week, members, if direct.min_by(each => each.cost) is some(best) { best } else { none })
 }
 
@@ -95,7 +93,7 @@ pub fn Arrangement.adding(self, week: Week, order: Size) -> Arrangement? {
 pub fn Arrangement.improved(self, week: Week) -> Arrangement {
   claim every order: Size { result.has(order) == @has(order) }
 
-  cheapest(week, @members(), self) else panic("this one is known to fit")
+  cheapest(week, members_of(@runs), self) else panic("this one is known to fit")
 }
 
 pub fn Arrangement.has_rerun(self, week: Week) -> Bool {
@@ -117,7 +115,11 @@ pub fn Arrangement.without_reruns(self, week: Week) -> List<Run> {
     packed_run(week, panel, new_orders) else panic("orders only get panels that suit them")
   })
 
-  members = in_place.flat_map(run => run.members)
+  members = members_of(in_place)
+  prove every order: Size {
+    has_order(in_place, order) == (@has(order) and not week.is_rerun(order))
+  }
+
   cheapest(week, members, within_limits(week, in_place))?.runs else in_place
 }
 
@@ -144,8 +146,9 @@ type Search {
 // Looks for an arrangement of `members` that's cheaper than `known`, and returns the best.
 fn cheapest(week: Week, members: [Size], take known: Arrangement?) -> Arrangement? {
   // The search moves orders between panels, but never drops one or brings one in.
-  claim if result is some(found) {
-    result == old known or every order: Size { found.has(order) == members.has(order) }
+  claim if result is some(found) and result != old known {
+    found.is_sound(week)
+      and every order: Size { times_in(found.runs, order) == members.count_of(order) }
   }
 
   claim if old known is not none { result is not none }
@@ -160,8 +163,9 @@ fn cheapest(week: Week, members: [Size], take known: Arrangement?) -> Arrangemen
 
   for at, member in members {
     invariant search.best == old known
+    invariant are_accepted(week, search.members, choices)
     invariant every order: Size {
-      is_among(search.members, choices, order) == members[..at].has(order)
+      times_among(search.members, choices, order) == members[..at].count_of(order)
     }
 
     order = week.orders[member]
@@ -195,17 +199,12 @@ fn cheapest(week: Week, members: [Size], take known: Arrangement?) -> Arrangemen
   take search.best
 }
 
-// Whether an order has been given a panel, or is waiting for one.
-spec fn is_among(placed: [List<Size>], choices: [Choice], order: Size) -> Bool {
-  placed.any(members => members.has(order)) or choices.any(choice => choice.order == order)
-}
-
 // `unplaced` and `well_cost` are the totals of the choices that are left.
 fn Search.visit(edit self, week: Week, choices: [Choice], unplaced: Int, well_cost: Money) {
+  proved require are_accepted(week, @members, choices)
+
   claim @members == old @members
-  claim @best == old @best
-    or (@best is some(found)
-      and every order: Size { found.has(order) == is_among(old @members, choices, order) })
+  claim @best == old @best or is_answer(@best, week, @members, choices)
 
   @steps_left -= week.panels.size
   floor = @cost_floor(week, unplaced) else return
@@ -214,14 +213,12 @@ fn Search.visit(edit self, week: Week, choices: [Choice], unplaced: Int, well_co
 
   for panel in choice.panels.sorted_by(each => @added_cost(week, each, choice.sample_count)) {
     invariant @members == old @members
-    invariant @best == old @best
-      or (@best is some(found)
-        and every order: Size { found.has(order) == is_among(old @members, choices, order) })
+    invariant @best == old @best or is_answer(@best, week, @members, choices)
 
     if @steps_left <= 0 { return }
     @members[panel].push(choice.order)
     prove every order: Size {
-      is_among(@members, choices[1..], order) == is_among(old @members, choices, order)
+      times_among(@members, choices[1..], order) == times_among(old @members, choices, order)
     }
 
     @sample_counts[panel] += choice.sample_count
@@ -265,11 +262,10 @@ fn Search.cost_floor(self, week: Week, unplaced: Int) -> Money? {
 }
 
 fn Search.try_packing(edit self, week: Week) {
+  proved require are_accepted(week, @members, [])
+
   claim @members == old @members
-  claim @best == old @best
-    or (@best is some(found) and every order: Size {
-      found.has(order) == @members.any(members => members.has(order))
-    })
+  claim @best == old @best or is_answer(@best, week, @members, [])
 
   @steps_left -= @packing_steps
 
@@ -283,4 +279,77 @@ fn Search.try_packing(edit self, week: Week) {
   found = within_limits(week, runs) else return
   if @best is some(best) and best.cost <= found.cost { return }
   @best = found
+}
+
+// The rest of this file defines the terms that claims use.
+
+pub spec fn times_in(runs: [Run], order: Size) -> Int {
+  runs.sum(run => run.members.count_of(order))
+}
+
+pub spec fn has_order(runs: [Run], order: Size) -> Bool {
+  claim result == (times_in(runs, order) > 0)
+
+  any run in runs { run.members.has(order) }
+}
+
+pub spec fn Arrangement.has(self, order: Size) -> Bool { has_order(@runs, order) }
+
+// Whether this has just the orders of `earlier`, and `order`.
+pub spec fn Arrangement.adds(self, earlier: Arrangement, order: Size) -> Bool {
+  every each: Size {
+    times_in(@runs, each) == times_in(earlier.runs, each) + if each == order { 1 } else { 0 }
+  }
+}
+
+// Whether this has all the orders of `earlier`, and any others are among the `candidates`.
+pub spec fn Arrangement.grows(self, earlier: Arrangement, candidates: [Size]) -> Bool {
+  every order: Size {
+    if earlier.has(order) { @has(order) } else { not @has(order) or candidates.has(order) }
+  }
+}
+
+// Whether the lab has the plates and the reagent for these runs.
+spec fn fit_the_lab(week: Week, runs: [Run]) -> Bool {
+  runs.sum(run => run.plate_count) <= week.max_plates and every panel, run in runs {
+    week.panels.get(panel) is some(design)
+      and run.sample_wells + run.plate_count * design.controls.size <= design.reagent_wells
+  }
+}
+
+// Whether the lab could run this: each order is on a panel that it asked for, and the counts are
+// what the orders take up when they're packed.
+pub spec fn Arrangement.is_sound(self, week: Week) -> Bool {
+  @runs.size == week.panels.size and fit_the_lab(week, @runs) and every panel, run in @runs {
+    (every order in run.members { week.accepts(order, panel) })
+      and (run == Run {} or packed_run(week, panel, run.members) == run)
+  }
+}
+
+// Whether an order fits on a panel, with all the other orders staying on theirs.
+pub spec fn Arrangement.has_room(self, week: Week, panel: Size, order: Size) -> Bool {
+  panel < @runs.size
+    and run_with(week, panel, @runs[panel], order) is some(run)
+    and fit_the_lab(week, @runs.with_item_at(panel, run))
+}
+
+// Counts an order among those that a search has given a panel, and those that are waiting for one.
+spec fn times_among(placed: [List<Size>], choices: [Choice], order: Size) -> Int {
+  placed.sum(members => members.count_of(order)) + choices.count(choice => choice.order == order)
+}
+
+spec fn are_accepted(week: Week, placed: [List<Size>], choices: [Choice]) -> Bool {
+  placed.size == week.panels.size
+    and (every panel, members in placed {
+      every order in members { week.accepts(order, panel) }
+    })
+    and every choice in choices {
+      every panel in choice.panels { week.accepts(choice.order, panel) }
+    }
+}
+
+spec fn is_answer(best: Arrangement?, week: Week, placed: [List<Size>], choices: [Choice]) -> Bool {
+  best is some(found) and found.is_sound(week) and every order: Size {
+    times_in(found.runs, order) == times_among(placed, choices, order)
+  }
 }

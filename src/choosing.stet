@@ -35,11 +35,36 @@ pub fn choose(week: Week) -> Selection {
     }
   }
 
+  // A rerun is run unless other reruns leave no room for it.
+  claim every order in 0..week.orders.size {
+    if week.is_rerun(order) {
+      result.arrangement.has(order) or is_crowded_out(week, order, result.arrangement)
+    }
+  }
+
   after_reruns = choose_reruns(week)
   var draft = after_reruns.0, deferred = after_reruns.1
 
   deferred += draft.add_new_orders(week)
   Selection { arrangement: draft.arrangement, deferred }
+}
+
+// Whether some of the reruns in `chosen`, each run once and with no new order beside them, can take
+// up so much that `order` fits on none of its panels.
+pub spec fn is_crowded_out(week: Week, order: Size, chosen: Arrangement) -> Bool {
+  any earlier: Arrangement {
+    has_no_room(week, earlier, order) and every other: Size {
+      if earlier.has(other) {
+        week.is_rerun(other) and chosen.has(other) and arranging.times_in(earlier.runs, other) == 1
+      }
+    }
+  }
+}
+
+spec fn has_no_room(week: Week, earlier: Arrangement, order: Size) -> Bool {
+  earlier.is_sound(week)
+    and order < week.orders.size
+    and every panel in week.orders[order].panels { not earlier.has_room(week, panel, order) }
 }
 
 // Returns what would have been chosen if the lab had failed at nothing.
@@ -57,6 +82,12 @@ fn choose_reruns(week: Week) -> (Draft, List<Deferral>) {
     if is_chosen { week.orders[at].is_rerun }
   }
 
+  claim every order in 0..week.orders.size {
+    if week.is_rerun(order) {
+      result.0.arrangement.has(order) or is_crowded_out(week, order, result.0.arrangement)
+    }
+  }
+
   var draft = Draft.new(week)
   deferred = draft.add_each(week, queue(week, is_rerun: true))
   (draft, deferred)
@@ -68,8 +99,18 @@ fn queue(week: Week, is_rerun: Bool) -> List<Size> {
     at < week.orders.size and week.orders[at].is_rerun == is_rerun
   }
 
+  claim every at, order in week.orders {
+    if order.is_rerun == is_rerun { result.has(at) }
+  }
+
+  claim every at: Size { result.count_of(at) <= 1 }
+
   var orders = List<Size>()
   for at, order in week.orders {
+    invariant every each: Size {
+      orders.count_of(each) <= if each < at { 1 } else { 0 }
+    }
+
     if order.is_rerun == is_rerun { orders.push(at) }
   }
 
@@ -93,8 +134,9 @@ fn capped_samples(order: Order) -> Int {
 }
 
 fn Draft.is_within_cap(self, week: Week, order: Order) -> Bool {
+  if order.is_rerun { return true }
   cap = week.customers[order.customer].max_samples else return true
-  @cap_used[order.customer] + capped_samples(order) <= cap
+  @cap_used[order.customer] + order.sample_count <= cap
 }
 
 fn Draft.adding(self, week: Week, order: Size) -> Draft? {
@@ -133,18 +175,42 @@ fn Draft.add_new_orders(edit self, week: Week) -> List<Deferral> {
 fn Draft.add_each(edit self, week: Week, orders: [Size]) -> List<Deferral> {
   claim every deferral in result { orders.has(deferral.order) }
   claim @arrangement.grows(old @arrangement, orders)
+
+  spec is_first = (old @arrangement).runs.size == week.panels.size
+    and every run in (old @arrangement).runs { run == arranging.Run {} }
+  spec has_only_reruns = is_first
+    and every order in orders { week.is_rerun(order) and orders.count_of(order) == 1 }
+  claim if has_only_reruns {
+    every order in orders {
+      @arrangement.has(order) or is_crowded_out(week, order, @arrangement)
+    }
+  }
+
   claim @is_chosen.size == old @is_chosen.size
   claim every at, is_chosen in @is_chosen {
     if is_chosen { (old @is_chosen)[at] or orders.has(at) }
   }
 
   var deferred = List<Deferral>()
-  for order in orders {
+  for at, order in orders {
     invariant @arrangement.grows(old @arrangement, orders)
+    invariant if has_only_reruns { @arrangement.is_sound(week) }
+    invariant if has_only_reruns {
+      every each: Size {
+        arranging.times_in(@arrangement.runs, each) <= orders[..at].count_of(each)
+      }
+    }
+
+    invariant if has_only_reruns {
+      every done in orders[..at] {
+        @arrangement.has(done) or is_crowded_out(week, done, @arrangement)
+      }
+    }
 
     if @adding(week, order) is some(next) {
       self = next
     } else {
+      prove if has_only_reruns { has_no_room(week, @arrangement, order) }
       deferred.push(Deferral { order, reason: @obstacle(week, order) })
     }
   }

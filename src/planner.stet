@@ -16,6 +16,19 @@ import ./week { Week }
 pub fn plan_week(given: Request) -> Plan uses nothing {
   claim if succeeds { audit.find_breach(given, result) is none }
 
+  // A rerun is scheduled, unless the reruns that are scheduled leave no room for it.
+  claim if succeeds {
+    spec checked = Week.new(given)
+    spec chosen = choosing.choose(checked).arrangement
+    every at, order in given.orders {
+      if chosen.has(at) {
+        result.scheduled.any(each => each.order == order.id)
+      } else {
+        not order.is_rerun or choosing.is_crowded_out(checked, at, chosen)
+      }
+    }
+  }
+
   week = Week.new(given)
 
   // The bills need a second plan, which takes as long as the real one, so both are made at once.
@@ -57,12 +70,11 @@ fn plates_of(week: Week, runs: [Run]) -> List<Plate> {
 }
 
 fn scheduled_orders(week: Week, runs: [Run]) -> List<Scheduled> {
-  var placements = List<(Size, Size)>()
-  for panel, run in runs {
-    for member in run.members { placements.push((member, panel)) }
+  claim every at, order in week.orders {
+    if arranging.has_order(runs, at) { result.any(each => each.order == order.id) }
   }
 
-  placements.sorted().map(((member, panel)) => {
+  placements(runs).sorted().map(((member, panel)) => {
     order = week.orders[member]
     Scheduled {
       order: order.id,
@@ -74,6 +86,20 @@ fn scheduled_orders(week: Week, runs: [Run]) -> List<Scheduled> {
       panel: week.panels[panel].name,
     }
   })
+}
+
+// Returns each order that's run, with its panel.
+fn placements(runs: [Run]) -> List<(Size, Size)> {
+  claim every order: Size {
+    if arranging.has_order(runs, order) { result.any(each => each.0 == order) }
+  }
+
+  var found = List<(Size, Size)>()
+  for panel, run in runs {
+    for member in run.members { found.push((member, panel)) }
+  }
+
+  found
 }
 
 fn deferred_orders(week: Week, deferrals: [Deferral]) -> List<Deferred> {

@@ -85,6 +85,16 @@ pub Invalid is Shown {
 }
 
 pub fn Week.new(given: Request) -> Week {
+  // Orders and customers keep their positions, and a rerun stays a rerun.
+  claim if succeeds {
+    result.max_plates == given.max_plates
+      and result.customers == given.customers
+      and result.orders.size == given.orders.size
+      and every at, order in given.orders {
+        result.orders[at].id == order.id and result.orders[at].is_rerun == order.is_rerun
+      }
+  }
+
   panel_at = positions("panel", given.panels.map(panel => copy panel.name))
   customer_at = positions("customer", given.customers.map(customer => copy customer.name))
   _ = positions("order", given.orders.map(order => copy order.id))
@@ -117,6 +127,10 @@ pub fn Week.new(given: Request) -> Week {
 }
 
 pub spec fn Week.is_rerun(self, order: Int) -> Bool { @orders.get(order)?.is_rerun else false }
+
+pub spec fn Week.accepts(self, order: Int, panel: Int) -> Bool {
+  @orders.get(order) is some(found) and any each in found.panels { each == panel }
+}
 
 fn positions(kind: Str, names: [Text]) -> Map<Text, Size> {
   var found = Map<Text, Size>()
@@ -165,6 +179,8 @@ fn check_order(
   panel_at: Map<Text, Size>,
   customer_at: Map<Text, Size>,
 ) -> Order {
+  claim if succeeds { result.id == order.id and result.is_rerun == order.is_rerun }
+
   customer = customer_at.get(order.customer) else fail Problem.unknown_customer(order.customer)
 
   var panels = List<Size>()
