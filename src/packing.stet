@@ -15,12 +15,24 @@ data Piece { plate: Size, order: Size, family: Size?, start: Int, end: Int }
 
 // Returns none if a family's parents would leave no room on a plate for any offspring.
 pub fn pack(week: Week, panel: Size, members: [Size]) -> Packing? {
+  claim (result is none) == any member in members {
+    week.orders.get(member) is some(order)
+      and any family in order.families { family.parents.size >= week.panels[panel].capacity }
+  }
+
+  // Samples with no family take a well each, on the fewest plates that could hold them.
+  claim if result is some(packed) and has_no_families(week, members) {
+    packed.sample_wells == singles_of(week, members)
+      and packed.plate_count == packed.sample_wells.ceil_div(week.panels[panel].capacity)
+  }
+
   capacity = week.panels[panel].capacity
   if not members.all(member => has_room_for_families(week.orders[member], capacity)) { return none }
 
   largest_first = members.sorted_by(member => (-week.orders[member].sample_count, member))
   sample_count = members.sum(member => Int(week.orders[member].sample_count))
   fewest_plates = sample_count.ceil_div(capacity)
+  prove if has_no_families(week, members) { sample_count == singles_of(week, largest_first) }
   tight = pack_onto(week, largest_first, capacity, fewest_plates)
   if tight.plate_count == fewest_plates { return tight }
 
@@ -31,6 +43,23 @@ pub fn pack(week: Week, panel: Size, members: [Size]) -> Packing? {
   if is_better { roomy } else { tight }
 }
 
+spec fn has_no_families(week: Week, members: [Size]) -> Bool {
+  every member in members {
+    week.orders.get(member) is some(order) and order.families.is_empty()
+  }
+}
+
+spec fn singles_of(week: Week, members: [Size]) -> Int {
+  members.sum(member => week.orders.get(member)?.singles.size else 0)
+}
+
+// Whether there are `plate_count` plates, and `samples` of their wells are taken.
+spec fn Packer.holds(self, plate_count: Int, samples: Int) -> Bool {
+  @room.size == plate_count
+    and @room.sum() == plate_count * @capacity - samples
+    and every room in @room { room >= 0 }
+}
+
 pub fn has_room_for_families(order: Order, capacity: Capacity) -> Bool {
   order.families.all(family => family.parents.size < capacity)
 }
@@ -39,20 +68,50 @@ type Packer { capacity: Capacity, room: List<Int>, pieces: List<Piece> = [] }
 
 // Starts with `plate_count` plates, and adds or drops plates as needed.
 fn pack_onto(week: Week, members: [Size], capacity: Capacity, plate_count: Int) -> Packing {
+  spec singles = singles_of(week, members)
+  spec is_plain = has_no_families(week, members) and singles <= plate_count * capacity
+  claim if is_plain {
+    result.sample_wells == singles
+      and result.plate_count <= plate_count
+      and singles <= result.plate_count * capacity
+  }
+
   var packer = Packer { capacity, room: List.filled(plate_count, Int(capacity)) }
 
   // Single samples go last, since they can fill any gap.
-  for member in members { packer.add_families(member, week.orders[member]) }
-  for member in members { packer.add_singles(member, week.orders[member].singles.size) }
+  for member in members {
+    invariant packer.capacity == capacity and (if is_plain { packer.holds(plate_count, 0) })
+
+    packer.add_families(member, week.orders[member])
+  }
+
+  for at, member in members {
+    invariant packer.capacity == capacity
+    invariant if is_plain { packer.holds(plate_count, singles_of(week, members[..at])) }
+
+    prove singles_of(week, members[..at + 1]) <= singles
+    packer.add_singles(member, week.orders[member].singles.size)
+  }
 
   // Of two plates that are equally good the earlier is chosen, so any empty ones are at the end.
-  while packer.room.last() == capacity { _ = packer.room.pop() }
+  while packer.room.last() == capacity {
+    invariant if is_plain {
+      packer.room.size <= plate_count and packer.holds(packer.room.size, singles)
+    }
 
+    _ = packer.room.pop()
+  }
+
+  proof wells_taken(packer.room, capacity)
   Packing {
     plate_count: packer.room.size,
     sample_wells: packer.room.sum(room => capacity - room),
     pieces: take packer.pieces,
   }
+}
+
+proof fn wells_taken(rooms: [Int], capacity: Int) {
+  claim rooms.sum(room => capacity - room) == rooms.size * capacity - rooms.sum()
 }
 
 fn Packer.add_plate(edit self) -> Size {
@@ -61,6 +120,8 @@ fn Packer.add_plate(edit self) -> Size {
 }
 
 fn Packer.add_families(edit self, member: Size, order: Order) {
+  claim @capacity == old @capacity and (if order.families.is_empty() { @room == old @room })
+
   // For each parent, these are the plates that it's on.
   var parent_plates = List.filled(order.parents.size, List<Size>())
 
@@ -104,8 +165,16 @@ fn Packer.best_plate(self, family: Family, left: Int, parent_plates: [List<Size>
 }
 
 fn Packer.add_singles(edit self, member: Size, single_count: Size) {
+  spec taken = old @room.size * old @capacity - (old @room).sum()
+  spec has_room = (old self).holds(old @room.size, taken) and single_count <= (old @room).sum()
+  claim @capacity == old @capacity
+  claim if has_room { @holds(old @room.size, taken + single_count) }
+
   var start = 0
   while start < single_count {
+    invariant start <= single_count
+    invariant if has_room { @holds(old @room.size, taken + start) }
+
     plate = @room.find_where(room => room > 0) else @add_plate()
     count = min(single_count - start, @room[plate])
     @room[plate] -= count

@@ -13,6 +13,7 @@ pub type Week {
   pub readonly customers: List<Customer>,
   pub readonly orders: List<Order>,
 }
+  claim every order in @orders { order.counts_its_singles() }
 
 pub data Panel {
   name: Text,
@@ -132,6 +133,10 @@ pub spec fn Week.accepts(self, order: Int, panel: Int) -> Bool {
   @orders.get(order) is some(found) and any each in found.panels { each == panel }
 }
 
+spec fn Order.counts_its_singles(self) -> Bool {
+  @sample_count == @singles.size or not @families.is_empty()
+}
+
 fn positions(kind: Str, names: [Text]) -> Map<Text, Size> {
   var found = Map<Text, Size>()
   for at, name in names {
@@ -180,6 +185,7 @@ fn check_order(
   customer_at: Map<Text, Size>,
 ) -> Order {
   claim if succeeds { result.id == order.id and result.is_rerun == order.is_rerun }
+  claim if succeeds { result.counts_its_singles() }
 
   customer = customer_at.get(order.customer) else fail Problem.unknown_customer(order.customer)
 
@@ -192,6 +198,8 @@ fn check_order(
 
   var parent_at = Map<Text, Size>(), families = List<Family>()
   for family in order.families {
+    invariant if families.is_empty() { parent_at.size == 0 }
+
     if family.parents.is_empty() or family.offspring.is_empty() { fail Problem.incomplete_family }
 
     // A selfed plant may be given as both parents.
