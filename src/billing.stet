@@ -96,6 +96,10 @@ data Split { panel: Text, cost: Money, samples: List<Int>, shares: List<Money> }
 pub fn share_costs(week: Week, runs: [Run]) -> Costs {
   claim result.adds_up()
 
+  claim every bill in result.bills {
+    every charge in bill.charges { charge.amount >= 0 }
+  }
+
   // Each customer has a bill, which has a line for every panel that their new samples are on.
   claim result.bills.size == week.customers.size
   claim every customer, bill in result.bills { bill.customer == week.customers[customer].name }

@@ -29,6 +29,13 @@ pub fn plan_week(given: Request) -> Plan uses nothing {
     }
   }
 
+  // The plan's bills are those that `final_costs` makes its claims about.
+  claim if succeeds {
+    spec checked = Week.new(given)
+    spec chosen = choosing.choose(checked).arrangement
+    result.costs == rebating.final_costs(checked, chosen, undisturbed_runs(checked))
+  }
+
   week = Week.new(given)
 
   // The bills need a second plan, which takes as long as the real one, so both are made at once.
@@ -55,6 +62,10 @@ pub fn plan_week(given: Request) -> Plan uses nothing {
 
 // Returns what would have been run without the reruns. A week that has none doesn't need it.
 fn undisturbed_runs(week: Week) -> List<Run> {
+  claim if week.orders.any(order => order.is_rerun) {
+    result == choosing.choose_without_reruns(week).runs
+  }
+
   if not week.orders.any(order => order.is_rerun) { return [] }
   choosing.choose_without_reruns(week).runs
 }

@@ -9,17 +9,90 @@ import ./week { Week }
 // Returns the costs of `actual`, after the rebates. `undisturbed` has the runs that would have been
 // chosen if the lab had failed at nothing.
 pub fn final_costs(week: Week, actual: Arrangement, undisturbed: [Run]) -> Costs {
+  spec before = billing.share_costs(week, actual.runs)
+  claim result.adds_up() and result.total == before.total
+
+  // A rebate only lowers the amounts on a bill, and there's none unless a rerun is run.
+  claim result.bills.size == before.bills.size
+  claim every at, bill in result.bills { is_rebated(bill, before.bills[at]) }
+  claim if not actual.has_rerun(week) { result == before }
+
+  // I pay no more than I would if the same new orders were run with no reruns. Nor do I pay more
+  // than if the lab had failed at nothing, provided that my orders would have run then.
+  claim if actual.has_rerun(week) {
+    spec same_bills = billing.share_costs(week, actual.without_reruns(week)).bills
+    spec undisturbed_bills = billing.share_costs(week, undisturbed).bills
+    every at, bill in result.bills {
+      bill.total <= same_bills[at].total
+        and (if is_covered(week, at, actual.runs, undisturbed) {
+          bill.total <= undisturbed_bills[at].total
+        })
+    }
+  }
+
+  // If the reruns didn't change which of my orders run, the rebate is no larger than that takes.
+  claim if actual.has_rerun(week) {
+    spec same_bills = billing.share_costs(week, actual.without_reruns(week)).bills
+    spec undisturbed_bills = billing.share_costs(week, undisturbed).bills
+    every at, bill in result.bills {
+      if is_covered(week, at, actual.runs, undisturbed)
+          and is_covered(week, at, undisturbed, actual.runs) {
+        bill.total
+          == min(before.bills[at].total, min(same_bills[at].total, undisturbed_bills[at].total))
+      }
+    }
+  }
+
   costs = billing.share_costs(week, actual.runs)
   if not actual.has_rerun(week) { return costs }
 
-  limits = bill_limits(week, actual.without_reruns(week), undisturbed)
+  same_orders = actual.without_reruns(week)
+  prove every at in 0..week.customers.size {
+    is_covered(week, at, same_orders, undisturbed) == is_covered(week, at, actual.runs, undisturbed)
+  }
+
+  prove every at in 0..week.customers.size {
+    is_covered(week, at, undisturbed, same_orders) == is_covered(week, at, undisturbed, actual.runs)
+  }
+
+  limits = bill_limits(week, same_orders, undisturbed)
   bills = List.filled_by(costs.bills.size, at => limited(costs.bills[at], limits[at]))
   Costs.new(costs.total, bills)
+}
+
+// Whether each of a customer's new orders in `runs` is in `others` too.
+spec fn is_covered(week: Week, customer: Int, runs: [Run], others: [Run]) -> Bool {
+  every at, order in week.orders {
+    if order.customer == customer and not order.is_rerun and arranging.has_order(runs, at) {
+      arranging.has_order(others, at)
+    }
+  }
+}
+
+spec fn is_rebated(bill: Bill, before: Bill) -> Bool {
+  bill.customer == before.customer
+    and bill.charges.size == before.charges.size
+    and every at, charge in bill.charges {
+      charge.panel == before.charges[at].panel
+        and charge.samples == before.charges[at].samples
+        and 0 <= charge.amount <= before.charges[at].amount
+    }
 }
 
 // Returns the most that each customer may be billed. `same_orders` has just the new orders that are
 // being run.
 fn bill_limits(week: Week, same_orders: [Run], undisturbed: [Run]) -> List<Money> {
+  spec same = billing.share_costs(week, same_orders).bills
+  spec other = billing.share_costs(week, undisturbed).bills
+  claim result.size == week.customers.size
+  claim every at, limit in result {
+    limit <= same[at].total
+      and (if is_covered(week, at, same_orders, undisturbed) { limit <= other[at].total })
+      and (if is_covered(week, at, undisturbed, same_orders) {
+        limit >= min(same[at].total, other[at].total)
+      })
+  }
+
   same_bills = billing.share_costs(week, same_orders).bills
   same_prices = order_prices(week, same_orders, same_bills)
   undisturbed_bills = billing.share_costs(week, undisturbed).bills
@@ -28,6 +101,17 @@ fn bill_limits(week: Week, same_orders: [Run], undisturbed: [Run]) -> List<Money
   // The reruns may have changed which of a customer's orders run.
   var adjusted = undisturbed_bills.map(bill => bill.total)
   for at, order in week.orders {
+    invariant adjusted.size == undisturbed_bills.size
+    invariant every customer, total in adjusted {
+      (if is_covered(week, customer, same_orders, undisturbed) {
+        total <= undisturbed_bills[customer].total
+      })
+        and (if is_covered(week, customer, undisturbed, same_orders) {
+          total >= undisturbed_bills[customer].total
+        })
+    }
+
+    if order.is_rerun { continue }
     match (same_prices[at], undisturbed_prices[at]) {
       (some(gained), none) => adjusted[order.customer] += gained
       (none, some(lost)) => adjusted[order.customer] -= lost
@@ -41,9 +125,21 @@ fn bill_limits(week: Week, same_orders: [Run], undisturbed: [Run]) -> List<Money
 // Returns each order's part of its customer's bill, or none if it isn't in `runs`, which has no
 // reruns.
 fn order_prices(week: Week, runs: [Run], bills: [Bill]) -> List<Price?> {
+  claim result.size == week.orders.size
+  claim every at, price in result { (price is not none) == arranging.has_order(runs, at) }
+
   var prices = List<Price?>.filled(week.orders.size, none)
   for panel, run in runs {
-    for member in run.members {
+    invariant every at, price in prices {
+      (price is not none) == arranging.has_order(runs[..panel], at)
+    }
+
+    for done, member in run.members {
+      invariant every at, price in prices {
+        (price is not none)
+          == (arranging.has_order(runs[..panel], at) or run.members[..done].has(at))
+      }
+
       order = week.orders[member]
       charge = bills[order.customer].charges.first_where(
         each => each.panel == week.panels[panel].name
@@ -58,6 +154,12 @@ fn order_prices(week: Week, runs: [Run], bills: [Bill]) -> List<Price?> {
 
 // Lowers a bill to `limit`, by taking the same fraction off each line.
 fn limited(bill: Bill, limit: Price) -> Bill {
+  proved require bill.total == bill.charges.sum(charge => charge.amount)
+  proved require every charge in bill.charges { charge.amount >= 0 }
+
+  claim result.total == min(bill.total, limit) and is_rebated(result, bill)
+  claim result.total == result.charges.sum(charge => charge.amount)
+
   if bill.total <= limit { return bill }
 
   amounts = Money(limit).split_by_weights(bill.charges.map(charge => charge.amount.units))
