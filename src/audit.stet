@@ -1,5 +1,6 @@
 // Checks a finished plan against the request that it answers. It counts what's in the wells, and
 // shares none of the planner's packing or arithmetic, so that one slip can't be in both.
+import ./billing { Bill }
 import ./plan { Plan }
 import ./plate { Grid, Plate, Sample }
 import ./request { Money, Order, Panel, Request }
@@ -13,11 +14,16 @@ pub type Breach =
   | wrong_panel
   | wrong_samples
   | wrong_total
+  | wrong_bill_lines
+  | wrong_sum
+  | overcharged
+  | undercharged
 
 // Returns a rule that the plan breaks, if there is one. The request has to be a valid one.
 pub fn find_breach(given: Request, planned: Plan) -> Breach? {
   check_plates(given, planned) catch breach { return breach }
-  check_orders(given, planned) catch breach { return breach }
+  work = check_orders(given, planned) catch breach { return breach }
+  check_bills(given, planned, work) catch breach { return breach }
   none
 }
 
@@ -32,7 +38,7 @@ fn check_plates(given: Request, planned: Plan) {
       if not has_layout(candidate, panel) { fail Breach.wrong_layout }
       plates_seen += 1
       filled += candidate.filled_wells()
-      total += panel.plate_cost + panel.well_cost * candidate.filled_wells()
+      total += cost_of(panel, candidate.filled_wells())
     }
 
     if filled > panel.reagent_wells { fail Breach.too_much_reagent }
@@ -53,7 +59,14 @@ fn has_layout(filled: Plate, panel: Panel) -> Bool {
 // A sample, and the plate that it was found on.
 data Found { plate: Size, sample: read Sample }
 
-fn check_orders(given: Request, planned: Plan) {
+// The samples that were found in the wells. A repeated parent counts once.
+data Work {
+  all_samples: Map<Text, Int> = Map(),          // by panel
+  new_samples: Map<(Text, Text), Int> = Map(),  // by customer and panel
+  has_rerun: Bool = false,
+}
+
+fn check_orders(given: Request, planned: Plan) -> Work {
   answered = planned.scheduled.map(each => each.order) + planned.deferred.map(each => each.order)
   if answered.sorted() != given.orders.map(order => Text(order.id)).sorted() {
     fail Breach.order_unaccounted_for
@@ -70,12 +83,18 @@ fn check_orders(given: Request, planned: Plan) {
     }
   }
 
-  var new_samples = Map<Text, Int>()
+  var work = Work {}, new_samples = Map<Text, Int>()
   for order in given.orders {
     panel = panel_of.get(order.id) else continue
     if not order.panels.has(panel) { fail Breach.wrong_panel }
     count = check_samples(order, found.get(order.id) else fail Breach.wrong_samples)
-    if not order.is_rerun { new_samples.get_or_insert(order.customer, 0) += count }
+    work.all_samples.get_or_insert(panel, 0) += count
+    if order.is_rerun {
+      work.has_rerun = true
+    } else {
+      new_samples.get_or_insert(order.customer, 0) += count
+      work.new_samples.get_or_insert((order.customer, panel), 0) += count
+    }
   }
 
   for customer in given.customers {
@@ -85,6 +104,8 @@ fn check_orders(given: Request, planned: Plan) {
       fail Breach.over_cap
     }
   }
+
+  work
 }
 
 // Checks that the wells hold just what was ordered: each single sample and offspring once, and each
@@ -110,4 +131,71 @@ fn check_samples(order: Order, found: [Found]) -> Int {
   }
 
   plate_of.size
+}
+
+fn check_bills(given: Request, planned: Plan, work: Work) {
+  costs = planned.costs
+  if costs.bills.map(bill => bill.customer) != given.customers.map(each => Text(each.name)) {
+    fail Breach.wrong_bill_lines
+  }
+
+  for bill in costs.bills { check_lines(given, bill, work) }
+  if costs.lab_share + costs.bills.sum(bill => bill.total) != costs.total { fail Breach.wrong_sum }
+  for panel in given.panels { check_shares(panel, planned, work) }
+  if costs.lab_share != 0 and not work.has_rerun { fail Breach.undercharged }
+
+  // A rebate depends on a plan that the audit can't see, but no plan beats the cheapest full plate.
+  least_price = given.panels.map(panel => full_plate_price(panel)).min() else return
+  for bill in costs.bills {
+    if bill.total < least_price * bill.charges.sum(charge => Int(charge.samples)) {
+      fail Breach.undercharged
+    }
+  }
+}
+
+// Checks that a bill has a line for each panel with the customer's new samples, and is their sum.
+fn check_lines(given: Request, bill: Bill, work: Work) {
+  expected = given.panels.filter_map(panel => {
+    (Text(panel.name), try work.new_samples.get((bill.customer, panel.name)))
+  })
+
+  if bill.charges.map(charge => (charge.panel, Int(charge.samples))) != expected {
+    fail Breach.wrong_bill_lines
+  }
+
+  if bill.total != bill.charges.sum(charge => charge.amount) { fail Breach.wrong_sum }
+}
+
+// Checks that each line for a panel is within a cent of its samples' part of what the plates cost.
+// It may be less in a week with reruns, and the reruns' part is never charged.
+fn check_shares(panel: Panel, planned: Plan, work: Work) {
+  all_samples = work.all_samples.get(panel.name) else return
+  cost = planned.plates.sum(each => {
+    if each.panel == panel.name { cost_of(panel, each.filled_wells()) } else { 0 }
+  })
+
+  // An excess is in cents, multiplied by `all_samples` to keep it whole.
+  var total_excess: i128 = 0
+  for bill in planned.costs.bills {
+    charge = bill.charges.first_where(each => each.panel == panel.name) else continue
+    excess = i128(charge.amount.units) * all_samples - i128(cost.units) * charge.samples
+    if excess >= all_samples { fail Breach.overcharged }
+    if charge.amount < 0 or (excess <= -all_samples and not work.has_rerun) {
+      fail Breach.undercharged
+    }
+
+    total_excess += excess
+  }
+
+  if total_excess > 0 { fail Breach.overcharged }
+}
+
+fn cost_of(panel: Panel, filled_wells: Int) -> Money {
+  panel.plate_cost + panel.well_cost * filled_wells
+}
+
+// Returns what a sample costs on a full plate, rounded down.
+fn full_plate_price(panel: Panel) -> Money {
+  wells = panel.rows * panel.columns
+  cost_of(panel, wells).div(wells - panel.controls.size, :down)
 }

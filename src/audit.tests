@@ -1,4 +1,5 @@
 // Each test takes a good plan, and changes it or its request so that it breaks one rule.
+import ./billing { Charge, Costs }
 import ./fixtures { family, lab, order, panel }
 import ./planner
 import ./request { Customer }
@@ -67,4 +68,79 @@ test "the total has to be what the plates cost" {
   var changed = good_plan()
   changed.costs.total += 0.01
   expect find_breach(good_request(), changed) == :wrong_total
+}
+
+test "a sample can't be left on a plate whose order is deferred, or is listed on another panel" {
+  var moved = good_plan()
+  moved.scheduled[0].panel = "q"
+  expect find_breach(good_request(), moved) == :wrong_panel
+
+  var dropped = good_plan()
+  dropped.scheduled.clear()
+  dropped.deferred.push(plan.Deferred { ..dropped.deferred[0], order: "a" })
+  expect find_breach(good_request(), dropped) == :wrong_samples
+}
+
+// Ann has 3 samples and Bo has 1 on a plate that costs 106, or 110 with the rerun.
+fn shared_plate(has_rerun: Bool) -> Request {
+  orders = [order("a", 3), order("b", 1, customer: "bo"), order("c", 4, is_rerun: true)]
+  lab(1, orders[..if has_rerun { 3 } else { 2 }])
+}
+
+fn breach_after(given: Request, change: fn(edit Costs)) -> Breach? {
+  var planned = planner.plan_week(given) catch _ { panic("it's valid") }
+  change(edit planned.costs)
+  find_breach(given, planned)
+}
+
+// Bills Ann and Bo these amounts, and has the lab pay the rest.
+fn breach_of_amounts(has_rerun: Bool, ann: Money, bo: Money) -> Breach? {
+  breach_after(shared_plate(has_rerun), (edit costs) => {
+    costs = Costs.new(costs.total, [
+      Bill.new("ann", [Charge { panel: "p", samples: 3, amount: ann }]),
+      Bill.new("bo", [Charge { panel: "p", samples: 1, amount: bo }]),
+    ])
+  })
+}
+
+test breach_of_amounts {
+  false, 79.50, 26.50 => none
+  false, 79.51, 26.49 => :overcharged
+  false, 79.49, 26.51 => :undercharged
+  false, 26.50, 79.50 => :undercharged
+  true, 41.25, 13.75  => none
+  true, 41.26, 13.74  => :overcharged
+  true, 79.50, 26.50  => :overcharged
+  true, 33.60, 11.20  => none
+  true, 33.60, 11.19  => :undercharged
+}
+
+test "an odd cent is neither charged twice nor left to the lab" {
+  given = lab(1, [order("a", 5), order("b", 2, customer: "bo")])
+  (at, cent, expected) =
+    each((1, Money(0.01), Breach.overcharged), (0, Money(-0.01), Breach.undercharged))
+  breach = breach_after(given, (edit costs) => {
+    costs.bills[at].charges[0].amount += cent
+    costs.bills[at].total += cent
+    costs.lab_share -= cent
+  })
+
+  expect breach == expected
+}
+
+test "a bill has to be for its own customer's new samples" {
+  given = shared_plate(has_rerun: true)
+  expect breach_after(given, (edit costs) => costs.bills.reverse()) == :wrong_bill_lines
+  expect breach_after(given, (edit costs) => costs.bills.truncate(1)) == :wrong_bill_lines
+  expect breach_after(given, (edit costs) => costs.bills[0].charges.clear()) == :wrong_bill_lines
+  expect breach_after(given, (edit costs) => costs.bills[0].charges[0].samples += 4)
+    == :wrong_bill_lines
+  expect breach_after(given, (edit costs) => costs.bills[0].charges[0].panel = "q")
+    == :wrong_bill_lines
+}
+
+test "the bills have to add up" {
+  given = shared_plate(has_rerun: true)
+  expect breach_after(given, (edit costs) => costs.lab_share += 0.01) == :wrong_sum
+  expect breach_after(given, (edit costs) => costs.bills[0].charges[0].amount -= 0.01) == :wrong_sum
 }
