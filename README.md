@@ -66,6 +66,11 @@ wait must also fill a gap or, alone or with others, bring the minimum fill for t
 The chosen orders go on the cheapest panels that can be found. A family is split when none of the
 plates has room for all of it, and its parents are then repeated on each plate that it spans.
 
+Packing starts with the fewest plates that could hold the samples. It takes the largest order first,
+and within an order the largest family. A family goes on the plate that takes the most of its
+offspring, then on the one that lacks the fewest of its parents, and then on the fullest. Samples
+with no family fill the gaps. If plates had to be added, it's tried again with those from the start.
+
 The cost of each panel's plates, with their controls, repeats and empty wells, is shared by number
 of samples. The lab pays the reruns' share, and more if need be, so that the new orders beside a
 rerun pay no more in all than they would have cost without it.

@@ -3,6 +3,7 @@
 import random
 import time
 import ./fixtures { family, lab, order }
+import ./plain { in_turn, is_within_caps, room_on }
 import ./plan { Plan }
 import ./planner { plan_week }
 import ./request { Customer, Family, Money, Order, Panel, Request }
@@ -50,8 +51,6 @@ fn random_week(seed: u64, latest: Int, has_families: Bool) -> Request {
   }
 }
 
-fn room_on(panel: Panel) -> Int { panel.rows * panel.columns - panel.controls.size }
-
 // Tries every way to give `orders` their panels, and returns the lowest cost that fits. The orders
 // have no families, and `loads` has the samples that are already on each panel.
 fn lowest_cost(given: Request, orders: [Order], loads: [Int]) -> Money? {
@@ -80,21 +79,19 @@ fn cost_of_loads(given: Request, loads: [Int]) -> Money? {
   if all_plates <= given.max_plates { cost } else { none }
 }
 
-fn is_within_caps(given: Request, orders: [Order]) -> Bool {
-  given.customers.all(customer => {
-    theirs = orders.filter(each => each.customer == customer.name and not each.is_rerun)
-    customer.max_samples is not some(cap) or theirs.sum(each => Int(each.samples.size)) <= cap
-  })
+// On these small plates, most families have to be split.
+test "pressing orders with families are chosen and costed as the plain planner would" (seed: u64) {
+  given = random_week(seed, latest: 6, has_families: true)
+  planned = plan_week(given)
+  expected = plain.chosen(given)
+  expect planned.scheduled.map(each => each.order) == expected.map(each => Text(each.id))
+  expect planned.costs.total == plain.lowest_cost(given, expected)
 }
 
 test "pressing orders are chosen and costed as a search of every arrangement would" (seed: u64) {
   given = random_week(seed, latest: 6, has_families: false)
-  in_turn = given.orders.sorted_by(each => {
-    (not each.is_rerun, each.deadline < given.results_date, each.deadline)
-  })
-
   var chosen = List<Order>()
-  for candidate in in_turn {
+  for candidate in in_turn(given) {
     together = chosen + [candidate]
     if is_within_caps(given, together) and lowest_cost(given, together, [0, 0, 0]) is not none {
       chosen = together

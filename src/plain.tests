@@ -1,0 +1,131 @@
+// A slow and plain planner to compare the real one with. It works from the request, and uses none
+// of the planner's code.
+import ./request { Family, Money, Order, Panel, Request }
+
+pub fn room_on(panel: Panel) -> Int { panel.rows * panel.columns - panel.controls.size }
+
+pub fn sample_count(order: Order) -> Int {
+  Set.of(order.samples + order.families.flat_map(family => family.parents + family.offspring)).size
+}
+
+// What a panel's orders take up. `wells` counts repeated parents, and not controls.
+pub data Load { plates: Int, wells: Int }
+
+// The parents are named by their order's id and their own name.
+data Tray { free: Int, parents: List<(Text, Text)> = [] }
+
+fn Tray.lacks(self, order: Order, family: Family) -> List<(Text, Text)> {
+  Set.of(family.parents.map(name => (Text(order.id), Text(name))))
+    .keys()
+    .filter(parent => not @parents.has(parent))
+}
+
+// Packs by the rule in README.md. Returns none if a family's parents would fill a plate.
+pub fn packed(panel: Panel, orders: [Order]) -> Load? {
+  room = room_on(panel)
+  if orders.any(order => order.families.any(family => Set.of(family.parents).size >= room)) {
+    return none
+  }
+
+  first = packed_from(orders.sum(order => sample_count(order)).ceil_div(room), room, orders)
+  second = packed_from(first.plates, room, orders)
+  if (second.plates, second.wells) < (first.plates, first.wells) { second } else { first }
+}
+
+fn packed_from(plates: Int, room: Int, orders: [Order]) -> Load {
+  var trays = List.filled(plates, Tray { free: room })
+  for order in orders.sorted_by(each => -sample_count(each)) {
+    for family in order.families.sorted_by(each => -each.offspring.size) {
+      var left: Int = family.offspring.size
+      while left > 0 {
+        if trays.all(tray => tray.free <= tray.lacks(order, family).size) {
+          trays.push(Tray { free: room })
+        }
+
+        at = trays.find_min_by(tray => {
+          parents = tray.lacks(order, family).size
+          (max(left + parents - tray.free, 0), parents, tray.free)
+        }) else panic("there's a plate")
+
+        parents = trays[at].lacks(order, family)
+        placed = min(left, trays[at].free - parents.size)
+        trays[at].free -= parents.size + placed
+        trays[at].parents += parents
+        left -= placed
+      }
+    }
+  }
+
+  wells = trays.sum(tray => room - tray.free) + orders.sum(order => Int(order.samples.size))
+  Load { plates: max(trays.count(tray => tray.free < room), wells.ceil_div(room)), wells }
+}
+
+// Returns the cost of a load for each panel, or none if the lab can't run them.
+pub fn cost_of(given: Request, loads: [Load]) -> Money? {
+  var cost: Money = 0
+  for at, panel in given.panels {
+    filled = loads[at].wells + loads[at].plates * panel.controls.size
+    if filled > panel.reagent_wells { return none }
+    cost += panel.plate_cost * loads[at].plates + panel.well_cost * filled
+  }
+
+  if loads.sum(load => load.plates) <= given.max_plates { cost } else { none }
+}
+
+// Returns every way to give the orders their panels, as a panel's name for each order.
+fn assignments(orders: [Order]) -> List<List<Text>> {
+  var ways: List<List<Text>> = [[]]
+  for order in orders {
+    ways = ways.flat_map(way => order.panels.map(panel => way + [panel]))
+  }
+
+  ways
+}
+
+// `orders` have to be in the request's order, since that settles ties in packing.
+fn cost_on(given: Request, orders: [Order], panels: [Text]) -> Money? {
+  var loads = List<Load>()
+  for panel in given.panels {
+    var members = List<Order>()
+    for at, order in orders {
+      if panels[at] == panel.name { members.push(order) }
+    }
+
+    loads.push(try packed(panel, members))
+  }
+
+  cost_of(given, loads)
+}
+
+// Tries every way to give `orders` their panels, and returns the lowest cost that fits.
+pub fn lowest_cost(given: Request, orders: [Order]) -> Money? {
+  assignments(orders).filter_map(panels => cost_on(given, orders, panels)).min()
+}
+
+pub fn is_within_caps(given: Request, orders: [Order]) -> Bool {
+  given.customers.all(customer => {
+    theirs = orders.filter(each => each.customer == customer.name and not each.is_rerun)
+    customer.max_samples is not some(cap) or theirs.sum(each => sample_count(each)) <= cap
+  })
+}
+
+// Returns the orders in the sequence that they're considered in, if none of them can wait.
+pub fn in_turn(given: Request) -> List<Order> {
+  given.orders.sorted_by(each => {
+    (not each.is_rerun, each.deadline < given.results_date, each.deadline)
+  })
+}
+
+// Returns the orders that should run, in the request's order, if none of them can wait.
+pub fn chosen(given: Request) -> List<Order> {
+  var orders = List<Order>()
+  for candidate in in_turn(given) {
+    together = given.orders.filter(each => each.id == candidate.id or orders.has(each))
+    if is_within_caps(given, together)
+        and assignments(together).any(panels => cost_on(given, together, panels) is not none) {
+      orders = together
+    }
+  }
+
+  orders
+}
