@@ -94,3 +94,75 @@ test "orders with families that run couldn't be run more cheaply on other panels
   planned = plan_week(given)
   expect planned.costs.total == plain.lowest_cost(given, running(given, planned))
 }
+
+// With no families, all that matters is how many samples each panel has. So every way to run 30
+// orders can be followed at once, as a set of those counts.
+fn best_possible(given: Request) -> (List<Text>, Money) {
+  var chosen = List<Order>(), ways = Set.of([[0, 0, 0]])
+  for candidate in plain.in_turn(given) {
+    if not plain.is_within_caps(given, chosen + [candidate]) { continue }
+
+    var next = Set<[Int; 3]>()
+    for at, panel in given.panels {
+      if not candidate.panels.has(panel.name) { continue }
+      for way in ways {
+        var counts = copy way
+        counts[at] += candidate.samples.size
+        if cost_of_counts(given, counts) is not none { _ = next.add(counts) }
+      }
+    }
+
+    if next.is_empty() { continue }
+    chosen.push(candidate)
+    ways = next
+  }
+
+  lowest = ways.filter_map(way => cost_of_counts(given, way)).min() else panic("there's a way")
+  (ids(given.orders.filter(each => chosen.has(each))), lowest)
+}
+
+fn cost_of_counts(given: Request, counts: [Int; 3]) -> Money? {
+  loads = [0, 1, 2].map(at => {
+    Load { plates: counts[at].ceil_div(plain.room_on(given.panels[at])), wells: counts[at] }
+  })
+
+  plain.cost_of(given, loads)
+}
+
+// The search is bounded, so it isn't right for every week, and the weeks here are fixed. It runs
+// out of steps in week 14, and gets that right too if `search_steps` is raised far enough.
+test "with up to 30 orders, the search finds what trying every arrangement would" {
+  set_time_limit(120s)
+  var other_orders = List<u64>(), dearer = List<u64>()
+  for seed in u64(0)..400 {
+    given = full_week(seed, Mix { max_families: 0 })
+    planned = plan_week(given)
+    (orders, cost) = best_possible(given)
+    if ids(running(given, planned)) != orders {
+      other_orders.push(seed)
+    } else if planned.costs.total != cost {
+      dearer.push(seed)
+    }
+  }
+
+  expect other_orders.is_empty() and dearer == [14]
+}
+
+// No model covers the orders that can wait, so these totals are a record of what the planner did.
+// If a change moves them, find the weeks that differ, and update them only if those are better.
+test "400 mixed weeks are planned as well as they have been" {
+  set_time_limit(120s)
+  var orders = 0, plates = 0, repeats = 0, cost: Money = 0, lab_share: Money = 0
+  for seed in u64(0)..400 {
+    planned = plan_week(full_week(seed, Mix { latest: 20 }))
+    wells = planned.plates.sum(each => Int(each.wells.count(well => well is :sample(_))))
+    orders += planned.scheduled.size
+    plates += planned.plates.size
+    repeats += wells - planned.scheduled.sum(each => Int(each.samples))
+    cost += planned.costs.total
+    lab_share += planned.costs.lab_share
+  }
+
+  expect orders == 5435 and plates == 2144 and repeats == 648
+  expect cost == 2_001_234.46 and lab_share == 716_955.41
+}
