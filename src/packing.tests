@@ -76,3 +76,71 @@ test "the counts match the plates, and no plate is empty" (shapes: List<(Count, 
   expect counts.size == packing.plate_count and counts.sum() == packing.sample_wells
   expect not counts.has(0)
 }
+
+// Returns the wells that a way of packing takes, or none if it doesn't fit. Each family is given a
+// set of plates, as a bit for each, and has its parents on all of them.
+fn wells_taken_by(spans: [Int], families: [request.Family], plates: Int) -> Int? {
+  free = List.filled_by(plates, plate => {
+    var parents = Set<request.Name>()
+    for at, span in spans {
+      if (span >> plate) % 2 == 1 { parents.extend(families[at].parents) }
+    }
+
+    10 - parents.size
+  })
+
+  // The offspring fit if every set of plates has room for the families that are confined to it.
+  for group in 1..1 << plates {
+    var room = 0
+    for plate, wells in free { room += wells * ((group >> plate) % 2) }
+    for at, span in spans {
+      if (span | group) == group { room -= families[at].offspring.size }
+    }
+
+    if room < 0 { return none }
+  }
+
+  10 * plates - free.sum() + families.sum(each => Int(each.offspring.size))
+}
+
+// Tries every way to pack the families, and returns the fewest plates and then the fewest wells.
+fn best_packing(families: [request.Family]) -> (Int, Int) {
+  for plates in 1..=families.size {
+    var ways: List<List<Int>> = [[]]
+    for _ in families {
+      ways = ways.flat_map(way => List.filled_by((1 << plates) - 1, span => way + [span + 1]))
+    }
+
+    if ways.filter_map(way => wells_taken_by(way, families, plates)).min() is some(wells) {
+      return (plates, wells)
+    }
+  }
+
+  panic("each family fits on a plate of its own")
+}
+
+// The packer is a heuristic, so this records how far it is from the best packings, in all.
+test "orders of three small families are packed nearly as well as they could be" {
+  set_time_limit(120s)
+  var orders: List<List<request.Family>> = [[]]
+  for prefix in ["x", "y", "z"] {
+    shapes = ["m", "m f", "f g", "h i"].flat_map(
+      parents => [1, 3, 5, 8].map(size => family(parents, prefix, size))
+    )
+    orders = orders.flat_map(families => shapes.map(shape => families + [shape]))
+  }
+
+  var extra_plates = 0, extra_wells = 0
+  for families in orders {
+    packing = pack_all(Week.new(lab(9, [order("a", 0, families: families)]))) else panic("they fit")
+    (plates, wells) = best_packing(families)
+    expect (Int(packing.plate_count), packing.sample_wells) >= (plates, wells)
+    if packing.plate_count > plates {
+      extra_plates += packing.plate_count - plates
+    } else {
+      extra_wells += packing.sample_wells - wells
+    }
+  }
+
+  expect orders.size == 4096 and extra_plates == 45 and extra_wells == 261
+}
