@@ -60,3 +60,7 @@ pub fn lab(max_plates: Size, orders: [Order]) -> Request {
     orders,
   }
 }
+
+pub fn without_reruns(given: Request) -> Request {
+  Request { ..given, orders: given.orders.filter(each => not each.is_rerun) }
+}

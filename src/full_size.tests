@@ -1,7 +1,7 @@
 // Compares the planner with plain.tests on weeks of a real lab's size: up to 30 orders, with
 // families, on 96-well plates.
 import random
-import ./fixtures { family, lab, order }
+import ./fixtures { family, lab, order, without_reruns }
 import ./plain { Load }
 import ./plan { Plan }
 import ./planner { plan_week }
@@ -165,4 +165,38 @@ test "400 mixed weeks are planned as well as they have been" {
 
   expect orders == 5435 and plates == 2144 and repeats == 648
   expect cost == 2_001_234.46 and lab_share == 716_955.41
+}
+
+// Each order has one panel here, since two arrangements that cost the same may be billed
+// differently.
+test "each bill is what the plain planner works out, to the cent" (seed: u64) {
+  given = full_week(seed, Mix { latest: 20, max_choices: 0 })
+  planned = plan_week(given)
+  undisturbed = running(given, plan_week(without_reruns(given)))
+  for customer, bill in planned.costs.bills {
+    expect bill.total == plain.bill(given, running(given, planned), undisturbed, customer)
+  }
+}
+
+test "no bill is higher than if the lab had failed at nothing, even if the search is cut short" (
+  seed: u64,
+) {
+  given = full_week(seed, Mix { latest: 20 })
+  planned = plan_week(given)
+  undisturbed = plan_week(without_reruns(given))
+  would_run = running(given, undisturbed)
+  for at, bill in planned.costs.bills {
+    theirs = running(without_reruns(given), planned).filter(each => each.customer == bill.customer)
+    if theirs.all(each => would_run.has(each)) {
+      expect bill.total <= undisturbed.costs.bills[at].total
+    }
+  }
+}
+
+test "the same reruns are run as if there were no new orders, even if the search is cut short" (
+  seed: u64,
+) {
+  given = full_week(seed, Mix { latest: 20 })
+  reruns = Request { ..given, orders: given.orders.filter(each => each.is_rerun) }
+  expect ids(running(reruns, plan_week(given))) == ids(running(reruns, plan_week(reruns)))
 }

@@ -2,7 +2,7 @@
 // what the audit can't see: that the right orders were chosen, and that the right people pay.
 import random
 import time
-import ./fixtures { family, lab, order }
+import ./fixtures { family, lab, order, without_reruns }
 import ./plain { in_turn, is_within_caps, room_on }
 import ./plan { Plan }
 import ./planner { plan_week }
@@ -168,7 +168,7 @@ test "no order waits for a fuller plate while there's a gap that would hold it" 
   }
 }
 
-test "a customer is charged for their new samples, at no more than the panel's average" (
+test "a customer is charged for their new samples, at the panel's average or with a rebate" (
   seed: u64,
 ) {
   given = random_week(seed, latest: 20, has_families: true)
@@ -187,14 +187,11 @@ test "a customer is charged for their new samples, at no more than the panel's a
         else panic("it's small")
       expect charge.samples == theirs.sum(each => Int(each.samples))
       expect charge.amount <= average
+      if not planned.scheduled.any(each => each.is_rerun) { expect charge.amount >= average - 0.01 }
     }
   }
 
   if not planned.scheduled.any(each => each.is_rerun) { expect planned.costs.lab_share == 0 }
-}
-
-fn without_reruns(given: Request) -> Request {
-  Request { ..given, orders: given.orders.filter(each => not each.is_rerun) }
 }
 
 fn new_orders_of(planned: Plan, customer: Str) -> List<Text> {

@@ -129,3 +129,53 @@ pub fn chosen(given: Request) -> List<Order> {
 
   orders
 }
+
+// The rest is for weeks in which each order has one panel.
+
+fn cost_of_panel(panel: Panel, orders: [Order]) -> Money {
+  load = packed(panel, orders) else panic("these orders were run")
+  panel.plate_cost * load.plates
+    + panel.well_cost * (load.wells + load.plates * panel.controls.size)
+}
+
+fn new_samples(orders: [Order], customer: Str, panel: Str) -> Int {
+  orders
+    .filter(each => each.customer == customer and each.panels[0] == panel and not each.is_rerun)
+    .sum(each => sample_count(each))
+}
+
+// Returns a customer's share of a panel if `orders` are run, before any rebate.
+fn share(given: Request, orders: [Order], customer: Size, panel: Panel) -> Money {
+  members = orders.filter(each => each.panels[0] == panel.name)
+  weights = given.customers.map(each => new_samples(members, each.name, panel.name))
+  if weights[customer] == 0 { return 0 }
+
+  by_samples = cost_of_panel(panel, members)
+      .mul_div(weights.sum(), members.sum(each => sample_count(each)), :down)
+    else panic("it's small")
+  owed = min(by_samples, cost_of_panel(panel, members.filter(each => not each.is_rerun)))
+  (owed.split_by_weights(weights) else panic("somebody has samples"))[customer]
+}
+
+// Returns what a customer's orders in `orders`, other than those in `others`, come to.
+fn price_of_rest(given: Request, orders: [Order], others: [Order], customer: Size) -> Money {
+  name = given.customers[customer].name
+  orders.filter(each => each.customer == name and not others.has(each)).sum(order => {
+    panel = given.panels.first_where(each => each.name == order.panels[0]) else panic("it's listed")
+    share(given, orders, customer, panel)
+        .mul_div(sample_count(order), new_samples(orders, name, panel.name), :down)
+      else panic("it's small")
+  })
+}
+
+// Returns a customer's bill if `running` are run, where `undisturbed` would have been with no
+// reruns.
+pub fn bill(given: Request, running: [Order], undisturbed: [Order], customer: Size) -> Money {
+  new_orders = running.filter(each => not each.is_rerun)
+  actual = given.panels.sum(panel => share(given, running, customer, panel))
+  same_orders = given.panels.sum(panel => share(given, new_orders, customer, panel))
+  planned_again = given.panels.sum(panel => share(given, undisturbed, customer, panel))
+    - price_of_rest(given, undisturbed, new_orders, customer)
+    + price_of_rest(given, new_orders, undisturbed, customer)
+  min(actual, min(same_orders, planned_again))
+}
