@@ -113,3 +113,15 @@ test "the minimum fill never keeps an order on a dearer panel, or out of a gap" 
   week = Week.new(Request { ..lab(5, orders), panels: [panel("p"), dear, panel("r")] })
   expect choose(week).arrangement.runs.map(run => run.members.sorted()) == [[1], [], [0, 2]]
 }
+
+test "three orders may make up exactly the minimum fill" {
+  given = lab(1, [order("a", 3, days: 7), order("b", 3, days: 7), order("c", 4, days: 7)])
+  full = request.Panel { ..panel("p"), min_fill_percent: 100 }
+  expect deferrals(Request { ..given, panels: [full] }) == ""
+}
+
+test "an order lacks reagent only if all of its panels do" {
+  given = lab(1, [order("a", 8), order("b", 8, "p q")])
+  expect deferrals(Request { ..given, panels: [panel("p", 12), panel("q", 9)] }) == "b no_reagent"
+  expect deferrals(Request { ..given, panels: [panel("p", 12), panel("q", 10)] }) == "b no_plates"
+}

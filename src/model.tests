@@ -220,3 +220,21 @@ test "the bills come to no more than the cheapest way to run just the new orders
   lowest = lowest_cost(given, new_orders, [0, 0, 0]) else panic("they fit beside the reruns")
   expect planned.costs.bills.sum(bill => bill.total) <= lowest
 }
+
+test "each order is listed with its own details" (seed: u64) {
+  given = random_week(seed, latest: 20, has_families: true)
+  planned = plan_week(given)
+  for asked in given.orders {
+    details = (Text(asked.customer), asked.is_rerun, plain.sample_count(asked), asked.deadline)
+    days = time.days_between(given.results_date, asked.deadline)
+    if planned.scheduled.first_where(each => each.order == asked.id) is some(run) {
+      expect (run.customer, run.is_rerun, Int(run.samples), run.deadline) == details
+      expect run.misses_deadline == (days < 0)
+    } else {
+      left = planned.deferred.first_where(each => each.order == asked.id) else panic("it's audited")
+      expect (left.customer, left.is_rerun, Int(left.samples), left.deadline) == details
+      expect left.misses_deadline == (days < 7)
+      if asked.is_rerun { expect left.reason is :too_large | :no_reagent | :no_plates }
+    }
+  }
+}
