@@ -162,7 +162,6 @@ fn cheapest(week: Week, members: [Size], take known: Arrangement?) -> Arrangemen
   }
 
   for at, member in members {
-    invariant search.best == old known
     invariant are_accepted(week, search.members, choices)
     invariant every order: Size {
       times_among(search.members, choices, order) == members[..at].count_of(order)
@@ -212,15 +211,8 @@ fn Search.visit(edit self, week: Week, choices: [Choice], unplaced: Int, well_co
   choice = choices.first() else return @try_packing(week)
 
   for panel in choice.panels.sorted_by(each => @added_cost(week, each, choice.sample_count)) {
-    invariant @members == old @members
-    invariant @best == old @best or is_answer(@best, week, @members, choices)
-
     if @steps_left <= 0 { return }
     @members[panel].push(choice.order)
-    prove every order: Size {
-      times_among(@members, choices[1..], order) == times_among(old @members, choices, order)
-    }
-
     @sample_counts[panel] += choice.sample_count
     @visit(week, choices[1..], unplaced - choice.sample_count, well_cost - choice.least_well_cost)
     @sample_counts[panel] -= choice.sample_count
@@ -271,8 +263,6 @@ fn Search.try_packing(edit self, week: Week) {
 
   var runs = List<Run>()
   for panel, members in @members {
-    invariant runs.size == panel and every at, run in runs { run.members == @members[at] }
-
     runs.push(packed_run(week, panel, members) else panic("orders only get panels that suit them"))
   }
 

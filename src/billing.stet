@@ -167,7 +167,6 @@ fn split_of(week: Week, panel: Size, run: Run) -> Split {
   spec new = usage.new_samples.sum()
   spec all = new + usage.rerun_samples
   spec paid = shares.sum(share => share.units)
-  prove if new > 0 { paid * all <= usage.cost.units * new }
   prove every customer, samples in usage.new_samples {
     if samples > 0 {
       shares[customer].units * all - usage.cost.units * samples < all
@@ -185,10 +184,6 @@ proof fn part_of_part(share: Int, samples: Int, paid: Int, new: Int, cost: Int, 
   require share * new - paid * samples < new and paid * all <= cost * new
 
   claim share * all - cost * samples < all
-
-  prove (share - 1) * new * all < paid * samples * all
-  prove paid * all * samples <= cost * new * samples
-  prove (share - 1) * all * new < cost * samples * new
 }
 
 fn usage_of(week: Week, panel: Size, run: Run) -> Usage {

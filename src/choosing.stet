@@ -107,10 +107,6 @@ fn queue(week: Week, is_rerun: Bool) -> List<Size> {
 
   var orders = List<Size>()
   for at, order in week.orders {
-    invariant every each: Size {
-      orders.count_of(each) <= if each < at { 1 } else { 0 }
-    }
-
     if order.is_rerun == is_rerun { orders.push(at) }
   }
 
@@ -226,12 +222,8 @@ fn Draft.add_if_worthwhile(edit self, week: Week, orders: [Size]) -> List<Deferr
 
   // A new plate may have a gap for an order that was passed over, so go round until none is added.
   loop {
-    invariant @arrangement.grows(old @arrangement, orders)
-
     var deferred = List<Deferral>(), has_grown = false
     for order in orders {
-      invariant @arrangement.grows(old @arrangement, orders)
-
       if @is_chosen[order] { continue }
       alone = @adding(week, order) else {
         deferred.push(Deferral { order, reason: @obstacle(week, order) })

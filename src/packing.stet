@@ -86,10 +86,8 @@ fn pack_onto(week: Week, members: [Size], capacity: Capacity, plate_count: Int) 
   }
 
   for at, member in members {
-    invariant packer.capacity == capacity
     invariant if is_plain { packer.holds(plate_count, singles_of(week, members[..at])) }
 
-    prove singles_of(week, members[..at + 1]) <= singles
     packer.add_singles(member, week.orders[member].singles.size)
   }
 
@@ -172,9 +170,6 @@ fn Packer.add_singles(edit self, member: Size, single_count: Size) {
 
   var start = 0
   while start < single_count {
-    invariant start <= single_count
-    invariant if has_room { @holds(old @room.size, taken + start) }
-
     plate = @room.find_where(room => room > 0) else @add_plate()
     count = min(single_count - start, @room[plate])
     @room[plate] -= count

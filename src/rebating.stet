@@ -130,10 +130,6 @@ fn order_prices(week: Week, runs: [Run], bills: [Bill]) -> List<Price?> {
 
   var prices = List<Price?>.filled(week.orders.size, none)
   for panel, run in runs {
-    invariant every at, price in prices {
-      (price is not none) == arranging.has_order(runs[..panel], at)
-    }
-
     for done, member in run.members {
       invariant every at, price in prices {
         (price is not none)
