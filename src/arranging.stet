@@ -97,6 +97,8 @@ pub fn Arrangement.improved(self, week: Week) -> Arrangement {
 }
 
 pub fn Arrangement.has_rerun(self, week: Week) -> Bool {
+  claim result == any order: Size { @has(order) and week.is_rerun(order) }
+
   @runs.any(run => run.members.any(member => week.orders[member].is_rerun))
 }
 
