@@ -83,30 +83,64 @@ lab gives a rebate that brings each bill down to the lower of these:
 
 Packing and the choice of panels are bounded searches. They may miss a cheaper plan, or a way to fit
 one more order, most of all in a large week. On made-up weeks, 100 orders on 40 plates took 0.1 s,
-and 2,000 orders on 845 plates took 4 s.
+and 2,000 orders on 845 plates took 4 s. A week with reruns is planned twice, on two cores at once,
+so it takes twice as long on a machine that has only one.
 
 ## What's proved, checked and tested
 
+The proofs are about plans that are returned. That the planner doesn't panic is only tested.
+
 **Proved**
-- A well holds at most one sample, and adding a sample never replaces what's in a well. A plate's
-  control wells never hold a sample.
-- An offspring is on a plate with the parents that it was put there with. That those are the parents
-  in the order is checked on every call.
-- Reruns are decided before any new order is chosen, and none is listed as deferred after that.
-- The bills and the lab's share add up to the total, and each bill is the sum of its lines.
-- Given a panel's cost and sample counts, the customers' part is shared by samples to within a cent,
-  and is no more than the cost without the reruns. Working out those figures, and putting each share
-  on the right bill, is only tested.
+- *Wells.* A well holds at most one sample, and adding a sample never replaces what's in a well. A
+  plate's control wells never hold a sample.
+- *Families.* An offspring is on a plate with the parents that it was put there with. That those are
+  the parents in the order is checked on every call.
+- *Reruns.* Reruns are decided before any new order is chosen, and none is added or dropped after
+  that. A rerun is scheduled unless some of the other scheduled reruns, with no new order
+  beside them, can be placed so that it fits on none of its panels. That the search found the best
+  places for them is only tested.
+- *What fits* is what the packer says. It's proved to give samples with no family one well each, on
+  the fewest plates, and to refuse only a family whose parents would fill a plate. How well it packs
+  families is only tested.
+- *Bills.* The bills and the lab's share add up to the total, and each bill is the sum of its lines.
+  Each customer's bill has a line for just the panels that their new samples are on, with the right
+  count. A line is never a cent or more above those samples' part of the panel's cost. If no rerun
+  is run, it's never a cent or more below it either.
+- *Beside a rerun,* the customers' part of a panel is no more than a figure for its cost without the
+  reruns. Working out that figure is only tested.
+- *Rebates.* When a rerun is run, a bill is no more than it would be for an arrangement of just the
+  new orders that run. If the customer's orders are also in the week that's planned again with no
+  reruns, it's no more than their bill there. If both weeks run the same orders of theirs, the
+  rebate is no larger than that takes. These are only tested: that the first arrangement is the
+  cheapest, that the second is the plan which a request with no reruns gets, and how the limit is
+  adjusted for orders that run in only one of the two weeks.
+
+These proofs start from the checked request. It's proved to keep each order's id and whether it's a
+rerun. That it has the right customers, sample counts and prices for them is checked by the audit.
 
 **Checked on every call.** A separate audit compares the finished plan with the request, and panics
 rather than return one that breaks any of these:
 - Each order is either deferred, or has all its samples, with their parents, on a panel that it
   asked for. Each plate has its panel's shape and controls.
-- The plates, the reagent and the caps are within their limits, and the total is what the plates cost.
+- The plates, the reagent and the caps are within their limits, and the total is what the plates
+  cost.
+- Each bill is for its customer's new samples, as counted in the wells, and everything adds up. No
+  line is a cent above its part of the panel's cost, and the reruns' part is never charged.
+- If no rerun is run, no line is a cent below its part, and the lab pays nothing. If one is, the
+  audit doesn't know what the rebates should be, and only checks that no bill is less than the
+  samples would cost on the cheapest full plate.
 
 **Only tested**
 - The same reruns are run as if there were no new orders.
-- Priority by deadline, the minimum fill, the reasons for deferring, and how tightly plates are
-  packed. On small generated weeks without families, the choice of pressing orders and the cost match
-  an exhaustive search.
+- Against a plain planner, on generated weeks of up to 30 orders with families: the plates used and
+  the parents repeated, and, where at most seven orders have a choice of panels, the pressing orders
+  chosen and the cost. Where none has a choice, every bill matches to the cent. The plain planner
+  packs by the same rule as the real one.
+- Against every possible arrangement, on 400 fixed weeks of up to 30 pressing orders with no
+  families: the same orders run in all of them, and the cost is the lowest in all but one.
+- Against every possible packing, on 4,096 orders of three small families: the packer uses 45 more
+  plates in all than the best packings do.
+- The minimum fill and the reasons for deferring, by examples and a few general rules. No model says
+  which of the orders that can wait should run, so the totals of 400 fixed weeks are recorded
+  instead.
 - Refusing faulty requests, and the text, JSON and CSV output.
