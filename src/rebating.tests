@@ -52,6 +52,12 @@ test "a rerun that raises no bill earns no rebate" {
   expect paid(lab(2, orders + [rerun(1, "q")])) == [46.71, 62.29, 103]
 }
 
+test "a rerun doesn't earn an order the price of a panel that other new orders have used up" {
+  orders = [order("a", 90, "w x"), order("b", 90, "w", customer: "bo")]
+  expect paid(cheap_and_dear(orders)) == [1728, 192, 0]
+  expect paid(cheap_and_dear(orders + [rerun(1, "x")])) == [1717.91, 192, 19.09]
+}
+
 test "a rebate takes the same fraction off each line" {
   lines = [
     Charge { panel: "p", samples: 1, amount: 30 },
