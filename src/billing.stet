@@ -64,18 +64,33 @@ spec fn cents_for(design: week.Panel, run: Run) -> Int {
   run.plate_count * design.plate_cost.units + filled_wells * design.well_cost.units
 }
 
-// A share is less than a cent above the samples' part of the panel's cost. It's less than a cent
-// below it too, unless the lab is paying for a rerun there.
-spec fn is_fair_share(cents: Int, samples: Int, week: Week, panel: Int, run: Run) -> Bool {
+// What a panel's new orders would cost there, if its reruns were taken off it.
+spec fn cents_without_reruns(week: Week, panel: Size, run: Run) -> Int {
+  new_orders = run.members.filter(member => not week.is_rerun(member))
+  design = week.panels.get(panel) else return 0
+  alone = arranging.packed_run(week, panel, new_orders) else return 0
+  cents_for(design, alone)
+}
+
+// A share is less than a cent above the samples' part of the panel's cost, and less than a cent
+// below it. Beside a rerun it may be two cents below, or as low as their part of what the panel's
+// new orders would cost there without the reruns.
+spec fn is_fair_share(cents: Int, samples: Int, week: Week, panel: Size, run: Run) -> Bool {
   design = week.panels.get(panel) else return false
   all_samples = samples_of(week, run.members)
   excess = cents * all_samples - cents_for(design, run) * samples
+  new_samples = all_samples - rerun_samples_of(week, run.members)
   cents >= 0
     and excess < all_samples
-    and (excess > -all_samples or rerun_samples_of(week, run.members) > 0)
+    and if new_samples == all_samples {
+      excess > -all_samples
+    } else {
+      excess > -2 * all_samples
+        or (cents + 1) * new_samples > cents_without_reruns(week, panel, run) * samples
+    }
 }
 
-spec fn is_fair(charge: Charge, week: Week, panel: Int, run: Run, customer: Int) -> Bool {
+spec fn is_fair(charge: Charge, week: Week, panel: Size, run: Run, customer: Int) -> Bool {
   week.panels.get(panel)?.name == charge.panel
     and charge.samples == new_samples_of(week, run.members, customer)
     and is_fair_share(charge.amount.units, charge.samples, week, panel, run)
@@ -195,7 +210,11 @@ fn usage_of(week: Week, panel: Size, run: Run) -> Usage {
 
   claim result.rerun_samples == rerun_samples_of(week, run.members)
   claim result.new_samples.sum() + result.rerun_samples == samples_of(week, run.members)
-  claim if result.rerun_samples == 0 { result.cost_without_reruns == result.cost }
+  claim if result.rerun_samples == 0 {
+    result.cost_without_reruns == result.cost
+  } else {
+    result.cost_without_reruns.units == cents_without_reruns(week, panel, run)
+  }
 
   var rerun_samples = 0, new_samples = List.filled(week.customers.size, 0)
   for member in run.members {

@@ -2,6 +2,7 @@
 // what the audit can't see: that the right orders were chosen, and that the right people pay.
 import random
 import time
+import ./billing { Charge }
 import ./fixtures { family, lab, order, without_reruns }
 import ./plain { in_turn, is_within_caps, room_on }
 import ./plan { Plan }
@@ -181,10 +182,7 @@ test "a customer is charged for their new samples, at the panel's average or wit
       expect charges.size == min(theirs.size, 1)
       [charge] = charges else continue
 
-      plates = planned.plates.filter(each => each.panel == panel.name)
-      cost = plates.sum(each => panel.plate_cost + panel.well_cost * each.filled_wells())
-      average = cost.mul_div(charge.samples, on_panel.sum(each => Int(each.samples)), :up)
-        else panic("it's small")
+      average = part_of_panel(given, planned, charge)
       expect charge.samples == theirs.sum(each => Int(each.samples))
       expect charge.amount <= average
       if not planned.scheduled.any(each => each.is_rerun) { expect charge.amount >= average - 0.01 }
@@ -210,6 +208,31 @@ test "no bill is higher than if the lab had failed at nothing" (seed: u64) {
       expect bill.total <= undisturbed.costs.bills[at].total
     }
   }
+}
+
+// The bills are compared line by line, so every new order has to stay on its panel.
+test "the lab pays for nothing but its reruns, if they move no new order" (seed: u64) {
+  given = random_week(seed, latest: 20, has_families: true)
+  planned = plan_week(given)
+  undisturbed = plan_week(without_reruns(given))
+  if planned.scheduled.filter(each => not each.is_rerun) != undisturbed.scheduled { return }
+
+  for at, bill in planned.costs.bills {
+    for line, charge in bill.charges {
+      without = undisturbed.costs.bills[at].charges[line].amount
+      expect charge.amount >= min(part_of_panel(given, planned, charge), without) - 0.02
+    }
+  }
+}
+
+// Returns the part of a panel's cost that goes with a line's samples, rounded up.
+fn part_of_panel(given: Request, planned: Plan, charge: Charge) -> Money {
+  panel = given.panels.first_where(each => each.name == charge.panel) else panic("it's listed")
+  plates = planned.plates.filter(each => each.panel == panel.name)
+  cost = plates.sum(each => panel.plate_cost + panel.well_cost * each.filled_wells())
+  on_panel = planned.scheduled.filter(each => each.panel == panel.name)
+  cost.mul_div(charge.samples, on_panel.sum(each => Int(each.samples)), :up)
+    else panic("it's small")
 }
 
 test "the bills come to no more than the cheapest way to run just the new orders" (seed: u64) {
