@@ -73,7 +73,7 @@ with no family fill the gaps. If plates had to be added, it's tried again with t
 
 The cost of each panel's plates, with their controls, repeats and empty wells, is shared by number
 of samples. The lab pays the reruns' share, and more if need be, so that the new orders beside a
-rerun pay no more in all than they would have cost without it.
+rerun pay no more in all than they would have cost on that panel without it.
 
 A rerun can also raise a bill from another panel, or by displacing an order. So when one is run, the
 lab gives a rebate that brings each bill down to the lower of these:
@@ -106,8 +106,9 @@ The proofs are about plans that are returned. That the planner doesn't panic is 
   Each customer's bill has a line for just the panels that their new samples are on, with the right
   count. A line is never a cent or more above those samples' part of the panel's cost. If no rerun
   is run, it's never a cent or more below it either.
-- *Beside a rerun,* the customers' part of a panel is no more than a figure for its cost without the
-  reruns. Working out that figure is only tested.
+- *Beside a rerun,* the customers' part of a panel is no more than their orders would cost on it
+  without the reruns. Before any rebate, a line is never two cents or more below the lower of its
+  part of that and its part of the panel's cost.
 - *Rebates.* When a rerun is run, a bill is no more than it would be for an arrangement of just the
   new orders that run. If the customer's orders are also in the week that's planned again with no
   reruns, it's no more than their bill there. If both weeks run the same orders of theirs, the

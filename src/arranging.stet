@@ -125,14 +125,6 @@ pub fn Arrangement.without_reruns(self, week: Week) -> List<Run> {
   cheapest(week, members, within_limits(week, in_place))?.runs else in_place
 }
 
-// Returns what some of a panel's orders would cost if the lab ran nothing else, there or on their
-// other panels.
-pub fn cost_alone(week: Week, panel: Size, members: [Size]) -> Money {
-  run = packed_run(week, panel, members) else panic("orders only get panels that suit them")
-  cost = run.cost(week.panels[panel])
-  if cheapest(week, members, none) is some(other) { min(cost, other.cost) } else { cost }
-}
-
 // An order that could go on any of several panels.
 data Choice { order: Size, panels: List<Size>, sample_count: Int, least_well_cost: Money }
 

@@ -190,6 +190,16 @@ fn split_of(week: Week, panel: Size, run: Run) -> Split {
     part_of_part(shares[customer].units, samples, paid, new, usage.cost.units, all)
   }
 
+  spec alone = usage.cost_without_reruns.units
+  prove every customer, samples in usage.new_samples {
+    if samples > 0 {
+      shares[customer].units * all - usage.cost.units * samples > -2 * all
+        or (shares[customer].units + 1) * new > alone * samples
+    }
+  } by {
+    rounded_twice(shares[customer].units, samples, paid, new, usage.cost.units, all)
+  }
+
   Split { panel: week.panels[panel].name, cost: usage.cost, samples: usage.new_samples, shares }
 }
 
@@ -199,6 +209,13 @@ proof fn part_of_part(share: Int, samples: Int, paid: Int, new: Int, cost: Int, 
   require share * new - paid * samples < new and paid * all <= cost * new
 
   claim share * all - cost * samples < all
+}
+
+// A part of a part loses less than a cent each time that it's rounded.
+proof fn rounded_twice(share: Int, samples: Int, paid: Int, new: Int, cost: Int, all: Int) {
+  require 0 < samples <= new <= all and share * new - paid * samples > -new
+
+  claim if (paid + 1) * all > cost * new { share * all - cost * samples > -2 * all }
 }
 
 fn usage_of(week: Week, panel: Size, run: Run) -> Usage {
@@ -226,13 +243,15 @@ fn usage_of(week: Week, panel: Size, run: Run) -> Usage {
     }
   }
 
-  // Without the reruns, the new orders might have needed fewer plates, or gone on a cheaper panel.
+  // Without the reruns, the new orders might have needed fewer plates. Whether they could have gone
+  // on a cheaper panel depends on the rest of the week, so that's left to the rebates.
   cost = run.cost(week.panels[panel])
   new_orders = run.members.filter(member => not week.orders[member].is_rerun)
   cost_without_reruns = if rerun_samples == 0 {
     cost
   } else {
-    arranging.cost_alone(week, panel, new_orders)
+    alone = arranging.packed_run(week, panel, new_orders) else panic("they're on this panel")
+    alone.cost(week.panels[panel])
   }
 
   Usage { cost, cost_without_reruns, rerun_samples, new_samples }

@@ -1,5 +1,5 @@
 import ./choosing
-import ./fixtures { family, lab, order, panel }
+import ./fixtures { family, lab, order }
 
 // Returns what ann, bo and the lab pay. A plate costs 100, and 1 for each filled well.
 fn paid(orders: [request.Order]) -> List<Money> {
@@ -36,14 +36,6 @@ test "the lab pays for a rerun" {
 
 test "the lab pays for all of a plate that its rerun made necessary" {
   expect paid([order("a", 1, is_rerun: true), order("b", 10, customer: "bo")]) == [0, 112, 103]
-}
-
-test "an order that's drawn onto a rerun's dearer panel pays no more than it would have alone" {
-  dear = request.Panel { ..panel("q"), plate_cost: 1000 }
-  orders = [order("a", 1, "q", is_rerun: true), order("b", 9, "p q", customer: "bo")]
-  week = Week.new(request.Request { ..lab(9, orders), panels: [panel("p"), dear] })
-  costs = share_costs(week, choosing.choose(week).arrangement.runs)
-  expect costs.total == 1012 and costs.bills[1].total == 111
 }
 
 test "a bill has a line for each panel" {

@@ -164,7 +164,7 @@ test "400 mixed weeks are planned as well as they have been" {
   }
 
   expect orders == 5435 and plates == 2144 and repeats == 648
-  expect cost == 2_001_234.46 and lab_share == 716_955.41
+  expect cost == 2_001_234.46 and lab_share == 709_421.61
 }
 
 // Each order has one panel here, since two arrangements that cost the same may be billed

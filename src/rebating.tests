@@ -31,6 +31,12 @@ test "an order costs no more when a rerun has pushed it onto a plate with dearer
   expect paid(cheap_and_dear(orders + [rerun(90, "w")])) == [864, 147, 909]
 }
 
+test "an order that's drawn onto a rerun's dearer panel pays no more than it would have alone" {
+  dear = Panel { ..panel("q"), plate_cost: 1000 }
+  orders = [rerun(1, "q"), order("b", 9, "p q", customer: "bo")]
+  expect paid(Request { ..lab(9, orders), panels: [panel("p"), dear] }) == [0, 111, 901]
+}
+
 test "an order costs no more when a rerun has taken the place of its company" {
   orders = [order("a", 4), order("b", 6, customer: "bo")]
   expect paid(lab(1, orders)) == [44.80, 67.20, 0]
