@@ -76,6 +76,11 @@ test "an order that can wait fills a gap, even on a plate that stays thin" {
   expect deferrals(lab(5, [order("a", 1, "p q"), order("b", 1, "q", days: 30)])) == ""
 }
 
+test "a gap goes to the earlier deadline, even if that order was passed over before it opened" {
+  orders = [order("early", 2, days: 7), order("large", 48, days: 14), order("later", 2, days: 60)]
+  expect deferrals(lab(9, orders)) == "later plate_too_empty"
+}
+
 test "full plates don't excuse a nearly empty one" {
   orders = [order("a", 40, days: each(0, 7)), order("b", 1, days: 30)]
   expect deferrals(lab(5, orders)) == "b plate_too_empty"
