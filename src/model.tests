@@ -169,6 +169,24 @@ test "no order waits for a fuller plate while there's a gap that would hold it" 
   }
 }
 
+test "an order never waits while one just like it runs with a later deadline" (seed: u64) {
+  // Each order has a twin. With ample reagent, it's the minimum fill that holds most of them back.
+  var rng = random.new(seed), orders = List<Order>()
+  for at in 0..1 + rng.below(5) {
+    samples = 1 + rng.below([4, 14, 60][rng.below(3)])
+    panels = ["p", "p", "q", "p q"][rng.below(4)]
+    for twin in ["a", "b"] {
+      orders.push(order("{at}{twin}", samples, panels, 7 + rng.below(30)))
+    }
+  }
+
+  planned = plan_week(lab(rng.below(16), orders))
+  for twins in orders.chunks(2) {
+    [earlier, later] = twins.sorted_by(each => each.deadline) else panic("there are two")
+    expect scheduled_of(planned, [earlier]).size >= scheduled_of(planned, [later]).size
+  }
+}
+
 test "a customer is charged for their new samples, at the panel's average or with a rebate" (
   seed: u64,
 ) {
