@@ -22,6 +22,10 @@ pub fn Arrangement.empty(week: Week) -> Arrangement {
 
 pub fn Arrangement.plate_count(self) -> Int { @runs.sum(run => Int(run.plate_count)) }
 
+pub fn Arrangement.panel_of(self, order: Size) -> Size {
+  @runs.find_where(run => run.members.has(order)) else panic("the order has been added")
+}
+
 fn members_of(runs: [Run]) -> List<Size> {
   claim every order: Size { result.count_of(order) == times_in(runs, order) }
 

@@ -147,7 +147,7 @@ fn Draft.adding_to(self, week: Week, panel: Size, order: Size) -> Draft? {
 
 // Returns the draft in which `order` has been added, to give `arrangement`.
 fn Draft.after(self, week: Week, order: Size, take arrangement: Arrangement) -> Draft {
-  var next = Draft { arrangement, is_chosen: @is_chosen, cap_used: @cap_used }
+  var next = Draft { arrangement, is_chosen: copy @is_chosen, cap_used: copy @cap_used }
   next.is_chosen[order] = true
   next.cap_used[week.orders[order].customer] += capped_samples(week.orders[order])
   next
@@ -224,22 +224,50 @@ fn Draft.add_if_worthwhile(edit self, week: Week, orders: [Size]) -> List<Deferr
   loop {
     var deferred = List<Deferral>(), has_grown = false
     for order in orders {
-      if @is_chosen[order] { continue }
-      alone = @adding(week, order) else {
-        deferred.push(Deferral { order, reason: @obstacle(week, order) })
-        continue
-      }
+      while not @is_chosen[order] {
+        alone = @adding(week, order) else {
+          deferred.push(Deferral { order, reason: @obstacle(week, order) })
+          break
+        }
 
-      if @worthwhile_batch(week, order, alone, orders) is some(next) {
-        self = next
+        next = @worthwhile_batch(week, order, alone, orders) else {
+          deferred.push(Deferral { order, reason: :plate_too_empty })
+          break
+        }
+
+        // The earlier deadlines get the first chance at the room that this order would take.
+        panel = next.arrangement.panel_of(order)
+        self = @with_passed_over(week, panel, deferred, orders) else next
         has_grown = true
-      } else {
-        deferred.push(Deferral { order, reason: :plate_too_empty })
       }
     }
 
     if not has_grown { return deferred }
   }
+}
+
+// Adds the first of the orders that are waiting for a fuller plate of `panel` and have since become
+// worthwhile. Returns none if there's no such order.
+fn Draft.with_passed_over(
+  self,
+  week: Week,
+  panel: Size,
+  deferred: [Deferral],
+  others: [Size],
+) -> Draft? {
+  proved require every deferral in deferred { others.has(deferral.order) }
+
+  claim if result is some(next) { next.arrangement.grows(@arrangement, others) }
+
+  for deferral in deferred {
+    order = deferral.order
+    if deferral.reason != :plate_too_empty or @is_chosen[order] { continue }
+    if not week.orders[order].panels.has(panel) { continue }
+    alone = @adding(week, order) else continue
+    if @worthwhile_batch(week, order, alone, others) is some(next) { return next }
+  }
+
+  none
 }
 
 // Returns the samples beyond those that it takes to make each plate worth running. An addition is

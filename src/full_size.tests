@@ -163,8 +163,8 @@ test "400 mixed weeks are planned as well as they have been" {
     lab_share += planned.costs.lab_share
   }
 
-  expect orders == 5435 and plates == 2144 and repeats == 648
-  expect cost == 2_001_234.46 and lab_share == 709_421.61
+  expect orders == 5435 and plates == 2143 and repeats == 648
+  expect cost == 1_998_476.28 and lab_share == 709_422.68
 }
 
 // Each order has one panel here, since two arrangements that cost the same may be billed
