@@ -130,3 +130,12 @@ test "an order lacks reagent only if all of its panels do" {
   expect deferrals(Request { ..given, panels: [panel("p", 12), panel("q", 9)] }) == "b no_reagent"
   expect deferrals(Request { ..given, panels: [panel("p", 12), panel("q", 10)] }) == "b no_plates"
 }
+
+test "a rerun isn't deferred because of panels that no order asks for" {
+  sizes = [41, 26, 44, 41, 27, 45, 18, 34, 38, 24, 35]
+  choices = ["p r", "q r", "p q", "q r", "p q", "p r", "p r", "q r", "q r", "q r", "p q"]
+  reruns = List.filled_by(sizes.size, at => order("r{at}", sizes[at], choices[at], is_rerun: true))
+  unused = List.filled_by(each(0, 40), at => panel("unused{at}"))
+  used = ["p", "q", "r"].map(name => request.Panel { ..panel(name), rows: 8, columns: 12 })
+  expect deferrals(Request { ..lab(4, reruns), panels: used + unused }) == ""
+}
