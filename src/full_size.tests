@@ -200,3 +200,14 @@ test "the same reruns are run as if there were no new orders, even if the search
   reruns = Request { ..given, orders: given.orders.filter(each => each.is_rerun) }
   expect ids(running(reruns, plan_week(given))) == ids(running(reruns, plan_week(reruns)))
 }
+
+test "panels that no order asks for change nothing, even if the search is cut short" (seed: u64) {
+  given = full_week(seed, Mix { latest: 20 })
+  var rng = random.new(seed), panels = copy given.panels
+  for at in 0..rng.below(60) {
+    unused = Panel { ..random_panel(edit rng, "unused{at}"), rows: 8 + rng.below(9) }
+    panels.insert(rng.below(panels.size + 1), unused)
+  }
+
+  expect plan_week(Request { ..given, panels }) == plan_week(given)
+}
