@@ -134,8 +134,9 @@ data Choice { order: Size, panels: List<Size>, sample_count: Int, least_well_cos
 
 // A branch-and-bound search, which gives a panel to one Choice at each level.
 type Search {
+  panels: List<Size>,  // those that the orders accept, since the others shouldn't cost it steps
   members: List<List<Size>>,  // for each panel
-  sample_counts: List<Int>,   // for each panel
+  sample_counts: List<Int>,  // for each panel
   best: Arrangement?,
   packing_steps: Int,  // what it takes to pack all of the orders
   steps_left: Int = search_steps,
@@ -153,6 +154,7 @@ fn cheapest(week: Week, members: [Size], take known: Arrangement?) -> Arrangemen
 
   var choices = List<Choice>()
   var search = Search {
+    panels: accepted_panels(week, members),
     members: List.filled(week.panels.size, List<Size>()),
     sample_counts: List.filled(week.panels.size, 0),
     best: known,
@@ -196,6 +198,15 @@ fn cheapest(week: Week, members: [Size], take known: Arrangement?) -> Arrangemen
   take search.best
 }
 
+fn accepted_panels(week: Week, members: [Size]) -> List<Size> {
+  var panels = List<Size>()
+  for member in members {
+    for panel in week.orders[member].panels { panels.push_unique(panel) }
+  }
+
+  panels
+}
+
 // `unplaced` and `well_cost` are the totals of the choices that are left.
 fn Search.visit(edit self, week: Week, choices: [Choice], unplaced: Int, well_cost: Money) {
   proved require are_accepted(week, @members, choices)
@@ -203,7 +214,7 @@ fn Search.visit(edit self, week: Week, choices: [Choice], unplaced: Int, well_co
   claim @members == old @members
   claim @best == old @best or is_answer(@best, week, @members, choices)
 
-  @steps_left -= week.panels.size
+  @steps_left -= @panels.size
   floor = @cost_floor(week, unplaced) else return
   if @best is some(best) and floor + well_cost >= best.cost { return }
   choice = choices.first() else return @try_packing(week)
@@ -233,9 +244,10 @@ fn Search.added_cost(self, week: Week, panel: Size, sample_count: Int) -> Money 
 // samples would add. Returns none if they can't fit the lab's limits however they're packed.
 fn Search.cost_floor(self, week: Week, unplaced: Int) -> Money? {
   var cost: Money = 0, plate_count = 0, room = 0
-  var largest_capacity = 1, least_plate_cost: Money = week.panels[0].plate_cost
+  var largest_capacity = 1, least_plate_cost: Money = week.panels[@panels[0]].plate_cost
 
-  for panel, design in week.panels {
+  for panel in @panels {
+    design = week.panels[panel]
     sample_count = @sample_counts[panel]
     plates = sample_count.ceil_div(design.capacity)
     if design.reagent_for(plates, sample_count) > design.reagent_wells { return none }
