@@ -24,6 +24,14 @@ test "a rerun gets the reagent first" {
   expect deferrals(Request { ..given, panels: [panel("p", 11)] }) == "new no_reagent"
 }
 
+test "a rerun isn't deferred for the reagent that a spare plate would save" {
+  // On two plates, this takes 18 samples, 2 repeats and 2 controls. On three, there are no repeats.
+  families = [family("a b", "x", 4), family("c d", "y", 4), family("e f", "z", 4)]
+  given = lab(3, [order("rerun", 0, is_rerun: true, families: families), order("new", 1)])
+  scarce = request.Panel { ..panel("p", 21), rows: 1, columns: 11, controls: ["A1"] }
+  expect deferrals(Request { ..given, panels: [scarce] }) == "new no_reagent"
+}
+
 test "the earlier deadline wins, and then the order that's listed first" {
   expect deferrals(lab(1, [order("a", 8, days: 3), order("b", 8, days: 2)])) == "a no_plates"
   expect deferrals(lab(1, [order("b", 8), order("a", 8)])) == "a no_plates"
