@@ -105,6 +105,30 @@ test "pressing orders are chosen and costed as a search of every arrangement wou
   expect planned.costs.total == lowest_cost(given, chosen, [0, 0, 0])
 }
 
+// This doesn't use the packer's rule. It's the layout that anybody could make by hand.
+test "an order runs if the lab could give each of its families plates of their own" (seed: u64) {
+  var rng = random.new(seed)
+  design = Panel { ..random_panel(edit rng, "p"), columns: 4 + rng.below(2) }
+  var families = List<Family>(), plates = 0, wells = 0
+  for at in 0..1 + rng.below(6) {
+    // Most families take a little over half a plate, since those are the ones that get split.
+    size = if rng.below(6) == 0 { 1 + rng.below(30) } else { room_on(design) / 2 - rng.below(2) }
+    parents = ["m{at}", "m{at} f", "m{at} f{at}", "m{at} f{at} g{at}"][rng.below(4)]
+    added = family(parents, "x{at}-", size)
+    spanned = added.offspring.size.ceil_div(room_on(design) - added.parents.size)
+    plates += spanned
+    wells += added.offspring.size + spanned * (added.parents.size + design.controls.size)
+    families.push(added)
+  }
+
+  given = Request {
+    ..lab(plates, [order("a", 0, is_rerun: true, families: families)]),
+    panels: [Panel { ..design, reagent_wells: wells }],
+  }
+
+  expect plan_week(given).deferred.is_empty()
+}
+
 fn scheduled_of(planned: Plan, orders: [Order]) -> List<Text> {
   planned.scheduled.map(each => each.order).filter(id => orders.any(each => each.id == id))
 }
