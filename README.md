@@ -70,6 +70,8 @@ Packing starts with the fewest plates that could hold the samples. It takes the 
 and within an order the largest family. A family goes on the plate that takes the most of its
 offspring, then on the one that lacks the fewest of its parents, and then on the fullest. Samples
 with no family fill the gaps. If plates had to be added, it's tried again with those from the start.
+If the repeated parents then take more reagent than there is, it's tried with one more plate at a
+time.
 
 The cost of each panel's plates, with their controls, repeats and empty wells, is shared by number
 of samples. The lab pays the reruns' share, and more if need be, so that the new orders beside a

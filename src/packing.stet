@@ -1,5 +1,6 @@
-// Packs the orders of one panel onto plates. It aims for the fewest plates, and then the fewest
-// repeated parents. This is bin packing, so it's a heuristic, and may miss the very best packing.
+// Packs the orders of one panel onto plates. It aims for the fewest plates that the reagent allows,
+// and then the fewest repeated parents. This is bin packing, so it's a heuristic, and may miss the
+// very best packing.
 import ./plate { Plate }
 import ./week { Capacity, Family, Order, Week }
 
@@ -26,19 +27,39 @@ pub fn pack(week: Week, panel: Size, members: [Size]) -> Packing? {
       and packed.plate_count == packed.sample_wells.ceil_div(week.panels[panel].capacity)
   }
 
-  capacity = week.panels[panel].capacity
+  design = week.panels[panel]
+  capacity = design.capacity
   if not members.all(member => has_room_for_families(week.orders[member], capacity)) { return none }
 
   largest_first = members.sorted_by(member => (-week.orders[member].sample_count, member))
   sample_count = members.sum(member => Int(week.orders[member].sample_count))
   fewest_plates = sample_count.ceil_div(capacity)
   prove if has_no_families(week, members) { sample_count == singles_of(week, largest_first) }
-  tight = pack_onto(week, largest_first, capacity, fewest_plates)
+  packed = pack_tightly(week, largest_first, capacity, fewest_plates)
+  if packed.has_reagent(design) { return packed }
+
+  // A plate that saves repeating some parents may take less reagent than they would.
+  for plate_count in packed.plate_count + 1..=week.max_plates {
+    if design.reagent_for(plate_count, sample_count) > design.reagent_wells { break }
+    looser = pack_onto(week, largest_first, capacity, plate_count)
+    if looser.has_reagent(design) { return looser }
+    if looser.plate_count < plate_count { break }  // It has no use for more.
+  }
+
+  packed
+}
+
+fn Packing.has_reagent(self, design: week.Panel) -> Bool {
+  design.reagent_for(@plate_count, @sample_wells) <= design.reagent_wells
+}
+
+fn pack_tightly(week: Week, members: [Size], capacity: Capacity, fewest_plates: Int) -> Packing {
+  tight = pack_onto(week, members, capacity, fewest_plates)
   if tight.plate_count == fewest_plates { return tight }
 
   // Plates had to be added along the way. With all of them there from the start, fewer families may
   // need splitting.
-  roomy = pack_onto(week, largest_first, capacity, tight.plate_count)
+  roomy = pack_onto(week, members, capacity, tight.plate_count)
   is_better = (roomy.plate_count, roomy.sample_wells) < (tight.plate_count, tight.sample_wells)
   if is_better { roomy } else { tight }
 }

@@ -29,8 +29,18 @@ pub fn packed(panel: Panel, orders: [Order]) -> Load? {
 
   first = packed_from(orders.sum(order => sample_count(order)).ceil_div(room), room, orders)
   second = packed_from(first.plates, room, orders)
-  if (second.plates, second.wells) < (first.plates, first.wells) { second } else { first }
+  fewest = if (second.plates, second.wells) < (first.plates, first.wells) { second } else { first }
+  var load = copy fewest
+  while reagent_for(panel, load) > panel.reagent_wells {
+    looser = packed_from(load.plates + 1, room, orders)
+    if looser.plates <= load.plates { return fewest }
+    load = looser
+  }
+
+  load
 }
+
+fn reagent_for(panel: Panel, load: Load) -> Int { load.wells + load.plates * panel.controls.size }
 
 fn packed_from(plates: Int, room: Int, orders: [Order]) -> Load {
   var trays = List.filled(plates, Tray { free: room })
@@ -64,7 +74,7 @@ fn packed_from(plates: Int, room: Int, orders: [Order]) -> Load {
 pub fn cost_of(given: Request, loads: [Load]) -> Money? {
   var cost: Money = 0
   for at, panel in given.panels {
-    filled = loads[at].wells + loads[at].plates * panel.controls.size
+    filled = reagent_for(panel, loads[at])
     if filled > panel.reagent_wells { return none }
     cost += panel.plate_cost * loads[at].plates + panel.well_cost * filled
   }
@@ -134,8 +144,7 @@ pub fn chosen(given: Request) -> List<Order> {
 
 fn cost_of_panel(panel: Panel, orders: [Order]) -> Money {
   load = packed(panel, orders) else panic("these orders were run")
-  panel.plate_cost * load.plates
-    + panel.well_cost * (load.wells + load.plates * panel.controls.size)
+  panel.plate_cost * load.plates + panel.well_cost * reagent_for(panel, load)
 }
 
 fn new_samples(orders: [Order], customer: Str, panel: Str) -> Int {
