@@ -326,9 +326,11 @@ fn Draft.topped_up(
   claim if result is some(next) { next.arrangement.grows(@arrangement, others) }
 
   if @surplus(week) >= target { return self }
+  if @surplus(week) + @most_company(week, panel, others) < target { return none }
 
   var batch = copy self
-  plate_limit = @arrangement.runs[panel].plate_count + extra_plates
+  spare_plates = week.max_plates - @arrangement.plate_count()
+  plate_limit = @arrangement.runs[panel].plate_count + min(extra_plates, spare_plates)
   for other in others {
     invariant batch.arrangement.grows(@arrangement, others)
 
@@ -348,6 +350,25 @@ fn Draft.topped_up(
   }
 
   none
+}
+
+// Returns the most samples that `others` could add to a panel, given its reagent and their caps.
+fn Draft.most_company(self, week: Week, panel: Size, others: [Size]) -> Int {
+  var waiting = List.filled(week.customers.size, 0)
+  for other in others {
+    order = week.orders[other]
+    if not @is_chosen[other] and order.panels.has(panel) {
+      waiting[order.customer] += order.sample_count
+    }
+  }
+
+  for at, customer in week.customers {
+    if customer.max_samples is some(cap) { waiting[at] = min(waiting[at], cap - @cap_used[at]) }
+  }
+
+  run = @arrangement.runs[panel]
+  design = week.panels[panel]
+  min(waiting.sum(), design.reagent_wells - design.reagent_for(run.plate_count, run.sample_wells))
 }
 
 // Returns what the surplus would be if a panel had `plate_count` plates, with no empty well.
