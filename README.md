@@ -6,7 +6,7 @@ the orders onto plates, and gives the plate maps, the deferred orders and each c
 
 ## Running it
 
-    stet build -o tmp/wells
+    stet build src/wells/main.stet -o tmp/wells
     tmp/wells examples/week.json                  # orders, bills and plate maps, for people
     tmp/wells examples/week.json --format csv     # a row for each well, for a robot
     tmp/wells --format json < examples/week.json  # the whole plan
@@ -14,8 +14,10 @@ the orders onto plates, and gives the plate maps, the deferred orders and each c
 It exits with 1 for a faulty request, 2 for a wrong option or a file that can't be read, and 3 if
 output was lost. Deferring orders is no failure.
 
-From Stet, call `planner.plan_week` with a [Request](src/request.stet), and get a
-[Plan](src/plan.stet). [examples/from_code.stet](examples/from_code.stet) does that.
+In another Stet project, run `stet add DIR lab/wells` with this folder as DIR, and write
+`import lab/wells`. Then call `wells.plan_week` with a [Request](src/request.stet), and get a
+[Plan](src/plan.stet), as [examples/from_code.stet](examples/from_code.stet) does.
+[wells.stet](wells.stet) lists all that a caller can use.
 
 ## The request
 

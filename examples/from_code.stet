@@ -1,7 +1,6 @@
 // Calls the library directly, with a request that's built in code.
 import time
-import /src/planner
-import /src/request { Customer, Family, Order, Panel, Request }
+import wells { Customer, Family, Order, Panel, Request }
 
 fn main() {
   today = time.Date.of(2027, 3, 1) else panic("that's a date")
@@ -15,7 +14,7 @@ fn main() {
 
   family = Family { parents: ["Avon", "Brue"], offspring: ["AB1", "AB2"] }
 
-  planned = planner.plan_week(Request {
+  planned = wells.plan_week(Request {
     results_date: today,
     max_plates: 1,
     panels: [wheat],

@@ -223,6 +223,8 @@ fn Search.visit(edit self, week: Week, choices: [Choice], unplaced: Int, well_co
     if @steps_left <= 0 { return }
     @members[panel].push(choice.order)
     @sample_counts[panel] += choice.sample_count
+
+    // allow(may-not-terminate): each level takes one of the choices, and some of the steps.
     @visit(week, choices[1..], unplaced - choice.sample_count, well_cost - choice.least_well_cost)
     @sample_counts[panel] -= choice.sample_count
     _ = @members[panel].pop()

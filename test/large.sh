@@ -2,6 +2,11 @@
 # Plans weeks far larger than a real lab's with the built program, $PROGRAM, and counts the wells.
 set -e
 
+# A package's scripts start in the project's folder, so this one's files go elsewhere.
+scratch="$(mktemp -d)"
+trap 'rm -rf "$scratch"' EXIT
+cd "$scratch"
+
 # Prints a week with $1 orders. Each has a family of up to $2 offspring, and a choice of two of the
 # six panels, which have a minimum fill of $3 percent. There are enough plates and reagent for all.
 # If there's a $4, one order in that many is a rerun.

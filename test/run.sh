@@ -2,7 +2,12 @@
 # Runs the built program, $PROGRAM, on the example week.
 set -e
 
-example="$(dirname "$0")/../examples/week.json"
+example="$PWD/examples/week.json"
+
+# A package's scripts start in the project's folder, so this one's files go elsewhere.
+scratch="$(mktemp -d)"
+trap 'rm -rf "$scratch"' EXIT
+cd "$scratch"
 
 "$PROGRAM" "$example" > plan
 grep -q '^Results on 2027-03-01: 3 plates' plan

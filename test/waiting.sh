@@ -2,6 +2,11 @@
 # Plans weeks in which a great many small orders can wait, and can't make up a plate between them.
 set -e
 
+# A package's scripts start in the project's folder, so this one's files go elsewhere.
+scratch="$(mktemp -d)"
+trap 'rm -rf "$scratch"' EXIT
+cd "$scratch"
+
 # Prints a week with $1 orders of one sample each, reagent for $2 wells and a cap of $3. A plate has
 # 1,536 wells, and is worth running with 1,152 samples.
 week() {

@@ -131,8 +131,8 @@ test "damaged input is planned or refused, and never panics" (position: u16, new
   index = Int(position) % input.size
   if new_byte is some(byte) { input[index] = byte } else { input.truncate(index) }
   given = json.decode_strict<Request>(input) catch _ { return }
-  planned = planner.plan_week(given) catch _ { return }
-  expect report.text(planned).starts_with("Results on")
+  planned = wells.plan_week(given) catch _ { return }
+  expect wells.report_text(planned).starts_with("Results on")
 }
 
 test "a reader that goes away ends the tool with 141" with scenarios {

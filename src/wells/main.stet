@@ -7,11 +7,7 @@ import cli
 import io
 import json
 import system
-import ./exports
-import ./plan { Plan }
-import ./planner
-import ./report
-import ./request { Request }
+import wells { Plan, Request }
 
 // Plans a week of genotyping plates.
 data Options {
@@ -25,9 +21,9 @@ Options is cli.Cli { file as "FILE", format as "--format" }
 
 fn render(planned: Plan, format: Format) -> Text {
   match format {
-    :text => report.text(planned)
-    :json => exports.json_text(planned)
-    :csv => exports.csv_text(planned)
+    :text => wells.report_text(planned)
+    :json => wells.json_text(planned)
+    :csv => wells.csv_text(planned)
   }
 }
 
@@ -43,7 +39,7 @@ fn main() -> u8 {
 
   // Unknown fields are refused, since a misspelled cap or rerun flag would change the plan unseen.
   given = json.decode_strict<Request>(input) catch e { return report_error(1, "{e}") }
-  planned = planner.plan_week(given) catch e { return report_error(1, "{e}") }
+  planned = wells.plan_week(given) catch e { return report_error(1, "{e}") }
 
   io.with_stdout(add => add(render(planned, options.format))) catch e {
     return report_error(3, "the output is incomplete: {e.text()}")
