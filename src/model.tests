@@ -267,6 +267,20 @@ test "the lab pays for nothing but its reruns, if they move no new order" (seed:
   }
 }
 
+test "a rerun on a panel of its own changes no bill, if there are plates to spare" (seed: u64) {
+  // The panels have one price, so that there are ties for a rebate to break differently.
+  drawn = without_reruns(random_week(seed, latest: 20, has_families: true))
+  given = Request {
+    ..drawn,
+    max_plates: 99,
+    panels: ["p", "q", "r", "z"].map(name => fixtures.panel(name)),
+  }
+
+  with_rerun = Request { ..given, orders: given.orders + [order("rerun", 1, "z", is_rerun: true)] }
+
+  expect plan_week(with_rerun).costs.bills == plan_week(given).costs.bills
+}
+
 // Returns the part of a panel's cost that goes with a line's samples, rounded up.
 fn part_of_panel(given: Request, planned: Plan, charge: Charge) -> Money {
   panel = given.panels.first_where(each => each.name == charge.panel) else panic("it's listed")
