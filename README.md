@@ -110,9 +110,8 @@ The proofs are about plans that are returned. That the planner doesn't panic is 
   Each customer's bill has a line for just the panels that their new samples are on, with the right
   count. A line is never a cent or more above those samples' part of the panel's cost. If no rerun
   is run, it's never a cent or more below it either.
-- *Beside a rerun,* the customers' part of a panel is no more than their orders would cost on it
-  without the reruns. Before any rebate, a line is never two cents or more below the lower of its
-  part of that and its part of the panel's cost.
+- *Beside a rerun,* a line before any rebate is the lower of its part of the panel's cost and its
+  part of what the panel's new orders would cost there without the reruns, to within two cents.
 - *Rebates.* When a rerun is run, a bill is no more than it would be for an arrangement of just the
   new orders that run. If the customer's orders are also in the week that's planned again with no
   reruns, it's no more than their bill there. If both weeks run the same orders of theirs, the

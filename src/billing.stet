@@ -73,8 +73,8 @@ spec fn cents_without_reruns(week: Week, panel: Size, run: Run) -> Int {
 }
 
 // A share is less than a cent above the samples' part of the panel's cost, and less than a cent
-// below it. Beside a rerun it may be two cents below, or as low as their part of what the panel's
-// new orders would cost there without the reruns.
+// below it. Beside a rerun it's the lower of that, which is then rounded twice, and their part of
+// what the panel's new orders would cost there without the reruns.
 spec fn is_fair_share(cents: Int, samples: Int, week: Week, panel: Size, run: Run) -> Bool {
   design = week.panels.get(panel) else return false
   all_samples = samples_of(week, run.members)
@@ -85,8 +85,8 @@ spec fn is_fair_share(cents: Int, samples: Int, week: Week, panel: Size, run: Ru
     and if new_samples == all_samples {
       excess > -all_samples
     } else {
-      excess > -2 * all_samples
-        or (cents + 1) * new_samples > cents_without_reruns(week, panel, run) * samples
+      excess_alone = cents * new_samples - cents_without_reruns(week, panel, run) * samples
+      excess_alone < new_samples and (excess > -2 * all_samples or excess_alone > -new_samples)
     }
 }
 
