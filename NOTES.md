@@ -13,6 +13,18 @@ SPEC.md is a short brief. These are the choices that the owner is likeliest to w
   I would have paid in that company.
 - **Is an order still run when its results will be late?** Here it is, marked as late and billed as
   usual, but after the orders for which this week is the last chance.
+- **Should an order that can wait be put on a nearly empty plate?** Here it fills any gap, and pays
+  its share by samples. One sample beside a one-sample rerun pays for half the plate, though without
+  the rerun it would have waited for a fuller one. It could instead wait, or pay a full plate's
+  rate.
+- **Is a quick plan worth an occasional missed fit?** Here the searches are bounded, so an order can
+  be deferred for lack of room although some arrangement would hold it, even a rerun or one on its
+  last chance. README.md says how often. An exact search could take very long on a large week.
+- **Should a family be split to save a plate that's cheaper than the repeats?** Here it is, as long
+  as the reagent lasts. The packer doesn't look at prices, which matters only if plates cost less
+  than a few wells.
+- **Will the CSV be opened in a spreadsheet?** Here it's for a robot and has names exactly as given,
+  so a spreadsheet would run one that starts with `=`. Such names could be refused instead.
 
 ## Rules that must always hold
 1. A well holds at most one sample, and a control well never holds one.
@@ -28,9 +40,11 @@ SPEC.md is a short brief. These are the choices that the owner is likeliest to w
   order do, when they name the same parent.
 - A sample has one role in an order. A plant that's both an offspring and a parent is refused, so
   each generation goes in an order of its own.
-- A parent counts as one sample toward caps, bills and the minimum fill, however often it's repeated.
+- A parent counts as one sample toward caps, bills and the minimum fill, however often it's
+  repeated.
 - The minimum fill is an average over the plates that are added, so a large order's last plate may
-  be nearly empty. An order with a choice of panels may also move to an emptier plate that's cheaper.
+  be nearly empty. An order with a choice of panels may also move to an emptier plate that's
+  cheaper.
 - An order that can wait may run ahead of an earlier deadline that can also wait, if it's needed to
   fill a plate.
 - Panels are chosen for the lowest total cost, and not for each customer's. An order that accepts
@@ -42,4 +56,3 @@ SPEC.md is a short brief. These are the choices that the owner is likeliest to w
 - An unknown field in the JSON is refused, and so is a price with more than two decimal places.
 - The same request always gets the same plan. Nothing is saved, so the manager carries deferred
   orders and reagent stocks over to the next week's request.
-- The CSV has names exactly as given, so a spreadsheet would run one that starts with `=`.

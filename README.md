@@ -65,6 +65,7 @@ sequence, and within each group by deadline and then as listed:
 
 The first three run if they fit the plates, reagent and cap, however empty the plate. One that can
 wait must also fill a gap or, alone or with others, bring the minimum fill for the plates it adds.
+If it's passed over, it gets another turn before a later deadline takes room on one of its panels.
 The chosen orders go on the cheapest panels that can be found. A family is split when none of the
 plates has room for all of it, and its parents are then repeated on each plate that it spans.
 
@@ -85,10 +86,17 @@ lab gives a rebate that brings each bill down to the lower of these:
 - What they'd be billed if the week were planned again with no reruns. If that runs other orders of
   theirs, those come off this figure, and any that it doesn't run are added as priced in the first.
 
-Packing and the choice of panels are bounded searches. They may miss a cheaper plan, or a way to fit
-one more order, most of all in a large week. On made-up weeks, 100 orders on 40 plates took 0.1 s,
-and 2,000 orders on 845 plates took 4 s. A week with reruns is planned twice, on two cores at once,
-so it takes twice as long on a machine that has only one.
+Packing, the choice of panels and the gathering of company for an order are bounded searches. They
+may miss a cheaper plan, or a way to fit one more order, most of all in a large week. These were
+measured once against exact searches, on made-up weeks with no families:
+- With 60 pressing orders and scarce plates, 10 weeks in 100 deferred an order that could have
+  fitted, and 17 more cost up to 10% over the lowest. With 30 orders, none did either.
+- With up to 9 orders that can wait, 3 weeks in 1,000 left some waiting that could have filled a
+  plate.
+
+On made-up weeks, 100 orders on 40 plates took 0.1 s, and 2,000 orders on 845 plates took 4 s. A
+week with reruns is planned twice, on two cores at once, so it takes twice as long on a machine that
+has only one.
 
 ## What's proved, checked and tested
 
@@ -135,7 +143,11 @@ rather than return one that breaks any of these:
   samples would cost on the cheapest full plate.
 
 **Only tested**
-- The same reruns are run as if there were no new orders.
+- The same reruns are run as if there were no new orders, and panels that no order asks for change
+  nothing.
+- An order on its own runs if the lab could give each of its families plates of their own.
+- An order never waits while one just like it runs with a later deadline.
+- A rerun on a panel of its own changes no bill, if there are plates to spare.
 - Against a plain planner, on generated weeks of up to 30 orders with families: the plates used and
   the parents repeated, and, where at most seven orders have a choice of panels, the pressing orders
   chosen and the cost. Where none has a choice, every bill matches to the cent. The plain planner
@@ -147,4 +159,5 @@ rather than return one that breaks any of these:
 - The minimum fill and the reasons for deferring, by examples and a few general rules. No model says
   which of the orders that can wait should run, so the totals of 400 fixed weeks are recorded
   instead.
-- Refusing faulty requests, and the text, JSON and CSV output.
+- Refusing faulty requests, the text, JSON and CSV output, and using the library from another
+  project.
