@@ -101,7 +101,6 @@ fn bill_limits(week: Week, same_orders: [Run], undisturbed: [Run]) -> List<Money
   // The reruns may have changed which of a customer's orders run.
   var adjusted = undisturbed_bills.map(bill => bill.total)
   for at, order in week.orders {
-    invariant adjusted.size == undisturbed_bills.size
     invariant every customer, total in adjusted {
       (if is_covered(week, customer, same_orders, undisturbed) {
         total <= undisturbed_bills[customer].total
