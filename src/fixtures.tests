@@ -64,3 +64,17 @@ pub fn lab(max_plates: Size, orders: [Order]) -> Request {
 pub fn without_reruns(given: Request) -> Request {
   Request { ..given, orders: given.orders.filter(each => not each.is_rerun) }
 }
+
+// Each plate has room for 94 samples, and is worth running with 71, which cost 619.00.
+pub fn full_size_panel(name: Str) -> Panel {
+  Panel { name, controls: ["A1", "H12"], reagent_wells: 1000, plate_cost: 400, well_cost: 3 }
+}
+
+// The lab has five plates, the full-size panels x and y, and the customers ann, bo, cy and di.
+pub fn full_size_lab(orders: [Order]) -> Request {
+  Request {
+    ..lab(5, orders),
+    panels: [full_size_panel("x"), full_size_panel("y")],
+    customers: ["ann", "bo", "cy", "di"].map(name => Customer { name }),
+  }
+}

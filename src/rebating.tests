@@ -1,8 +1,8 @@
-import ./fixtures { lab, order, panel }
+import ./fixtures { full_size_lab, lab, order, panel }
 import ./planner { plan_week }
 import ./request { Order, Panel, Request }
 
-// Returns what ann, bo and the lab pay.
+// Returns what each customer pays, and then what the lab does.
 fn paid(given: Request) -> List<Money> {
   costs = plan_week(given).costs
   costs.bills.map(bill => bill.total) + [costs.lab_share]
@@ -78,4 +78,17 @@ test "rebates work at the highest prices that are accepted" {
   orders = [order("a", 10, "p q"), order("b", 1, "q"), rerun(10, "p")]
   given = Request { ..lab(3, orders), panels: [panel("p", 12), dear] }
   expect paid(given)[0] == 4_000_000_000_000_115
+}
+
+// Ann's rerun is on a full-size plate of x, and leaves a gap there.
+fn beside_rerun(rerun_samples: Int, orders: [Order]) -> Request {
+  full_size_lab([order("rerun", rerun_samples, "x", days: 3, is_rerun: true)] + orders)
+}
+
+fn bo_order(samples: Int, days: Int, panels: Str = "x") -> Order {
+  order("b{samples}", samples, panels, days, customer: "bo")
+}
+
+test "an order that could have waited pays its waiting price for a gap on a rerun's plate" {
+  expect paid(beside_rerun(8, [bo_order(12, days: 60)])) == [0, 104.61, 0, 0, 361.39]
 }
