@@ -60,6 +60,33 @@ fn full_week(seed: u64, mix: Mix) -> Request {
   }
 }
 
+// A few small orders, of which most can wait, and one or two small reruns that leave gaps for them.
+fn quiet_week(seed: u64, has_choices: Bool) -> Request {
+  var rng = random.new(seed), orders = List<Order>()
+  reruns = 1 + rng.below(2)
+  for at in 0..reruns + 1 + rng.below(6) {
+    orders.push(
+      order(
+        "o{at}",
+        1 + rng.below(if at < reruns { 10 } else { [12, 30, 110][rng.below(3)] }),
+        ["p", "q", "p q", "q p"][rng.below(if has_choices { 4 } else { 2 })],
+        days: [-1, 6, 7, 7, 30, 60, 60, 9999][rng.below(8)],
+        customer: ["ann", "bo"][rng.below(2)],
+        is_rerun: at < reruns,
+        families: random_families(edit rng, rng.below(4) / 3),
+      )
+    )
+  }
+
+  Request {
+    ..lab(1 + rng.below(4), orders),
+    panels: ["p", "q"].map(name => Panel {
+      ..random_panel(edit rng, name),
+      min_fill_percent: [0, 1, 50, 75, 75, 100][rng.below(6)],
+    }),
+  }
+}
+
 fn running(given: Request, planned: Plan) -> List<Order> {
   given.orders.filter(order => planned.scheduled.any(each => each.order == order.id))
 }
@@ -170,7 +197,8 @@ test "400 mixed weeks are planned as well as they have been" {
 // Each order has one panel here, since two arrangements that cost the same may be billed
 // differently.
 test "each bill is what the plain planner works out, to the cent" (seed: u64) {
-  given = full_week(seed, Mix { latest: 20, max_choices: 0 })
+  given =
+    each(full_week(seed, Mix { latest: 20, max_choices: 0 }), quiet_week(seed, has_choices: false))
   planned = plan_week(given)
   undisturbed = running(given, plan_week(without_reruns(given)))
   for customer, bill in planned.costs.bills {
@@ -191,6 +219,30 @@ test "no bill is higher than if the lab had failed at nothing, even if the searc
       expect bill.total <= undisturbed.costs.bills[at].total
     }
   }
+}
+
+test "an order that could have waited adds at most its waiting price to a bill without reruns" (
+  seed: u64,
+) {
+  given = quiet_week(seed, has_choices: true)
+  planned = plan_week(given)
+  undisturbed = plan_week(without_reruns(given))
+  would_run = running(given, undisturbed)
+  for at, bill in planned.costs.bills {
+    prices = running(without_reruns(given), planned)
+      .filter(each => each.customer == bill.customer and not would_run.has(each))
+      .map(gained => plain.waiting_price(given, gained, panel_run_on(given, planned, gained)))
+
+    if prices.all(price => price is not none) {
+      expect bill.total
+        <= undisturbed.costs.bills[at].total + prices.filter_map(price => price).sum()
+    }
+  }
+}
+
+fn panel_run_on(given: Request, planned: Plan, ran: Order) -> Panel {
+  listed = planned.scheduled.first_where(each => each.order == ran.id) else panic("it's run")
+  given.panels.first_where(each => each.name == listed.panel) else panic("it's listed")
 }
 
 test "the same reruns are run as if there were no new orders, even if the search is cut short" (

@@ -1,5 +1,6 @@
 // A slow and plain planner to compare the real one with. It works from the request, and uses none
 // of the planner's code.
+import time
 import ./request { Family, Money, Order, Panel, Request }
 
 pub fn room_on(panel: Panel) -> Int { panel.rows * panel.columns - panel.controls.size }
@@ -140,6 +141,19 @@ pub fn chosen(given: Request) -> List<Order> {
   orders
 }
 
+// Returns what an order would cost on a plate of `panel` with just the minimum fill. Returns none
+// if the order can't wait for one, or the panel has no minimum.
+pub fn waiting_price(given: Request, order: Order, panel: Panel) -> Money? {
+  if time.days_between(given.results_date, order.deadline) < 7 or panel.min_fill_percent == 0 {
+    return none
+  }
+
+  var fill = 1
+  while 100 * fill < room_on(panel) * panel.min_fill_percent { fill += 1 }
+  plate = panel.plate_cost + panel.well_cost * (panel.controls.size + fill)
+  Money.units(plate.units * sample_count(order) / fill)
+}
+
 // The rest is for weeks in which each order has one panel.
 
 fn cost_of_panel(panel: Panel, orders: [Order]) -> Money {
@@ -166,15 +180,16 @@ fn share(given: Request, orders: [Order], customer: Size, panel: Panel) -> Money
   (owed.split_by_weights(weights) else panic("somebody has samples"))[customer]
 }
 
-// Returns what a customer's orders in `orders`, other than those in `others`, come to.
-fn price_of_rest(given: Request, orders: [Order], others: [Order], customer: Size) -> Money {
-  name = given.customers[customer].name
-  orders.filter(each => each.customer == name and not others.has(each)).sum(order => {
-    panel = given.panels.first_where(each => each.name == order.panels[0]) else panic("it's listed")
-    share(given, orders, customer, panel)
-        .mul_div(sample_count(order), new_samples(orders, name, panel.name), :down)
-      else panic("it's small")
-  })
+fn panel_for(given: Request, order: Order) -> Panel {
+  given.panels.first_where(each => each.name == order.panels[0]) else panic("it's listed")
+}
+
+// Returns an order's part of its customer's bill, if `orders` are run.
+fn price_among(given: Request, orders: [Order], order: Order, customer: Size) -> Money {
+  panel = panel_for(given, order)
+  share(given, orders, customer, panel)
+      .mul_div(sample_count(order), new_samples(orders, order.customer, panel.name), :down)
+    else panic("it's small")
 }
 
 // Returns a customer's bill if `running` are run, where `undisturbed` would have been with no
@@ -183,8 +198,16 @@ pub fn bill(given: Request, running: [Order], undisturbed: [Order], customer: Si
   new_orders = running.filter(each => not each.is_rerun)
   actual = given.panels.sum(panel => share(given, running, customer, panel))
   same_orders = given.panels.sum(panel => share(given, new_orders, customer, panel))
-  planned_again = given.panels.sum(panel => share(given, undisturbed, customer, panel))
-    - price_of_rest(given, undisturbed, new_orders, customer)
-    + price_of_rest(given, new_orders, undisturbed, customer)
+
+  var planned_again = given.panels.sum(panel => share(given, undisturbed, customer, panel))
+  for order in given.orders.filter(each => each.customer == given.customers[customer].name) {
+    if undisturbed.has(order) and not new_orders.has(order) {
+      planned_again -= price_among(given, undisturbed, order, customer)
+    } else if new_orders.has(order) and not undisturbed.has(order) {
+      price = price_among(given, new_orders, order, customer)
+      planned_again += min(price, waiting_price(given, order, panel_for(given, order)) else price)
+    }
+  }
+
   min(actual, min(same_orders, planned_again))
 }

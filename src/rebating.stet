@@ -30,6 +30,20 @@ pub fn final_costs(week: Week, actual: Arrangement, undisturbed: [Run]) -> Costs
     }
   }
 
+  // An order of mine that runs only because of the reruns adds no more than its waiting price to
+  // what I'd have paid without them. One that has no such price adds at most its usual one.
+  claim if actual.has_rerun(week) {
+    spec undisturbed_bills = billing.share_costs(week, undisturbed).bills
+    spec same_runs = actual.without_reruns(week)
+    spec prices = order_prices(week, same_runs, billing.share_costs(week, same_runs).bills)
+    every at, bill in result.bills {
+      bill.total.units - undisturbed_bills[at].total.units
+        <= range_list(0, week.orders.size).sum(order => {
+          most_added(week, at, order, actual.runs, undisturbed, prices)
+        })
+    }
+  }
+
   // If the reruns didn't change which of my orders run, the rebate is no larger than that takes.
   claim if actual.has_rerun(week) {
     spec same_bills = billing.share_costs(week, actual.without_reruns(week)).bills
@@ -67,6 +81,31 @@ spec fn is_covered(week: Week, customer: Int, runs: [Run], others: [Run]) -> Boo
       arranging.has_order(others, at)
     }
   }
+}
+
+// The most cents that an order may add to a customer's bill by being in `runs`.
+spec fn most_added(
+  week: Week,
+  customer: Int,
+  at: Int,
+  runs: [Run],
+  undisturbed: [Run],
+  prices: [Price?],
+) -> Int {
+  order = week.orders.get(at) else return 0
+  if order.customer != customer or order.is_rerun or arranging.has_order(undisturbed, at) {
+    return 0
+  }
+
+  panel = runs.find_where(run => run.members.has(at)) else return 0
+  design = week.panels.get(panel) else return 0
+  if order.timing != :can_wait or design.min_samples == 0 {
+    return if prices.get(at) is some(some(price)) { price.units } else { 0 }
+  }
+
+  filled_wells = design.controls.size + design.min_samples
+  (design.plate_cost.units + filled_wells * design.well_cost.units) * order.sample_count
+    / design.min_samples
 }
 
 spec fn is_rebated(bill: Bill, before: Bill) -> Bool {
