@@ -13,10 +13,6 @@ SPEC.md is a short brief. These are the choices that the owner is likeliest to w
   I would have paid in that company.
 - **Is an order still run when its results will be late?** Here it is, marked as late and billed as
   usual, but after the orders for which this week is the last chance.
-- **Should an order that can wait be put on a nearly empty plate?** Here it fills any gap, and pays
-  its share by samples. One sample beside a one-sample rerun pays for half the plate, though without
-  the rerun it would have waited for a fuller one. It could instead wait, or pay a full plate's
-  rate.
 - **Is a quick plan worth an occasional missed fit?** Here the searches are bounded, so an order can
   be deferred for lack of room although some arrangement would hold it, even a rerun or one on its
   last chance. README.md says how often. An exact search could take very long on a large week.
@@ -34,6 +30,8 @@ SPEC.md is a short brief. These are the choices that the owner is likeliest to w
 5. My order is either run in full, on one panel, or deferred with a reason. No sample is lost.
 6. The plan never needs more plates or reagent than the lab has, or goes over a customer's cap.
 7. The shares add up to the week's cost to the cent, and I don't pay for the lab's failures.
+8. If my order could have waited, and runs only because of the lab's reruns, it adds no more than
+   its waiting price to what I'd have paid without them.
 
 ## Other rules that a user would notice
 - A sample's name belongs to its order, so two orders never share a parent's well. Families in one

@@ -84,7 +84,13 @@ A rerun can also raise a bill from another panel, or by displacing an order. So 
 lab gives a rebate that brings each bill down to the lower of these:
 - What the customer would be billed if the same new orders were run with no reruns.
 - What they'd be billed if the week were planned again with no reruns. If that runs other orders of
-  theirs, those come off this figure, and any that it doesn't run are added as priced in the first.
+  theirs, those come off this figure, and any that it doesn't run are added as priced in the first,
+  or at their waiting price if that's lower.
+
+An order that can wait has a *waiting price* on the panel that it runs on, unless that panel's
+minimum fill is 0. It's the cost of one plate with its controls and just the samples of the minimum
+fill, multiplied by the order's samples, divided by those of the minimum fill, and rounded down to
+the cent.
 
 Packing, the choice of panels and the gathering of company for an order are bounded searches. They
 may miss a cheaper plan, or a way to fit one more order, most of all in a large week. These were
@@ -123,12 +129,18 @@ The proofs are about plans that are returned. That the planner doesn't panic is 
 - *Rebates.* When a rerun is run, a bill is no more than it would be for an arrangement of just the
   new orders that run. If the customer's orders are also in the week that's planned again with no
   reruns, it's no more than their bill there. If both weeks run the same orders of theirs, the
-  rebate is no larger than that takes. These are only tested: that the first arrangement is the
-  cheapest, that the second is the plan which a request with no reruns gets, and how the limit is
-  adjusted for orders that run in only one of the two weeks.
+  rebate is no larger than that takes.
+- *Waiting prices.* If the only orders of theirs that run because of the reruns have waiting prices,
+  a bill is no more than those prices above their bill in the week that's planned again. Any other
+  order that runs because of the reruns adds at most its price in the first figure.
+
+For rebates, these are only tested: that the first arrangement is the cheapest, an order's price in
+it, that the second is the plan which a request with no reruns gets, and a rebate's exact size when
+an order runs in only one of the two weeks.
 
 These proofs start from the checked request. It's proved to keep each order's id and whether it's a
 rerun. That it has the right customers, sample counts and prices for them is checked by the audit.
+Which orders can wait, and how many samples make a minimum fill, are only tested.
 
 **Checked on every call.** A separate audit compares the finished plan with the request, and panics
 rather than return one that breaks any of these:
@@ -150,8 +162,8 @@ rather than return one that breaks any of these:
 - A rerun on a panel of its own changes no bill, if there are plates to spare.
 - Against a plain planner, on generated weeks of up to 30 orders with families: the plates used and
   the parents repeated, and, where at most seven orders have a choice of panels, the pressing orders
-  chosen and the cost. Where none has a choice, every bill matches to the cent. The plain planner
-  packs by the same rule as the real one.
+  chosen and the cost. Where none has a choice, every bill matches to the cent, also in quiet weeks
+  with small reruns. The plain planner packs by the same rule as the real one.
 - Against every possible arrangement, on 400 fixed weeks of up to 30 pressing orders with no
   families: the same orders run in all of them, and the cost is the lowest in all but one.
 - Against every possible packing, on 4,096 orders of three small families: the packer uses 45 more

@@ -191,7 +191,7 @@ test "400 mixed weeks are planned as well as they have been" {
   }
 
   expect orders == 5435 and plates == 2143 and repeats == 648
-  expect cost == 1_998_476.28 and lab_share == 709_422.68
+  expect cost == 1_998_476.28 and lab_share == 710_279.99
 }
 
 // Each order has one panel here, since two arrangements that cost the same may be billed

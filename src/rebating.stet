@@ -69,7 +69,7 @@ pub fn final_costs(week: Week, actual: Arrangement, undisturbed: [Run]) -> Costs
     is_covered(week, at, undisturbed, same_orders) == is_covered(week, at, undisturbed, actual.runs)
   }
 
-  limits = bill_limits(week, same_orders, undisturbed)
+  limits = bill_limits(week, actual, same_orders, undisturbed)
   bills = List.filled_by(costs.bills.size, at => limited(costs.bills[at], limits[at]))
   Costs.new(costs.total, bills)
 }
@@ -118,9 +118,14 @@ spec fn is_rebated(bill: Bill, before: Bill) -> Bool {
     }
 }
 
-// Returns the most that each customer may be billed. `same_orders` has just the new orders that are
-// being run.
-fn bill_limits(week: Week, same_orders: [Run], undisturbed: [Run]) -> List<Money> {
+// Returns the most that each customer may be billed. `same_orders` has just the new orders of
+// `actual`, which may be on other panels there.
+fn bill_limits(
+  week: Week,
+  actual: Arrangement,
+  same_orders: [Run],
+  undisturbed: [Run],
+) -> List<Money> {
   spec same = billing.share_costs(week, same_orders).bills
   spec other = billing.share_costs(week, undisturbed).bills
   claim result.size == week.customers.size
@@ -130,6 +135,13 @@ fn bill_limits(week: Week, same_orders: [Run], undisturbed: [Run]) -> List<Money
       and (if is_covered(week, at, undisturbed, same_orders) {
         limit >= min(same[at].total, other[at].total)
       })
+  }
+
+  spec prices = order_prices(week, same_orders, same)
+  claim every customer, limit in result {
+    limit.units - other[customer].total.units <= range_list(0, week.orders.size).sum(order => {
+      most_added(week, customer, order, actual.runs, undisturbed, prices)
+    })
   }
 
   same_bills = billing.share_costs(week, same_orders).bills
@@ -149,15 +161,33 @@ fn bill_limits(week: Week, same_orders: [Run], undisturbed: [Run]) -> List<Money
         })
     }
 
+    invariant every customer, total in adjusted {
+      total.units - undisturbed_bills[customer].total.units <= range_list(0, at).sum(done => {
+        most_added(week, customer, done, actual.runs, undisturbed, same_prices)
+      })
+    }
+
     if order.is_rerun { continue }
     match (same_prices[at], undisturbed_prices[at]) {
-      (some(gained), none) => adjusted[order.customer] += gained
+      (some(gained), none) => {
+        waiting = waiting_price(order, week.panels[actual.panel_of(at)])
+        adjusted[order.customer] += min(gained, waiting else gained)
+      }
       (none, some(lost)) => adjusted[order.customer] -= lost
       else => {}
     }
   }
 
   List.filled_by(adjusted.size, at => min(adjusted[at], same_bills[at].total))
+}
+
+// Returns what an order would cost on a plate that has just the minimum fill. Returns none if the
+// order can't wait for such a plate, or the panel has no minimum.
+fn waiting_price(order: week.Order, design: week.Panel) -> Price? {
+  if order.timing != :can_wait or design.min_samples == 0 { return none }
+
+  design.cost_of(1, design.min_samples).mul_div(order.sample_count, design.min_samples, :down)
+    else panic("a full plate for each sample is known to fit")
 }
 
 // Returns each order's part of its customer's bill, or none if it isn't in `runs`, which has no

@@ -1,4 +1,4 @@
-import ./fixtures { full_size_lab, lab, order, panel }
+import ./fixtures { full_size_lab, full_size_panel, lab, order, panel }
 import ./planner { plan_week }
 import ./request { Order, Panel, Request }
 
@@ -91,4 +91,51 @@ fn bo_order(samples: Int, days: Int, panels: Str = "x") -> Order {
 
 test "an order that could have waited pays its waiting price for a gap on a rerun's plate" {
   expect paid(beside_rerun(8, [bo_order(12, days: 60)])) == [0, 104.61, 0, 0, 361.39]
+}
+
+test "each order that could have waited pays its own waiting price" {
+  orders = [bo_order(12, days: 60), order("c", 20, "x", days: 60, customer: "cy")]
+  expect paid(beside_rerun(8, orders)) == [0, 104.61, 174.36, 0, 247.03]
+}
+
+test "an order that would have run anyway shares its plate by samples, however empty it is" {
+  expect paid(beside_rerun(8, [bo_order(12, days: 3)])) == [0, 279.60, 0, 0, 186.40]
+
+  orders = [bo_order(12, days: 60), order("c", 10, "x", days: 3, customer: "cy")]
+  expect paid(beside_rerun(8, orders)) == [0, 198.40, 165.33, 0, 132.27]
+}
+
+test "a waiting price that's above an order's share raises no bill" {
+  expect paid(beside_rerun(60, [bo_order(30, days: 60)])) == [0, 225.33, 0, 0, 450.67]
+}
+
+test "a waiting price is added to what the customer's other orders cost" {
+  orders = [bo_order(12, days: 60), bo_order(10, days: 3, panels: "y")]
+  expect paid(beside_rerun(8, orders)) == [0, 540.61, 0, 0, 361.39]
+}
+
+test "a waiting price is for the panel that the order runs on, even if it accepts a cheaper one" {
+  cheap = Panel { ..full_size_panel("y"), plate_cost: 100 }
+  given = beside_rerun(8, [bo_order(12, days: 60, panels: "y x")])
+  expect paid(Request { ..given, panels: [cheap, full_size_panel("x")] })[1] == 104.61
+}
+
+// Without the rerun, Cy's order would have taken the only plate, and Bo's wouldn't have run.
+fn paid_in_place_of_cy(days: Int, min_fill_percent: request.Percent) -> Money {
+  given = beside_rerun(8, [bo_order(12, days), order("c", 1, "y", customer: "cy")])
+  panels = [Panel { ..full_size_panel("x"), min_fill_percent }, full_size_panel("y")]
+  paid(Request { ..given, max_plates: 1, panels })[1]
+}
+
+test "there's only a waiting price if the order can wait and the panel has a minimum fill" {
+  expect paid_in_place_of_cy(days: each(7, 99_999), min_fill_percent: 75) == 104.61
+  expect paid_in_place_of_cy(days: 7, min_fill_percent: 100) == 87.82
+  expect paid_in_place_of_cy(days: 7, min_fill_percent: each(0, 1)) == 279.60
+  expect paid_in_place_of_cy(days: each(-1, 6), min_fill_percent: 75) == 279.60
+}
+
+test "a waiting price works at the highest prices that are accepted" {
+  dear = Panel { ..panel("p"), plate_cost: 23_000_000_000_000_000 }
+  given = Request { ..lab(1, [order("a", 3, days: 30), rerun(1, "p")]), panels: [dear] }
+  expect paid(given)[0] == 9_857_142_857_142_861
 }
