@@ -29,7 +29,8 @@ SPEC.md is a short brief. These are the choices that the owner is likeliest to w
 4. A new order never costs a rerun its place.
 5. My order is either run in full, on one panel, or deferred with a reason. No sample is lost.
 6. The plan never needs more plates or reagent than the lab has, or goes over a customer's cap.
-7. The shares add up to the week's cost to the cent, and I don't pay for the lab's failures.
+7. My bill is its lines less its rebate, and the bills and the lab's share add up to the week's cost
+   to the cent. I don't pay for the lab's failures.
 8. If my order could have waited, and runs only because of the lab's reruns, it adds no more than
    its waiting price to what I'd have paid without them.
 
@@ -48,8 +49,7 @@ SPEC.md is a short brief. These are the choices that the owner is likeliest to w
 - Panels are chosen for the lowest total cost, and not for each customer's. An order that accepts
   several may be billed on a dearer one, if that saves a plate or other new orders have used up the
   cheaper one's reagent.
-- A rebate for a rerun has no line of its own. It takes the same fraction off each line of the bill,
-  and a line still names the panel that was really used.
+- A line names the panel that was really used, even if the rebate is for a cheaper one.
 - Names have to match exactly, including their case. Well names don't: `a01` is `A1`.
 - An unknown field in the JSON is refused, and so is a price with more than two decimal places.
 - The same request always gets the same plan. Nothing is saved, so the manager carries deferred

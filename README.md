@@ -92,6 +92,10 @@ minimum fill is 0. It's the cost of one plate with its controls and just the sam
 fill, multiplied by the order's samples, divided by those of the minimum fill, and rounded down to
 the cent.
 
+A bill's lines keep their amounts from before the rebate, and its total is the lines less its
+`rebate`, which is 0.00 if there's none. In the text, a bill that has one reads like
+`12 on x (279.60), less 174.99 for reruns`.
+
 Packing, the choice of panels and the gathering of company for an order are bounded searches. They
 may miss a cheaper plan, or a way to fit one more order, most of all in a large week. These were
 measured once against exact searches, on made-up weeks with no families:
@@ -120,14 +124,15 @@ The proofs are about plans that are returned. That the planner doesn't panic is 
 - *What fits* is what the packer says. It's proved to give samples with no family one well each, on
   the fewest plates, and to refuse only a family whose parents would fill a plate. How well it packs
   families is only tested.
-- *Bills.* The bills and the lab's share add up to the total, and each bill is the sum of its lines.
-  Each customer's bill has a line for just the panels that their new samples are on, with the right
-  count. A line is never a cent or more above those samples' part of the panel's cost. If no rerun
-  is run, it's never a cent or more below it either.
-- *Beside a rerun,* a line before any rebate is the lower of its part of the panel's cost and its
-  part of what the panel's new orders would cost there without the reruns, to within two cents.
-- *Rebates.* When a rerun is run, a bill is no more than it would be for an arrangement of just the
-  new orders that run. If the customer's orders are also in the week that's planned again with no
+- *Bills.* The bills and the lab's share add up to the total, and each bill is the sum of its lines
+  less its rebate. Each customer's bill has a line for just the panels that their new samples are
+  on, with the right count. A line is never a cent or more above those samples' part of the panel's
+  cost. If no rerun is on that panel, it's never a cent or more below it either.
+- *Beside a rerun,* a line is the lower of its part of the panel's cost and its part of what the
+  panel's new orders would cost there without the reruns, to within two cents.
+- *Rebates.* A rebate changes no line, is never negative or more than the lines, and is 0.00 unless
+  a rerun is run. When one is, a bill is no more than it would be for an arrangement of just the new
+  orders that run. If the customer's orders are also in the week that's planned again with no
   reruns, it's no more than their bill there. If both weeks run the same orders of theirs, the
   rebate is no larger than that takes.
 - *Waiting prices.* If the only orders of theirs that run because of the reruns have waiting prices,
@@ -149,7 +154,8 @@ rather than return one that breaks any of these:
 - The plates, the reagent and the caps are within their limits, and the total is what the plates
   cost.
 - Each bill is for its customer's new samples, as counted in the wells, and everything adds up. No
-  line is a cent above its part of the panel's cost, and the reruns' part is never charged.
+  line is a cent above its part of the panel's cost, and the reruns' part is never charged. No
+  rebate is negative or more than its bill's lines.
 - If no rerun is run, no line is a cent below its part, and the lab pays nothing. If one is, the
   audit doesn't know what the rebates should be, and only checks that no bill is less than the
   samples would cost on the cheapest full plate.

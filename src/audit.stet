@@ -15,6 +15,7 @@ pub type Breach =
   | wrong_samples
   | wrong_total
   | wrong_bill_lines
+  | wrong_rebate
   | wrong_sum
   | overcharged
   | undercharged
@@ -153,7 +154,8 @@ fn check_bills(given: Request, planned: Plan, work: Work) {
   }
 }
 
-// Checks that a bill has a line for each panel with the customer's new samples, and is their sum.
+// Checks that a bill has a line for each panel with the customer's new samples, and is their sum
+// less its rebate.
 fn check_lines(given: Request, bill: Bill, work: Work) {
   expected = given.panels.filter_map(panel => {
     (Text(panel.name), try work.new_samples.get((bill.customer, panel.name)))
@@ -163,7 +165,9 @@ fn check_lines(given: Request, bill: Bill, work: Work) {
     fail Breach.wrong_bill_lines
   }
 
-  if bill.total != bill.charges.sum(charge => charge.amount) { fail Breach.wrong_sum }
+  lines = bill.charges.sum(charge => charge.amount)
+  if not 0 <= bill.rebate <= lines { fail Breach.wrong_rebate }
+  if bill.total != lines - bill.rebate { fail Breach.wrong_sum }
 }
 
 // Checks that each line for a panel is within a cent of its samples' part of what the plates cost.

@@ -144,3 +144,25 @@ test "the bills have to add up" {
   expect breach_after(given, (edit costs) => costs.lab_share += 0.01) == :wrong_sum
   expect breach_after(given, (edit costs) => costs.bills[0].charges[0].amount -= 0.01) == :wrong_sum
 }
+
+test "a bill's total has to allow for its rebate" {
+  given = shared_plate(has_rerun: true)
+  expect breach_after(given, (edit costs) => costs.bills[0].rebate += 0.01) == :wrong_sum
+}
+
+// Gives Ann this rebate, and has the lab pay for it. Beside the rerun, her line is 41.25.
+fn breach_of_rebate(has_rerun: Bool, rebate: Money) -> Breach? {
+  breach_after(shared_plate(has_rerun), (edit costs) => {
+    costs =
+      Costs.new(costs.total, [Bill.new("ann", costs.bills[0].charges, rebate), costs.bills[1]])
+  })
+}
+
+test breach_of_rebate {
+  false, 0    => none
+  false, 0.01 => :undercharged
+  true, -0.01 => :wrong_rebate
+  true, 7.65  => none
+  true, 7.66  => :undercharged
+  true, 41.26 => :wrong_rebate
+}

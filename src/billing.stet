@@ -11,15 +11,20 @@ pub data Costs {
   bills: List<Bill>,  // one for each customer, in the request's order
 }
 
-pub data Bill { customer: Text, total: Money = 0, charges: List<Charge> = [] }
+pub data Bill {
+  customer: Text,
+  total: Money = 0,  // the charges, less the rebate
+  charges: List<Charge> = [],
+  rebate: Money = 0,  // what the lab takes off because of its reruns
+}
 
-// A customer's share of one panel's plates.
+// A customer's share of one panel's plates, before any rebate.
 pub data Charge { panel: Text, samples: Size, amount: Money }
 
 pub Costs is Json
 
-pub fn Bill.new(customer: Str, take charges: List<Charge>) -> Bill {
-  Bill { customer, total: charges.sum(charge => charge.amount), charges }
+pub fn Bill.new(customer: Str, take charges: List<Charge>, rebate: Money = 0) -> Bill {
+  Bill { customer, total: charges.sum(charge => charge.amount) - rebate, charges, rebate }
 }
 
 // The lab pays whatever the bills leave.
@@ -27,10 +32,11 @@ pub fn Costs.new(total: Money, take bills: List<Bill>) -> Costs {
   Costs { total, lab_share: total - bills.sum(bill => bill.total), bills }
 }
 
-// Every cent is paid once, and each bill is the sum of its lines.
+// Every cent is paid once, and each bill is the sum of its lines less its rebate.
 pub spec fn Costs.adds_up(self) -> Bool {
-  @lab_share + @bills.sum(bill => bill.total) == @total
-    and every bill in @bills { bill.total == bill.charges.sum(charge => charge.amount) }
+  @lab_share + @bills.sum(bill => bill.total) == @total and every bill in @bills {
+    bill.total == bill.charges.sum(charge => charge.amount) - bill.rebate
+  }
 }
 
 spec fn samples_of(week: Week, members: [Size]) -> Int {
@@ -112,7 +118,7 @@ pub fn share_costs(week: Week, runs: [Run]) -> Costs {
   claim result.adds_up()
 
   claim every bill in result.bills {
-    every charge in bill.charges { charge.amount >= 0 }
+    bill.rebate == 0 and every charge in bill.charges { charge.amount >= 0 }
   }
 
   // Each customer has a bill, which has a line for every panel that their new samples are on.

@@ -1,5 +1,5 @@
 // A robot fills the wells from these, so they're read back and compared with the plan.
-import ./fixtures { family, lab, order }
+import ./fixtures { family, full_size_lab, lab, order }
 import ./planner
 
 data Row { plate: Int, panel: Text, well: Text, holds: Text, order: Text?, sample: Text? }
@@ -47,4 +47,18 @@ test "the JSON has every well of every plate" {
   })
 
   expect_every_well(rows, planned)
+}
+
+test "the JSON has a bill's rebate, and its lines from before that" {
+  planned = planner.plan_week(full_size_lab([
+    order("rerun", 8, "x", days: 3, is_rerun: true),
+    order("waits", 12, "x", days: 60, customer: "bo"),
+  ]))
+
+  expected = """
+    \{"customer":"bo","total":104.61,
+    "charges":[\{"panel":"x","samples":12,"amount":279.60}],"rebate":174.99}
+    """
+
+  expect json_text(planned).contains(expected.replace("\n", ""))
 }

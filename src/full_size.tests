@@ -203,6 +203,10 @@ test "each bill is what the plain planner works out, to the cent" (seed: u64) {
   undisturbed = running(given, plan_week(without_reruns(given)))
   for customer, bill in planned.costs.bills {
     expect bill.total == plain.bill(given, running(given, planned), undisturbed, customer)
+
+    shares = given.panels.map(panel => plain.share(given, running(given, planned), customer, panel))
+    expect bill.charges.map(charge => charge.amount) == shares.filter(share => share > 0)
+    expect bill.rebate == shares.sum() - bill.total
   }
 }
 

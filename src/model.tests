@@ -211,7 +211,7 @@ test "an order never waits while one just like it runs with a later deadline" (s
   }
 }
 
-test "a customer is charged for their new samples, at the panel's average or with a rebate" (
+test "a line is for a customer's new samples, at the panel's average or less beside a rerun" (
   seed: u64,
 ) {
   given = random_week(seed, latest: 20, has_families: true)
@@ -227,7 +227,7 @@ test "a customer is charged for their new samples, at the panel's average or wit
       average = part_of_panel(given, planned, charge)
       expect charge.samples == theirs.sum(each => Int(each.samples))
       expect charge.amount <= average
-      if not planned.scheduled.any(each => each.is_rerun) { expect charge.amount >= average - 0.01 }
+      if not on_panel.any(each => each.is_rerun) { expect charge.amount >= average - 0.01 }
     }
   }
 
@@ -260,10 +260,15 @@ test "the lab pays for nothing but its reruns, if they move no new order" (seed:
   if planned.scheduled.filter(each => not each.is_rerun) != undisturbed.scheduled { return }
 
   for at, bill in planned.costs.bills {
+    var least_total: Money = 0
     for line, charge in bill.charges {
       without = undisturbed.costs.bills[at].charges[line].amount
-      expect charge.amount >= min(part_of_panel(given, planned, charge), without) - 0.02
+      least = min(part_of_panel(given, planned, charge), without) - 0.02
+      expect charge.amount >= least
+      least_total += least
     }
+
+    expect bill.total >= least_total
   }
 }
 

@@ -168,7 +168,7 @@ fn new_samples(orders: [Order], customer: Str, panel: Str) -> Int {
 }
 
 // Returns a customer's share of a panel if `orders` are run, before any rebate.
-fn share(given: Request, orders: [Order], customer: Size, panel: Panel) -> Money {
+pub fn share(given: Request, orders: [Order], customer: Size, panel: Panel) -> Money {
   members = orders.filter(each => each.panels[0] == panel.name)
   weights = given.customers.map(each => new_samples(members, each.name, panel.name))
   if weights[customer] == 0 { return 0 }

@@ -2,7 +2,7 @@
 // may take the cheap panel's reagent, or the place of an order that would have shared the plate.
 // So each bill is compared with a week that has no reruns, and the lab pays the difference.
 import ./arranging { Arrangement, Run }
-import ./billing { Bill, Charge, Costs }
+import ./billing { Bill, Costs }
 import ./request { Money, Price }
 import ./week { Week }
 
@@ -12,7 +12,8 @@ pub fn final_costs(week: Week, actual: Arrangement, undisturbed: [Run]) -> Costs
   spec before = billing.share_costs(week, actual.runs)
   claim result.adds_up() and result.total == before.total
 
-  // A rebate only lowers the amounts on a bill, and there's none unless a rerun is run.
+  // A rebate leaves a bill's lines alone, and is never negative or more than they come to. There's
+  // none unless a rerun is run.
   claim result.bills.size == before.bills.size
   claim every at, bill in result.bills { is_rebated(bill, before.bills[at]) }
   claim if not actual.has_rerun(week) { result == before }
@@ -110,12 +111,8 @@ spec fn most_added(
 
 spec fn is_rebated(bill: Bill, before: Bill) -> Bool {
   bill.customer == before.customer
-    and bill.charges.size == before.charges.size
-    and every at, charge in bill.charges {
-      charge.panel == before.charges[at].panel
-        and charge.samples == before.charges[at].samples
-        and 0 <= charge.amount <= before.charges[at].amount
-    }
+    and bill.charges == before.charges
+    and 0 <= bill.rebate <= bill.charges.sum(charge => charge.amount)
 }
 
 // Returns the most that each customer may be billed. `same_orders` has just the new orders of
@@ -216,20 +213,13 @@ fn order_prices(week: Week, runs: [Run], bills: [Bill]) -> List<Price?> {
   prices
 }
 
-// Lowers a bill to `limit`, by taking the same fraction off each line.
+// Gives a bill the rebate that brings it down to `limit`, if it's over that.
 fn limited(bill: Bill, limit: Price) -> Bill {
   proved require bill.total == bill.charges.sum(charge => charge.amount)
   proved require every charge in bill.charges { charge.amount >= 0 }
 
   claim result.total == min(bill.total, limit) and is_rebated(result, bill)
-  claim result.total == result.charges.sum(charge => charge.amount)
+  claim result.total == result.charges.sum(charge => charge.amount) - result.rebate
 
-  if bill.total <= limit { return bill }
-
-  amounts = Money(limit).split_by_weights(bill.charges.map(charge => charge.amount.units))
-    else panic("a bill that's over its limit isn't empty")
-  Bill.new(bill.customer, List.filled_by(amounts.size, at => Charge {
-    ..bill.charges[at],
-    amount: amounts[at],
-  }))
+  Bill.new(bill.customer, bill.charges, rebate: max(bill.total - limit, 0))
 }

@@ -1,3 +1,4 @@
+import ./billing { Charge }
 import ./fixtures { full_size_lab, full_size_panel, lab, order, panel }
 import ./planner { plan_week }
 import ./request { Order, Panel, Request }
@@ -64,13 +65,16 @@ test "a rerun doesn't earn an order the price of a panel that other new orders h
   expect paid(cheap_and_dear(orders + [rerun(1, "x")])) == [1717.91, 192, 19.09]
 }
 
-test "a rebate takes the same fraction off each line" {
+test "a rebate leaves each line as it was, and may be for all of them" {
   lines = [
     Charge { panel: "p", samples: 1, amount: 30 },
     Charge { panel: "q", samples: 5, amount: 10 },
   ]
 
-  expect limited(Bill.new("ann", lines), 20.01).charges.map(line => line.amount) == [15.01, 5]
+  (limit, total, rebate) =
+    each<(Price, Money, Money)>((20.01, 20.01, 19.99), (0, 0, 40), (40.01, 40, 0))
+  expect limited(Bill.new("ann", lines), limit)
+    == Bill { customer: "ann", total, charges: lines, rebate }
 }
 
 test "rebates work at the highest prices that are accepted" {
@@ -85,28 +89,35 @@ fn beside_rerun(rerun_samples: Int, orders: [Order]) -> Request {
   full_size_lab([order("rerun", rerun_samples, "x", days: 3, is_rerun: true)] + orders)
 }
 
+fn rebates(given: Request) -> List<Money> { plan_week(given).costs.bills.map(bill => bill.rebate) }
+
 fn bo_order(samples: Int, days: Int, panels: Str = "x") -> Order {
   order("b{samples}", samples, panels, days, customer: "bo")
 }
 
 test "an order that could have waited pays its waiting price for a gap on a rerun's plate" {
-  expect paid(beside_rerun(8, [bo_order(12, days: 60)])) == [0, 104.61, 0, 0, 361.39]
+  given = beside_rerun(8, [bo_order(12, days: 60)])
+  expect paid(given) == [0, 104.61, 0, 0, 361.39] and rebates(given) == [0, 174.99, 0, 0]
 }
 
 test "each order that could have waited pays its own waiting price" {
   orders = [bo_order(12, days: 60), order("c", 20, "x", days: 60, customer: "cy")]
   expect paid(beside_rerun(8, orders)) == [0, 104.61, 174.36, 0, 247.03]
+  expect rebates(beside_rerun(8, orders)) == [0, 53.19, 88.64, 0]
 }
 
 test "an order that would have run anyway shares its plate by samples, however empty it is" {
-  expect paid(beside_rerun(8, [bo_order(12, days: 3)])) == [0, 279.60, 0, 0, 186.40]
+  pressing = beside_rerun(8, [bo_order(12, days: 3)])
+  expect paid(pressing) == [0, 279.60, 0, 0, 186.40] and rebates(pressing) == [0, 0, 0, 0]
 
   orders = [bo_order(12, days: 60), order("c", 10, "x", days: 3, customer: "cy")]
   expect paid(beside_rerun(8, orders)) == [0, 198.40, 165.33, 0, 132.27]
+  expect rebates(beside_rerun(8, orders)) == [0, 0, 0, 0]
 }
 
 test "a waiting price that's above an order's share raises no bill" {
-  expect paid(beside_rerun(60, [bo_order(30, days: 60)])) == [0, 225.33, 0, 0, 450.67]
+  given = beside_rerun(60, [bo_order(30, days: 60)])
+  expect paid(given) == [0, 225.33, 0, 0, 450.67] and rebates(given) == [0, 0, 0, 0]
 }
 
 test "a waiting price is added to what the customer's other orders cost" {

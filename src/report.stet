@@ -1,7 +1,7 @@
 // Writes a plan for people to read.
 import time
 import unicode
-import ./billing { Costs }
+import ./billing { Bill, Costs }
 import ./plan { Deferred, Plan, Scheduled }
 import ./plate { Plate, Well }
 import ./request { Money }
@@ -64,13 +64,18 @@ fn cost_table(costs: Costs) -> Text {
   var rows: List<List<Text>> = [["Paid by", "Share", "For"]]
   for bill in costs.bills {
     if bill.charges.is_empty() { continue }
-    lines =
-      bill.charges.map(charge => "{charge.samples} on {charge.panel} ({money(charge.amount)})")
-    rows.push([bill.customer, money(bill.total), lines.join(", ")])
+    rows.push([bill.customer, money(bill.total), itemized(bill)])
   }
 
   if costs.lab_share > 0 { rows.push(["The lab", money(costs.lab_share), "reruns"]) }
   unicode.format_table(rows, [:left, :right])
+}
+
+fn itemized(bill: Bill) -> Text {
+  var parts: List<Text> =
+    bill.charges.map(charge => "{charge.samples} on {charge.panel} ({money(charge.amount)})")
+  if bill.rebate > 0 { parts.push("less {money(bill.rebate)} for reruns") }
+  parts.join(", ")
 }
 
 fn plate_map(number: Int, filled: Plate) -> Text {

@@ -31,7 +31,7 @@ test "a plan is printed for people" with scenarios {
     c         Bo              2  2027-03-07 MISSED  there isn't enough room left on this week's plates
 
     Paid by     Share  For
-    Ann      1,341.33  4 on wheat (1,341.33)
+    Ann      1,341.33  4 on wheat (1,608.40), less 267.07 for reruns
     The lab    669.17  reruns
 
     Plate 1: wheat, 1 well empty
@@ -80,8 +80,9 @@ test "the whole plan is printed as JSON" with scenarios {
     \{"order":"c","customer":"Bo","is_rerun":false,"samples":2,
     "deadline":"2027-03-07","misses_deadline":true,"reason":"no_plates"}],
     "costs":\{"total":2010.50,"lab_share":669.17,"bills":[
-    \{"customer":"Ann","total":1341.33,"charges":[\{"panel":"wheat","samples":4,"amount":1341.33}]},
-    \{"customer":"Bo","total":0.00,"charges":[]}]},
+    \{"customer":"Ann","total":1341.33,"charges":[\{"panel":"wheat","samples":4,"amount":1608.40}],
+    "rebate":267.07},
+    \{"customer":"Bo","total":0.00,"charges":[],"rebate":0.00}]},
     "plates":[\{"number":1,"panel":"wheat","wells":[
     \{"well":"A1","holds":"control"},
     \{"well":"B1","holds":"parent","order":"a","sample":"m"},
