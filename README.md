@@ -66,6 +66,14 @@ sequence, and within each group by deadline and then as listed:
 The first three run if they fit the plates, reagent and cap, however empty the plate. One that can
 wait must also fill a gap or, alone or with others, bring the minimum fill for the plates it adds.
 If it's passed over, it gets another turn before a later deadline takes room on one of its panels.
+
+The search for an order's company goes as far as two plates beyond those that the order needs by
+itself. It tries no extra plate, then one and then two, on one of the order's panels at a time. Each
+try takes the other orders that can wait in the sequence above, skips those that don't fit, and
+stops when the minimum fill is reached. It tries no other combinations. So where a plate holds 94
+samples and needs 71, four orders of 70 run on three plates, but orders that would only reach the
+minimum on a third extra plate all wait.
+
 The chosen orders go on the cheapest panels that can be found. A family is split when none of the
 plates has room for all of it, and its parents are then repeated on each plate that it spans.
 
@@ -174,8 +182,10 @@ rather than return one that breaks any of these:
   families: the same orders run in all of them, and the cost is the lowest in all but one.
 - Against every possible packing, on 4,096 orders of three small families: the packer uses 45 more
   plates in all than the best packings do.
+- How far the search for company goes, on every week of up to seven like orders of up to 25 samples,
+  on ten-sample plates with four minimum fills.
 - The minimum fill and the reasons for deferring, by examples and a few general rules. No model says
-  which of the orders that can wait should run, so the totals of 400 fixed weeks are recorded
+  which of a mix of orders that can wait should run, so the totals of 400 fixed weeks are recorded
   instead.
 - Refusing faulty requests, the text, JSON and CSV output, and using the library from another
   project.

@@ -1,4 +1,5 @@
-import ./fixtures { family, lab, order, panel }
+import ./fixtures { family, full_size_lab, lab, order, panel }
+import ./planner
 import ./request { Customer, Request }
 
 // Returns the orders that were left out, each with its reason.
@@ -108,6 +109,34 @@ test "orders that can't share one plate may fill two" {
   orders = [order("a", 6, days: 7), order("b", 6, days: 7), order("c", 6, days: 7)]
   expect deferrals(lab(2, orders)) == ""
   expect deferrals(lab(2, orders[..2])) == "a plate_too_empty, b plate_too_empty"
+}
+
+test "orders that fall short on one plate and on two may fill three" {
+  planned = planner.plan_week(
+    full_size_lab(
+      ["ann", "bo", "cy", "di"].map(name => order(name, 70, "x", days: 60, customer: name))
+    )
+  )
+
+  expect planned.scheduled.size == 4 and planned.plates.size == 3 and planned.costs.total == 2058
+  expect planned.costs.bills.all(bill => bill.total == 514.50 and bill.rebate == 0)
+}
+
+test "like orders run just when some of them can fill up to two more plates than one needs" {
+  samples = each(1..26)
+  count = each(1..8)
+  min_samples = each(7..11)
+  can_fill = List.filled_by(count, at => (at + 1) * samples).any(together => {
+    plates = together.ceil_div(10)
+    plates <= samples.ceil_div(10) + 2 and together >= plates * min_samples
+  })
+
+  given = Request {
+    ..lab(99, List.filled_by(count, at => order("o{at}", samples, days: 7))),
+    panels: [request.Panel { ..panel("p"), min_fill_percent: 10 * min_samples }],
+  }
+
+  expect (choose(Week.new(given)).deferred.size < count) == can_fill
 }
 
 test "the company that an order gathers stays within its caps" {
