@@ -1,26 +1,7 @@
 # Notes
 
 ## Open questions
-SPEC.md is a short brief. These are the choices that the owner is likeliest to want changed.
-- **What does a customer's cap limit?** Here it's the samples run for that customer in a week, and
-  not money. Reruns and repeated parents don't count toward it.
-- **May an order be split across weeks?** Here it may not, since a breeder compares the whole order
-  before sowing. One that's too large for a week is deferred, and the manager is told to split it.
-- **Does a rerun that can't fit hold up new orders?** Here it doesn't. Reruns get the first pick of
-  plates and reagent, and new orders use what's left, so that no plate stands idle.
-- **Who pays for a rerun?** Here the lab does, along with whatever it adds to anybody's bill. That
-  includes the case where it takes the place of an order that would have shared my plate: I pay what
-  I would have paid in that company.
-- **Is an order still run when its results will be late?** Here it is, marked as late and billed as
-  usual, but after the orders for which this week is the last chance.
-- **Is a quick plan worth an occasional missed fit?** Here the searches are bounded, so an order can
-  be deferred for lack of room although some arrangement would hold it, even a rerun or one on its
-  last chance. README.md says how often. An exact search could take very long on a large week.
-- **Should a family be split to save a plate that's cheaper than the repeats?** Here it is, as long
-  as the reagent lasts. The packer doesn't look at prices, which matters only if plates cost less
-  than a few wells.
-- **Will the CSV be opened in a spreadsheet?** Here it's for a robot and has names exactly as given,
-  so a spreadsheet would run one that starts with `=`. Such names could be refused instead.
+None.
 
 ## Rules that must always hold
 1. A well holds at most one sample, and a control well never holds one.
@@ -35,6 +16,24 @@ SPEC.md is a short brief. These are the choices that the owner is likeliest to w
    its waiting price to what I'd have paid without them.
 
 ## Other rules that a user would notice
+- A customer's cap limits the samples run for them in a week, and not money. Reruns and repeated
+  parents don't count toward it.
+- An order is never split across weeks, since a breeder compares the whole order before sowing. One
+  that's too large for a week is deferred, and the manager is told to split it.
+- A rerun that can't fit holds up nothing. Reruns get the first pick of plates and reagent, and new
+  orders use what's left.
+- An order whose results will be late is still run, after those for which this week is the last
+  chance. It's marked as late and billed as usual.
+- The lab pays for a rerun, and for whatever it adds to anybody's bill. If it takes the place of an
+  order that would have shared my plate, I pay what I would have paid in that company.
+- An order that can wait fills any gap, even on a rerun's nearly empty plate. One that would have
+  run without the reruns shares its plates by samples, however empty they are.
+- The searches are bounded, so an order can be deferred for lack of room although some arrangement
+  would hold it, even a rerun or one on its last chance. README.md says how often.
+- The packer ignores prices. It splits a family to save a plate, as long as the reagent lasts, even
+  if the plate costs less than the repeats.
+- The CSV is for a robot and has names exactly as given, so a spreadsheet would run one that starts
+  with `=`.
 - A sample's name belongs to its order, so two orders never share a parent's well. Families in one
   order do, when they name the same parent.
 - A sample has one role in an order. A plant that's both an offspring and a parent is refused, so
