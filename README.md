@@ -143,9 +143,9 @@ The proofs are about plans that are returned. That the planner doesn't panic is 
   orders that run. If the customer's orders are also in the week that's planned again with no
   reruns, it's no more than their bill there. If both weeks run the same orders of theirs, the
   rebate is no larger than that takes.
-- *Waiting prices.* If the only orders of theirs that run because of the reruns have waiting prices,
-  a bill is no more than those prices above their bill in the week that's planned again. Any other
-  order that runs because of the reruns adds at most its price in the first figure.
+- *Waiting prices.* An order that runs only because of the reruns adds no more than its waiting
+  price to the customer's bill in the week that's planned again. If it has no waiting price, it adds
+  no more than its price in the arrangement of just the new orders.
 
 For rebates, these are only tested: that the first arrangement is the cheapest, an order's price in
 it, that the second is the plan which a request with no reruns gets, and a rebate's exact size when
