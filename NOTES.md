@@ -1,25 +1,38 @@
 # Notes
 
 ## Open questions
-None.
+An order that can wait may get several turns in a week, and the ticket on parts speaks of one.
+- Should an order that fitted whole, and waited for a fuller plate, be cut once later orders have
+  taken that room? It isn't, so a later deadline that never fitted whole may get the gap instead.
+- Should an order that had no part at its turn get one if a gap opens afterward? It does, and ahead
+  of later deadlines, as a whole order would.
 
 ## Rules that must always hold
 1. A well holds at most one sample, and a control well never holds one.
 2. A plate uses one panel, and my samples only go on a panel that I asked for.
 3. My offspring samples are always on a plate with their parents' samples.
 4. A new order never costs a rerun its place.
-5. My order is either run in full, on one panel, or deferred with a reason. No sample is lost.
+5. What doesn't run of my order is deferred with a reason, and what runs is on one panel. No sample
+   is lost.
 6. The plan never needs more plates or reagent than the lab has, or goes over a customer's cap.
 7. My bill is its lines less its rebate, and the bills and the lab's share add up to the week's cost
    to the cent. I don't pay for the lab's failures.
 8. If my order could have waited, and runs only because of the lab's reruns, it adds no more than
-   its waiting price to what I'd have paid without them.
+   its waiting price to what I'd have paid without them. So do the samples that a part gains.
+9. However often the request is carried forward, each of my offspring and samples with no family has
+   run exactly once or is still in it, and never both.
+10. My order is cut only if I agreed, and all of its parts run on one panel.
+11. Next week's reagent and this week's filled wells add up to this week's reagent, for each panel.
 
 ## Other rules that a user would notice
 - A customer's cap limits the samples run for them in a week, and not money. Reruns and repeated
   parents don't count toward it.
-- An order is never split across weeks, since a breeder compares the whole order before sowing. One
-  that's too large for a week is deferred, and the manager is told to split it.
+- An order without `may_split` is never split across weeks, since a breeder compares the whole order
+  before sowing. One that's too large for a week is deferred, and the manager is told to split it.
+- A part's size is settled at its turn, and it may still move to another of its panels after that.
+  It takes all the room that it can, even if a later order would have run whole there.
+- A part's panel is chosen without regard to its rest, which is then held to that panel even if it
+  has no reagent left, or plates too small for a later family's parents.
 - A rerun that can't fit holds up nothing. Reruns get the first pick of plates and reagent, and new
   orders use what's left.
 - An order whose results will be late is still run, after those for which this week is the last
@@ -39,7 +52,7 @@ None.
 - A sample has one role in an order. A plant that's both an offspring and a parent is refused, so
   each generation goes in an order of its own.
 - A parent counts as one sample toward caps, bills and the minimum fill, however often it's
-  repeated.
+  repeated in a week. It counts again in each week that it runs.
 - The minimum fill is an average over the plates that are added, so a large order's last plate may
   be nearly empty. An order with a choice of panels may also move to an emptier plate that's
   cheaper.
@@ -51,5 +64,7 @@ None.
 - A line names the panel that was really used, even if the rebate is for a cheaper one.
 - Names have to match exactly, including their case. Well names don't: `a01` is `A1`.
 - An unknown field in the JSON is refused, and so is a price with more than two decimal places.
-- The same request always gets the same plan. Nothing is saved, so the manager carries deferred
-  orders and reagent stocks over to the next week's request.
+- The same request always gets the same plan. Nothing is saved, so the manager keeps next week's
+  request, and adds new orders and deliveries of reagent to it.
+- Next week's request spells out the fields that were left to their defaults. There's none for a
+  week whose next results would come after the year 9999.
