@@ -10,6 +10,7 @@ the orders onto plates, and gives the plate maps, the deferred orders and each c
     tmp/wells examples/week.json                  # orders, bills and plate maps, for people
     tmp/wells examples/week.json --format csv     # a row for each well, for a robot
     tmp/wells --format json < examples/week.json  # the whole plan
+    tmp/wells examples/week.json --format next    # next week's request
 
 It exits with 1 for a faulty request, 2 for a wrong option or a file that can't be read, and 3 if
 output was lost. Deferring orders is no failure.
@@ -17,7 +18,7 @@ output was lost. Deferring orders is no failure.
 In another Stet project, run `stet add DIR lab/wells` with this folder as DIR, and write
 `import lab/wells`. Then call `wells.plan_week` with a [Request](src/request.stet), and get a
 [Plan](src/plan.stet), as [examples/from_code.stet](examples/from_code.stet) does.
-[wells.stet](wells.stet) lists all that a caller can use.
+`wells.next_request` gives next week's request, and [wells.stet](wells.stet) lists all that a caller can use.
 
 ## The request
 
@@ -115,6 +116,13 @@ measured once against exact searches, on made-up weeks with no families:
 On made-up weeks, 100 orders on 40 plates took 0.1 s, and 2,000 orders on 845 plates took 4 s. A
 week with reruns is planned twice, on two cores at once, so it takes twice as long on a machine that
 has only one.
+
+## Next week's request
+
+`--format next` prints it, as JSON that the command accepts as it stands. The results date is 7 days
+later, and each panel's reagent is less the wells that were filled, counting controls and repeated
+parents. The orders are the deferred ones, in the request's sequence. Everything else is as given,
+including the caps.
 
 ## What's proved, checked and tested
 

@@ -2,6 +2,7 @@
 pub module
 
 import ./src/billing
+import ./src/carrying
 import ./src/choosing
 import ./src/exports
 import ./src/plan
@@ -43,6 +44,12 @@ pub type Problem = week.Problem
 // Fails if the request contradicts itself. An order that doesn't fit is no failure: it's deferred.
 pub fn plan_week(given: Request) -> Plan fails Invalid { planner.plan_week(given) }
 
+// Plans the week, and returns the request for the one after it, with the orders and the reagent
+// that are left.
+pub fn next_request(given: Request) -> Request fails Invalid {
+  carrying.next_request(given, planner.plan_week(given))
+}
+
 // Returns the orders, bills and plate maps, for people to read.
 pub fn report_text(planned: Plan) -> Text { report.text(planned) }
 
@@ -51,3 +58,6 @@ pub fn json_text(planned: Plan) -> Text { exports.json_text(planned) }
 
 // Returns the plate maps, with a row for each well.
 pub fn csv_text(planned: Plan) -> Text { exports.csv_text(planned) }
+
+// Returns a request as JSON that the command accepts.
+pub fn request_text(given: Request) -> Text { exports.request_text(given) }

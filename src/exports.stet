@@ -1,10 +1,11 @@
-// Writes a plan for other programs to read.
+// Writes a plan, or a request, for other programs to read.
 import csv
 import json { Json }
 import time
 import ./billing { Costs }
 import ./plan { Deferred, Plan, Scheduled }
 import ./plate { Plate, Well }
+import ./request { Request }
 
 data PlanEntry {
   results_date: time.Date,
@@ -78,3 +79,6 @@ pub fn csv_text(planned: Plan) -> Text {
 
   writer.take_text()
 }
+
+// It's indented, since the manager adds the new orders to it.
+pub fn request_text(given: Request) -> Text { json.pretty(json.encode(given)) + "\n" }

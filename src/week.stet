@@ -4,7 +4,7 @@ import time
 import ./plate { Grid }
 import ./request { Customer, Money, Price, Request }
 
-const days_between_runs = 7
+pub const days_between_runs = 7
 
 pub type Week {
   pub readonly results_date: time.Date,
@@ -49,7 +49,7 @@ pub type Timing =
   | late         // Even this week's results miss the deadline.
   | can_wait
 
-// Why a request can't be planned. `place` names the panel, customer or order that's at fault.
+// Why a request can't be planned. `place` names the panel, customer, order or date that's at fault.
 pub data Invalid { place: Text, problem: Problem }
 
 pub type Problem =
@@ -64,6 +64,7 @@ pub type Problem =
   | no_samples
   | incomplete_family
   | repeated_sample(Text)
+  | no_next_week
 
 pub Invalid is Shown {
   fn text(self) -> Text {
@@ -79,6 +80,7 @@ pub Invalid is Shown {
       :no_samples => "has no samples"
       :incomplete_family => "has a family with no parents or no offspring"
       :repeated_sample(name) => "lists \"{name}\" twice, and only a parent may be in two families"
+      :no_next_week => "is too late for there to be a next week"
     }
 
     "{@place} {message}"

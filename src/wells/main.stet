@@ -1,4 +1,4 @@
-// wells [FILE] [--format text|json|csv]
+// wells [FILE] [--format text|json|csv|next]
 //
 // Reads a week's request as JSON, and prints its plan. It exits with 1 if the request is faulty,
 // and with 2 if the command line is wrong or the file can't be read. Deferring orders is no
@@ -7,23 +7,24 @@ import cli
 import io
 import json
 import system
-import wells { Plan, Request }
+import wells { Request }
 
 // Plans a week of genotyping plates.
 data Options {
   file: cli.File?,         // the week's request, as JSON. Standard input is read if there's none
-  format: Format = :text,  // json has the whole plan, and csv has a row for each well
+  format: Format = :text,  // json has the whole plan, csv each well, and next the following request
 }
 
-type Format = text | json | csv
+type Format = text | json | csv | next
 
 Options is cli.Cli { file as "FILE", format as "--format" }
 
-fn render(planned: Plan, format: Format) -> Text {
+fn render(given: Request, format: Format) -> Text {
   match format {
-    :text => wells.report_text(planned)
-    :json => wells.json_text(planned)
-    :csv => wells.csv_text(planned)
+    :text => wells.report_text(wells.plan_week(given))
+    :json => wells.json_text(wells.plan_week(given))
+    :csv => wells.csv_text(wells.plan_week(given))
+    :next => wells.request_text(wells.next_request(given))
   }
 }
 
@@ -39,9 +40,9 @@ fn main() -> u8 {
 
   // Unknown fields are refused, since a misspelled cap or rerun flag would change the plan unseen.
   given = json.decode_strict<Request>(input) catch e { return report_error(1, "{e}") }
-  planned = wells.plan_week(given) catch e { return report_error(1, "{e}") }
+  output = render(given, options.format) catch e { return report_error(1, "{e}") }
 
-  io.with_stdout(add => add(render(planned, options.format))) catch e {
+  io.with_stdout(add => add(output)) catch e {
     return report_error(3, "the output is incomplete: {e.text()}")
   }
 

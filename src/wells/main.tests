@@ -100,6 +100,28 @@ test "the whole plan is printed as JSON" with scenarios {
   })
 }
 
+test "next week's request is printed, and is accepted as it stands" with scenarios {
+  with_tool(() => {
+    next = run_command("week.json --format next")
+    expect next.exit_code == 0 and next.stderr == ""
+    expect json.decode_strict<Request>(next.stdout)
+      == wells.next_request(json.decode_strict<Request>(small_week))
+    expect run_command("", input: next.stdout).stdout
+      .starts_with("Results on 2027-03-08: 1 plate, costing 2,006.00\n")
+  })
+}
+
+test "a week with no next one is still planned" with scenarios {
+  with_tool(() => {
+    input = small_week.replace("2027-03-01", "9999-12-31")
+    expect run_command("", input: input).exit_code == 0
+    expect run_command("--format next", input: input) == CommandResult {
+      exit_code: 1,
+      stderr: "wells: results_date is too late for there to be a next week\n",
+    }
+  })
+}
+
 // Returns the complaint about the small week, after one change to its text.
 fn complaint(before: Str, after: Str) -> Text {
   outcome = run_command("", input: small_week.replace(before, after))

@@ -1,0 +1,39 @@
+import time
+import ./fixtures { day, family, lab, order, panel }
+import ./planner { plan_week }
+import ./request { Customer }
+
+fn carried(given: Request) -> Request { next_request(given, plan_week(given)) }
+
+test "next week's request has the deferred orders as they were, in the request's sequence" {
+  waits = order("waits", 1, "q p", days: 30, families: [family("m m", "x", 1)])
+  huge = order("huge", 21, days: -1, is_rerun: true)
+  given = Request {
+    ..lab(2, [waits, order("runs", 10), huge]),
+    customers: [Customer { name: "ann", max_samples: 15 }, Customer { name: "bo" }],
+  }
+
+  expect carried(given) == Request {
+    ..given,
+    results_date: day(7),
+    panels: [panel("p", 988), panel("q")],
+    orders: [waits, huge],
+  }
+}
+
+test "the reagent that's left allows for controls and repeated parents" {
+  // There are 13 samples, 2 repeats and 4 controls on p.
+  given = lab(3, [order("a", 0, families: [family("m f", "x", 11)]), order("b", 1, "q")])
+  expect carried(Request { ..given, panels: [panel("p", 19), panel("q")] }).panels
+    == [panel("p", 0), panel("q", 997)]
+}
+
+test "the calendar's last week has no next one" {
+  last = time.Date.of(9999, 12, 31) else panic("that's a date")
+  week_before = Request { ..lab(1, []), results_date: time.Date { ..last, day: 24 } }
+  expect carried(week_before).results_date == last
+  expect carried(Request {
+    ..week_before,
+    results_date: time.Date { ..last, day: 25 },
+  }) fails Invalid { problem: :no_next_week, .. }
+}
