@@ -1,12 +1,30 @@
 // A slow and plain planner to compare the real one with. It works from the request, and uses none
 // of the planner's code.
 import time
-import ./request { Family, Money, Order, Panel, Request }
+import ./request { Family, Money, Name, Order, Panel, Request }
 
 pub fn room_on(panel: Panel) -> Int { panel.rows * panel.columns - panel.controls.size }
 
 pub fn sample_count(order: Order) -> Int {
   Set.of(order.samples + order.families.flat_map(family => family.parents + family.offspring)).size
+}
+
+// Returns an order's offspring, family by family, and then its samples with no family.
+pub fn listed(order: Order) -> List<Name> {
+  order.families.flat_map(family => family.offspring) + order.samples
+}
+
+// Returns an order with just these offspring and samples, and the parents of those offspring.
+pub fn only(order: Order, names: [Name]) -> Order {
+  families = order.families.map(family => {
+    Family { ..family, offspring: family.offspring.filter(name => names.has(name)) }
+  })
+
+  Order {
+    ..order,
+    families: families.filter(family => not family.offspring.is_empty()),
+    samples: order.samples.filter(name => names.has(name)),
+  }
 }
 
 // What a panel's orders take up. `wells` counts repeated parents, and not controls.

@@ -41,9 +41,10 @@ pub data Customer {
 pub data Order {
   id: Name,
   customer: Text,
-  panels: List<Text>,      // any one of these will do
-  deadline: time.Date,     // the last day on which results are in time for sowing
-  is_rerun: Bool = false,  // whether it repeats work that the lab failed at
+  panels: List<Text>,       // any one of these will do
+  deadline: time.Date,      // the last day on which results are in time for sowing
+  is_rerun: Bool = false,   // whether it repeats work that the lab failed at
+  may_split: Bool = false,  // whether its breeder agrees to results in parts
   families: List<Family> = [],
   samples: List<Name> = [],  // the samples that have no family
 }

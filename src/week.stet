@@ -11,7 +11,7 @@ pub type Week {
   pub readonly max_plates: Size,
   pub readonly panels: List<Panel>,
   pub readonly customers: List<Customer>,
-  pub readonly orders: List<Order>,
+  pub readonly orders: List<Frozen<Order>>,  // shared, since each part that's tried makes a week
 }
   claim every order in @orders { order.counts_its_singles() }
 
@@ -35,13 +35,16 @@ pub data Order {
   deadline: time.Date,
   timing: Timing,
   is_rerun: Bool,
-  parents: List<Text>,
+  may_split: Bool,
+  parents: List<Text>,     // in the order that they're first listed
   families: List<Family>,  // largest first, which is the order that they're packed in
   singles: List<Text>,
-  sample_count: Size,  // A parent counts once, however many wells it takes.
+  sample_count: Size,    // A parent counts once, however many wells it takes.
+  rest_count: Size = 0,  // If this is a part, it's the samples in the rest of the order.
 }
 
-pub data Family { parents: List<Size>, offspring: List<Text> }
+// `start` is the number of offspring that the order lists before this family's.
+pub data Family { parents: List<Size>, offspring: List<Text>, start: Size }
 
 // The cases are in order of priority.
 pub type Timing =
@@ -102,13 +105,13 @@ pub fn Week.new(given: Request) -> Week {
   customer_at = positions("customer", given.customers.map(customer => copy customer.name))
   _ = positions("order", given.orders.map(order => copy order.id))
 
-  var orders = List<Order>(), panels = List<Panel>()
+  var orders = List<Frozen<Order>>(), panels = List<Panel>()
   for order in given.orders {
     checked = check_order(order, given.results_date, panel_at, customer_at) catch problem {
       fail Invalid { place: "order {order.id}", problem }
     }
 
-    orders.push(checked)
+    orders.push(Frozen.of(checked))
   }
 
   sample_count = orders.sum(order => Int(order.sample_count))
@@ -127,6 +130,60 @@ pub fn Week.new(given: Request) -> Week {
     customers: given.customers,
     orders,
   }
+}
+
+// Returns the week in which a part of an order stands in for it, as an order of its own. The part
+// has the first `length` of the order's offspring and single samples, with their parents.
+pub fn Week.with_part(self, order: Size, length: Size) -> Week {
+  var orders = copy @orders
+  orders[order] = Frozen.of(@orders[order].part(length))
+  Week { ..self, orders }
+}
+
+fn Order.part(self, length: Size) -> Order {
+  require 0 < length < @sample_count - @parents.size
+
+  var families = List<Family>(), parent_count = 0, rest_parents = Set<Size>()
+  for family in @families {
+    if family.start + family.offspring.size > length { rest_parents.extend(family.parents) }
+    if family.start >= length { continue }
+    families.push(Family {
+      ..family,
+      offspring: family.offspring.first_items(length - family.start),
+    })
+
+    parent_count = family.parents_so_far(parent_count)
+  }
+
+  families.sort_by(family => (-family.offspring.size, family.start))
+  offspring_count = families.sum(family => Int(family.offspring.size))
+
+  Order {
+    ..self,
+    parents: @parents[..parent_count],
+    families,
+    singles: @singles[..length - offspring_count],
+    sample_count: parent_count + length,
+    rest_count: @sample_count - @parents.size - length + rest_parents.size,
+  }
+}
+
+// Returns the samples in each of the order's parts, from the one of length 1 to the longest.
+pub fn Order.part_sizes(self) -> List<Int> {
+  var sizes = List<Int>(), parent_count = 0
+  for family in @families.sorted_by(each => each.start) {
+    parent_count = family.parents_so_far(parent_count)
+    for _ in family.offspring { sizes.push(parent_count + sizes.size + 1) }
+  }
+
+  for _ in @singles { sizes.push(parent_count + sizes.size + 1) }
+  _ = sizes.pop()  // That's the whole order.
+  sizes
+}
+
+// Parents are numbered as they're first listed, so those of a part are always the first few.
+fn Family.parents_so_far(self, before: Int) -> Int {
+  max(before, 1 + (@parents.max() else panic("a family has parents")))
 }
 
 pub spec fn Week.is_rerun(self, order: Int) -> Bool { @orders.get(order)?.is_rerun else false }
@@ -198,7 +255,7 @@ fn check_order(
 
   if panels.is_empty() { fail Problem.no_panels }
 
-  var parent_at = Map<Text, Size>(), families = List<Family>()
+  var parent_at = Map<Text, Size>(), families = List<Family>(), start = 0
   for family in order.families {
     invariant if families.is_empty() { parent_at.size == 0 }
 
@@ -211,7 +268,8 @@ fn check_order(
       parents.push_unique(parent_at.get_or_insert(name, next))
     }
 
-    families.push(Family { parents, offspring: family.offspring.map(name => Text(name)) })
+    families.push(Family { parents, offspring: family.offspring.map(name => Text(name)), start })
+    start += family.offspring.size
   }
 
   families.sort_by(family => -family.offspring.size)
@@ -231,6 +289,7 @@ fn check_order(
     deadline: order.deadline,
     timing: timing(results_date, order.deadline),
     is_rerun: order.is_rerun,
+    may_split: order.may_split,
     parents: parent_at.keys(),
     families,
     singles,

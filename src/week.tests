@@ -1,4 +1,5 @@
 import ./fixtures { day, family, lab, order, panel }
+import ./plain
 
 fn refusal(given: Request) -> Text {
   _ = Week.new(given) catch invalid { return "{invalid}" }
@@ -67,4 +68,43 @@ test "a sample has one role in its order" {
     == `order a lists "s1" twice, and only a parent may be in two families`
   expect order_refusal(order("a", 0, families: [family("m", "x", 1), family("x1", "y", 1)]))
     == `order a lists "x1" twice, and only a parent may be in two families`
+}
+
+test "a part is the start of the order as listed, with the parents of its own offspring" {
+  families = [family("a b", "x", 2), family("a c", "y", 3)]
+  week = Week.new(lab(1, [order("o", 2, families: families)]))
+  expect week.orders[0].part_sizes() == [3, 4, 6, 7, 8, 9]
+
+  first_family = week.with_part(0, 2).orders[0]
+  expect first_family.parents == ["a", "b"] and first_family.rest_count == 7
+
+  part = week.with_part(0, 3).orders[0]
+  expect part.families.map(each => each.offspring) == [["x1", "x2"], ["y1"]]
+  expect part.parents == ["a", "b", "c"] and part.singles.is_empty() and part.rest_count == 6
+}
+
+type Parent = a | b | c | d | e
+type Count = Int where 1 <= it <= 5
+
+test "a part is just what an order of those samples would be" (
+  crosses: List<(Parent, Parent, Count)>,
+  singles: Count,
+) {
+  var families = List<request.Family>()
+  for at, (mother, father, offspring) in crosses.first_items(6) {
+    families.push(family("{mother.name} {father.name}", "x{at}-", offspring))
+  }
+
+  whole = order("o", singles - if families.is_empty() { 0 } else { 1 }, families: families)
+  names = plain.listed(whole)
+  week = Week.new(lab(1, [whole]))
+  sizes = week.orders[0].part_sizes()
+  expect sizes.size == names.size - 1
+
+  for length in 1..names.size {
+    by_hand = Week.new(lab(1, [plain.only(whole, names[..length])])).orders[0].value
+    rest_count = plain.sample_count(plain.only(whole, names[length..]))
+    expect week.with_part(0, length).orders[0].value == Order { ..by_hand, rest_count }
+    expect sizes[length - 1] == by_hand.sample_count
+  }
 }
