@@ -3,7 +3,7 @@
 import ./billing { Bill }
 import ./plan { Plan }
 import ./plate { Grid, Plate, Sample }
-import ./request { Money, Order, Panel, Request }
+import ./request { Family, Money, Order, Panel, Request }
 
 pub type Breach =
   | too_many_plates
@@ -11,6 +11,7 @@ pub type Breach =
   | too_much_reagent
   | over_cap
   | order_unaccounted_for
+  | wrong_cut
   | wrong_panel
   | wrong_samples
   | wrong_total
@@ -68,8 +69,14 @@ data Work {
 }
 
 fn check_orders(given: Request, planned: Plan) -> Work {
-  answered = planned.scheduled.map(each => each.order) + planned.deferred.map(each => each.order)
+  answered = planned.scheduled.map(each => each.order)
+    + planned.deferred.filter(each => not each.is_part).map(each => each.order)
   if answered.sorted() != given.orders.map(order => Text(order.id)).sorted() {
+    fail Breach.order_unaccounted_for
+  }
+
+  cut = planned.scheduled.filter(each => each.is_part).map(each => each.order)
+  if planned.deferred.filter(each => each.is_part).map(each => each.order) != cut {
     fail Breach.order_unaccounted_for
   }
 
@@ -88,7 +95,13 @@ fn check_orders(given: Request, planned: Plan) -> Work {
   for order in given.orders {
     panel = panel_of.get(order.id) else continue
     if not order.panels.has(panel) { fail Breach.wrong_panel }
-    count = check_samples(order, found.get(order.id) else fail Breach.wrong_samples)
+    samples = found.get(order.id) else fail Breach.wrong_samples
+    count = if cut.has(order.id) {
+      check_part(order, samples)
+    } else {
+      check_samples(order, samples)
+    }
+
     work.all_samples.get_or_insert(panel, 0) += count
     if order.is_rerun {
       work.has_rerun = true
@@ -107,6 +120,22 @@ fn check_orders(given: Request, planned: Plan) -> Work {
   }
 
   work
+}
+
+// Checks that an order may be cut, and that the wells hold the start of it and not all of it.
+// Returns the number of different samples.
+fn check_part(order: Order, found: [Found]) -> Int {
+  var left: Int = found.count(each => each.sample.role is not :parent)
+  var families = List<Family>()
+  for family in order.families {
+    offspring = family.offspring.first_items(left)
+    families.push(Family { ..family, offspring })
+    left -= offspring.size
+  }
+
+  part = Order { ..order, families, samples: order.samples.first_items(left) }
+  if not order.may_split or part == order { fail Breach.wrong_cut }
+  check_samples(part, found)
 }
 
 // Checks that the wells hold just what was ordered: each single sample and offspring once, and each

@@ -1,6 +1,6 @@
 // Each test takes a good plan, and changes it or its request so that it breaks one rule.
 import ./billing { Charge, Costs }
-import ./fixtures { family, lab, order, panel }
+import ./fixtures { family, lab, order, panel, splittable }
 import ./planner
 import ./request { Customer }
 
@@ -79,6 +79,42 @@ test "a sample can't be left on a plate whose order is deferred, or is listed on
   dropped.scheduled.clear()
   dropped.deferred.push(plan.Deferred { ..dropped.deferred[0], order: "a" })
   expect find_breach(good_request(), dropped) == :wrong_samples
+}
+
+// The part is m, x1 to x9, and nothing else.
+fn cut_order() -> Order { splittable(order("a", 1, families: [family("m", "x", 11)])) }
+
+fn cut_plan() -> Plan {
+  planner.plan_week(lab(1, [cut_order()])) catch _ { panic("it's valid") }
+}
+
+fn breach_of_cut(asked: Order) -> Breach? { find_breach(lab(1, [asked]), cut_plan()) }
+
+test "an order is only cut if it may be, and if something is left" {
+  expect breach_of_cut(cut_order()) is none
+  expect breach_of_cut(Order { ..cut_order(), may_split: false }) == :wrong_cut
+  expect breach_of_cut(splittable(order("a", 0, families: [family("m", "x", 9)]))) == :wrong_cut
+}
+
+test "a part has to be the start of its order, with just its own parents" {
+  families = each<List<Family>>(
+    [family("m", "y", 1), family("m", "x", 11)],
+    [family("m f", "x", 11)],
+    [family("f", "x", 11)],
+  )
+
+  expect breach_of_cut(Order { ..cut_order(), families }) == :wrong_samples
+}
+
+test "a part has to be marked, and to have one rest" {
+  given = lab(1, [cut_order()])
+  rests = cut_plan().deferred
+  expect find_breach(given, Plan { ..cut_plan(), deferred: each([], rests + rests) })
+    == :order_unaccounted_for
+
+  var unmarked = Plan { ..cut_plan(), deferred: [] }
+  unmarked.scheduled[0].is_part = false
+  expect find_breach(given, unmarked) == :wrong_samples
 }
 
 // Ann has 3 samples and Bo has 1 on a plate that costs 106, or 110 with the rerun.

@@ -2,13 +2,15 @@
 // has been chosen is never dropped for a later one.
 import json { Json }
 import ./arranging { Arrangement }
+import ./searching
 import ./week { Order, Week }
 
 // How many plates beyond its own an order may open, to gather the company that makes it worth
 // running.
 const max_extra_plates = 2
 
-pub data Selection { arrangement: Arrangement, deferred: List<Deferral> }
+// In `week`, each order that was cut is replaced by its part. `deferred` doesn't have the rests.
+pub data Selection { week: Week, arrangement: Arrangement, deferred: List<Deferral> }
 pub data Deferral { order: Size, reason: Reason }
 
 pub table Reason  | explanation: Str {
@@ -18,6 +20,7 @@ pub table Reason  | explanation: Str {
   no_reagent      | "there isn't enough reagent left"
   no_plates       | "there isn't enough room left on this week's plates"
   plate_too_empty | "it can wait a week for a fuller plate"
+  partly_run      | "only part of it runs this week"
 }
 
 pub Reason is Json
@@ -43,10 +46,10 @@ pub fn choose(week: Week) -> Selection {
   }
 
   after_reruns = choose_reruns(week)
-  var draft = after_reruns.0, deferred = after_reruns.1
+  var draft = after_reruns.0, deferred = after_reruns.1, cut = after_reruns.2
 
-  deferred += draft.add_new_orders(week)
-  Selection { arrangement: draft.arrangement, deferred }
+  deferred += draft.add_new_orders(edit cut)
+  Selection { week: cut, arrangement: draft.arrangement, deferred }
 }
 
 // Whether some of the reruns in `chosen`, each run once and with no new order beside them, can take
@@ -68,15 +71,15 @@ spec fn has_no_room(week: Week, earlier: Arrangement, order: Size) -> Bool {
 }
 
 // Returns what would have been chosen if the lab had failed at nothing.
-pub fn choose_without_reruns(week: Week) -> Arrangement {
-  claim every order: Size { not (result.has(order) and week.is_rerun(order)) }
+pub fn choose_without_reruns(week: Week) -> Selection {
+  claim every order: Size { not (result.arrangement.has(order) and week.is_rerun(order)) }
 
-  var draft = Draft.new(week)
-  _ = draft.add_new_orders(week)
-  draft.arrangement
+  var draft = Draft.new(week), cut = copy week
+  deferred = draft.add_new_orders(edit cut)
+  Selection { week: cut, arrangement: draft.arrangement, deferred }
 }
 
-fn choose_reruns(week: Week) -> (Draft, List<Deferral>) {
+fn choose_reruns(week: Week) -> (Draft, List<Deferral>, Week) {
   // No new order is chosen while the reruns are being decided.
   claim every at, is_chosen in result.0.is_chosen {
     if is_chosen { week.orders[at].is_rerun }
@@ -88,9 +91,9 @@ fn choose_reruns(week: Week) -> (Draft, List<Deferral>) {
     }
   }
 
-  var draft = Draft.new(week)
-  deferred = draft.add_each(week, queue(week, is_rerun: true))
-  (draft, deferred)
+  var draft = Draft.new(week), cut = copy week
+  deferred = draft.add_each(edit cut, queue(week, is_rerun: true))
+  (draft, deferred, cut)
 }
 
 // Returns the reruns or the new orders, most pressing first. Ties go to the one listed first.
@@ -130,9 +133,13 @@ fn capped_samples(order: Order) -> Int {
 }
 
 fn Draft.is_within_cap(self, week: Week, order: Order) -> Bool {
+  @cap_allows(week, order, order.sample_count)
+}
+
+fn Draft.cap_allows(self, week: Week, order: Order, sample_count: Int) -> Bool {
   if order.is_rerun { return true }
   cap = week.customers[order.customer].max_samples else return true
-  @cap_used[order.customer] + order.sample_count <= cap
+  @cap_used[order.customer] + sample_count <= cap
 }
 
 fn Draft.adding(self, week: Week, order: Size) -> Draft? {
@@ -153,8 +160,29 @@ fn Draft.after(self, week: Week, order: Size, take arrangement: Arrangement) -> 
   next
 }
 
+// A draft with one more order or part, and the week that it's a draft of.
+data Step { draft: Draft, week: Week }
+
+// Adds the largest part of an order that can be found to fit. Returns none if there's no such part,
+// or the order has to stay whole.
+fn Draft.adding_largest_part(self, week: Week, at: Size) -> Step? {
+  order = week.orders[at]
+  if not order.may_split { return none }
+
+  sizes = order.part_sizes().filter(size => @cap_allows(week, order, size))
+  if sizes.is_empty() or @adding_part(week, at, 1) is none { return none }
+  last =
+    try searching.last_passing(sizes.size, each => @adding_part(week, at, each + 1) is not none)
+  @adding_part(week, at, last + 1)
+}
+
+fn Draft.adding_part(self, week: Week, order: Size, length: Size) -> Step? {
+  cut = week.with_part(order, length)
+  Step { draft: try @adding(cut, order), week: cut }
+}
+
 // Adds the new orders that should run this week. Returns the others.
-fn Draft.add_new_orders(edit self, week: Week) -> List<Deferral> {
+fn Draft.add_new_orders(edit self, edit week: Week) -> List<Deferral> {
   claim every deferral in result { not week.is_rerun(deferral.order) }
   claim every order: Size {
     if week.is_rerun(order) { @arrangement.has(order) == (old @arrangement).has(order) }
@@ -163,19 +191,20 @@ fn Draft.add_new_orders(edit self, week: Week) -> List<Deferral> {
   new_orders = queue(week, is_rerun: false)
   pressing = new_orders.filter(at => week.orders[at].timing != :can_wait)
   waiting = new_orders.filter(at => week.orders[at].timing == :can_wait)
-  deferred = @add_each(week, pressing)
+  deferred = @add_each(edit week, pressing)
   deferred + @add_if_worthwhile(week, waiting)
 }
 
-// Adds each order that fits, however empty that leaves a plate. Returns the others.
-fn Draft.add_each(edit self, week: Week, orders: [Size]) -> List<Deferral> {
+// Adds each order that fits, or else a part of it, however empty that leaves a plate. Returns the
+// others.
+fn Draft.add_each(edit self, edit week: Week, orders: [Size]) -> List<Deferral> {
   claim every deferral in result { orders.has(deferral.order) }
   claim @arrangement.grows(old @arrangement, orders)
 
-  spec is_first = (old @arrangement).runs.size == week.panels.size
+  spec is_first = (old @arrangement).runs.size == (old week).panels.size
     and every run in (old @arrangement).runs { run == arranging.Run {} }
   spec has_only_reruns = is_first
-    and every order in orders { week.is_rerun(order) and orders.count_of(order) == 1 }
+    and every order in orders { (old week).is_rerun(order) and orders.count_of(order) == 1 }
   claim if has_only_reruns {
     every order in orders {
       @arrangement.has(order) or is_crowded_out(week, order, @arrangement)
@@ -205,6 +234,9 @@ fn Draft.add_each(edit self, week: Week, orders: [Size]) -> List<Deferral> {
 
     if @adding(week, order) is some(next) {
       self = next
+    } else if @adding_largest_part(week, order) is some(step) {
+      self = step.draft
+      week = step.week
     } else {
       prove if has_only_reruns { has_no_room(week, @arrangement, order) }
       deferred.push(Deferral { order, reason: @obstacle(week, order) })

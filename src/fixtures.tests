@@ -78,3 +78,5 @@ pub fn full_size_lab(orders: [Order]) -> Request {
     customers: ["ann", "bo", "cy", "di"].map(name => Customer { name }),
   }
 }
+
+pub fn splittable(whole: Order) -> Order { Order { ..whole, may_split: true } }

@@ -6,6 +6,7 @@ import ./choosing { Reason }
 import ./plate { Plate }
 
 // Each of the request's orders is in `scheduled` or in `deferred`, which keep the request's order.
+// One that's cut is in both, with its part in the first and its rest in the second.
 pub data Plan {
   results_date: time.Date,
   plates: List<Plate>,
@@ -22,6 +23,7 @@ pub data Scheduled {
   deadline: time.Date,
   misses_deadline: Bool,
   panel: Text,
+  is_part: Bool,
 }
 
 pub data Deferred {
@@ -32,6 +34,7 @@ pub data Deferred {
   deadline: time.Date,
   misses_deadline: Bool,  // even if it runs next week
   reason: Reason,
+  is_part: Bool,
 }
 
 pub Scheduled is Json

@@ -1,9 +1,9 @@
 // The library's entry point: `plan_week` turns a request.Request into a plan.Plan. It uses no
 // files, clock or randomness, so the same request always gets the same plan.
 import parallel
-import ./arranging { Run }
+import ./arranging { Arrangement, Run }
 import ./audit
-import ./choosing { Deferral }
+import ./choosing { Deferral, Selection }
 import ./packing
 import ./plan { Deferred, Plan, Scheduled }
 import ./plate { Plate }
@@ -32,16 +32,18 @@ pub fn plan_week(given: Request) -> Plan uses nothing {
   // The plan's bills are those that `final_costs` makes its claims about.
   claim if succeeds {
     spec checked = Week.new(given)
-    spec chosen = choosing.choose(checked).arrangement
-    result.costs == rebating.final_costs(checked, chosen, undisturbed_runs(checked))
+    spec chosen = choosing.choose(checked)
+    result.costs
+      == rebating.final_costs(chosen.week, chosen.arrangement, undisturbed_selection(checked))
   }
 
-  week = Week.new(given)
+  asked = Week.new(given)
 
   // The bills need a second plan, which takes as long as the real one, so both are made at once.
   (selection, undisturbed) =
-    parallel.both_complete(() => choosing.choose(week), () => undisturbed_runs(week))
+    parallel.both_complete(() => choosing.choose(asked), () => undisturbed_selection(asked))
 
+  week = selection.week
   runs = selection.arrangement.runs
 
   planned = Plan {
@@ -61,13 +63,16 @@ pub fn plan_week(given: Request) -> Plan uses nothing {
 }
 
 // Returns what would have been run without the reruns. A week that has none doesn't need it.
-fn undisturbed_runs(week: Week) -> List<Run> {
+fn undisturbed_selection(week: Week) -> Selection {
   claim if week.orders.any(order => order.is_rerun) {
-    result == choosing.choose_without_reruns(week).runs
+    result == choosing.choose_without_reruns(week)
   }
 
-  if not week.orders.any(order => order.is_rerun) { return [] }
-  choosing.choose_without_reruns(week).runs
+  if not week.orders.any(order => order.is_rerun) {
+    return Selection { week, arrangement: Arrangement.empty(week), deferred: [] }
+  }
+
+  choosing.choose_without_reruns(week)
 }
 
 fn plates_of(week: Week, runs: [Run]) -> List<Plate> {
@@ -95,6 +100,7 @@ fn scheduled_orders(week: Week, runs: [Run]) -> List<Scheduled> {
       deadline: order.deadline,
       misses_deadline: order.timing == :late,
       panel: week.panels[panel].name,
+      is_part: order.is_part(),
     }
   })
 }
@@ -114,16 +120,22 @@ fn placements(runs: [Run]) -> List<(Size, Size)> {
 }
 
 fn deferred_orders(week: Week, deferrals: [Deferral]) -> List<Deferred> {
-  deferrals.sorted_by(deferral => deferral.order).map(deferral => {
+  var all = copy deferrals
+  for at, order in week.orders {
+    if order.is_part() { all.push(Deferral { order: at, reason: :partly_run }) }
+  }
+
+  all.sorted_by(deferral => deferral.order).map(deferral => {
     order = week.orders[deferral.order]
     Deferred {
       order: order.id,
       customer: week.customers[order.customer].name,
       is_rerun: order.is_rerun,
-      samples: order.sample_count,
+      samples: if order.is_part() { order.rest_count } else { order.sample_count },
       deadline: order.deadline,
       misses_deadline: order.timing != :can_wait,
       reason: deferral.reason,
+      is_part: order.is_part(),
     }
   })
 }

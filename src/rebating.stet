@@ -3,12 +3,13 @@
 // So each bill is compared with a week that has no reruns, and the lab pays the difference.
 import ./arranging { Arrangement, Run }
 import ./billing { Bill, Costs }
+import ./choosing { Selection }
 import ./request { Money, Price }
 import ./week { Week }
 
 // Returns the costs of `actual`, after the rebates. `undisturbed` has the runs that would have been
 // chosen if the lab had failed at nothing.
-pub fn final_costs(week: Week, actual: Arrangement, undisturbed: [Run]) -> Costs {
+pub fn final_costs(week: Week, actual: Arrangement, undisturbed: Selection) -> Costs {
   spec before = billing.share_costs(week, actual.runs)
   claim result.adds_up() and result.total == before.total
 
@@ -22,10 +23,11 @@ pub fn final_costs(week: Week, actual: Arrangement, undisturbed: [Run]) -> Costs
   // than if the lab had failed at nothing, provided that my orders would have run then.
   claim if actual.has_rerun(week) {
     spec same_bills = billing.share_costs(week, actual.without_reruns(week)).bills
-    spec undisturbed_bills = billing.share_costs(week, undisturbed).bills
+    spec undisturbed_bills =
+      billing.share_costs(undisturbed.week, undisturbed.arrangement.runs).bills
     every at, bill in result.bills {
       bill.total <= same_bills[at].total
-        and (if is_covered(week, at, actual.runs, undisturbed) {
+        and (if is_covered(week, at, actual.runs, undisturbed.arrangement.runs) {
           bill.total <= undisturbed_bills[at].total
         })
     }
@@ -34,7 +36,8 @@ pub fn final_costs(week: Week, actual: Arrangement, undisturbed: [Run]) -> Costs
   // An order of mine that runs only because of the reruns adds no more than its waiting price to
   // what I'd have paid without them. One that has no such price adds at most its usual one.
   claim if actual.has_rerun(week) {
-    spec undisturbed_bills = billing.share_costs(week, undisturbed).bills
+    spec undisturbed_bills =
+      billing.share_costs(undisturbed.week, undisturbed.arrangement.runs).bills
     spec same_runs = actual.without_reruns(week)
     spec prices = order_prices(week, same_runs, billing.share_costs(week, same_runs).bills)
     every at, bill in result.bills {
@@ -48,10 +51,11 @@ pub fn final_costs(week: Week, actual: Arrangement, undisturbed: [Run]) -> Costs
   // If the reruns didn't change which of my orders run, the rebate is no larger than that takes.
   claim if actual.has_rerun(week) {
     spec same_bills = billing.share_costs(week, actual.without_reruns(week)).bills
-    spec undisturbed_bills = billing.share_costs(week, undisturbed).bills
+    spec undisturbed_bills =
+      billing.share_costs(undisturbed.week, undisturbed.arrangement.runs).bills
     every at, bill in result.bills {
-      if is_covered(week, at, actual.runs, undisturbed)
-          and is_covered(week, at, undisturbed, actual.runs) {
+      if is_covered(week, at, actual.runs, undisturbed.arrangement.runs)
+          and is_covered(week, at, undisturbed.arrangement.runs, actual.runs) {
         bill.total
           == min(before.bills[at].total, min(same_bills[at].total, undisturbed_bills[at].total))
       }
@@ -63,11 +67,13 @@ pub fn final_costs(week: Week, actual: Arrangement, undisturbed: [Run]) -> Costs
 
   same_orders = actual.without_reruns(week)
   prove every at in 0..week.customers.size {
-    is_covered(week, at, same_orders, undisturbed) == is_covered(week, at, actual.runs, undisturbed)
+    is_covered(week, at, same_orders, undisturbed.arrangement.runs)
+      == is_covered(week, at, actual.runs, undisturbed.arrangement.runs)
   }
 
   prove every at in 0..week.customers.size {
-    is_covered(week, at, undisturbed, same_orders) == is_covered(week, at, undisturbed, actual.runs)
+    is_covered(week, at, undisturbed.arrangement.runs, same_orders)
+      == is_covered(week, at, undisturbed.arrangement.runs, actual.runs)
   }
 
   limits = bill_limits(week, actual, same_orders, undisturbed)
@@ -90,11 +96,13 @@ spec fn most_added(
   customer: Int,
   at: Int,
   runs: [Run],
-  undisturbed: [Run],
+  undisturbed: Selection,
   prices: [Price?],
 ) -> Int {
   order = week.orders.get(at) else return 0
-  if order.customer != customer or order.is_rerun or arranging.has_order(undisturbed, at) {
+  if order.customer != customer
+      or order.is_rerun
+      or arranging.has_order(undisturbed.arrangement.runs, at) {
     return 0
   }
 
@@ -121,15 +129,17 @@ fn bill_limits(
   week: Week,
   actual: Arrangement,
   same_orders: [Run],
-  undisturbed: [Run],
+  undisturbed: Selection,
 ) -> List<Money> {
   spec same = billing.share_costs(week, same_orders).bills
-  spec other = billing.share_costs(week, undisturbed).bills
+  spec other = billing.share_costs(undisturbed.week, undisturbed.arrangement.runs).bills
   claim result.size == week.customers.size
   claim every at, limit in result {
     limit <= same[at].total
-      and (if is_covered(week, at, same_orders, undisturbed) { limit <= other[at].total })
-      and (if is_covered(week, at, undisturbed, same_orders) {
+      and (if is_covered(week, at, same_orders, undisturbed.arrangement.runs) {
+        limit <= other[at].total
+      })
+      and (if is_covered(week, at, undisturbed.arrangement.runs, same_orders) {
         limit >= min(same[at].total, other[at].total)
       })
   }
@@ -143,17 +153,18 @@ fn bill_limits(
 
   same_bills = billing.share_costs(week, same_orders).bills
   same_prices = order_prices(week, same_orders, same_bills)
-  undisturbed_bills = billing.share_costs(week, undisturbed).bills
-  undisturbed_prices = order_prices(week, undisturbed, undisturbed_bills)
+  undisturbed_bills = billing.share_costs(undisturbed.week, undisturbed.arrangement.runs).bills
+  undisturbed_prices =
+    order_prices(undisturbed.week, undisturbed.arrangement.runs, undisturbed_bills)
 
   // The reruns may have changed which of a customer's orders run.
   var adjusted = undisturbed_bills.map(bill => bill.total)
   for at, order in week.orders {
     invariant every customer, total in adjusted {
-      (if is_covered(week, customer, same_orders, undisturbed) {
+      (if is_covered(week, customer, same_orders, undisturbed.arrangement.runs) {
         total <= undisturbed_bills[customer].total
       })
-        and (if is_covered(week, customer, undisturbed, same_orders) {
+        and (if is_covered(week, customer, undisturbed.arrangement.runs, same_orders) {
           total >= undisturbed_bills[customer].total
         })
     }

@@ -22,8 +22,13 @@ pub fn text(planned: Plan) -> Text {
 
 fn money(amount: Money) -> Text { amount.text().with_commas() }
 
-fn order_label(id: Str, is_rerun: Bool) -> Text {
-  if is_rerun { "{id} (rerun)" } else { id }
+fn order_label(id: Str, is_rerun: Bool, is_part: Bool, part_name: Str) -> Text {
+  match (is_rerun, is_part) {
+    (false, false) => id
+    (true, false) => "{id} (rerun)"
+    (false, true) => "{id} ({part_name})"
+    (true, true) => "{id} (rerun, {part_name})"
+  }
 }
 
 fn deadline_label(deadline: time.Date, is_missed: Bool) -> Text {
@@ -34,7 +39,7 @@ fn scheduled_table(orders: [Scheduled]) -> Text {
   var rows: List<List<Text>> = [["Running", "Customer", "Samples", "Deadline", "Panel"]]
   for each in orders {
     rows.push([
-      order_label(each.order, each.is_rerun),
+      order_label(each.order, each.is_rerun, each.is_part, "part"),
       each.customer,
       "{each.samples}",
       deadline_label(each.deadline, each.misses_deadline),
@@ -49,7 +54,7 @@ fn deferred_table(orders: [Deferred]) -> Text {
   var rows: List<List<Text>> = [["Deferred", "Customer", "Samples", "Deadline", "Because"]]
   for each in orders {
     rows.push([
-      order_label(each.order, each.is_rerun),
+      order_label(each.order, each.is_rerun, each.is_part, "rest"),
       each.customer,
       "{each.samples}",
       deadline_label(each.deadline, each.misses_deadline),

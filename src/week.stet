@@ -168,6 +168,8 @@ fn Order.part(self, length: Size) -> Order {
   }
 }
 
+pub fn Order.is_part(self) -> Bool { @rest_count > 0 }
+
 // Returns the samples in each of the order's parts, from the one of length 1 to the longest.
 pub fn Order.part_sizes(self) -> List<Int> {
   var sizes = List<Int>(), parent_count = 0
