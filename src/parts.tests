@@ -139,3 +139,32 @@ test "a part stops before a family whose parents would fill a plate" {
 test "an order of one sample has no parts" {
   expect outcome(with_plates(0, [bo_order(1)])) == "B 1 too_large"
 }
+
+fn ann_rerun(samples: Int, panels: Str) -> Order {
+  order("R", samples, panels, days: 3, is_rerun: true)
+}
+
+test "samples that are lost to a rerun come off the price that the order would have had" {
+  cheap = Panel { ..stocked("w", 96), plate_cost: 100, well_cost: 1 }
+  given = Request {
+    ..full_size_lab([ann_rerun(94, "w"), bo_order(90, panels: "w x")]),
+    panels: [stocked("x", 52), cheap],
+  }
+
+  expect outcome(given) == "R 94 on w, B* 50 on x, B* 40 partly_run"
+  expect plan_week(given).costs.total == 752 and paid(given) == [106.67, 0, 645.33]
+  expect report.text(plan_week(given)).contains("50 on x (556.00), less 449.33 for reruns")
+}
+
+// The rerun takes one of the two plates, so Cy's 150 don't fit. They would have left room for 38 of
+// Bo's samples, at 278.13.
+fn in_place_of_cy(bo: Order) -> Request {
+  with_plates(2, [ann_rerun(1, "y"), cy_order(150, days: 2), bo])
+}
+
+test "samples that are gained through a rerun are added at their share of the order's price" {
+  // Bo's 50 cost 556.00 by themselves, and the 12 that are gained add 133.44.
+  given = in_place_of_cy(bo_order(50))
+  expect outcome(given) == "R 1 on y, B 50 on x, C 150 no_plates"
+  expect paid(given) == [411.57, 0, 553.43]
+}

@@ -7,8 +7,8 @@ import ./choosing { Selection }
 import ./request { Money, Price }
 import ./week { Week }
 
-// Returns the costs of `actual`, after the rebates. `undisturbed` has the runs that would have been
-// chosen if the lab had failed at nothing.
+// Returns the costs of `actual`, after the rebates. `undisturbed` is what would have been chosen if
+// the lab had failed at nothing, and its parts may not be the size of those in `week`.
 pub fn final_costs(week: Week, actual: Arrangement, undisturbed: Selection) -> Costs {
   spec before = billing.share_costs(week, actual.runs)
   claim result.adds_up() and result.total == before.total
@@ -20,21 +20,21 @@ pub fn final_costs(week: Week, actual: Arrangement, undisturbed: Selection) -> C
   claim if not actual.has_rerun(week) { result == before }
 
   // I pay no more than I would if the same new orders were run with no reruns. Nor do I pay more
-  // than if the lab had failed at nothing, provided that my orders would have run then.
+  // than if the lab had failed at nothing, provided that my samples would have run then.
   claim if actual.has_rerun(week) {
     spec same_bills = billing.share_costs(week, actual.without_reruns(week)).bills
     spec undisturbed_bills =
       billing.share_costs(undisturbed.week, undisturbed.arrangement.runs).bills
     every at, bill in result.bills {
       bill.total <= same_bills[at].total
-        and (if is_covered(week, at, actual.runs, undisturbed.arrangement.runs) {
+        and (if gains_nothing(week, at, actual.runs, undisturbed) {
           bill.total <= undisturbed_bills[at].total
         })
     }
   }
 
-  // An order of mine that runs only because of the reruns adds no more than its waiting price to
-  // what I'd have paid without them. One that has no such price adds at most its usual one.
+  // Samples of mine that run only because of the reruns add no more than their waiting price to
+  // what I'd have paid without them. Those that have no such price add at most their usual one.
   claim if actual.has_rerun(week) {
     spec undisturbed_bills =
       billing.share_costs(undisturbed.week, undisturbed.arrangement.runs).bills
@@ -48,14 +48,14 @@ pub fn final_costs(week: Week, actual: Arrangement, undisturbed: Selection) -> C
     }
   }
 
-  // If the reruns didn't change which of my orders run, the rebate is no larger than that takes.
+  // If the reruns didn't change which of my samples run, the rebate is no larger than that takes.
   claim if actual.has_rerun(week) {
     spec same_bills = billing.share_costs(week, actual.without_reruns(week)).bills
     spec undisturbed_bills =
       billing.share_costs(undisturbed.week, undisturbed.arrangement.runs).bills
     every at, bill in result.bills {
-      if is_covered(week, at, actual.runs, undisturbed.arrangement.runs)
-          and is_covered(week, at, undisturbed.arrangement.runs, actual.runs) {
+      if gains_nothing(week, at, actual.runs, undisturbed)
+          and loses_nothing(week, at, actual.runs, undisturbed) {
         bill.total
           == min(before.bills[at].total, min(same_bills[at].total, undisturbed_bills[at].total))
       }
@@ -67,13 +67,13 @@ pub fn final_costs(week: Week, actual: Arrangement, undisturbed: Selection) -> C
 
   same_orders = actual.without_reruns(week)
   prove every at in 0..week.customers.size {
-    is_covered(week, at, same_orders, undisturbed.arrangement.runs)
-      == is_covered(week, at, actual.runs, undisturbed.arrangement.runs)
+    gains_nothing(week, at, same_orders, undisturbed)
+      == gains_nothing(week, at, actual.runs, undisturbed)
   }
 
   prove every at in 0..week.customers.size {
-    is_covered(week, at, undisturbed.arrangement.runs, same_orders)
-      == is_covered(week, at, undisturbed.arrangement.runs, actual.runs)
+    loses_nothing(week, at, same_orders, undisturbed)
+      == loses_nothing(week, at, actual.runs, undisturbed)
   }
 
   limits = bill_limits(week, actual, same_orders, undisturbed)
@@ -81,11 +81,30 @@ pub fn final_costs(week: Week, actual: Arrangement, undisturbed: Selection) -> C
   Costs.new(costs.total, bills)
 }
 
-// Whether each of a customer's new orders in `runs` is in `others` too.
-spec fn is_covered(week: Week, customer: Int, runs: [Run], others: [Run]) -> Bool {
+// How many more of an order's samples are in `runs` than would have run with no reruns.
+spec fn samples_gained(week: Week, at: Int, runs: [Run], undisturbed: Selection) -> Int {
+  samples_run(week, at, runs) - samples_run(undisturbed.week, at, undisturbed.arrangement.runs)
+}
+
+spec fn samples_run(week: Week, at: Int, runs: [Run]) -> Int {
+  order = week.orders.get(at) else return 0
+  if arranging.has_order(runs, at) { order.sample_count } else { 0 }
+}
+
+// Whether all that `runs` has of a customer's new orders would have run with no reruns.
+spec fn gains_nothing(week: Week, customer: Int, runs: [Run], undisturbed: Selection) -> Bool {
   every at, order in week.orders {
-    if order.customer == customer and not order.is_rerun and arranging.has_order(runs, at) {
-      arranging.has_order(others, at)
+    if order.customer == customer and not order.is_rerun {
+      samples_gained(week, at, runs, undisturbed) <= 0
+    }
+  }
+}
+
+// Whether `runs` has all of a customer's new orders that would have run with no reruns.
+spec fn loses_nothing(week: Week, customer: Int, runs: [Run], undisturbed: Selection) -> Bool {
+  every at, order in week.orders {
+    if order.customer == customer and not order.is_rerun {
+      samples_gained(week, at, runs, undisturbed) >= 0
     }
   }
 }
@@ -100,21 +119,18 @@ spec fn most_added(
   prices: [Price?],
 ) -> Int {
   order = week.orders.get(at) else return 0
-  if order.customer != customer
-      or order.is_rerun
-      or arranging.has_order(undisturbed.arrangement.runs, at) {
-    return 0
-  }
+  gained = samples_gained(week, at, runs, undisturbed)
+  if order.customer != customer or order.is_rerun or gained <= 0 { return 0 }
 
   panel = runs.find_where(run => run.members.has(at)) else return 0
   design = week.panels.get(panel) else return 0
   if order.timing != :can_wait or design.min_samples == 0 {
-    return if prices.get(at) is some(some(price)) { price.units } else { 0 }
+    some(some(price)) = prices.get(at) else return 0
+    return price.units * gained / order.sample_count
   }
 
   filled_wells = design.controls.size + design.min_samples
-  (design.plate_cost.units + filled_wells * design.well_cost.units) * order.sample_count
-    / design.min_samples
+  (design.plate_cost.units + filled_wells * design.well_cost.units) * gained / design.min_samples
 }
 
 spec fn is_rebated(bill: Bill, before: Bill) -> Bool {
@@ -136,10 +152,8 @@ fn bill_limits(
   claim result.size == week.customers.size
   claim every at, limit in result {
     limit <= same[at].total
-      and (if is_covered(week, at, same_orders, undisturbed.arrangement.runs) {
-        limit <= other[at].total
-      })
-      and (if is_covered(week, at, undisturbed.arrangement.runs, same_orders) {
+      and (if gains_nothing(week, at, same_orders, undisturbed) { limit <= other[at].total })
+      and (if loses_nothing(week, at, same_orders, undisturbed) {
         limit >= min(same[at].total, other[at].total)
       })
   }
@@ -157,14 +171,14 @@ fn bill_limits(
   undisturbed_prices =
     order_prices(undisturbed.week, undisturbed.arrangement.runs, undisturbed_bills)
 
-  // The reruns may have changed which of a customer's orders run.
+  // The reruns may have changed which of a customer's orders run, and the sizes of their parts.
   var adjusted = undisturbed_bills.map(bill => bill.total)
   for at, order in week.orders {
     invariant every customer, total in adjusted {
-      (if is_covered(week, customer, same_orders, undisturbed.arrangement.runs) {
+      (if gains_nothing(week, customer, same_orders, undisturbed) {
         total <= undisturbed_bills[customer].total
       })
-        and (if is_covered(week, customer, undisturbed.arrangement.runs, same_orders) {
+        and (if loses_nothing(week, customer, same_orders, undisturbed) {
           total >= undisturbed_bills[customer].total
         })
     }
@@ -176,25 +190,36 @@ fn bill_limits(
     }
 
     if order.is_rerun { continue }
-    match (same_prices[at], undisturbed_prices[at]) {
-      (some(gained), none) => {
-        waiting = waiting_price(order, week.panels[actual.panel_of(at)])
-        adjusted[order.customer] += min(gained, waiting else gained)
-      }
-      (none, some(lost)) => adjusted[order.customer] -= lost
-      else => {}
+    samples = if same_prices[at] is none { 0 } else { order.sample_count }
+    would_run = if undisturbed_prices[at] is none {
+      0
+    } else {
+      undisturbed.week.orders[at].sample_count
+    }
+
+    if same_prices[at] is some(price) and samples > would_run {
+      usual = share_of(price, samples - would_run, samples)
+      waiting = waiting_price(order, samples - would_run, week.panels[actual.panel_of(at)])
+      adjusted[order.customer] += min(usual, waiting else usual)
+    } else if undisturbed_prices[at] is some(price) and samples < would_run {
+      adjusted[order.customer] -= share_of(price, would_run - samples, would_run)
     }
   }
 
   List.filled_by(adjusted.size, at => min(adjusted[at], same_bills[at].total))
 }
 
-// Returns what an order would cost on a plate that has just the minimum fill. Returns none if the
-// order can't wait for such a plate, or the panel has no minimum.
-fn waiting_price(order: week.Order, design: week.Panel) -> Price? {
+// Returns the part of `amount` that goes with some of the samples that it's for.
+fn share_of(amount: Money, samples: Size, all_samples: Size) -> Money {
+  amount.mul_div(samples, all_samples, :down) else panic("a part is no more than the whole")
+}
+
+// Returns what some of an order's samples would cost on a plate that has just the minimum fill.
+// Returns none if the order can't wait for such a plate, or the panel has no minimum.
+fn waiting_price(order: week.Order, samples: Size, design: week.Panel) -> Price? {
   if order.timing != :can_wait or design.min_samples == 0 { return none }
 
-  design.cost_of(1, design.min_samples).mul_div(order.sample_count, design.min_samples, :down)
+  design.cost_of(1, design.min_samples).mul_div(samples, design.min_samples, :down)
     else panic("a full plate for each sample is known to fit")
 }
 
@@ -216,8 +241,7 @@ fn order_prices(week: Week, runs: [Run], bills: [Bill]) -> List<Price?> {
       charge = bills[order.customer].charges.first_where(
         each => each.panel == week.panels[panel].name
       ) else panic("a new order is charged for")
-      prices[member] = charge.amount.mul_div(order.sample_count, charge.samples, :down)
-        else panic("a part is no more than the whole")
+      prices[member] = share_of(charge.amount, order.sample_count, charge.samples)
     }
   }
 
