@@ -2,7 +2,7 @@
 // has been chosen is never dropped for a later one.
 import json { Json }
 import ./arranging { Arrangement }
-import ./searching
+import ./searching { last_passing }
 import ./week { Order, Week }
 
 // How many plates beyond its own an order may open, to gather the company that makes it worth
@@ -163,22 +163,49 @@ fn Draft.after(self, week: Week, order: Size, take arrangement: Arrangement) -> 
 // A draft with one more order or part, and the week that it's a draft of.
 data Step { draft: Draft, week: Week }
 
-// Adds the largest part of an order that can be found to fit. Returns none if there's no such part,
-// or the order has to stay whole.
+// Adds the largest part of an order that can be found to fit, and to be worthwhile if it has to be.
+// Returns none if there's no such part, or the order has to stay whole.
 fn Draft.adding_largest_part(self, week: Week, at: Size) -> Step? {
   order = week.orders[at]
   if not order.may_split { return none }
 
   sizes = order.part_sizes().filter(size => @cap_allows(week, order, size))
-  if sizes.is_empty() or @adding_part(week, at, 1) is none { return none }
-  last =
-    try searching.last_passing(sizes.size, each => @adding_part(week, at, each + 1) is not none)
-  @adding_part(week, at, last + 1)
+  if sizes.is_empty() or @adding(week.with_part(at, 1), at) is none { return none }
+
+  // The stretch of lengths is found first, and then the last length in it that will do.
+  starts = stretch_starts(week, order, sizes)
+  stretch = try last_passing(starts.size, each => @can_add_part(week, at, starts[each]))
+  start = starts[stretch]
+  end = starts.get(stretch + 1) else sizes.size + 1
+  more = last_passing(end - start, each => @can_add_part(week, at, start + each))
+  @adding_part(week, at, start + (more else 0))
+}
+
+// A part may be too small for the plates that it adds, although a smaller one fills a plate fewer.
+// So this returns 1, and each length at which a part reaches the minimum fill for some plates.
+fn stretch_starts(week: Week, order: Order, sizes: [Int]) -> List<Size> {
+  fills = order.panels.map(panel => week.panels[panel].min_samples).filter(fill => fill > 0)
+  var starts: List<Size> = [1]
+  if not order.waits_for_fill() { return starts }
+
+  for at in 1..sizes.size {
+    if fills.any(fill => sizes[at] / fill > sizes[at - 1] / fill) { starts.push(at + 1) }
+  }
+
+  starts
+}
+
+fn Draft.can_add_part(self, week: Week, order: Size, length: Size) -> Bool {
+  @adding_part(week, order, length) is not none
 }
 
 fn Draft.adding_part(self, week: Week, order: Size, length: Size) -> Step? {
   cut = week.with_part(order, length)
-  Step { draft: try @adding(cut, order), week: cut }
+  alone = try @adding(cut, order)
+  if not cut.orders[order].waits_for_fill() { return Step { draft: alone, week: cut } }
+
+  // A part has to be worthwhile by itself, so it's offered no company.
+  Step { draft: try @worthwhile_batch(cut, order, alone, [order]), week: cut }
 }
 
 // Adds the new orders that should run this week. Returns the others.
@@ -192,7 +219,7 @@ fn Draft.add_new_orders(edit self, edit week: Week) -> List<Deferral> {
   pressing = new_orders.filter(at => week.orders[at].timing != :can_wait)
   waiting = new_orders.filter(at => week.orders[at].timing == :can_wait)
   deferred = @add_each(edit week, pressing)
-  deferred + @add_if_worthwhile(week, waiting)
+  deferred + @add_if_worthwhile(edit week, waiting)
 }
 
 // Adds each order that fits, or else a part of it, however empty that leaves a plate. Returns the
@@ -246,30 +273,33 @@ fn Draft.add_each(edit self, edit week: Week, orders: [Size]) -> List<Deferral> 
   deferred
 }
 
-// Adds the orders that fit in gaps, or that bring enough samples for the plates that they open.
-// Returns the others.
-fn Draft.add_if_worthwhile(edit self, week: Week, orders: [Size]) -> List<Deferral> {
+// Adds the orders and parts that fit in gaps, or that bring enough samples for the plates that they
+// open. Returns the other orders.
+fn Draft.add_if_worthwhile(edit self, edit week: Week, orders: [Size]) -> List<Deferral> {
   claim every deferral in result { orders.has(deferral.order) }
   claim @arrangement.grows(old @arrangement, orders)
+
+  // An order that fitted whole and was left to wait isn't cut, even if its room is taken later.
+  var stays_whole = List.filled(week.orders.size, false)
 
   // A new plate may have a gap for an order that was passed over, so go round until none is added.
   loop {
     var deferred = List<Deferral>(), has_grown = false
     for order in orders {
       while not @is_chosen[order] {
-        alone = @adding(week, order) else {
-          deferred.push(Deferral { order, reason: @obstacle(week, order) })
-          break
-        }
-
-        next = @worthwhile_batch(week, order, alone, orders) else {
-          deferred.push(Deferral { order, reason: :plate_too_empty })
+        alone = @adding(week, order)
+        next = @worthwhile_step(week, order, alone, stays_whole[order], orders) else {
+          if alone is not none { stays_whole[order] = true }
+          reason = if alone is none { @obstacle(week, order) } else { Reason.plate_too_empty }
+          deferred.push(Deferral { order, reason })
           break
         }
 
         // The earlier deadlines get the first chance at the room that this order would take.
-        panel = next.arrangement.panel_of(order)
-        self = @with_passed_over(week, panel, deferred, orders) else next
+        panel = next.draft.arrangement.panel_of(order)
+        step = @with_passed_over(week, panel, deferred, stays_whole, orders) else next
+        self = step.draft
+        week = step.week
         has_grown = true
       }
     }
@@ -278,25 +308,45 @@ fn Draft.add_if_worthwhile(edit self, week: Week, orders: [Size]) -> List<Deferr
   }
 }
 
-// Adds the first of the orders that are waiting for a fuller plate of `panel` and have since become
-// worthwhile. Returns none if there's no such order.
+// Finds a worthwhile way to add `lead`. `alone` is the cheapest way to add all of it by itself, and
+// it's only cut if there's none.
+fn Draft.worthwhile_step(
+  self,
+  week: Week,
+  lead: Size,
+  alone: Draft?,
+  stays_whole: Bool,
+  others: [Size],
+) -> Step? {
+  if alone is some(whole) {
+    return Step { draft: try @worthwhile_batch(week, lead, whole, others), week }
+  }
+
+  if stays_whole { none } else { @adding_largest_part(week, lead) }
+}
+
+// Adds the first of the orders that are waiting for a fuller plate of `panel`, or for a gap to put
+// a part in, and have since become worthwhile. Returns none if there's no such order.
 fn Draft.with_passed_over(
   self,
   week: Week,
   panel: Size,
   deferred: [Deferral],
+  stays_whole: [Bool],
   others: [Size],
-) -> Draft? {
+) -> Step? {
   proved require every deferral in deferred { others.has(deferral.order) }
 
-  claim if result is some(next) { next.arrangement.grows(@arrangement, others) }
+  claim if result is some(next) { next.draft.arrangement.grows(@arrangement, others) }
 
   for deferral in deferred {
     order = deferral.order
-    if deferral.reason != :plate_too_empty or @is_chosen[order] { continue }
+    may_cut = week.orders[order].may_split and not stays_whole[order]
+    if (deferral.reason != :plate_too_empty and not may_cut) or @is_chosen[order] { continue }
     if not week.orders[order].panels.has(panel) { continue }
-    alone = @adding(week, order) else continue
-    if @worthwhile_batch(week, order, alone, others) is some(next) { return next }
+    if @worthwhile_step(week, order, @adding(week, order), not may_cut, others) is some(next) {
+      return next
+    }
   }
 
   none

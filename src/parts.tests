@@ -168,3 +168,80 @@ test "samples that are gained through a rerun are added at their share of the or
   expect outcome(given) == "R 1 on y, B 50 on x, C 150 no_plates"
   expect paid(given) == [411.57, 0, 553.43]
 }
+
+test "three families of 100 run over two weeks in a lab with three plates" {
+  families = [family("a b", "x", 100), family("c d", "y", 100), family("e f", "z", 100)]
+  whole = bo_order(0, days: 10, families: families)
+  given = Request { ..with_plates(3, [whole]), panels: [stocked("x", 1000)] }
+  expect outcome(given) == "B* 278 on x, B* 30 partly_run" and paid(given) == [2064, 0, 0]
+  expect not plan_week(given).deferred[0].misses_deadline
+
+  next = carried(given)
+  expect next == Request {
+    ..given,
+    results_date: day(7),
+    panels: [stocked("x", 712)],
+    orders: [Order { ..whole, families: [after(72, families[2])] }],
+  }
+
+  expect outcome(next) == "B 30 on x" and paid(next) == [496, 0, 0]
+  expect carried(next).orders.is_empty() and carried(next).panels == [stocked("x", 680)]
+
+  uncut = Request { ..given, orders: [Order { ..whole, may_split: false }] }
+  expect outcome(uncut) == "B 306 too_large" and carried(uncut).orders == uncut.orders
+}
+
+test "a part that can wait leaves out a plate that would be too empty" {
+  given = Request { ..full_size_lab([bo_order(200, days: 60)]), panels: [stocked("x", 130)] }
+  expect outcome(given) == "B* 94 on x, B* 106 partly_run" and paid(given) == [688, 0, 0]
+  expect carried(given).panels == [stocked("x", 34)]
+}
+
+test "a part that can wait needs just the minimum fill for the plates that it adds" {
+  (cap, expected) = each(
+    (70, "B 200 larger_than_cap"),
+    (71, "B* 71 on x, B* 129 partly_run"),
+    (141, "B* 94 on x, B* 106 partly_run"),
+    (142, "B* 142 on x, B* 58 partly_run"),
+  )
+
+  expect outcome(capped(cap, [bo_order(200, days: 60)])) == expected
+}
+
+test "a part that can wait fills a gap, unless the order fits whole" {
+  orders = [cy_order(60), bo_order(50, days: 60)]
+  expect outcome(with_plates(1, orders)) == "C 60 on x, B* 34 on x, B* 16 partly_run"
+  expect paid(with_plates(1, orders)) == [248.85, 439.15, 0]
+  expect outcome(with_plates(2, orders)) == "C 60 on x, B 50 plate_too_empty"
+  expect paid(with_plates(2, orders)) == [0, 586, 0]
+}
+
+test "an order that fitted whole isn't cut when a later one takes its room" {
+  later = order("D", 80, "y", days: 61, customer: "di")
+  expect outcome(with_plates(2, [cy_order(60), bo_order(50, days: 60), later]))
+    == "C 60 on x, D 80 on y, B 50 no_plates"
+}
+
+test "a part gathers no company, and is nobody's company" {
+  orders = [bo_order(200, days: each(30, 90)), cy_order(30, days: 60)]
+  expect outcome(capped(50, orders)) == "B 200 larger_than_cap, C 30 plate_too_empty"
+}
+
+test "an order that had no part gets one in a gap that opens, ahead of a later deadline" {
+  later = order("D", 23, "x", days: 90, customer: "di")
+  expect outcome(capped(50, [bo_order(200, days: 30), cy_order(71, days: 60), later]))
+    == "B* 23 on x, C 71 on x, B* 177 partly_run, D 23 plate_too_empty"
+}
+
+test "a part leaves a gap to an earlier deadline that was passed over" {
+  orders = [order("D", 10, "x", days: 7), cy_order(460, days: 14), bo_order(200, days: 60)]
+  expect outcome(full_size_lab(orders)) == "D 10 on x, C 460 on x, B 200 no_plates"
+}
+
+test "samples that are gained through a rerun add at most their waiting price" {
+  // Without the rerun, Cy's 90 would have run, and 4 of Bo's for 29.28. With it, Cy's don't fit.
+  // The 16 that Bo gains would add 372.80 of the 466.00 that 20 cost, but can wait for 139.49.
+  given = with_plates(1, [ann_rerun(8, "x"), cy_order(90), bo_order(20, days: 60)])
+  expect outcome(given) == "R 8 on x, B 20 on x, C 90 no_plates"
+  expect paid(given) == [168.77, 0, 321.23]
+}

@@ -168,6 +168,9 @@ fn Order.part(self, length: Size) -> Order {
   }
 }
 
+// A rerun never waits for a fuller plate, whatever its deadline.
+pub fn Order.waits_for_fill(self) -> Bool { @timing == :can_wait and not @is_rerun }
+
 pub fn Order.is_part(self) -> Bool { @rest_count > 0 }
 
 // Returns the samples in each of the order's parts, from the one of length 1 to the longest.
