@@ -1,4 +1,5 @@
 // Short ways to write a request in a test.
+import random
 import time
 import ./request { Customer, Family, Name, Order, Panel, Request }
 
@@ -80,3 +81,10 @@ pub fn full_size_lab(orders: [Order]) -> Request {
 }
 
 pub fn splittable(whole: Order) -> Order { Order { ..whole, may_split: true } }
+
+// Lets about two orders in three be split.
+pub fn mostly_splittable(given: Request, seed: u64) -> Request {
+  var rng = random.new(~seed), changed = copy given
+  for edit each in changed.orders { each.may_split = rng.below(3) > 0 }
+  changed
+}

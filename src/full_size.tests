@@ -1,7 +1,7 @@
 // Compares the planner with plain.tests on weeks of a real lab's size: up to 30 orders, with
 // families, on 96-well plates.
 import random
-import ./fixtures { family, lab, order, without_reruns }
+import ./fixtures { family, lab, mostly_splittable, order, splittable, without_reruns }
 import ./plain { Load }
 import ./plan { Plan }
 import ./planner { plan_week }
@@ -87,8 +87,14 @@ fn quiet_week(seed: u64, has_choices: Bool) -> Request {
   }
 }
 
+// Returns the orders that run, with its part in place of one that's cut.
 fn running(given: Request, planned: Plan) -> List<Order> {
-  given.orders.filter(order => planned.scheduled.any(each => each.order == order.id))
+  given.orders.filter_map(order => {
+    entry = try planned.scheduled.first_where(each => each.order == order.id)
+    if not entry.is_part { return order }
+    plain.ways_to_run(order).first_where(part => plain.sample_count(part) == entry.samples)
+      else panic("a part is the start of its order")
+  })
 }
 
 fn ids(orders: [Order]) -> List<Text> { orders.map(each => Text(each.id)) }
@@ -197,8 +203,9 @@ test "400 mixed weeks are planned as well as they have been" {
 // Each order has one panel here, since two arrangements that cost the same may be billed
 // differently.
 test "each bill is what the plain planner works out, to the cent" (seed: u64) {
-  given =
+  drawn =
     each(full_week(seed, Mix { latest: 20, max_choices: 0 }), quiet_week(seed, has_choices: false))
+  given = each(drawn, mostly_splittable(drawn, seed))
   planned = plan_week(given)
   undisturbed = running(given, plan_week(without_reruns(given)))
   for customer, bill in planned.costs.bills {
@@ -228,14 +235,18 @@ test "no bill is higher than if the lab had failed at nothing, even if the searc
 test "an order that could have waited adds at most its waiting price to a bill without reruns" (
   seed: u64,
 ) {
-  given = quiet_week(seed, has_choices: true)
+  drawn = quiet_week(seed, has_choices: true)
+  given = each(drawn, mostly_splittable(drawn, seed))
   planned = plan_week(given)
   undisturbed = plan_week(without_reruns(given))
   would_run = running(given, undisturbed)
   for at, bill in planned.costs.bills {
     prices = running(without_reruns(given), planned)
-      .filter(each => each.customer == bill.customer and not would_run.has(each))
-      .map(gained => plain.waiting_price(given, gained, panel_run_on(given, planned, gained)))
+      .map(ran => (ran, plain.sample_count(ran) - plain.samples_among(would_run, ran)))
+      .filter(((ran, gained)) => ran.customer == bill.customer and gained > 0)
+      .map(((ran, gained)) => {
+        plain.waiting_price(given, ran, gained, panel_run_on(given, planned, ran))
+      })
 
     if prices.all(price => price is not none) {
       expect bill.total
@@ -252,9 +263,10 @@ fn panel_run_on(given: Request, planned: Plan, ran: Order) -> Panel {
 test "the same reruns are run as if there were no new orders, even if the search is cut short" (
   seed: u64,
 ) {
-  given = full_week(seed, Mix { latest: 20 })
+  drawn = full_week(seed, Mix { latest: 20 })
+  given = each(drawn, mostly_splittable(drawn, seed))
   reruns = Request { ..given, orders: given.orders.filter(each => each.is_rerun) }
-  expect ids(running(reruns, plan_week(given))) == ids(running(reruns, plan_week(reruns)))
+  expect running(reruns, plan_week(given)) == running(reruns, plan_week(reruns))
 }
 
 test "panels that no order asks for change nothing, even if the search is cut short" (seed: u64) {
@@ -266,4 +278,57 @@ test "panels that no order asks for change nothing, even if the search is cut sh
   }
 
   expect plan_week(Request { ..given, panels }) == plan_week(given)
+}
+
+// The search for a part is bounded, so the weeks here are fixed.
+test "pressing orders get the parts that trying every size would give them" {
+  set_time_limit(120s)
+  var missed = List<u64>(), parts = 0
+  for seed in u64(0)..40 {
+    given = mostly_splittable(full_week(seed, Mix { max_choices: 2 }), seed)
+    planned = plan_week(given)
+    parts += planned.scheduled.count(each => each.is_part)
+    if running(given, planned) != plain.chosen(given) { missed.push(seed) }
+  }
+
+  expect missed.is_empty() and parts >= 40
+}
+
+// A few pressing orders leave gaps, and the last order can wait, and is often too large.
+fn week_with_large_order(seed: u64) -> Request {
+  var rng = random.new(seed), orders = List<Order>()
+  for at in 0..rng.below(4) {
+    families = random_families(edit rng, rng.below(3))
+    orders.push(order("o{at}", 1 + rng.below(30), ["p", "q"][rng.below(2)], families: families))
+  }
+
+  families = random_families(edit rng, rng.below(25))
+  panels = ["p", "p q"][rng.below(2)]
+  orders.push(splittable(order("large", 1 + rng.below(99), panels, 30, "bo", families: families)))
+
+  Request {
+    ..lab(1 + rng.below(5), orders),
+    panels: ["p", "q"].map(name => Panel {
+      ..random_panel(edit rng, name),
+      min_fill_percent: [0, 50, 75, 75, 90, 98, 100][rng.below(7)],
+    }),
+    customers: [Customer { name: "ann" }, Customer { name: "bo", max_samples: rng.below(500) }],
+  }
+}
+
+test "an order that can wait gets the part that trying every size would give it" {
+  set_time_limit(120s)
+  var missed = List<u64>(), parts = 0
+  for seed in u64(0)..100 {
+    given = week_with_large_order(seed)
+    planned = plan_week(given)
+    parts += planned.scheduled.count(each => each.is_part)
+    pressing = running(given, planned).filter(each => each.id != "large")
+    expected = plain.worth_running(given, pressing, given.orders[given.orders.size - 1])
+    if running(given, planned).first_where(each => each.id == "large") != expected {
+      missed.push(seed)
+    }
+  }
+
+  expect missed.is_empty() and parts >= 40
 }

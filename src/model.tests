@@ -3,11 +3,12 @@
 import random
 import time
 import ./billing { Charge }
-import ./fixtures { family, lab, order, without_reruns }
+import ./carrying
+import ./fixtures { family, lab, mostly_splittable, order, without_reruns }
 import ./plain { in_turn, is_within_caps, room_on }
 import ./plan { Plan }
 import ./planner { plan_week }
-import ./request { Customer, Family, Money, Order, Panel, Request }
+import ./request { Customer, Family, Money, Name, Order, Panel, Request }
 
 fn random_panel(edit rng: random.Rng, name: Str) -> Panel {
   Panel {
@@ -320,5 +321,71 @@ test "each order is listed with its own details" (seed: u64) {
       expect left.misses_deadline == (days < 7)
       if asked.is_rerun { expect left.reason is :too_large | :no_reagent | :no_plates }
     }
+  }
+}
+
+// The search for a part is bounded, so the weeks here are fixed.
+test "pressing orders get the parts that trying every size would give them" {
+  set_time_limit(120s)
+  var missed = List<u64>()
+  for seed in u64(0)..1000 {
+    given = mostly_splittable(random_week(seed, latest: 6, has_families: true), seed)
+    if plan_week(given).scheduled.map(each => (each.order, Int(each.samples)))
+        != plain.chosen(given).map(each => (Text(each.id), plain.sample_count(each))) {
+      missed.push(seed)
+    }
+  }
+
+  expect missed.is_empty()
+}
+
+// Returns an order's offspring and single samples that are on a week's plates.
+fn in_wells(planned: Plan, id: Str) -> List<Name> {
+  planned.plates.flat_map(each => each.wells).filter_map(well => {
+    :sample(sample) = well else return none
+    if sample.order == id and sample.role is not :parent { Name(sample.name) } else { none }
+  })
+}
+
+test "week after week, each sample has run once or is still asked for, and no reagent is lost" (
+  seed: u64,
+) {
+  first = mostly_splittable(random_week(seed, latest: 30, has_families: true), seed)
+  var given = Request { ..first, max_plates: min(first.max_plates, each(1, 6)) }
+  var plans = List<Plan>()
+  for _ in 0..5 {
+    planned = plan_week(given)
+    next = carrying.next_request(given, planned)
+    plans.push(planned)
+
+    for at, panel in given.panels {
+      plates = planned.plates.filter(each => each.panel == panel.name)
+      filled = plates.sum(each => Int(each.wells.count(well => well is not :empty)))
+      expect next.panels[at].reagent_wells + filled == panel.reagent_wells
+    }
+
+    expect next.orders.map(each => (Text(each.id), plain.sample_count(each)))
+      == planned.deferred.map(each => (each.order, Int(each.samples)))
+    for asked in first.orders { expect_accounted_for(asked, plans, next) }
+    given = next
+  }
+}
+
+fn expect_accounted_for(asked: Order, plans: [Plan], next: Request) {
+  names = plain.listed(asked)
+  ran = plans.flat_map(planned => in_wells(planned, asked.id))
+  expect ran.sorted() == names[..ran.size].sorted()
+
+  entries = plans.flat_map(planned => planned.scheduled.filter(each => each.order == asked.id))
+  expect asked.may_split or ran.is_empty() or (ran.size == names.size and entries.size == 1)
+  expect entries.all(each => each.panel == entries[0].panel)
+
+  left = next.orders.first_where(each => each.id == asked.id)
+  if ran.is_empty() {
+    expect left == asked
+  } else if ran.size == names.size {
+    expect left is none
+  } else {
+    expect left == Order { ..plain.only(asked, names[ran.size..]), panels: [entries[0].panel] }
   }
 }

@@ -27,6 +27,13 @@ pub fn only(order: Order, names: [Name]) -> Order {
   }
 }
 
+// Returns the order, and then each part of it that may be run, from the largest down.
+pub fn ways_to_run(order: Order) -> List<Order> {
+  if not order.may_split { return [order] }
+  names = listed(order)
+  List.filled_by(names.size, left_out => only(order, names[..names.size - left_out]))
+}
+
 // What a panel's orders take up. `wells` counts repeated parents, and not controls.
 pub data Load { plates: Int, wells: Int }
 
@@ -145,23 +152,30 @@ pub fn in_turn(given: Request) -> List<Order> {
   })
 }
 
-// Returns the orders that should run, in the request's order, if none of them can wait.
+// Returns the orders and parts that should run, in the request's order, if none of them can wait.
 pub fn chosen(given: Request) -> List<Order> {
   var orders = List<Order>()
   for candidate in in_turn(given) {
-    together = given.orders.filter(each => each.id == candidate.id or orders.has(each))
-    if is_within_caps(given, together)
-        and assignments(together).any(panels => cost_on(given, together, panels) is not none) {
-      orders = together
+    for way in ways_to_run(candidate) {
+      together = (orders + [way]).sorted_by(each => position(given, each))
+      if is_within_caps(given, together)
+          and assignments(together).any(panels => cost_on(given, together, panels) is not none) {
+        orders = together
+        break
+      }
     }
   }
 
   orders
 }
 
-// Returns what an order would cost on a plate of `panel` with just the minimum fill. Returns none
-// if the order can't wait for one, or the panel has no minimum.
-pub fn waiting_price(given: Request, order: Order, panel: Panel) -> Money? {
+fn position(given: Request, order: Order) -> Int {
+  given.orders.find_where(each => each.id == order.id) else panic("it's listed")
+}
+
+// Returns what some of an order's samples would cost on a plate of `panel` with just the minimum
+// fill. Returns none if the order can't wait for one, or the panel has no minimum.
+pub fn waiting_price(given: Request, order: Order, samples: Int, panel: Panel) -> Money? {
   if time.days_between(given.results_date, order.deadline) < 7 or panel.min_fill_percent == 0 {
     return none
   }
@@ -169,10 +183,36 @@ pub fn waiting_price(given: Request, order: Order, panel: Panel) -> Money? {
   var fill = 1
   while 100 * fill < room_on(panel) * panel.min_fill_percent { fill += 1 }
   plate = panel.plate_cost + panel.well_cost * (panel.controls.size + fill)
-  Money.units(plate.units * sample_count(order) / fill)
+  Money.units(plate.units * samples / fill)
 }
 
 // The rest is for weeks in which each order has one panel.
+
+// Returns how much of `waiting` should run beside the `pressing` orders, if it's the only one that
+// can wait. It may accept several panels.
+pub fn worth_running(given: Request, pressing: [Order], waiting: Order) -> Order? {
+  for way in ways_to_run(waiting) {
+    together = pressing + [way]
+    if not is_within_caps(given, together) { continue }
+    roomy = given.panels.filter(panel => {
+      panels = pressing.map(each => each.panels[0]) + [Text(panel.name)]
+      way.panels.has(panel.name) and cost_on(given, together, panels) is not none
+    })
+
+    if roomy.any(panel => brings_minimum_fill(panel, pressing, way)) { return way }
+    if way == waiting and not roomy.is_empty() { return none }
+  }
+
+  none
+}
+
+fn brings_minimum_fill(panel: Panel, others: [Order], order: Order) -> Bool {
+  company = others.filter(each => each.panels[0] == panel.name)
+  before = packed(panel, company) else panic("these orders were run")
+  after = packed(panel, company + [order]) else panic("it fits")
+  fill = (room_on(panel) * panel.min_fill_percent).ceil_div(100)
+  sample_count(order) >= fill * (after.plates - before.plates)
+}
 
 fn cost_of_panel(panel: Panel, orders: [Order]) -> Money {
   load = packed(panel, orders) else panic("these orders were run")
@@ -202,11 +242,16 @@ fn panel_for(given: Request, order: Order) -> Panel {
   given.panels.first_where(each => each.name == order.panels[0]) else panic("it's listed")
 }
 
+// Returns how many of an order's samples run, if `orders` has it or a part of it.
+pub fn samples_among(orders: [Order], order: Order) -> Int {
+  orders.filter(each => each.id == order.id).sum(each => sample_count(each))
+}
+
 // Returns an order's part of its customer's bill, if `orders` are run.
 fn price_among(given: Request, orders: [Order], order: Order, customer: Size) -> Money {
   panel = panel_for(given, order)
   share(given, orders, customer, panel)
-      .mul_div(sample_count(order), new_samples(orders, order.customer, panel.name), :down)
+      .mul_div(samples_among(orders, order), new_samples(orders, order.customer, panel.name), :down)
     else panic("it's small")
 }
 
@@ -219,11 +264,16 @@ pub fn bill(given: Request, running: [Order], undisturbed: [Order], customer: Si
 
   var planned_again = given.panels.sum(panel => share(given, undisturbed, customer, panel))
   for order in given.orders.filter(each => each.customer == given.customers[customer].name) {
-    if undisturbed.has(order) and not new_orders.has(order) {
-      planned_again -= price_among(given, undisturbed, order, customer)
-    } else if new_orders.has(order) and not undisturbed.has(order) {
+    now = samples_among(new_orders, order)
+    before = samples_among(undisturbed, order)
+    if now < before {
+      price = price_among(given, undisturbed, order, customer)
+      planned_again -= Money.units(price.units * (before - now) / before)
+    } else if now > before {
       price = price_among(given, new_orders, order, customer)
-      planned_again += min(price, waiting_price(given, order, panel_for(given, order)) else price)
+      usual = Money.units(price.units * (now - before) / now)
+      waiting = waiting_price(given, order, now - before, panel_for(given, order))
+      planned_again += min(usual, waiting else usual)
     }
   }
 
