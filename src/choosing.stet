@@ -170,13 +170,16 @@ fn Draft.adding_largest_part(self, week: Week, at: Size) -> Step? {
   if not order.may_split { return none }
 
   sizes = order.part_sizes().filter(size => @cap_allows(week, order, size))
-  if sizes.is_empty() or @adding(week.with_part(at, 1), at) is none { return none }
+  if sizes.is_empty() or not @has_room_for_part(week, at, 1) { return none }
+  longest = 1 + try last_passing(sizes.size, each => @has_room_for_part(week, at, each + 1))
+  if @adding_part(week, at, longest) is some(step) { return step }
 
-  // The stretch of lengths is found first, and then the last length in it that will do.
-  starts = stretch_starts(week, order, sizes)
+  // That part would leave its plates too empty. The last stretch of shorter ones that begins with a
+  // worthwhile part is found next, and then the last such part in that stretch.
+  starts = stretch_starts(week, order, sizes[..longest])
   stretch = try last_passing(starts.size, each => @can_add_part(week, at, starts[each]))
   start = starts[stretch]
-  end = starts.get(stretch + 1) else sizes.size + 1
+  end = starts.get(stretch + 1) else longest
   more = last_passing(end - start, each => @can_add_part(week, at, start + each))
   @adding_part(week, at, start + (more else 0))
 }
@@ -186,13 +189,15 @@ fn Draft.adding_largest_part(self, week: Week, at: Size) -> Step? {
 fn stretch_starts(week: Week, order: Order, sizes: [Int]) -> List<Size> {
   fills = order.panels.map(panel => week.panels[panel].min_samples).filter(fill => fill > 0)
   var starts: List<Size> = [1]
-  if not order.waits_for_fill() { return starts }
-
   for at in 1..sizes.size {
     if fills.any(fill => sizes[at] / fill > sizes[at - 1] / fill) { starts.push(at + 1) }
   }
 
   starts
+}
+
+fn Draft.has_room_for_part(self, week: Week, order: Size, length: Size) -> Bool {
+  @adding(week.with_part(order, length), order) is not none
 }
 
 fn Draft.can_add_part(self, week: Week, order: Size, length: Size) -> Bool {
@@ -341,15 +346,24 @@ fn Draft.with_passed_over(
 
   for deferral in deferred {
     order = deferral.order
-    may_cut = week.orders[order].may_split and not stays_whole[order]
-    if (deferral.reason != :plate_too_empty and not may_cut) or @is_chosen[order] { continue }
-    if not week.orders[order].panels.has(panel) { continue }
+    if @is_chosen[order] or not week.orders[order].panels.has(panel) { continue }
+    may_cut = not stays_whole[order] and @has_gap_for_part(week, panel, order)
+    if deferral.reason != :plate_too_empty and not may_cut { continue }
     if @worthwhile_step(week, order, @adding(week, order), not may_cut, others) is some(next) {
       return next
     }
   }
 
   none
+}
+
+// Whether an order has a part that would go on a panel without adding a plate. It's far quicker
+// than looking for the largest part.
+fn Draft.has_gap_for_part(self, week: Week, panel: Size, order: Size) -> Bool {
+  week.orders[order].may_split
+    and not week.orders[order].part_sizes().is_empty()
+    and @adding_to(week.with_part(order, 1), panel, order) is some(next)
+    and next.arrangement.plate_count() <= @arrangement.plate_count()
 }
 
 // Returns the samples beyond those that it takes to make each plate worth running. An addition is

@@ -13,3 +13,8 @@ test "the search goes on until 24 in a row have failed" {
   expect last_passing(20_000, at => at <= 100 or at == 124 or at == 148) == 148
   expect last_passing(20_000, at => at <= 100 or at == 124 or at == 149) == 124
 }
+
+test "from 2,000 on, it stops when two in a row have failed" {
+  expect last_passing(20_000, at => at <= 3000 or at == 3002) == 3002
+  expect last_passing(20_000, at => at <= 3000 or at == 3003) == 3000
+}
