@@ -100,6 +100,23 @@ pub fn Arrangement.improved(self, week: Week) -> Arrangement {
   cheapest(week, members_of(@runs), self) else panic("this one is known to fit")
 }
 
+// Returns the same runs, packed for a week in which some other order has been cut. They come out
+// the same, but that isn't proved of the packer, and this shows that they're sound there too.
+pub fn Arrangement.repacked(self, week: Week) -> Arrangement {
+  claim every order: Size { times_in(result.runs, order) == times_in(@runs, order) }
+  claim if @runs.size == week.panels.size and every panel, run in @runs {
+    every order in run.members { week.accepts(order, panel) }
+  } {
+    result.is_sound(week)
+  }
+
+  runs = List.filled_by(@runs.size, panel => {
+    packed_run(week, panel, @runs[panel].members) else panic("a run has been packed before")
+  })
+
+  within_limits(week, runs) else panic("these runs are known to fit")
+}
+
 pub fn Arrangement.has_rerun(self, week: Week) -> Bool {
   claim result == any order: Size { @has(order) and week.is_rerun(order) }
 

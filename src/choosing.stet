@@ -38,11 +38,17 @@ pub fn choose(week: Week) -> Selection {
     }
   }
 
-  // A rerun is run unless other reruns leave no room for it.
+  // A rerun is run whole unless other reruns leave no room for that.
   claim every order in 0..week.orders.size {
     if week.is_rerun(order) {
-      result.arrangement.has(order) or is_crowded_out(week, order, result.arrangement)
+      has_had_its_turn(week, order, result.week, result.arrangement)
     }
+  }
+
+  // An order is only cut if its breeder agreed, and new orders never change a rerun's part.
+  claim result.week.is_cut_from(week)
+  claim every at, order in result.week.orders {
+    if order.is_rerun { order == choose_reruns(week).2.orders[at] }
   }
 
   after_reruns = choose_reruns(week)
@@ -52,16 +58,37 @@ pub fn choose(week: Week) -> Selection {
   Selection { week: cut, arrangement: draft.arrangement, deferred }
 }
 
-// Whether some of the reruns in `chosen`, each run once and with no new order beside them, can take
-// up so much that `order` fits on none of its panels.
-pub spec fn is_crowded_out(week: Week, order: Size, chosen: Arrangement) -> Bool {
-  any earlier: Arrangement {
-    has_no_room(week, earlier, order) and every other: Size {
+// Whether a rerun is run whole, or is crowded out. `cut` is `week` with the parts that are run.
+pub spec fn has_had_its_turn(week: Week, order: Size, cut: Week, chosen: Arrangement) -> Bool {
+  (chosen.has(order) and cut.orders.get(order) == week.orders.get(order))
+    or any stage: Week, earlier: Arrangement {
+      crowds_out(stage, earlier, week, order, cut, chosen)
+    }
+}
+
+// Whether `earlier` has some of the reruns in `chosen`, each run once, at the size that it has
+// there and with no new order beside them, and they take up so much that the whole of `order` fits
+// on none of its panels.
+spec fn crowds_out(
+  stage: Week,
+  earlier: Arrangement,
+  week: Week,
+  order: Size,
+  cut: Week,
+  chosen: Arrangement,
+) -> Bool {
+  stage.has_lab_of(week)
+    and stage.orders.get(order) == week.orders.get(order)
+    and has_no_room(stage, earlier, order)
+    and not earlier.has(order)
+    and every other: Size {
       if earlier.has(other) {
-        week.is_rerun(other) and chosen.has(other) and arranging.times_in(earlier.runs, other) == 1
+        week.is_rerun(other)
+          and chosen.has(other)
+          and arranging.times_in(earlier.runs, other) == 1
+          and stage.orders.get(other) == cut.orders.get(other)
       }
     }
-  }
 }
 
 spec fn has_no_room(week: Week, earlier: Arrangement, order: Size) -> Bool {
@@ -73,6 +100,7 @@ spec fn has_no_room(week: Week, earlier: Arrangement, order: Size) -> Bool {
 // Returns what would have been chosen if the lab had failed at nothing.
 pub fn choose_without_reruns(week: Week) -> Selection {
   claim every order: Size { not (result.arrangement.has(order) and week.is_rerun(order)) }
+  claim result.week.is_cut_from(week)
 
   var draft = Draft.new(week), cut = copy week
   deferred = draft.add_new_orders(edit cut)
@@ -87,9 +115,11 @@ fn choose_reruns(week: Week) -> (Draft, List<Deferral>, Week) {
 
   claim every order in 0..week.orders.size {
     if week.is_rerun(order) {
-      result.0.arrangement.has(order) or is_crowded_out(week, order, result.0.arrangement)
+      has_had_its_turn(week, order, result.2, result.0.arrangement)
     }
   }
+
+  claim result.2.is_cut_from(week)
 
   var draft = Draft.new(week), cut = copy week
   deferred = draft.add_each(edit cut, queue(week, is_rerun: true))
@@ -160,57 +190,65 @@ fn Draft.after(self, week: Week, order: Size, take arrangement: Arrangement) -> 
   next
 }
 
-// A draft with one more order or part, and the week that it's a draft of.
-data Step { draft: Draft, week: Week }
+// Returns the length of the largest part of an order that can be found to fit. Returns none if
+// there's no such part, or the order has to stay whole.
+fn Draft.longest_part(self, week: Week, at: Size) -> Size? {
+  claim if result is not none { week.orders[at].may_split }
 
-// Adds the largest part of an order that can be found to fit, and to be worthwhile if it has to be.
-// Returns none if there's no such part, or the order has to stay whole.
-fn Draft.adding_largest_part(self, week: Week, at: Size) -> Step? {
   order = week.orders[at]
   if not order.may_split { return none }
 
-  sizes = order.part_sizes().filter(size => @cap_allows(week, order, size))
-  if sizes.is_empty() or not @has_room_for_part(week, at, 1) { return none }
-  longest = 1 + try last_passing(sizes.size, each => @has_room_for_part(week, at, each + 1))
+  count = order.part_sizes().count(size => @cap_allows(week, order, size))
+  if count == 0 or @adding(week.with_part(at, 1), at) is none { return none }
+  1 + try last_passing(count, each => @adding(week.with_part(at, each + 1), at) is not none)
+}
+
+// A draft with one more order or part, and the week that it's a draft of.
+data Step { draft: Draft, week: Week }
+
+// Whether a step only adds and cuts some of the `candidates`.
+spec fn Step.follows(self, earlier: Draft, week: Week, candidates: [Size]) -> Bool {
+  @draft.arrangement.grows(earlier.arrangement, candidates) and @week.cuts(week, candidates)
+}
+
+// Adds the largest part of an order that can be found to be worthwhile.
+fn Draft.adding_largest_part(self, week: Week, at: Size) -> Step? {
+  claim if result is some(next) { next.follows(self, week, [at]) }
+
+  longest = try @longest_part(week, at)
   if @adding_part(week, at, longest) is some(step) { return step }
 
   // That part would leave its plates too empty. The last stretch of shorter ones that begins with a
   // worthwhile part is found next, and then the last such part in that stretch.
-  starts = stretch_starts(week, order, sizes[..longest])
-  stretch = try last_passing(starts.size, each => @can_add_part(week, at, starts[each]))
+  starts = stretch_starts(week, week.orders[at], longest)
+  stretch = try last_passing(starts.size, each => @adding_part(week, at, starts[each]) is not none)
   start = starts[stretch]
   end = starts.get(stretch + 1) else longest
-  more = last_passing(end - start, each => @can_add_part(week, at, start + each))
-  @adding_part(week, at, start + (more else 0))
+  more = last_passing(end - start, each => @adding_part(week, at, start + each) is not none)
+  @adding_part(week, at, start + (more else panic("the first of them is worthwhile")))
 }
 
 // A part may be too small for the plates that it adds, although a smaller one fills a plate fewer.
-// So this returns 1, and each length at which a part reaches the minimum fill for some plates.
-fn stretch_starts(week: Week, order: Order, sizes: [Int]) -> List<Size> {
+// So this returns 1, and each length below `longest` that reaches the minimum fill for some plates.
+fn stretch_starts(week: Week, order: Order, longest: Size) -> List<Size> {
+  sizes = order.part_sizes()
   fills = order.panels.map(panel => week.panels[panel].min_samples).filter(fill => fill > 0)
   var starts: List<Size> = [1]
-  for at in 1..sizes.size {
+  for at in 1..longest - 1 {
     if fills.any(fill => sizes[at] / fill > sizes[at - 1] / fill) { starts.push(at + 1) }
   }
 
   starts
 }
 
-fn Draft.has_room_for_part(self, week: Week, order: Size, length: Size) -> Bool {
-  @adding(week.with_part(order, length), order) is not none
-}
-
-fn Draft.can_add_part(self, week: Week, order: Size, length: Size) -> Bool {
-  @adding_part(week, order, length) is not none
-}
-
+// Returns none unless the part is worthwhile by itself, since it's offered no company.
 fn Draft.adding_part(self, week: Week, order: Size, length: Size) -> Step? {
-  cut = week.with_part(order, length)
-  alone = try @adding(cut, order)
-  if not cut.orders[order].waits_for_fill() { return Step { draft: alone, week: cut } }
+  proved require order < week.orders.size and week.orders[order].may_split
 
-  // A part has to be worthwhile by itself, so it's offered no company.
-  Step { draft: try @worthwhile_batch(cut, order, alone, [order]), week: cut }
+  claim if result is some(next) { next.follows(self, week, [order]) }
+
+  cut = week.with_part(order, length)
+  Step { draft: try @worthwhile_batch(cut, order, try @adding(cut, order), [order]), week: cut }
 }
 
 // Adds the new orders that should run this week. Returns the others.
@@ -218,6 +256,11 @@ fn Draft.add_new_orders(edit self, edit week: Week) -> List<Deferral> {
   claim every deferral in result { not week.is_rerun(deferral.order) }
   claim every order: Size {
     if week.is_rerun(order) { @arrangement.has(order) == (old @arrangement).has(order) }
+  }
+
+  claim week.is_cut_from(old week)
+  claim every at, order in week.orders {
+    if order.is_rerun { order == (old week).orders[at] }
   }
 
   new_orders = queue(week, is_rerun: false)
@@ -231,16 +274,14 @@ fn Draft.add_new_orders(edit self, edit week: Week) -> List<Deferral> {
 // others.
 fn Draft.add_each(edit self, edit week: Week, orders: [Size]) -> List<Deferral> {
   claim every deferral in result { orders.has(deferral.order) }
-  claim @arrangement.grows(old @arrangement, orders)
+  claim @arrangement.grows(old @arrangement, orders) and week.cuts(old week, orders)
 
   spec is_first = (old @arrangement).runs.size == (old week).panels.size
     and every run in (old @arrangement).runs { run == arranging.Run {} }
   spec has_only_reruns = is_first
     and every order in orders { (old week).is_rerun(order) and orders.count_of(order) == 1 }
   claim if has_only_reruns {
-    every order in orders {
-      @arrangement.has(order) or is_crowded_out(week, order, @arrangement)
-    }
+    every order in orders { has_had_its_turn(old week, order, week, @arrangement) }
   }
 
   claim @is_chosen.size == old @is_chosen.size
@@ -250,7 +291,7 @@ fn Draft.add_each(edit self, edit week: Week, orders: [Size]) -> List<Deferral> 
 
   var deferred = List<Deferral>()
   for at, order in orders {
-    invariant @arrangement.grows(old @arrangement, orders)
+    invariant @arrangement.grows(old @arrangement, orders) and week.cuts(old week, orders[..at])
     invariant if has_only_reruns { @arrangement.is_sound(week) }
     invariant if has_only_reruns {
       every each: Size {
@@ -259,18 +300,28 @@ fn Draft.add_each(edit self, edit week: Week, orders: [Size]) -> List<Deferral> 
     }
 
     invariant if has_only_reruns {
-      every done in orders[..at] {
-        @arrangement.has(done) or is_crowded_out(week, done, @arrangement)
-      }
+      every done in orders[..at] { has_had_its_turn(old week, done, week, @arrangement) }
     }
 
     if @adding(week, order) is some(next) {
       self = next
-    } else if @adding_largest_part(week, order) is some(step) {
-      self = step.draft
-      week = step.week
+      continue
+    }
+
+    spec stage = week
+    spec earlier = @arrangement
+    prove if has_only_reruns {
+      crowds_out(stage, earlier, old week, order, week, @arrangement)
+    }
+
+    if @longest_part(week, order) is some(length) {
+      week = week.with_part(order, length)
+      @arrangement = @arrangement.repacked(week)
+      self = @adding(week, order) else panic("this part was found to fit")
+      prove if has_only_reruns {
+        crowds_out(stage, earlier, old week, order, week, @arrangement)
+      }
     } else {
-      prove if has_only_reruns { has_no_room(week, @arrangement, order) }
       deferred.push(Deferral { order, reason: @obstacle(week, order) })
     }
   }
@@ -282,7 +333,7 @@ fn Draft.add_each(edit self, edit week: Week, orders: [Size]) -> List<Deferral> 
 // open. Returns the other orders.
 fn Draft.add_if_worthwhile(edit self, edit week: Week, orders: [Size]) -> List<Deferral> {
   claim every deferral in result { orders.has(deferral.order) }
-  claim @arrangement.grows(old @arrangement, orders)
+  claim @arrangement.grows(old @arrangement, orders) and week.cuts(old week, orders)
 
   // An order that fitted whole and was left to wait isn't cut, even if its room is taken later.
   var stays_whole = List.filled(week.orders.size, false)
@@ -323,6 +374,11 @@ fn Draft.worthwhile_step(
   stays_whole: Bool,
   others: [Size],
 ) -> Step? {
+  proved require others.has(lead)
+  proved require if alone is some(whole) { whole.arrangement.adds(@arrangement, lead) }
+
+  claim if result is some(next) { next.follows(self, week, others) }
+
   if alone is some(whole) {
     return Step { draft: try @worthwhile_batch(week, lead, whole, others), week }
   }
@@ -342,7 +398,7 @@ fn Draft.with_passed_over(
 ) -> Step? {
   proved require every deferral in deferred { others.has(deferral.order) }
 
-  claim if result is some(next) { next.draft.arrangement.grows(@arrangement, others) }
+  claim if result is some(next) { next.follows(self, week, others) }
 
   for deferral in deferred {
     order = deferral.order

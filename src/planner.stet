@@ -16,15 +16,23 @@ import ./week { Week }
 pub fn plan_week(given: Request) -> Plan uses nothing {
   claim if succeeds { audit.find_breach(given, result) is none }
 
-  // A rerun is scheduled, unless the reruns that are scheduled leave no room for it.
+  // A rerun is scheduled whole, unless the reruns that are scheduled leave no room for that.
   claim if succeeds {
     spec checked = Week.new(given)
-    spec chosen = choosing.choose(checked).arrangement
+    spec chosen = choosing.choose(checked)
     every at, order in given.orders {
-      if chosen.has(at) {
-        result.scheduled.any(each => each.order == order.id)
-      } else {
-        not order.is_rerun or choosing.is_crowded_out(checked, at, chosen)
+      (if chosen.arrangement.has(at) { result.scheduled.any(each => each.order == order.id) })
+        and (if order.is_rerun {
+          choosing.has_had_its_turn(checked, at, chosen.week, chosen.arrangement)
+        })
+    }
+  }
+
+  // My order is only cut if I agreed.
+  claim if succeeds {
+    every entry in result.scheduled {
+      if entry.is_part {
+        any order in given.orders { order.id == entry.order and order.may_split }
       }
     }
   }
@@ -64,6 +72,7 @@ pub fn plan_week(given: Request) -> Plan uses nothing {
 
 // Returns what would have been run without the reruns. A week that has none doesn't need it.
 fn undisturbed_selection(week: Week) -> Selection {
+  claim result.week.is_cut_from(week)
   claim if week.orders.any(order => order.is_rerun) {
     result == choosing.choose_without_reruns(week)
   }
@@ -88,6 +97,10 @@ fn plates_of(week: Week, runs: [Run]) -> List<Plate> {
 fn scheduled_orders(week: Week, runs: [Run]) -> List<Scheduled> {
   claim every at, order in week.orders {
     if arranging.has_order(runs, at) { result.any(each => each.order == order.id) }
+  }
+
+  claim every entry in result {
+    any order in week.orders { order.id == entry.order and order.is_part() == entry.is_part }
   }
 
   placements(runs).sorted().map(((member, panel)) => {

@@ -10,6 +10,8 @@ import ./week { Week }
 // Returns the costs of `actual`, after the rebates. `undisturbed` is what would have been chosen if
 // the lab had failed at nothing, and its parts may not be the size of those in `week`.
 pub fn final_costs(week: Week, actual: Arrangement, undisturbed: Selection) -> Costs {
+  proved require undisturbed.week.has_lab_of(week)
+
   spec before = billing.share_costs(week, actual.runs)
   claim result.adds_up() and result.total == before.total
 
@@ -147,6 +149,8 @@ fn bill_limits(
   same_orders: [Run],
   undisturbed: Selection,
 ) -> List<Money> {
+  proved require undisturbed.week.has_lab_of(week)
+
   spec same = billing.share_costs(week, same_orders).bills
   spec other = billing.share_costs(undisturbed.week, undisturbed.arrangement.runs).bills
   claim result.size == week.customers.size
@@ -198,15 +202,24 @@ fn bill_limits(
     }
 
     if same_prices[at] is some(price) and samples > would_run {
-      usual = share_of(price, samples - would_run, samples)
-      waiting = waiting_price(order, samples - would_run, week.panels[actual.panel_of(at)])
-      adjusted[order.customer] += min(usual, waiting else usual)
+      design = week.panels[actual.panel_of(at)]
+      added = price_of_gain(order, price, samples - would_run, design)
+      prove added.units
+        <= most_added(week, order.customer, at, actual.runs, undisturbed, same_prices)
+      adjusted[order.customer] += added
     } else if undisturbed_prices[at] is some(price) and samples < would_run {
       adjusted[order.customer] -= share_of(price, would_run - samples, would_run)
     }
   }
 
   List.filled_by(adjusted.size, at => min(adjusted[at], same_bills[at].total))
+}
+
+// Returns what an order adds for the samples that only run because of the reruns. `price` is for
+// all of its samples that run.
+fn price_of_gain(order: week.Order, price: Price, gained: Size, design: week.Panel) -> Price {
+  usual = share_of(price, gained, order.sample_count)
+  min(usual, waiting_price(order, gained, design) else usual)
 }
 
 // Returns the part of `amount` that goes with some of the samples that it's for.

@@ -91,13 +91,16 @@ pub Invalid is Shown {
 }
 
 pub fn Week.new(given: Request) -> Week {
-  // Orders and customers keep their positions, and a rerun stays a rerun.
+  // Orders and customers keep their positions, a rerun stays a rerun, and nothing is cut yet.
   claim if succeeds {
     result.max_plates == given.max_plates
       and result.customers == given.customers
       and result.orders.size == given.orders.size
       and every at, order in given.orders {
-        result.orders[at].id == order.id and result.orders[at].is_rerun == order.is_rerun
+        result.orders[at].id == order.id
+          and result.orders[at].is_rerun == order.is_rerun
+          and result.orders[at].may_split == order.may_split
+          and not result.orders[at].is_part()
       }
   }
 
@@ -135,13 +138,20 @@ pub fn Week.new(given: Request) -> Week {
 // Returns the week in which a part of an order stands in for it, as an order of its own. The part
 // has the first `length` of the order's offspring and single samples, with their parents.
 pub fn Week.with_part(self, order: Size, length: Size) -> Week {
+  proved require order < @orders.size and @orders[order].may_split
+
+  claim result.cuts(self, [order])
+
   var orders = copy @orders
   orders[order] = Frozen.of(@orders[order].part(length))
-  Week { ..self, orders }
+  Week { ..copy self, orders }
 }
 
 fn Order.part(self, length: Size) -> Order {
   require 0 < length < @sample_count - @parents.size
+
+  claim result.stands_for(self)
+  claim if @counts_its_singles() { result.counts_its_singles() }
 
   var families = List<Family>(), parent_count = 0, rest_parents = Set<Size>()
   for family in @families {
@@ -168,9 +178,6 @@ fn Order.part(self, length: Size) -> Order {
   }
 }
 
-// A rerun never waits for a fuller plate, whatever its deadline.
-pub fn Order.waits_for_fill(self) -> Bool { @timing == :can_wait and not @is_rerun }
-
 pub fn Order.is_part(self) -> Bool { @rest_count > 0 }
 
 // Returns the samples in each of the order's parts, from the one of length 1 to the longest.
@@ -195,6 +202,32 @@ pub spec fn Week.is_rerun(self, order: Int) -> Bool { @orders.get(order)?.is_rer
 
 pub spec fn Week.accepts(self, order: Int, panel: Int) -> Bool {
   @orders.get(order) is some(found) and any each in found.panels { each == panel }
+}
+
+pub spec fn Week.has_lab_of(self, other: Week) -> Bool {
+  @max_plates == other.max_plates and @panels == other.panels and @customers == other.customers
+}
+
+// Whether this is `earlier`, but for parts in place of some orders that may be split.
+pub spec fn Week.is_cut_from(self, earlier: Week) -> Bool {
+  @has_lab_of(earlier) and @orders.size == earlier.orders.size and every at, order in @orders {
+    order == earlier.orders[at] or (order.may_split and order.stands_for(earlier.orders[at]))
+  }
+}
+
+// Whether, besides that, the only orders that were cut are among the `candidates`.
+pub spec fn Week.cuts(self, earlier: Week, candidates: [Size]) -> Bool {
+  @is_cut_from(earlier)
+    and every at, order in @orders { order == earlier.orders[at] or candidates.has(at) }
+}
+
+spec fn Order.stands_for(self, whole: Order) -> Bool {
+  @id == whole.id
+    and @customer == whole.customer
+    and @panels == whole.panels
+    and @timing == whole.timing
+    and @is_rerun == whole.is_rerun
+    and @may_split == whole.may_split
 }
 
 spec fn Order.counts_its_singles(self) -> Bool {
@@ -249,6 +282,7 @@ fn check_order(
   customer_at: Map<Text, Size>,
 ) -> Order {
   claim if succeeds { result.id == order.id and result.is_rerun == order.is_rerun }
+  claim if succeeds { result.may_split == order.may_split and not result.is_part() }
   claim if succeeds { result.counts_its_singles() }
 
   customer = customer_at.get(order.customer) else fail Problem.unknown_customer(order.customer)
