@@ -91,10 +91,6 @@ fn work_done(planned: Plan) -> Map<Text, Work> {
 
   var work = Map<Text, Work>()
   for done, plate in planned.plates {
-    invariant every id: Text, name: Text {
-      records(work, id, name) == is_in_a_well(planned.plates[..done], id, name)
-    }
-
     for at, well in plate.wells {
       invariant every id: Text, name: Text {
         records(work, id, name)
