@@ -1,5 +1,5 @@
 // A robot fills the wells from these, so they're read back and compared with the plan.
-import ./fixtures { family, full_size_lab, lab, order }
+import ./fixtures { family, full_size_lab, lab, order, splittable }
 import ./planner
 
 data Row { plate: Int, panel: Text, well: Text, holds: Text, order: Text?, sample: Text? }
@@ -58,6 +58,18 @@ test "the JSON has a bill's rebate, and its lines from before that" {
   expected = """
     \{"customer":"bo","total":104.61,
     "charges":[\{"panel":"x","samples":12,"amount":279.60}],"rebate":174.99}
+    """
+
+  expect json_text(planned).contains(expected.replace("\n", ""))
+}
+
+test "the JSON marks a part and its rest, and each counts its own samples" {
+  planned = planner.plan_week(lab(1, [splittable(order("a", 13))]))
+  expected = """
+    "scheduled":[\{"order":"a","customer":"ann","is_rerun":false,"samples":10,
+    "deadline":"2027-03-01","misses_deadline":false,"panel":"p","is_part":true}],
+    "deferred":[\{"order":"a","customer":"ann","is_rerun":false,"samples":3,
+    "deadline":"2027-03-01","misses_deadline":true,"reason":"partly_run","is_part":true}]
     """
 
   expect json_text(planned).contains(expected.replace("\n", ""))
