@@ -3,6 +3,7 @@
 A library, and a command called `wells`, that plans one week of a crop testing lab's plates. From
 the orders, panels, deadlines, reagent stocks and customer caps, it picks the panels to run, packs
 the orders onto plates, and gives the plate maps, the deferred orders and each customer's bill.
+It can run an order in parts, and writes next week's request with whatever is left.
 
 ## Running it
 
@@ -15,10 +16,11 @@ the orders onto plates, and gives the plate maps, the deferred orders and each c
 It exits with 1 for a faulty request, 2 for a wrong option or a file that can't be read, and 3 if
 output was lost. Deferring orders is no failure.
 
-In another Stet project, run `stet add DIR lab/wells` with this folder as DIR, and write
-`import lab/wells`. Then call `wells.plan_week` with a [Request](src/request.stet), and get a
+In another Stet project, run `stet add DIR lab/wells` with this folder as DIR, and write `import
+lab/wells`. Then call `wells.plan_week` with a [Request](src/request.stet), and get a
 [Plan](src/plan.stet), as [examples/from_code.stet](examples/from_code.stet) does.
-`wells.next_request` gives next week's request, and [wells.stet](wells.stet) lists all that a caller can use.
+`wells.next_request` gives next week's request, and [wells.stet](wells.stet) lists all that a caller
+can use.
 
 ## The request
 
@@ -52,12 +54,14 @@ In another Stet project, run `stet add DIR lab/wells` with this folder as DIR, a
 | order `panels` | The panels that would do. Orders that have one in common can share a plate. |
 | order `deadline` | The last day on which results are in time for sowing. |
 | order `is_rerun` | True if it repeats work that the lab failed at. |
+| order `may_split` | True if its breeder agrees to results in parts. It's false unless given. |
 | order `families`, `samples` | Parents with their offspring, and samples with no family. |
 
 ## How it decides
 
-An order runs in full on one panel, or is deferred with a reason. Orders are considered in this
-sequence, and within each group by deadline and then as listed:
+An order runs in full on one panel, or is deferred with a reason, unless it may be run in
+[parts](#parts). Orders are considered in this sequence, and within each group by deadline and then
+as listed:
 
 1. Reruns, ranked among themselves as the three groups below are.
 2. Orders for which next week would be too late.
@@ -91,15 +95,16 @@ rerun pay no more in all than they would have cost on that panel without it.
 
 A rerun can also raise a bill from another panel, or by displacing an order. So when one is run, the
 lab gives a rebate that brings each bill down to the lower of these:
-- What the customer would be billed if the same new orders were run with no reruns.
-- What they'd be billed if the week were planned again with no reruns. If that runs other orders of
-  theirs, those come off this figure, and any that it doesn't run are added as priced in the first,
-  or at their waiting price if that's lower.
+- What the customer would be billed if the same new orders and parts were run with no reruns.
+- What they'd be billed if the week were planned again with no reruns. Samples of theirs that only
+  run in that week come off this figure, at their share of their order's price there. Any that only
+  run in the real week are added at their share of its price in the first figure, or at their
+  waiting price if that's lower. Each amount is rounded down to the cent.
 
 An order that can wait has a *waiting price* on the panel that it runs on, unless that panel's
 minimum fill is 0. It's the cost of one plate with its controls and just the samples of the minimum
-fill, multiplied by the order's samples, divided by those of the minimum fill, and rounded down to
-the cent.
+fill, multiplied by the samples that are added, divided by those of the minimum fill, and rounded
+down to the cent.
 
 A bill's lines keep their amounts from before the rebate, and its total is the lines less its
 `rebate`, which is 0.00 if there's none. In the text, a bill that has one reads like
@@ -117,12 +122,41 @@ On made-up weeks, 100 orders on 40 plates took 0.1 s, and 2,000 orders on 845 pl
 week with reruns is planned twice, on two cores at once, so it takes twice as long on a machine that
 has only one.
 
+## Parts
+
+An order with `may_split` that doesn't fit whole at its turn gets the largest part that fits the
+plates, reagent and cap, on whichever of its panels takes the most. A part is the start of the order
+as listed: the offspring, family by family, and then the samples with no family. It has the parents
+of those offspring, and counts as an order of its own for caps, the minimum fill and bills.
+
+A new order that can wait gets the largest part that also fills a gap or, with no company, brings
+the minimum fill for the plates that it adds. One that fits whole isn't cut, even if it then waits.
+If there's no such part, the order is deferred whole, for the reason that it would have had anyway.
+
+An order that's cut is both scheduled and deferred, with `is_part` true and its own count of samples
+in each entry. The rest's reason is `partly_run`. The text calls them `B (part)` and `B (rest)`.
+
+The search for a part is bounded, so it may miss a larger one:
+- It gives up if the smallest part doesn't fit.
+- Otherwise it halves the range of sizes. The packer can fit a larger part where it failed with a
+  smaller one, so it then goes on upward until 24 in a row have failed, or two in a row once the
+  part has 2,000 offspring and other samples.
+- If that part is too small for its plates, the same search is made among the smaller sizes that
+  just reach the minimum fill for some number of plates, and then upward from the last that will do.
+
+On 96-well plates, cutting an order of 20,000 samples took from 0.1 s to 2 s, and up to 7 s when the
+reagent ran short for families of just over half a plate. That case is the packer's slowest, and
+took about a minute on 24-well plates, with over a thousand of them to spare. A week of 1,000 orders
+took 27 s when half of them were over caps of their own and could be cut.
+
 ## Next week's request
 
 `--format next` prints it, as JSON that the command accepts as it stands. The results date is 7 days
 later, and each panel's reagent is less the wells that were filled, counting controls and repeated
-parents. The orders are the deferred ones, in the request's sequence. Everything else is as given,
-including the caps.
+parents. The orders are the deferred ones and the rests, in the request's sequence. A rest has the
+offspring and other samples that didn't run, with the parents of those offspring. It accepts only
+the panel that its part ran on, and can be cut again. Everything else is as given, including the
+caps.
 
 ## What's proved, checked and tested
 
@@ -133,10 +167,14 @@ The proofs are about plans that are returned. That the planner doesn't panic is 
   plate's control wells never hold a sample.
 - *Families.* An offspring is on a plate with the parents that it was put there with. That those are
   the parents in the order is checked on every call.
-- *Reruns.* Reruns are decided before any new order is chosen, and none is added or dropped after
-  that. A rerun is scheduled unless some of the other scheduled reruns, with no new order
-  beside them, can be placed so that it fits on none of its panels. That the search found the best
-  places for them is only tested.
+- *Reruns.* Reruns are decided before any new order is chosen, and none is added, dropped or cut
+  after that. A rerun is scheduled whole unless some of the other scheduled reruns or their parts,
+  with no new order beside them, can be placed so that it fits whole on none of its panels. That the
+  search found the best places for them, and that it then gets its largest part, are only tested.
+- *Parts.* An order is only cut if it has `may_split`.
+- *Next week's request* has each of an order's offspring and samples with no family that isn't in
+  one of this week's wells, and no others. Each panel's reagent there and its filled wells add up to
+  this week's reagent. A rest's parents and panel, and the other fields, are only tested.
 - *What fits* is what the packer says. It's proved to give samples with no family one well each, on
   the fewest plates, and to refuse only a family whose parents would fill a plate. How well it packs
   families is only tested.
@@ -148,25 +186,27 @@ The proofs are about plans that are returned. That the planner doesn't panic is 
   panel's new orders would cost there without the reruns, to within two cents.
 - *Rebates.* A rebate changes no line, is never negative or more than the lines, and is 0.00 unless
   a rerun is run. When one is, a bill is no more than it would be for an arrangement of just the new
-  orders that run. If the customer's orders are also in the week that's planned again with no
-  reruns, it's no more than their bill there. If both weeks run the same orders of theirs, the
-  rebate is no larger than that takes.
-- *Waiting prices.* An order that runs only because of the reruns adds no more than its waiting
-  price to the customer's bill in the week that's planned again. If it has no waiting price, it adds
-  no more than its price in the arrangement of just the new orders.
+  orders and parts that run. If the week that's planned again with no reruns runs at least as much
+  of each of the customer's orders, it's no more than their bill there. If both weeks run just as
+  much of each, the rebate is no larger than that takes.
+- *Waiting prices.* Samples that run only because of the reruns add no more than their waiting price
+  to the customer's bill in the week that's planned again. If they have no waiting price, they add
+  no more than their share of their order's price in the arrangement of just the new orders.
 
 For rebates, these are only tested: that the first arrangement is the cheapest, an order's price in
 it, that the second is the plan which a request with no reruns gets, and a rebate's exact size when
-an order runs in only one of the two weeks.
+more of an order runs in one of the two weeks than in the other.
 
-These proofs start from the checked request. It's proved to keep each order's id and whether it's a
-rerun. That it has the right customers, sample counts and prices for them is checked by the audit.
-Which orders can wait, and how many samples make a minimum fill, are only tested.
+These proofs start from the checked request. It's proved to keep each order's id, whether it's a
+rerun and whether it may be split. That it has the right customers, sample counts and prices for
+them and their parts is checked by the audit. Which orders can wait, and how many samples make a
+minimum fill, are only tested.
 
 **Checked on every call.** A separate audit compares the finished plan with the request, and panics
 rather than return one that breaks any of these:
 - Each order is either deferred, or has all its samples, with their parents, on a panel that it
-  asked for. Each plate has its panel's shape and controls.
+  asked for. If it may be split, it can instead have just the start of them there, and a rest that's
+  deferred. Each plate has its panel's shape and controls.
 - The plates, the reagent and the caps are within their limits, and the total is what the plates
   cost.
 - Each bill is for its customer's new samples, as counted in the wells, and everything adds up. No
@@ -180,12 +220,16 @@ rather than return one that breaks any of these:
 - The same reruns are run as if there were no new orders, and panels that no order asks for change
   nothing.
 - An order on its own runs if the lab could give each of its families plates of their own.
-- An order never waits while one just like it runs with a later deadline.
+- An order that can't be split never waits while one just like it runs with a later deadline.
 - A rerun on a panel of its own changes no bill, if there are plates to spare.
 - Against a plain planner, on generated weeks of up to 30 orders with families: the plates used and
   the parents repeated, and, where at most seven orders have a choice of panels, the pressing orders
   chosen and the cost. Where none has a choice, every bill matches to the cent, also in quiet weeks
-  with small reruns. The plain planner packs by the same rule as the real one.
+  with small reruns, and with parts. The plain planner packs by the same rule as the real one.
+- Against trying every size of part, on 1,040 fixed weeks of pressing orders and 100 with one order
+  that can wait: the parts are the same in all of them.
+- Over five weeks of carrying a request forward, each sample has run once or is still asked for, and
+  all of an order's parts are on one panel.
 - Against every possible arrangement, on 400 fixed weeks of up to 30 pressing orders with no
   families: the same orders run in all of them, and the cost is the lowest in all but one.
 - Against every possible packing, on 4,096 orders of three small families: the packer uses 45 more
