@@ -171,6 +171,7 @@ The proofs are about plans that are returned. That the planner doesn't panic is 
   after that. A rerun is scheduled whole unless some of the other scheduled reruns or their parts,
   with no new order beside them, can be placed so that it fits whole on none of its panels. That the
   search found the best places for them, and that it then gets its largest part, are only tested.
+  That the other reruns still fit the lab's limits is checked each time that one is cut.
 - *Parts.* An order is only cut if it has `may_split`.
 - *Next week's request* has each of an order's offspring and samples with no family that isn't in
   one of this week's wells, and no others. Each panel's reagent there and its filled wells add up to
