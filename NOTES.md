@@ -1,28 +1,30 @@
 # Notes
 
 ## Open questions
-An order that can wait may get several turns in a week, and the ticket on parts speaks of one.
-- Should an order that fitted whole, and waited for a fuller plate, be cut once later orders have
-  taken that room? It isn't, so a later deadline that never fitted whole may get the gap instead.
-- Should an order that had no part at its turn get one if a gap opens afterward? It does, and ahead
-  of later deadlines, as a whole order would.
+- Should a new rush order go ahead of the reruns too? The ticket says "the front of the queue", but
+  SPEC.md and rule 4 put reruns first. So it goes to the front of the new orders, and is cut or
+  deferred if reruns have taken its room, even reruns that aren't due for weeks.
+- May a rerun be rushed? It may. It goes to the front of the reruns, the lab still pays for it, and
+  the text calls it `R (rerun, rush)`.
 
 ## Rules that must always hold
 1. A well holds at most one sample, and a control well never holds one.
 2. A plate uses one panel, and my samples only go on a panel that I asked for.
 3. My offspring samples are always on a plate with their parents' samples.
-4. A new order never costs a rerun its place.
+4. A new order never costs a rerun its place, even if it's a rush order.
 5. What doesn't run of my order is deferred with a reason, and what runs is on one panel. No sample
    is lost.
 6. The plan never needs more plates or reagent than the lab has, or goes over a customer's cap.
 7. My bill is its lines less its rebate, and the bills and the lab's share add up to the week's cost
    to the cent. I don't pay for the lab's failures.
 8. If my order could have waited, and runs only because of the lab's reruns, it adds no more than
-   its waiting price to what I'd have paid without them. So do the samples that a part gains.
+   its waiting price to what I'd have paid without them. So do the samples that a part gains. A rush
+   order can't wait, whatever its deadline.
 9. However often the request is carried forward, each of my offspring and samples with no family has
    run exactly once or is still in it, and never both.
 10. My order is cut only if I agreed, and all of its parts run on one panel.
 11. Next week's reagent and this week's filled wells add up to this week's reagent, for each panel.
+12. My rush order is never deferred to wait for a fuller plate.
 
 ## Other rules that a user would notice
 - A customer's cap limits the samples run for them in a week, and not money. Reruns and repeated
@@ -31,12 +33,17 @@ An order that can wait may get several turns in a week, and the ticket on parts 
   before sowing. One that's too large for a week is deferred, and the manager is told to split it.
 - A part's size is settled at its turn, and it may still move to another of its panels after that.
   It takes all the room that it can, even if a later order would have run whole there.
+- An order that fitted whole and waited for a fuller plate isn't cut that week, even if later orders
+  then take its room.
+- An order that had no part at its turn gets one if a gap opens afterward, ahead of later deadlines.
 - A part's panel is chosen without regard to its rest, which is then held to that panel even if it
   has no reagent left, or plates too small for a later family's parents.
 - A rerun that can't fit holds up nothing. Reruns get the first pick of plates and reagent, and new
   orders use what's left.
 - An order whose results will be late is still run, after those for which this week is the last
-  chance. It's marked as late and billed as usual.
+  chance, unless only it is a rush order. It's marked as late and billed as usual.
+- A rush order earns nobody a rebate, even if it takes their cheaper panel or the place of an order
+  that would have shared their plate.
 - The lab pays for a rerun, and for whatever it adds to anybody's bill. If it takes the place of an
   order that would have shared my plate, I pay what I would have paid in that company.
 - An order that can wait fills any gap, even on a rerun's nearly empty plate. One that would have
