@@ -1,5 +1,5 @@
 // Follows orders that may be split through the plan, the bills and next week's request.
-import ./carrying
+import ./cases { capped, carried, outcome, paid, stocked, with_plates }
 import ./fixtures { day, family, full_size_lab, full_size_panel, names, order, splittable }
 import ./planner { plan_week }
 import ./report
@@ -10,36 +10,6 @@ fn bo_order(singles: Int, days: Int = 3, panels: Str = "x", families: [Family] =
 }
 
 fn cy_order(singles: Int, days: Int = 3) -> Order { order("C", singles, "x", days, customer: "cy") }
-
-fn with_plates(max_plates: Size, orders: [Order]) -> Request {
-  Request { ..full_size_lab(orders), max_plates }
-}
-
-fn stocked(name: Str, reagent_wells: Size) -> Panel {
-  Panel { ..full_size_panel(name), reagent_wells }
-}
-
-// Lists the plan's entries, with their samples and their panels or reasons. A * marks `is_part`.
-fn outcome(given: Request) -> Text {
-  planned = plan_week(given)
-  scheduled: List<Text> = planned.scheduled.map(each => {
-    "{each.order}{if each.is_part { "*" } else { "" }} {each.samples} on {each.panel}"
-  })
-
-  deferred: List<Text> = planned.deferred.map(each => {
-    "{each.order}{if each.is_part { "*" } else { "" }} {each.samples} {each.reason.name}"
-  })
-
-  (scheduled + deferred).join(", ")
-}
-
-// Returns what Bo, Cy and the lab pay.
-fn paid(given: Request) -> List<Money> {
-  costs = plan_week(given).costs
-  [costs.bills[1].total, costs.bills[2].total, costs.lab_share]
-}
-
-fn carried(given: Request) -> Request { carrying.next_request(given, plan_week(given)) }
 
 // Returns a family without its first few offspring.
 fn after(count: Size, whole: Family) -> Family {
@@ -55,12 +25,6 @@ test "a rerun is cut before a new order gets any room, and its rest is still a r
 
   text = report.text(plan_week(given))
   expect text.contains("\nR2 (rerun, part) ") and text.contains("\nR2 (rerun, rest) ")
-}
-
-fn capped(max_samples: Size, orders: [Order]) -> Request {
-  var given = full_size_lab(orders)
-  given.customers[1].max_samples = max_samples
-  given
 }
 
 test "a part fits the cap, with the parents of its own offspring" {
