@@ -66,9 +66,9 @@ test "the JSON has a bill's rebate, and its lines from before that" {
 test "the JSON marks a part and its rest, and each counts its own samples" {
   planned = planner.plan_week(lab(1, [splittable(order("a", 13))]))
   expected = """
-    "scheduled":[\{"order":"a","customer":"ann","is_rerun":false,"samples":10,
+    "scheduled":[\{"order":"a","customer":"ann","is_rerun":false,"is_rush":false,"samples":10,
     "deadline":"2027-03-01","misses_deadline":false,"panel":"p","is_part":true}],
-    "deferred":[\{"order":"a","customer":"ann","is_rerun":false,"samples":3,
+    "deferred":[\{"order":"a","customer":"ann","is_rerun":false,"is_rush":false,"samples":3,
     "deadline":"2027-03-01","misses_deadline":true,"reason":"partly_run","is_part":true}]
     """
 

@@ -82,6 +82,8 @@ pub fn full_size_lab(orders: [Order]) -> Request {
 
 pub fn splittable(whole: Order) -> Order { Order { ..whole, may_split: true } }
 
+pub fn rushed(usual: Order) -> Order { Order { ..usual, is_rush: true } }
+
 // Lets about two orders in three be split.
 pub fn mostly_splittable(given: Request, seed: u64) -> Request {
   var rng = random.new(~seed), changed = copy given

@@ -19,6 +19,7 @@ pub data Scheduled {
   order: Text,
   customer: Text,
   is_rerun: Bool,
+  is_rush: Bool,
   samples: Size,
   deadline: time.Date,
   misses_deadline: Bool,
@@ -30,6 +31,7 @@ pub data Deferred {
   order: Text,
   customer: Text,
   is_rerun: Bool,
+  is_rush: Bool,
   samples: Size,
   deadline: time.Date,
   misses_deadline: Bool,  // even if it runs next week

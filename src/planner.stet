@@ -109,6 +109,7 @@ fn scheduled_orders(week: Week, runs: [Run]) -> List<Scheduled> {
       order: order.id,
       customer: week.customers[order.customer].name,
       is_rerun: order.is_rerun,
+      is_rush: order.is_rush,
       samples: order.sample_count,
       deadline: order.deadline,
       misses_deadline: order.timing == :late,
@@ -144,6 +145,7 @@ fn deferred_orders(week: Week, deferrals: [Deferral]) -> List<Deferred> {
       order: order.id,
       customer: week.customers[order.customer].name,
       is_rerun: order.is_rerun,
+      is_rush: order.is_rush,
       samples: if order.is_part() { order.rest_count } else { order.sample_count },
       deadline: order.deadline,
       misses_deadline: order.timing != :can_wait,

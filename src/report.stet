@@ -22,13 +22,12 @@ pub fn text(planned: Plan) -> Text {
 
 fn money(amount: Money) -> Text { amount.text().with_commas() }
 
-fn order_label(id: Str, is_rerun: Bool, is_part: Bool, part_name: Str) -> Text {
-  match (is_rerun, is_part) {
-    (false, false) => id
-    (true, false) => "{id} (rerun)"
-    (false, true) => "{id} ({part_name})"
-    (true, true) => "{id} (rerun, {part_name})"
-  }
+fn order_label(id: Str, is_rerun: Bool, is_rush: Bool, is_part: Bool, part_name: Str) -> Text {
+  var marks = List<Text>()
+  if is_rerun { marks.push("rerun") }
+  if is_rush { marks.push("rush") }
+  if is_part { marks.push(part_name) }
+  if marks.is_empty() { id } else { "{id} ({marks.join(", ")})" }
 }
 
 fn deadline_label(deadline: time.Date, is_missed: Bool) -> Text {
@@ -39,7 +38,7 @@ fn scheduled_table(orders: [Scheduled]) -> Text {
   var rows: List<List<Text>> = [["Running", "Customer", "Samples", "Deadline", "Panel"]]
   for each in orders {
     rows.push([
-      order_label(each.order, each.is_rerun, each.is_part, "part"),
+      order_label(each.order, each.is_rerun, each.is_rush, each.is_part, "part"),
       each.customer,
       "{each.samples}",
       deadline_label(each.deadline, each.misses_deadline),
@@ -54,7 +53,7 @@ fn deferred_table(orders: [Deferred]) -> Text {
   var rows: List<List<Text>> = [["Deferred", "Customer", "Samples", "Deadline", "Because"]]
   for each in orders {
     rows.push([
-      order_label(each.order, each.is_rerun, each.is_part, "rest"),
+      order_label(each.order, each.is_rerun, each.is_rush, each.is_part, "rest"),
       each.customer,
       "{each.samples}",
       deadline_label(each.deadline, each.misses_deadline),

@@ -44,6 +44,7 @@ pub data Order {
   panels: List<Text>,       // any one of these will do
   deadline: time.Date,      // the last day on which results are in time for sowing
   is_rerun: Bool = false,   // whether it repeats work that the lab failed at
+  is_rush: Bool = false,    // whether its breeder needs results now, whatever the deadline
   may_split: Bool = false,  // whether its breeder agrees to results in parts
   families: List<Family> = [],
   samples: List<Name> = [],  // the samples that have no family

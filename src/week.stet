@@ -35,6 +35,7 @@ pub data Order {
   deadline: time.Date,
   timing: Timing,
   is_rerun: Bool,
+  is_rush: Bool,
   may_split: Bool,
   parents: List<Text>,     // in the order that they're first listed
   families: List<Family>,  // largest first, which is the order that they're packed in
@@ -328,6 +329,7 @@ fn check_order(
     deadline: order.deadline,
     timing: timing(results_date, order.deadline),
     is_rerun: order.is_rerun,
+    is_rush: order.is_rush,
     may_split: order.may_split,
     parents: parent_at.keys(),
     families,

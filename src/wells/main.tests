@@ -72,12 +72,12 @@ test "the whole plan is printed as JSON" with scenarios {
   expected = """
     \{"results_date":"2027-03-01",
     "scheduled":[
-    \{"order":"a","customer":"Ann","is_rerun":false,"samples":4,
+    \{"order":"a","customer":"Ann","is_rerun":false,"is_rush":false,"samples":4,
     "deadline":"2027-03-02","misses_deadline":false,"panel":"wheat","is_part":false},
-    \{"order":"b","customer":"Bo","is_rerun":true,"samples":1,
+    \{"order":"b","customer":"Bo","is_rerun":true,"is_rush":false,"samples":1,
     "deadline":"2027-02-01","misses_deadline":true,"panel":"wheat","is_part":false}],
     "deferred":[
-    \{"order":"c","customer":"Bo","is_rerun":false,"samples":2,
+    \{"order":"c","customer":"Bo","is_rerun":false,"is_rush":false,"samples":2,
     "deadline":"2027-03-07","misses_deadline":true,"reason":"no_plates","is_part":false}],
     "costs":\{"total":2010.50,"lab_share":669.17,"bills":[
     \{"customer":"Ann","total":1341.33,"charges":[\{"panel":"wheat","samples":4,"amount":1608.40}],
