@@ -126,7 +126,8 @@ fn choose_reruns(week: Week) -> (Draft, List<Deferral>, Week) {
   (draft, deferred, cut)
 }
 
-// Returns the reruns or the new orders, most pressing first. Ties go to the one listed first.
+// Returns the reruns or the new orders, with the rush orders in front, and otherwise the most
+// pressing first. Ties go to the one listed first.
 fn queue(week: Week, is_rerun: Bool) -> List<Size> {
   claim every at in result {
     at < week.orders.size and week.orders[at].is_rerun == is_rerun
@@ -143,7 +144,10 @@ fn queue(week: Week, is_rerun: Bool) -> List<Size> {
     if order.is_rerun == is_rerun { orders.push(at) }
   }
 
-  orders.sorted_by(at => (Int(week.orders[at].timing), week.orders[at].deadline))
+  orders.sorted_by(at => {
+    order = week.orders[at]
+    (not order.is_rush, Int(order.timing), order.deadline)
+  })
 }
 
 // The orders that have been chosen so far.
@@ -264,8 +268,8 @@ fn Draft.add_new_orders(edit self, edit week: Week) -> List<Deferral> {
   }
 
   new_orders = queue(week, is_rerun: false)
-  pressing = new_orders.filter(at => week.orders[at].timing != :can_wait)
-  waiting = new_orders.filter(at => week.orders[at].timing == :can_wait)
+  pressing = new_orders.filter(at => not week.orders[at].may_wait())
+  waiting = new_orders.filter(at => week.orders[at].may_wait())
   deferred = @add_each(edit week, pressing)
   deferred + @add_if_worthwhile(edit week, waiting)
 }

@@ -1,6 +1,6 @@
 // Follows rush orders through the plan, the bills and next week's request.
-import ./cases { carried, with_plates }
-import ./fixtures { order, rushed, splittable }
+import ./cases { capped, carried, outcome, paid, stocked, with_plates }
+import ./fixtures { full_size_lab, order, rushed, splittable }
 import ./planner { plan_week }
 import ./report
 import ./request { Order, Request }
@@ -10,6 +10,13 @@ fn bo_rush(singles: Int, days: Int = 60) -> Order {
 }
 
 fn cy_order(singles: Int, days: Int = 3) -> Order { order("C", singles, "x", days, customer: "cy") }
+
+// Returns the orders, parts and rests that miss their deadlines.
+fn missed(given: Request) -> List<Text> {
+  planned = plan_week(given)
+  planned.scheduled.filter(each => each.misses_deadline).map(each => each.order)
+    + planned.deferred.filter(each => each.misses_deadline).map(each => each.order)
+}
 
 // Whether the text has a row for each of these labels.
 fn has_labels(given: Request, labels: [Str]) -> Bool {
@@ -30,4 +37,73 @@ test "a rerun that's rushed has both marks" {
   rerun = Order { ..splittable(bo_rush(100)), is_rerun: true }
   expect has_labels(with_plates(2, [rerun]), ["B (rerun, rush)"])
   expect has_labels(with_plates(1, [rerun]), ["B (rerun, rush, part)", "B (rerun, rush, rest)"])
+}
+
+test "a rush order doesn't wait for a fuller plate, and pays no fee" {
+  given = full_size_lab([bo_rush(10, days: each(7, 60, 99_999))])
+  expect outcome(given) == "B 10 on x" and paid(given) == [436, 0, 0]
+  expect plan_week(given).scheduled[0].is_rush and has_labels(given, ["B (rush)"])
+  expect outcome(full_size_lab([Order { ..bo_rush(10), is_rush: false }])) == "B 10 plate_too_empty"
+}
+
+test "a rush order goes ahead of an earlier deadline, even if that's then missed" {
+  given = with_plates(1, [cy_order(60), bo_rush(60)])
+  expect outcome(given) == "B 60 on x, C 60 no_plates" and paid(given) == [586, 0, 0]
+  expect missed(given) == ["C"] and not plan_week(given).deferred[0].is_rush
+
+  shared = with_plates(1, [splittable(cy_order(60)), bo_rush(60)])
+  expect outcome(shared) == "C* 34 on x, B 60 on x, C* 26 partly_run"
+  expect paid(shared) == [439.15, 248.85, 0]
+}
+
+test "rush orders go by deadline and then as listed, this week and next" {
+  di_rush = rushed(order("D", 60, "x", days: 10, customer: "di"))
+  given = with_plates(1, [bo_rush(60), rushed(cy_order(60, days: 10)), di_rush])
+  expect outcome(given) == "C 60 on x, B 60 no_plates, D 60 no_plates" and missed(given).is_empty()
+  expect carried(given).orders == [bo_rush(60), di_rush]
+  expect outcome(carried(given)) == "D 60 on x, B 60 no_plates"
+}
+
+test "a late rush order comes after one on its last chance, and before all others" {
+  late = bo_rush(60, days: -1)
+  behind = with_plates(1, [late, rushed(cy_order(60, days: 6))])
+  expect outcome(behind) == "C 60 on x, B 60 no_plates" and missed(behind) == ["B"]
+
+  ahead = with_plates(1, [rushed(cy_order(60, days: 7)), late])
+  expect outcome(ahead) == "B 60 on x, C 60 no_plates" and missed(ahead) == ["B"]
+  expect outcome(with_plates(1, [cy_order(60), late])) == "B 60 on x, C 60 no_plates"
+}
+
+test "an order that can wait fills the gap on a rush order's plate" {
+  given = full_size_lab([bo_rush(10), cy_order(20, days: 30)])
+  expect outcome(given) == "B 10 on x, C 20 on x" and paid(given) == [165.33, 330.67, 0]
+}
+
+test "a rush order is cut or deferred as one on its last chance would be" {
+  whole = splittable(bo_rush(200))
+  given = Request { ..full_size_lab([whole]), panels: [stocked("x", 130)] }
+  expect outcome(given) == "B* 126 on x, B* 74 partly_run" and paid(given) == [1190, 0, 0]
+  expect has_labels(given, ["B (rush, part)", "B (rush, rest)"]) and missed(given).is_empty()
+  expect carried(given).orders == [Order { ..whole, samples: whole.samples[126..] }]
+  expect outcome(Request { ..given, orders: [bo_rush(200)] }) == "B 200 no_reagent"
+}
+
+test "a rush order gets the first of its customer's cap, and no more than that" {
+  usual = order("A", 30, "x", days: 3, customer: "bo")
+  given = capped(50, [usual, bo_rush(30)])
+  expect outcome(given) == "B 30 on x, A 30 cap_reached" and paid(given) == [496, 0, 0]
+  expect outcome(capped(50, [usual, bo_rush(51)])) == "A 30 on x, B 51 larger_than_cap"
+}
+
+test "a new rush order never costs a rerun its place" {
+  rerun = order("R", 60, "x", days: each(-1, 3, 90), is_rerun: true)
+  expect outcome(with_plates(1, [bo_rush(60), rerun])) == "R 60 on x, B 60 no_plates"
+  expect outcome(with_plates(1, [splittable(bo_rush(60)), splittable(rerun)]))
+    == "B* 34 on x, R 60 on x, B* 26 partly_run"
+}
+
+test "a rerun that's rushed goes ahead of the other reruns, and is still free" {
+  other = order("R", 60, "x", days: 3, is_rerun: true)
+  given = with_plates(1, [other, Order { ..bo_rush(60), is_rerun: true }])
+  expect outcome(given) == "B 60 on x, R 60 no_plates" and paid(given) == [0, 0, 586]
 }

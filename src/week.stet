@@ -47,7 +47,7 @@ pub data Order {
 // `start` is the number of offspring that the order lists before this family's.
 pub data Family { parents: List<Size>, offspring: List<Text>, start: Size }
 
-// The cases are in order of priority.
+// This goes by the dates alone, even for a rush order. The cases are in order of priority.
 pub type Timing =
   | last_chance  // This week's results are in time, and next week's wouldn't be.
   | late         // Even this week's results miss the deadline.
@@ -178,6 +178,9 @@ fn Order.part(self, length: Size) -> Order {
     rest_count: @sample_count - @parents.size - length + rest_parents.size,
   }
 }
+
+// Whether an order may be held back for a fuller plate.
+pub fn Order.may_wait(self) -> Bool { @timing == :can_wait and not @is_rush }
 
 pub fn Order.is_part(self) -> Bool { @rest_count > 0 }
 

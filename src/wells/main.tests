@@ -111,6 +111,20 @@ test "next week's request is printed, and is accepted as it stands" with scenari
   })
 }
 
+test "a rush order is read, printed and carried forward" with scenarios {
+  with_tool(() => {
+    input = small_week.replace(`"id": "c",`, `"id": "c", "is_rush": true,`)
+    expect run_command("", input: input).stdout
+      .contains("\nc (rush)   Bo              2  2027-03-07         wheat\n")
+    expect run_command("--format json", input: input).stdout
+      .contains(`"order":"c","customer":"Bo","is_rerun":false,"is_rush":true,`)
+
+    closed = input.replace(`"max_plates": 1`, `"max_plates": 0`)
+    next = run_command("--format next", input: closed).stdout
+    expect run_command("", input: next).stdout.contains("\nc (rush) ")
+  })
+}
+
 test "a week with no next one is still planned" with scenarios {
   with_tool(() => {
     input = small_week.replace("2027-03-01", "9999-12-31")
