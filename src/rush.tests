@@ -107,3 +107,15 @@ test "a rerun that's rushed goes ahead of the other reruns, and is still free" {
   given = with_plates(1, [other, Order { ..bo_rush(60), is_rerun: true }])
   expect outcome(given) == "B 60 on x, R 60 no_plates" and paid(given) == [0, 0, 586]
 }
+
+test "a rush order has no waiting price, even if it only runs because of a rerun" {
+  // Without the rerun, Cy's order would have taken the only plate.
+  rerun = order("R", 8, "x", days: 3, is_rerun: true)
+  given = with_plates(1, [rerun, rushed(order("C", 1, "y", customer: "cy")), bo_rush(12)])
+  expect outcome(given) == "R 8 on x, B 12 on x, C 1 no_plates"
+  expect paid(given) == [279.60, 0, 186.40]
+
+  var unmarked = copy given
+  unmarked.orders[2].is_rush = false
+  expect paid(unmarked) == [104.61, 0, 361.39]
+}
