@@ -90,3 +90,10 @@ pub fn mostly_splittable(given: Request, seed: u64) -> Request {
   for edit each in changed.orders { each.may_split = rng.below(3) > 0 }
   changed
 }
+
+// Makes about one order in three a rush order.
+pub fn partly_rushed(given: Request, seed: u64) -> Request {
+  var rng = random.new(seed +% 1), changed = copy given
+  for edit each in changed.orders { each.is_rush = rng.below(3) == 0 }
+  changed
+}

@@ -1,7 +1,9 @@
 // Compares the planner with plain.tests on weeks of a real lab's size: up to 30 orders, with
 // families, on 96-well plates.
 import random
-import ./fixtures { family, lab, mostly_splittable, order, splittable, without_reruns }
+import ./fixtures {
+  family, lab, mostly_splittable, order, partly_rushed, splittable, without_reruns,
+}
 import ./plain { Load }
 import ./plan { Plan }
 import ./planner { plan_week }
@@ -205,7 +207,8 @@ test "400 mixed weeks are planned as well as they have been" {
 test "each bill is what the plain planner works out, to the cent" (seed: u64) {
   drawn =
     each(full_week(seed, Mix { latest: 20, max_choices: 0 }), quiet_week(seed, has_choices: false))
-  given = each(drawn, mostly_splittable(drawn, seed))
+  with_parts = mostly_splittable(drawn, seed)
+  given = each(drawn, with_parts, partly_rushed(with_parts, seed))
   planned = plan_week(given)
   undisturbed = running(given, plan_week(without_reruns(given)))
   for customer, bill in planned.costs.bills {

@@ -4,7 +4,7 @@ import random
 import time
 import ./billing { Charge }
 import ./carrying
-import ./fixtures { family, lab, mostly_splittable, order, without_reruns }
+import ./fixtures { day, family, lab, mostly_splittable, order, partly_rushed, without_reruns }
 import ./plain { in_turn, is_within_caps, room_on }
 import ./plan { Plan }
 import ./planner { plan_week }
@@ -83,7 +83,8 @@ fn cost_of_loads(given: Request, loads: [Int]) -> Money? {
 
 // On these small plates, most families have to be split.
 test "pressing orders with families are chosen and costed as the plain planner would" (seed: u64) {
-  given = random_week(seed, latest: 6, has_families: true)
+  drawn = random_week(seed, latest: 6, has_families: true)
+  given = each(drawn, partly_rushed(drawn, seed))
   planned = plan_week(given)
   expected = plain.chosen(given)
   expect planned.scheduled.map(each => each.order) == expected.map(each => Text(each.id))
@@ -135,18 +136,22 @@ fn scheduled_of(planned: Plan, orders: [Order]) -> List<Text> {
 }
 
 fn can_wait(given: Request, candidate: Order) -> Bool {
-  not candidate.is_rerun and time.days_between(given.results_date, candidate.deadline) >= 7
+  not candidate.is_rerun
+    and not candidate.is_rush
+    and time.days_between(given.results_date, candidate.deadline) >= 7
 }
 
 test "the same reruns are run as if there were no new orders" (seed: u64) {
-  given = random_week(seed, latest: 20, has_families: true)
+  drawn = random_week(seed, latest: 20, has_families: true)
+  given = each(drawn, partly_rushed(drawn, seed))
   reruns = given.orders.filter(each => each.is_rerun)
   expect scheduled_of(plan_week(given), reruns)
     == scheduled_of(plan_week(Request { ..given, orders: reruns }), reruns)
 }
 
 test "an order that can wait never displaces one that can't" (seed: u64) {
-  given = random_week(seed, latest: 20, has_families: true)
+  drawn = random_week(seed, latest: 20, has_families: true)
+  given = each(drawn, partly_rushed(drawn, seed))
   pressing = given.orders.filter(each => not can_wait(given, each))
   expect scheduled_of(plan_week(given), pressing)
     == scheduled_of(plan_week(Request { ..given, orders: pressing }), pressing)
@@ -179,7 +184,8 @@ test "when every order can wait, the plates average at least their minimum fill"
 }
 
 test "no order waits for a fuller plate while there's a gap that would hold it" (seed: u64) {
-  given = random_week(seed, latest: 30, has_families: false)
+  drawn = random_week(seed, latest: 30, has_families: false)
+  given = each(drawn, partly_rushed(drawn, seed))
   planned = plan_week(given)
   for deferred in planned.deferred.filter(each => each.reason == :plate_too_empty) {
     waiting = given.orders.first_where(each => each.id == deferred.order) else panic("it's listed")
@@ -242,7 +248,8 @@ fn new_orders_of(planned: Plan, customer: Str) -> List<Text> {
 }
 
 test "no bill is higher than if the lab had failed at nothing" (seed: u64) {
-  given = random_week(seed, latest: 20, has_families: true)
+  drawn = random_week(seed, latest: 20, has_families: true)
+  given = each(drawn, partly_rushed(drawn, seed))
   planned = plan_week(given)
   undisturbed = plan_week(without_reruns(given))
   for at, bill in planned.costs.bills {
@@ -307,18 +314,19 @@ test "the bills come to no more than the cheapest way to run just the new orders
 }
 
 test "each order is listed with its own details" (seed: u64) {
-  given = random_week(seed, latest: 20, has_families: true)
+  drawn = random_week(seed, latest: 20, has_families: true)
+  given = each(drawn, partly_rushed(drawn, seed))
   planned = plan_week(given)
   for asked in given.orders {
     details = (Text(asked.customer), asked.is_rerun, plain.sample_count(asked), asked.deadline)
     days = time.days_between(given.results_date, asked.deadline)
     if planned.scheduled.first_where(each => each.order == asked.id) is some(run) {
       expect (run.customer, run.is_rerun, Int(run.samples), run.deadline) == details
-      expect run.misses_deadline == (days < 0)
+      expect run.is_rush == asked.is_rush and run.misses_deadline == (days < 0)
     } else {
       left = planned.deferred.first_where(each => each.order == asked.id) else panic("it's audited")
       expect (left.customer, left.is_rerun, Int(left.samples), left.deadline) == details
-      expect left.misses_deadline == (days < 7)
+      expect left.is_rush == asked.is_rush and left.misses_deadline == (days < 7)
       if asked.is_rerun { expect left.reason is :too_large | :no_reagent | :no_plates }
     }
   }
@@ -339,6 +347,42 @@ test "pressing orders get the parts that trying every size would give them" {
   expect missed.is_empty()
 }
 
+// The search for a part is bounded, so the weeks here are fixed.
+test "rush orders with any deadline get the places and parts that the plain planner gives them" {
+  set_time_limit(120s)
+  var missed = List<u64>()
+  for seed in u64(0)..500 {
+    drawn = partly_rushed(
+      mostly_splittable(random_week(seed, latest: 12, has_families: true), seed),
+      seed,
+    )
+    given = Request { ..drawn, orders: drawn.orders.filter(each => not can_wait(drawn, each)) }
+    if plan_week(given).scheduled.map(each => (each.order, Int(each.samples)))
+        != plain.chosen(given).map(each => (Text(each.id), plain.sample_count(each))) {
+      missed.push(seed)
+    }
+  }
+
+  expect missed.is_empty()
+}
+
+test "a rush order gets the plates and bills that the most pressing false deadline would" (
+  seed: u64,
+) {
+  drawn = mostly_splittable(random_week(seed, latest: 20, has_families: true), seed)
+  var marked = copy drawn, falsified = copy drawn
+  for at, asked in partly_rushed(drawn, seed).orders {
+    if not asked.is_rush and asked.deadline != day(0) { continue }
+    marked.orders[at] = Order { ..asked, is_rush: true, deadline: day(60) }
+    falsified.orders[at].deadline = day(0)
+  }
+
+  planned = plan_week(marked)
+  expected = plan_week(falsified)
+  expect planned.plates == expected.plates and planned.costs == expected.costs
+  expect planned.deferred.map(each => each.reason) == expected.deferred.map(each => each.reason)
+}
+
 // Returns an order's offspring and single samples that are on a week's plates.
 fn in_wells(planned: Plan, id: Str) -> List<Name> {
   planned.plates.flat_map(each => each.wells).filter_map(well => {
@@ -350,7 +394,8 @@ fn in_wells(planned: Plan, id: Str) -> List<Name> {
 test "week after week, each sample has run once or is still asked for, and no reagent is lost" (
   seed: u64,
 ) {
-  first = mostly_splittable(random_week(seed, latest: 30, has_families: true), seed)
+  drawn = mostly_splittable(random_week(seed, latest: 30, has_families: true), seed)
+  first = each(drawn, partly_rushed(drawn, seed))
   var given = Request { ..first, max_plates: min(first.max_plates, each(1, 6)) }
   var plans = List<Plan>()
   for _ in 0..5 {

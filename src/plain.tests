@@ -148,7 +148,8 @@ pub fn is_within_caps(given: Request, orders: [Order]) -> Bool {
 // Returns the orders in the sequence that they're considered in, if none of them can wait.
 pub fn in_turn(given: Request) -> List<Order> {
   given.orders.sorted_by(each => {
-    (not each.is_rerun, each.deadline < given.results_date, each.deadline)
+    days = time.days_between(given.results_date, each.deadline)
+    (not each.is_rerun, not each.is_rush, days >= 7, days < 0, days)
   })
 }
 
@@ -176,6 +177,7 @@ fn position(given: Request, order: Order) -> Int {
 // Returns what some of an order's samples would cost on a plate of `panel` with just the minimum
 // fill. Returns none if the order can't wait for one, or the panel has no minimum.
 pub fn waiting_price(given: Request, order: Order, samples: Int, panel: Panel) -> Money? {
+  if order.is_rush { return none }
   if time.days_between(given.results_date, order.deadline) < 7 or panel.min_fill_percent == 0 {
     return none
   }
