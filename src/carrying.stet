@@ -39,6 +39,13 @@ pub fn next_request(given: Request, planned: Plan) -> Request {
     }
   }
 
+  // A rush order is still one, and no other order becomes one.
+  claim if succeeds {
+    every left in result.orders {
+      any order in given.orders { order.id == left.id and order.is_rush == left.is_rush }
+    }
+  }
+
   results_date = given.results_date.plus_days(week.days_between_runs)
     else fail Invalid { place: "results_date", problem: :no_next_week }
   work = work_done(planned)
@@ -109,6 +116,7 @@ fn work_done(planned: Plan) -> Map<Text, Work> {
 // so that the results can be compared.
 fn rest_of(order: Order, done: Work) -> Order? {
   claim if result is some(rest) { rest.id == order.id and rest.panels == [done.panel] }
+  claim if result is some(rest) { rest.is_rush == order.is_rush }
   claim every name: Text {
     (result is some(rest) and lists(rest, name))
       == (lists(order, name) and not done.names.has(name))

@@ -51,11 +51,20 @@ pub fn choose(week: Week) -> Selection {
     if order.is_rerun { order == choose_reruns(week).2.orders[at] }
   }
 
+  claim holds_back_no_rush(week, result.deferred)
+
   after_reruns = choose_reruns(week)
   var draft = after_reruns.0, deferred = after_reruns.1, cut = after_reruns.2
 
   deferred += draft.add_new_orders(edit cut)
   Selection { week: cut, arrangement: draft.arrangement, deferred }
+}
+
+// Whether none of the orders that wait for a fuller plate is a rush order.
+spec fn holds_back_no_rush(week: Week, deferred: [Deferral]) -> Bool {
+  every deferral in deferred {
+    if deferral.reason == :plate_too_empty { not week.is_rush(deferral.order) }
+  }
 }
 
 // Whether a rerun is run whole, or is crowded out. `cut` is `week` with the parts that are run.
@@ -120,6 +129,7 @@ fn choose_reruns(week: Week) -> (Draft, List<Deferral>, Week) {
   }
 
   claim result.2.is_cut_from(week)
+  claim every deferral in result.1 { deferral.reason != :plate_too_empty }
 
   var draft = Draft.new(week), cut = copy week
   deferred = draft.add_each(edit cut, queue(week, is_rerun: true))
@@ -138,6 +148,13 @@ fn queue(week: Week, is_rerun: Bool) -> List<Size> {
   }
 
   claim every at: Size { result.count_of(at) <= 1 }
+
+  // Only a rush order is ever ahead of a rush order.
+  claim every turn, at in result {
+    if week.is_rush(at) {
+      every ahead in result[..turn] { week.is_rush(ahead) }
+    }
+  }
 
   var orders = List<Size>()
   for at, order in week.orders {
@@ -258,6 +275,7 @@ fn Draft.adding_part(self, week: Week, order: Size, length: Size) -> Step? {
 // Adds the new orders that should run this week. Returns the others.
 fn Draft.add_new_orders(edit self, edit week: Week) -> List<Deferral> {
   claim every deferral in result { not week.is_rerun(deferral.order) }
+  claim holds_back_no_rush(week, result)
   claim every order: Size {
     if week.is_rerun(order) { @arrangement.has(order) == (old @arrangement).has(order) }
   }
@@ -278,6 +296,7 @@ fn Draft.add_new_orders(edit self, edit week: Week) -> List<Deferral> {
 // others.
 fn Draft.add_each(edit self, edit week: Week, orders: [Size]) -> List<Deferral> {
   claim every deferral in result { orders.has(deferral.order) }
+  claim every deferral in result { deferral.reason != :plate_too_empty }
   claim @arrangement.grows(old @arrangement, orders) and week.cuts(old week, orders)
 
   spec is_first = (old @arrangement).runs.size == (old week).panels.size
@@ -537,6 +556,8 @@ fn Draft.best_surplus(self, week: Week, panel: Size, plate_count: Int) -> Int {
 
 // Says why an order couldn't be added. Reasons that waiting won't cure come first.
 fn Draft.obstacle(self, week: Week, at: Size) -> Reason {
+  claim result != :plate_too_empty
+
   order = week.orders[at]
   if not Draft.new(week).is_within_cap(week, order) { return :larger_than_cap }
 

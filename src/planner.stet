@@ -37,6 +37,15 @@ pub fn plan_week(given: Request) -> Plan uses nothing {
     }
   }
 
+  // My rush order is never deferred to wait for a fuller plate.
+  claim if succeeds {
+    every entry in result.deferred {
+      if entry.reason == :plate_too_empty {
+        any order in given.orders { order.id == entry.order and not order.is_rush }
+      }
+    }
+  }
+
   // The plan's bills are those that `final_costs` makes its claims about.
   claim if succeeds {
     spec checked = Week.new(given)
@@ -134,8 +143,16 @@ fn placements(runs: [Run]) -> List<(Size, Size)> {
 }
 
 fn deferred_orders(week: Week, deferrals: [Deferral]) -> List<Deferred> {
+  claim every entry in result {
+    entry.reason == :partly_run or any deferral in deferrals {
+      deferral.reason == entry.reason and week.orders.get(deferral.order)?.id == entry.order
+    }
+  }
+
   var all = copy deferrals
   for at, order in week.orders {
+    invariant every each in all { each.reason == :partly_run or deferrals.has(each) }
+
     if order.is_part() { all.push(Deferral { order: at, reason: :partly_run }) }
   }
 

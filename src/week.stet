@@ -92,7 +92,7 @@ pub Invalid is Shown {
 }
 
 pub fn Week.new(given: Request) -> Week {
-  // Orders and customers keep their positions, a rerun stays a rerun, and nothing is cut yet.
+  // Orders and customers keep their positions, orders keep their marks, and nothing is cut yet.
   claim if succeeds {
     result.max_plates == given.max_plates
       and result.customers == given.customers
@@ -100,6 +100,7 @@ pub fn Week.new(given: Request) -> Week {
       and every at, order in given.orders {
         result.orders[at].id == order.id
           and result.orders[at].is_rerun == order.is_rerun
+          and result.orders[at].is_rush == order.is_rush
           and result.orders[at].may_split == order.may_split
           and not result.orders[at].is_part()
       }
@@ -204,6 +205,8 @@ fn Family.parents_so_far(self, before: Int) -> Int {
 
 pub spec fn Week.is_rerun(self, order: Int) -> Bool { @orders.get(order)?.is_rerun else false }
 
+pub spec fn Week.is_rush(self, order: Int) -> Bool { @orders.get(order)?.is_rush else false }
+
 pub spec fn Week.accepts(self, order: Int, panel: Int) -> Bool {
   @orders.get(order) is some(found) and any each in found.panels { each == panel }
 }
@@ -231,6 +234,7 @@ spec fn Order.stands_for(self, whole: Order) -> Bool {
     and @panels == whole.panels
     and @timing == whole.timing
     and @is_rerun == whole.is_rerun
+    and @is_rush == whole.is_rush
     and @may_split == whole.may_split
 }
 
@@ -286,6 +290,7 @@ fn check_order(
   customer_at: Map<Text, Size>,
 ) -> Order {
   claim if succeeds { result.id == order.id and result.is_rerun == order.is_rerun }
+  claim if succeeds { result.is_rush == order.is_rush }
   claim if succeeds { result.may_split == order.may_split and not result.is_part() }
   claim if succeeds { result.counts_its_singles() }
 
