@@ -54,6 +54,7 @@ can use.
 | order `panels` | The panels that would do. Orders that have one in common can share a plate. |
 | order `deadline` | The last day on which results are in time for sowing. |
 | order `is_rerun` | True if it repeats work that the lab failed at. |
+| order `is_rush` | True if its breeder needs results now, whatever the deadline. It's false unless given. |
 | order `may_split` | True if its breeder agrees to results in parts. It's false unless given. |
 | order `families`, `samples` | Parents with their offspring, and samples with no family. |
 
@@ -63,12 +64,13 @@ An order runs in full on one panel, or is deferred with a reason, unless it may 
 [parts](#parts). Orders are considered in this sequence, and within each group by deadline and then
 as listed:
 
-1. Reruns, ranked among themselves as the three groups below are.
-2. Orders for which next week would be too late.
-3. Orders that will be late anyway.
-4. Orders that can wait.
+1. Reruns, ranked among themselves as the four groups below are.
+2. [Rush orders](#rush-orders), ranked among themselves as the three groups below are.
+3. Orders for which next week would be too late.
+4. Orders that will be late anyway.
+5. Orders that can wait.
 
-The first three run if they fit the plates, reagent and cap, however empty the plate. One that can
+The first four run if they fit the plates, reagent and cap, however empty the plate. One that can
 wait must also fill a gap or, alone or with others, bring the minimum fill for the plates it adds.
 If it's passed over, it gets another turn before a later deadline takes room on one of its panels.
 
@@ -149,6 +151,18 @@ reagent ran short for families of just over half a plate. That case is the packe
 took about a minute on 24-well plates, with over a thousand of them to spare. A week of 1,000 orders
 took 27 s when half of them were over caps of their own and could be cut.
 
+## Rush orders
+
+An order with `is_rush` goes ahead of all other new orders, even if they then miss their deadlines.
+Reruns still come first, and one that's rushed goes ahead of the other reruns.
+
+A rush order never counts as one that can wait. It's run, cut or deferred as an order on its last
+chance would be, and billed like one, with no fee and no waiting price. Whether it or its rest
+misses its deadline goes by the dates alone.
+
+Each scheduled and deferred entry has `is_rush`. The text calls a rush order `B (rush)`,
+`B (rush, part)` or `B (rush, rest)`, and next week's request keeps the mark.
+
 ## Next week's request
 
 `--format next` prints it, as JSON that the command accepts as it stands. The results date is 7 days
@@ -173,6 +187,10 @@ The proofs are about plans that are returned. That the planner doesn't panic is 
   search found the best places for them, and that it then gets its largest part, are only tested.
   That the other reruns still fit the lab's limits is checked each time that one is cut.
 - *Parts.* An order is only cut if it has `may_split`.
+- *Rush orders.* An order that's deferred to wait for a fuller plate is never a rush order, and each
+  order in next week's request is a rush order just if it was one. These go by an order's id, and
+  refusing a repeated id is only tested. Only rush orders are ahead of a rush order in the queue of
+  new orders, or in that of reruns. That it then runs whenever it fits is only tested.
 - *Next week's request* has each of an order's offspring and samples with no family that isn't in
   one of this week's wells, and no others. Each panel's reagent there and its filled wells add up to
   this week's reagent. A rest's parents and panel, and the other fields, are only tested.
@@ -199,9 +217,9 @@ it, that the second is the plan which a request with no reruns gets, and a rebat
 more of an order runs in one of the two weeks than in the other.
 
 These proofs start from the checked request. It's proved to keep each order's id, whether it's a
-rerun and whether it may be split. That it has the right customers, sample counts and prices for
-them and their parts is checked by the audit. Which orders can wait, and how many samples make a
-minimum fill, are only tested.
+rerun or a rush order, and whether it may be split. That it has the right customers, sample counts
+and prices for them and their parts is checked by the audit. Which deadlines can wait, and how many
+samples make a minimum fill, are only tested.
 
 **Checked on every call.** A separate audit compares the finished plan with the request, and panics
 rather than return one that breaks any of these:
@@ -229,6 +247,8 @@ rather than return one that breaks any of these:
   with small reruns, and with parts. The plain planner packs by the same rule as the real one.
 - Against trying every size of part, on 1,040 fixed weeks of pressing orders and 100 with one order
   that can wait: the parts are the same in all of them.
+- Rush orders get the places and parts that the plain planner gives them, on 500 fixed weeks. On
+  generated weeks, they get the plates and bills that a deadline on the results date would.
 - Over five weeks of carrying a request forward, each sample has run once or is still asked for, and
   all of an order's parts are on one panel.
 - Against every possible arrangement, on 400 fixed weeks of up to 30 pressing orders with no
