@@ -174,52 +174,62 @@ caps.
 
 ## What's proved, checked and tested
 
-The proofs are about plans that are returned. That the planner doesn't panic is only tested.
+The proofs are about plans that are returned. That the planner doesn't panic, or refuse a sound
+request, is only tested.
+
+It isn't proved that an order runs whenever the lab could fit it, even a rerun or a rush order. In a
+crowded week, one can be deferred while a later order gets room that would have held it.
+[REVIEWS.md](REVIEWS.md) has examples.
 
 **Proved**
 - *Wells.* A well holds at most one sample, and adding a sample never replaces what's in a well. A
   plate's control wells never hold a sample.
 - *Families.* An offspring is on a plate with the parents that it was put there with. That those are
   the parents in the order is checked on every call.
-- *Reruns.* Reruns are decided before any new order is chosen, and none is added, dropped or cut
-  after that. A rerun is scheduled whole unless some of the other scheduled reruns or their parts,
-  with no new order beside them, can be placed so that it fits whole on none of its panels. That the
-  search found the best places for them, and that it then gets its largest part, are only tested.
-  That the other reruns still fit the lab's limits is checked each time that one is cut.
+- *Reruns* are decided before any new order is chosen, and none is added, dropped or cut after that.
+  A rerun is only cut or deferred if it doesn't fit whole by itself, or beside other reruns that
+  run. That's proved for some choice of their panels, which may not be the best one. That it then
+  gets its largest part is only tested. Each time that one is cut, the others are checked to still
+  fit the lab's limits.
 - *Parts.* An order is only cut if it has `may_split`.
-- *Rush orders.* An order that's deferred to wait for a fuller plate is never a rush order, and each
-  order in next week's request is a rush order just if it was one. These go by an order's id, and
-  refusing a repeated id is only tested. Only rush orders are ahead of a rush order in the queue of
-  new orders, or in that of reruns. That it then runs whenever it fits is only tested.
+- *Rush orders.* A rush order is never deferred with the reason that it can wait for a fuller plate.
+  It's ahead of every unrushed order in its queue, which is that of the new orders or of the reruns.
+  That the planner follows the queue is only tested. Next week's request keeps the mark, and gives
+  it to no other order.
 - *Next week's request* has each of an order's offspring and samples with no family that isn't in
   one of this week's wells, and no others. Each panel's reagent there and its filled wells add up to
   this week's reagent. A rest's parents and panel, and the other fields, are only tested.
-- *What fits* is what the packer says. It's proved to give samples with no family one well each, on
-  the fewest plates, and to refuse only a family whose parents would fill a plate. How well it packs
-  families is only tested.
-- *Bills.* The bills and the lab's share add up to the total, and each bill is the sum of its lines
-  less its rebate. Each customer's bill has a line for just the panels that their new samples are
-  on, with the right count. A line is never a cent or more above those samples' part of the panel's
-  cost. If no rerun is on that panel, it's never a cent or more below it either.
+- *What fits* is what the packer says. If a panel's orders have no families, each sample takes one
+  well, on the fewest plates. The packer only refuses a family whose parents would fill a plate. How
+  well it packs a panel that has any family is only tested.
+- *Bills.* The bills and the lab's share add up to the total. That the total is what the plates cost
+  is checked on every call. Each bill is the sum of its lines less its rebate, and has a line for
+  just the panels that the customer's new samples are on, with the right count. A line is within a
+  cent of those samples' part of the panel's cost, or may be less if a rerun is on that panel.
 - *Beside a rerun,* a line is the lower of its part of the panel's cost and its part of what the
   panel's new orders would cost there without the reruns, to within two cents.
 - *Rebates.* A rebate changes no line, is never negative or more than the lines, and is 0.00 unless
-  a rerun is run. When one is, a bill is no more than it would be for an arrangement of just the new
-  orders and parts that run. If the week that's planned again with no reruns runs at least as much
-  of each of the customer's orders, it's no more than their bill there. If both weeks run just as
-  much of each, the rebate is no larger than that takes.
+  a rerun is run. When one is:
+  - Your bill is no more than if the same new orders and parts were arranged with no reruns.
+  - Nor is it more than in the week that's planned again with no reruns, if all of your samples
+    that run would run there too.
+  - If you have just as much of each order run in both weeks, the rebate is no larger than those two
+    limits need.
 - *Waiting prices.* Samples that run only because of the reruns add no more than their waiting price
-  to the customer's bill in the week that's planned again. If they have no waiting price, they add
-  no more than their share of their order's price in the arrangement of just the new orders.
+  to your bill in the week that's planned again. If they have no waiting price, as in a rush order,
+  they add no more than their share of their order's price when the same new orders are arranged
+  with no reruns.
 
-For rebates, these are only tested: that the first arrangement is the cheapest, an order's price in
-it, that the second is the plan which a request with no reruns gets, and a rebate's exact size when
-more of an order runs in one of the two weeks than in the other.
+For rebates, these are only tested:
+- That the same new orders are arranged as cheaply as can be found, and each one's price there.
+- That the week that's planned again is the plan which a request with no reruns gets.
+- A rebate's exact size, when more of an order runs in one of the two weeks than in the other.
 
-These proofs start from the checked request. It's proved to keep each order's id, whether it's a
-rerun or a rush order, and whether it may be split. That it has the right customers, sample counts
-and prices for them and their parts is checked by the audit. Which deadlines can wait, and how many
-samples make a minimum fill, are only tested.
+These proofs start from the request as the planner has read it. That's proved to keep each order's
+id, whether it's a rerun or a rush order, and whether it may be split. Its customers, sample counts
+and prices are checked by the audit. These are only tested: that it has all of each order's panels
+and all of the reagent, which deadlines can wait, and how many samples make a minimum fill. The
+proofs tell orders apart by their ids, and refusing a repeated id is only tested too.
 
 **Checked on every call.** A separate audit compares the finished plan with the request, and panics
 rather than return one that breaks any of these:
@@ -239,7 +249,8 @@ rather than return one that breaks any of these:
 - The same reruns are run as if there were no new orders, and panels that no order asks for change
   nothing.
 - An order on its own runs if the lab could give each of its families plates of their own.
-- An order that can't be split never waits while one just like it runs with a later deadline.
+- An order that can't be split never waits while one just like it runs with a later deadline. That's
+  tested on up to ten orders that can wait, and fails in the crowded weeks mentioned above.
 - A rerun on a panel of its own changes no bill, if there are plates to spare.
 - Against a plain planner, on generated weeks of up to 30 orders with families: the plates used and
   the parents repeated, and, where at most seven orders have a choice of panels, the pressing orders
