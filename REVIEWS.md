@@ -81,3 +81,74 @@ README.md, NOTES.md or the ticket allows each of these, but each could hurt a br
    empty wells. README.md measures missed orders only for weeks with no families.
 8. **Some names mislead.** The text map shows a sample named `.` as an empty well, `[ctl]` as a
    control and `a*` as a parent. The CSV passes on `=1+1`, which a spreadsheet would run.
+
+## 2027-01-07, a second look
+
+The program is unchanged since the review above, whose findings aren't repeated. Tried:
+- Many like orders, changing one thing at a time: the plates, the panels accepted, the deadline and
+  `may_split`. That found both bugs below.
+- 30,000 small weeks with mixed plate shapes, up to three controls, minimum fills from 0 to 100 and
+  zero prices, each carried forward for up to four weeks. No sample was lost or run twice, the CSV
+  matched the JSON, and nothing panicked. The 10,000 with no rush order got the same plans as they
+  did before rush orders were added.
+- 40,000 more small weeks, looking for an order that's deferred beside empty wells that it could
+  use. All of those could wait, and the twenty or so that I read follow NOTES.md.
+- Orders built from a known packing. All 1,000 ran that had just the plates and reagent to give each
+  family plates of its own. For the others, see item 2 below.
+- One week through the library from another project, which gave the command's plan and next request.
+  Files with a byte order mark or CRLF were read, and one in UTF-16 was refused.
+- About 700 weeks of up to 300 orders of mixed sizes, for time. The slowest took 10 s.
+
+The notation and defaults are as above, but reagent is for 100,000 wells unless it's given, and each
+order has a customer of its own.
+
+### Bug 1. With one more plate, 13 orders miss a deadline that they would have met
+
+There are 3 plates. Panel x is as usual. Panel y has 16 rows and 24 columns, controls in A1 and P24,
+and costs 900.00 a plate and 3.00 a well. There are 50 orders of `15 xy`, all due on 03-04.
+
+**Right answer:** all 50 run, on two plates of y, for 4,062.00. README.md says that orders on their
+last chance run if they fit, and this is the program's own plan when `max_plates` is 2. NOTES.md
+allows a bounded search to miss room, but no owner would want a spare plate to cost a quarter of the
+breeders their sowing.
+
+**What it did:** 37 run, on two plates of x and one of y. The other 13 miss their deadlines, because
+"there isn't enough room left on this week's plates".
+
+| `max_plates` | 2 | 3 | 4 | 5 |
+|-|-|-|-|-|
+| Orders that run, of 50 | 50 | 37 | 43 | 50 |
+
+The same happens if they're all reruns or rush orders. It starts at 38 orders. Of 76, which three
+plates of y would hold, still only 37 run. With sizes drawn from 14 to 16, or from wider ranges, a
+third plate did no harm in 200 weeks.
+
+### Bug 2. A week of 300 orders that can wait and may be split takes three minutes
+
+There are 70 plates, and panels x and y, each with reagent for 3,000. There are 300 orders that
+accept `xy`, have `may_split` and are due on 03-21. Each is one family of 2 parents and 47
+offspring, so there are 14,700 samples in all.
+
+**Right answer:** a plan in seconds. The same week takes 9 s if the orders are due on 03-04, and
+14 s without `may_split`. README.md gives 4 s for 2,000 orders, 27 s for 1,000 of which half can be
+cut, and 7 s to cut 20,000 samples in families of this size when reagent is short.
+
+**What it did:** it took 175 s, to run 116 orders whole and cut 2.
+
+With 200 such orders it takes 85 s, and with 150 it takes 30 s. At 200 orders, families of 48
+offspring take 90 s, of 50 or 60 about 27 s, and of 30 just 1 s.
+
+### For the owner to decide
+
+README.md allows both of these, as misses of a bounded search.
+
+1. **A week can cost half as much again as it needs to.** There are 9 plates. Panel x costs 100.00 a
+   plate and 12.00 a well, and y costs 600.00 and 1.00. Thirty-seven orders of `5 xy` are due on
+   03-04. The plan puts 19 on x and costs 2,080.00, where all on y would cost 1,389.00. With 25
+   orders of `7 xy`, it's 1,825.00 against 1,379.00. README.md's figures are at most 10% over with
+   60 orders, and nothing with 30.
+2. **The manager can be told that an order wouldn't fit "even alone", when it would.** There are 2
+   plates, and one order with families of 8, 18, 62, 23, 12 and 53 offspring, each with two parents
+   of its own. The first three fill one plate and the last three the other. It's deferred as
+   `too_large` and misses its deadline. Of 600 orders whose families exactly fill the week's 1 to 6
+   plates, 160 were deferred.
