@@ -4,7 +4,7 @@ import random
 import ./fixtures {
   family, lab, mostly_splittable, order, partly_rushed, splittable, without_reruns,
 }
-import ./plain { Load }
+import ./plain { Load, running }
 import ./plan { Plan }
 import ./planner { plan_week }
 import ./request { Customer, Family, Money, Order, Panel, Request }
@@ -87,16 +87,6 @@ fn quiet_week(seed: u64, has_choices: Bool) -> Request {
       min_fill_percent: [0, 1, 50, 75, 75, 100][rng.below(6)],
     }),
   }
-}
-
-// Returns the orders that run, with its part in place of one that's cut.
-fn running(given: Request, planned: Plan) -> List<Order> {
-  given.orders.filter_map(order => {
-    entry = try planned.scheduled.first_where(each => each.order == order.id)
-    if not entry.is_part { return order }
-    plain.ways_to_run(order).first_where(part => plain.sample_count(part) == entry.samples)
-      else panic("a part is the start of its order")
-  })
 }
 
 fn ids(orders: [Order]) -> List<Text> { orders.map(each => Text(each.id)) }

@@ -5,7 +5,7 @@ import time
 import ./billing { Charge }
 import ./carrying
 import ./fixtures { day, family, lab, mostly_splittable, order, partly_rushed, without_reruns }
-import ./plain { in_turn, is_within_caps, room_on }
+import ./plain { can_wait, in_turn, is_within_caps, room_on }
 import ./plan { Plan }
 import ./planner { plan_week }
 import ./request { Customer, Family, Money, Name, Order, Panel, Request }
@@ -133,12 +133,6 @@ test "an order runs if the lab could give each of its families plates of their o
 
 fn scheduled_of(planned: Plan, orders: [Order]) -> List<Text> {
   planned.scheduled.map(each => each.order).filter(id => orders.any(each => each.id == id))
-}
-
-fn can_wait(given: Request, candidate: Order) -> Bool {
-  not candidate.is_rerun
-    and not candidate.is_rush
-    and time.days_between(given.results_date, candidate.deadline) >= 7
 }
 
 test "the same reruns are run as if there were no new orders" (seed: u64) {

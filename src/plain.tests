@@ -1,6 +1,7 @@
 // A slow and plain planner to compare the real one with. It works from the request, and uses none
 // of the planner's code.
 import time
+import ./plan { Plan }
 import ./request { Family, Money, Name, Order, Panel, Request }
 
 pub fn room_on(panel: Panel) -> Int { panel.rows * panel.columns - panel.controls.size }
@@ -145,7 +146,13 @@ pub fn is_within_caps(given: Request, orders: [Order]) -> Bool {
   })
 }
 
-// Returns the orders in the sequence that they're considered in, if none of them can wait.
+pub fn can_wait(given: Request, candidate: Order) -> Bool {
+  not candidate.is_rerun
+    and not candidate.is_rush
+    and time.days_between(given.results_date, candidate.deadline) >= 7
+}
+
+// Returns the orders in the sequence that they're considered in.
 pub fn in_turn(given: Request) -> List<Order> {
   given.orders.sorted_by(each => {
     days = time.days_between(given.results_date, each.deadline)
@@ -158,20 +165,55 @@ pub fn chosen(given: Request) -> List<Order> {
   var orders = List<Order>()
   for candidate in in_turn(given) {
     for way in ways_to_run(candidate) {
-      together = (orders + [way]).sorted_by(each => position(given, each))
-      if is_within_caps(given, together)
-          and assignments(together).any(panels => cost_on(given, together, panels) is not none) {
-        orders = together
+      if can_run(given, orders + [way]) {
+        orders.push(way)
         break
       }
     }
   }
 
-  orders
+  orders.sorted_by(each => position(given, each))
 }
 
 fn position(given: Request, order: Order) -> Int {
   given.orders.find_where(each => each.id == order.id) else panic("it's listed")
+}
+
+// Returns the orders that run, with its part in place of one that's cut.
+pub fn running(given: Request, planned: Plan) -> List<Order> {
+  given.orders.filter_map(order => {
+    entry = try planned.scheduled.first_where(each => each.order == order.id)
+    if not entry.is_part { return order }
+    ways_to_run(order).first_where(part => sample_count(part) == entry.samples)
+      else panic("a part is the start of its order")
+  })
+}
+
+// Returns the reruns and the orders that can't wait which a plan defers whole, although it has room
+// for them or for a part once the new orders behind them are taken out.
+pub fn overlooked(given: Request, planned: Plan) -> List<Name> {
+  turns = in_turn(given)
+  all_running = running(given, planned)
+  var found = List<Name>()
+  for turn, order in turns {
+    if can_wait(given, order) or samples_among(all_running, order) > 0 { continue }
+    staying = all_running.filter(each => each.is_rerun or samples_among(turns[..turn], each) > 0)
+    fixed = staying.map(each => Order { ..each, panels: [panel_name(planned, each)] })
+    if ways_to_run(order).any(way => can_run(given, fixed + [way])) { found.push(order.id) }
+  }
+
+  found
+}
+
+fn panel_name(planned: Plan, order: Order) -> Text {
+  planned.scheduled.first_where(each => each.order == order.id)?.panel else panic("it's run")
+}
+
+// Whether there's any way to run all of `orders`, within their caps and the lab's limits.
+pub fn can_run(given: Request, orders: [Order]) -> Bool {
+  together = orders.sorted_by(each => position(given, each))
+  is_within_caps(given, together)
+    and assignments(together).any(panels => cost_on(given, together, panels) is not none)
 }
 
 // Returns what some of an order's samples would cost on a plate of `panel` with just the minimum

@@ -1,9 +1,11 @@
 // A rerun, or an order that can't wait, isn't deferred while the lab has room for it. These weeks
 // have too many choices of panel for the search to try them all.
+import random
 import ./cases { lab_of, orders_due }
-import ./fixtures { order }
+import ./fixtures { family, order, partly_rushed }
+import ./plain
 import ./planner { plan_week }
-import ./request { Order }
+import ./request { Order, Request }
 
 // Tries the orders as reruns and as new orders, rushed and not.
 fn with_any_marks(orders: [Order]) -> List<Order> {
@@ -37,4 +39,34 @@ test "an order isn't deferred beside the empty wells of a later one's plate" {
   orders = with_any_marks(ahead + [last]) + [order("C", 8, "y x", days: 30)]
   planned = plan_week(lab_of(6, "x y z u v w", orders))
   expect planned.deferred.is_empty() and planned.costs.total == 3888
+}
+
+// Forty small orders each accept two of eight panels, and there are too few plates for them all.
+fn crowded_week(seed: u64) -> Request {
+  var rng = random.new(seed), orders = List<Order>()
+  has_families = rng.below(2) == 0
+  for at in 0..40 {
+    size = 1 + rng.below(25)
+    first = rng.below(8)
+    panels = "p{first} p{(first + 1 + rng.below(7)) % 8}"
+    var next = order("o{at}", size, panels, [-1, 3, 4, 5, 30][rng.below(5)])
+    if has_families and rng.below(2) == 0 {
+      next = Order { ..next, families: [family("m f", "x", size)], samples: [] }
+    }
+
+    orders.push(Order { ..next, is_rerun: rng.below(3) == 0, may_split: rng.below(3) == 0 })
+  }
+
+  plates = orders.sum(each => plain.sample_count(each)) / 94
+  var given = lab_of(plates, "p0 p1 p2 p3 p4 p5 p6 p7", orders)
+  given.panels[0].reagent_wells = rng.below(100)
+  for edit customer in given.customers[..4] { customer.max_samples = rng.below(25) }
+  partly_rushed(given, seed)
+}
+
+test "no order that can't wait is deferred whole while its room is empty or goes to a later one" (
+  seed: u64,
+) {
+  given = crowded_week(seed)
+  expect plain.overlooked(given, plan_week(given)) == []
 }
