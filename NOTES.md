@@ -1,11 +1,7 @@
 # Notes
 
 ## Open questions
-- Should a new rush order go ahead of the reruns too? The ticket says "the front of the queue", but
-  SPEC.md and rule 4 put reruns first. So it goes to the front of the new orders, and is cut or
-  deferred if reruns have taken its room, even reruns that aren't due for weeks.
-- May a rerun be rushed? It may. It goes to the front of the reruns, the lab still pays for it, and
-  the text calls it `R (rerun, rush)`.
+None.
 
 ## Rules that must always hold
 1. A well holds at most one sample, and a control well never holds one.
@@ -25,6 +21,9 @@
 10. My order is cut only if I agreed, and all of its parts run on one panel.
 11. Next week's reagent and this week's filled wells add up to this week's reagent, for each panel.
 12. My rush order is never deferred to wait for a fuller plate.
+13. My rerun, or my order that can't wait, is never deferred whole if it, or a part that it allows,
+    would fit the finished plan with the lower-ranked new orders taken out and the others left on
+    their panels. With families, fitting means that the packer finds a way.
 
 ## Other rules that a user would notice
 - A customer's cap limits the samples run for them in a week, and not money. Reruns and repeated
@@ -42,6 +41,9 @@
   orders use what's left.
 - An order whose results will be late is still run, after those for which this week is the last
   chance, unless only it is a rush order. It's marked as late and billed as usual.
+- A new rush order comes after every rerun, even one that isn't due for weeks.
+- A rerun may be rushed, which puts it first among the reruns. The lab still pays for it, and the
+  text calls it `R (rerun, rush)`.
 - A rush order earns nobody a rebate, even if it takes their cheaper panel or the place of an order
   that would have shared their plate.
 - The lab pays for a rerun, and for whatever it adds to anybody's bill. If it takes the place of an

@@ -26,7 +26,7 @@ pub fn Arrangement.panel_of(self, order: Size) -> Size {
   @runs.find_where(run => run.members.has(order)) else panic("the order has been added")
 }
 
-fn members_of(runs: [Run]) -> List<Size> {
+pub fn members_of(runs: [Run]) -> List<Size> {
   claim every order: Size { result.count_of(order) == times_in(runs, order) }
 
   runs.flat_map(run => run.members)
@@ -74,9 +74,35 @@ pub fn Arrangement.adding_to(self, week: Week, panel: Size, order: Size) -> Arra
 
   claim (result is not none) == @has_room(week, panel, order)
 
-  var runs = copy @runs
-  runs[panel] = try run_with(week, panel, @runs[panel], order)
-  within_limits(week, runs)
+  placing(week, @runs, panel, order)
+}
+
+// Adds an order to one of some runs. Returns none unless they all fit the lab's limits after that.
+pub fn placing(week: Week, runs: [Run], panel: Size, order: Size) -> Arrangement? {
+  var next = copy runs
+  next[panel] = try run_with(week, panel, runs[panel], order)
+  within_limits(week, next)
+}
+
+// Returns the runs without the new orders that give way to `order`. The others keep their panels.
+// Fewer orders are sometimes packed less well, so these may not fit the lab's limits.
+pub fn Arrangement.making_way(self, week: Week, order: Size) -> List<Run> {
+  List.filled_by(@runs.size, panel => {
+    staying = @runs[panel].members.filter(member => not week.gives_way(member, order))
+    if staying == @runs[panel].members { return @runs[panel] }
+    packed_run(week, panel, staying) else panic("orders only get panels that suit them")
+  })
+}
+
+// Returns how many more samples one of some runs could take, if none of its parents were repeated.
+pub fn most_room(week: Week, runs: [Run], panel: Size) -> Int {
+  design = week.panels[panel]
+  sample_count = runs[panel].members.sum(member => Int(week.orders[member].sample_count))
+  plates = week.max_plates - runs.sum(run => Int(run.plate_count)) + runs[panel].plate_count
+  wells = design.reagent_wells - design.reagent_for(sample_count / design.capacity + 1, 0)
+
+  // A lab may have so many plates that their wells can't be counted.
+  (if plates > wells / design.capacity { wells } else { plates * design.capacity }) - sample_count
 }
 
 // Adds an order in the cheapest way that can be found, which may move other orders to another of

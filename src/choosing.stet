@@ -1,7 +1,8 @@
 // Decides which orders run this week. Orders are taken in turn, most pressing first, and one that
-// has been chosen is never dropped for a later one.
+// has been chosen is never dropped for a later one. It may be for an earlier one, whose room only
+// came to light afterward.
 import json { Json }
-import ./arranging { Arrangement }
+import ./arranging { Arrangement, Run }
 import ./searching { last_passing }
 import ./week { Order, Week }
 
@@ -31,10 +32,11 @@ pub fn choose(week: Week) -> Selection {
     if week.orders[deferral.order].is_rerun { choose_reruns(week).1.has(deferral) }
   }
 
-  // New orders never take a rerun off the plates, and never put one there.
+  // New orders never take a rerun off the plates, and never change its part.
   claim every order: Size {
-    if week.is_rerun(order) {
-      result.arrangement.has(order) == choose_reruns(week).0.arrangement.has(order)
+    if week.is_rerun(order) and choose_reruns(week).0.arrangement.has(order) {
+      result.arrangement.has(order)
+        and result.week.orders.get(order) == choose_reruns(week).2.orders.get(order)
     }
   }
 
@@ -45,19 +47,13 @@ pub fn choose(week: Week) -> Selection {
     }
   }
 
-  // An order is only cut if its breeder agreed, and new orders never change a rerun's part.
+  // An order is only cut if its breeder agreed.
   claim result.week.is_cut_from(week)
-  claim every at, order in result.week.orders {
-    if order.is_rerun { order == choose_reruns(week).2.orders[at] }
-  }
 
   claim holds_back_no_rush(week, result.deferred)
 
-  after_reruns = choose_reruns(week)
-  var draft = after_reruns.0, deferred = after_reruns.1, cut = after_reruns.2
-
-  deferred += draft.add_new_orders(edit cut)
-  Selection { week: cut, arrangement: draft.arrangement, deferred }
+  (draft, deferred, cut) = choose_reruns(week)
+  with_new_orders(week, Step { draft, week: cut }, deferred)
 }
 
 // Whether none of the orders that wait for a fuller plate is a rush order.
@@ -111,9 +107,7 @@ pub fn choose_without_reruns(week: Week) -> Selection {
   claim every order: Size { not (result.arrangement.has(order) and week.is_rerun(order)) }
   claim result.week.is_cut_from(week)
 
-  var draft = Draft.new(week), cut = copy week
-  deferred = draft.add_new_orders(edit cut)
-  Selection { week: cut, arrangement: draft.arrangement, deferred }
+  with_new_orders(week, Step { draft: Draft.new(week), week }, [])
 }
 
 fn choose_reruns(week: Week) -> (Draft, List<Deferral>, Week) {
@@ -161,10 +155,7 @@ fn queue(week: Week, is_rerun: Bool) -> List<Size> {
     if order.is_rerun == is_rerun { orders.push(at) }
   }
 
-  orders.sorted_by(at => {
-    order = week.orders[at]
-    (not order.is_rush, Int(order.timing), order.deadline)
-  })
+  orders.sorted_by(at => week.orders[at].rank())
 }
 
 // The orders that have been chosen so far.
@@ -178,19 +169,35 @@ fn Draft.new(week: Week) -> Draft {
   }
 }
 
+fn Draft.of(week: Week, arrangement: Arrangement) -> Draft {
+  var is_chosen = List.filled(week.orders.size, false)
+  for member in arranging.members_of(arrangement.runs) { is_chosen[member] = true }
+  Draft { arrangement, is_chosen, cap_used: cap_used_in(week, arrangement.runs) }
+}
+
+// Returns how much of each customer's cap some runs take.
+fn cap_used_in(week: Week, runs: [Run]) -> List<Int> {
+  var cap_used = List.filled(week.customers.size, 0)
+  for member in arranging.members_of(runs) {
+    cap_used[week.orders[member].customer] += capped_samples(week.orders[member])
+  }
+
+  cap_used
+}
+
 // A rerun is the lab's fault, so it doesn't count toward the customer's cap.
 fn capped_samples(order: Order) -> Int {
   if order.is_rerun { 0 } else { order.sample_count }
 }
 
 fn Draft.is_within_cap(self, week: Week, order: Order) -> Bool {
-  @cap_allows(week, order, order.sample_count)
+  cap_allows(week, order, @cap_used, order.sample_count)
 }
 
-fn Draft.cap_allows(self, week: Week, order: Order, sample_count: Int) -> Bool {
+fn cap_allows(week: Week, order: Order, cap_used: [Int], sample_count: Int) -> Bool {
   if order.is_rerun { return true }
   cap = week.customers[order.customer].max_samples else return true
-  @cap_used[order.customer] + sample_count <= cap
+  cap_used[order.customer] + sample_count <= cap
 }
 
 fn Draft.adding(self, week: Week, order: Size) -> Draft? {
@@ -219,7 +226,7 @@ fn Draft.longest_part(self, week: Week, at: Size) -> Size? {
   order = week.orders[at]
   if not order.may_split { return none }
 
-  count = order.part_sizes().count(size => @cap_allows(week, order, size))
+  count = order.part_sizes().count(size => cap_allows(week, order, @cap_used, size))
   if count == 0 or @adding(week.with_part(at, 1), at) is none { return none }
   1 + try last_passing(count, each => @adding(week.with_part(at, each + 1), at) is not none)
 }
@@ -272,24 +279,88 @@ fn Draft.adding_part(self, week: Week, order: Size, length: Size) -> Step? {
   Step { draft: try @worthwhile_batch(cut, order, try @adding(cut, order), [order]), week: cut }
 }
 
-// Adds the new orders that should run this week. Returns the others.
-fn Draft.add_new_orders(edit self, edit week: Week) -> List<Deferral> {
-  claim every deferral in result { not week.is_rerun(deferral.order) }
-  claim holds_back_no_rush(week, result)
-  claim every order: Size {
-    if week.is_rerun(order) { @arrangement.has(order) == (old @arrangement).has(order) }
-  }
-
-  claim week.is_cut_from(old week)
-  claim every at, order in week.orders {
-    if order.is_rerun { order == (old week).orders[at] }
-  }
-
+// Gives the new orders their turns, after reruns that led to `start` and left some `deferred`.
+//
+// An order's turn may move others between panels, and so open room that an earlier order's search
+// missed. The earlier order then takes it, and the new orders behind that one have their turns
+// again. This ends, since an order only ever loses its place to one that's ahead of it.
+fn with_new_orders(week: Week, start: Step, take deferred: List<Deferral>) -> Selection {
   new_orders = queue(week, is_rerun: false)
-  pressing = new_orders.filter(at => not week.orders[at].may_wait())
-  waiting = new_orders.filter(at => week.orders[at].may_wait())
-  deferred = @add_each(edit week, pressing)
-  deferred + @add_if_worthwhile(edit week, waiting)
+  var draft = copy start.draft, cut = copy start.week, turns = copy new_orders
+  loop {
+    pressing = turns.filter(at => not week.orders[at].may_wait())
+    waiting = turns.filter(at => week.orders[at].may_wait())
+
+    // Room is looked for before each group's turns too, since they might close it again.
+    if draft.with_overlooked(cut, deferred) is some((order, step)) {
+      turns = new_orders.filter(at => week.gives_way(at, order))
+      deferred.retain(each => each.order != order and not week.gives_way(each.order, order))
+      draft = step.draft
+      cut = step.week.with_whole(turns, week)
+    } else if not pressing.is_empty() {
+      deferred += draft.add_each(edit cut, pressing)
+      turns = waiting
+    } else if not waiting.is_empty() {
+      deferred += draft.add_if_worthwhile(edit cut, waiting)
+      turns = []
+    } else {
+      return Selection { week: cut, arrangement: draft.arrangement, deferred }
+    }
+  }
+}
+
+// Adds the first deferred order that can't wait and has room after all, and says which it is.
+fn Draft.with_overlooked(self, week: Week, deferred: [Deferral]) -> (Size, Step)? {
+  for deferral in deferred {
+    order = week.orders[deferral.order]
+    if order.may_wait() and not order.is_rerun { continue }
+    if @reclaiming(week, deferral.order) is some(step) { return (deferral.order, step) }
+  }
+
+  none
+}
+
+// Takes out the new orders that give way to an order, and adds it or its largest part that fits
+// with the others left on their panels. Returns none if there's no room even then.
+fn Draft.reclaiming(self, week: Week, at: Size) -> Step? {
+  runs = @arrangement.making_way(week, at)
+  if step_onto(week, runs, at) is some(step) { return step }
+  if not week.orders[at].may_split { return none }
+
+  // The packer can fit a part where it fails with a smaller one, so no length is skipped.
+  for length in reverse 1..part_limit(week, runs, at) + 1 {
+    if step_onto(week.with_part(at, length), runs, at) is some(step) { return step }
+  }
+
+  none
+}
+
+// Adds an order to the cheapest of some runs that has room for it, if its cap allows.
+fn step_onto(week: Week, runs: [Run], at: Size) -> Step? {
+  order = week.orders[at]
+  if not cap_allows(week, order, cap_used_in(week, runs), order.sample_count) { return none }
+
+  ways = order.panels.filter_map(panel => arranging.placing(week, runs, panel, at))
+  Step { draft: Draft.of(week, try ways.min_by(each => each.cost)), week }
+}
+
+// Returns a length beyond which no part of an order could join some runs, however it was packed.
+fn part_limit(week: Week, runs: [Run], at: Size) -> Int {
+  order = week.orders[at]
+  cap_used = cap_used_in(week, runs)
+  sizes = order.part_sizes().filter(size => cap_allows(week, order, cap_used, size))
+  var limit = 0
+  for panel in order.panels {
+    room = arranging.most_room(week, runs, panel)
+    var length: Int = sizes.count(size => size <= room)
+    for family in order.families {
+      if family.parents.size >= week.panels[panel].capacity { length = min(length, family.start) }
+    }
+
+    limit = max(limit, length)
+  }
+
+  limit
 }
 
 // Adds each order that fits, or else a part of it, however empty that leaves a plate. Returns the
@@ -300,7 +371,7 @@ fn Draft.add_each(edit self, edit week: Week, orders: [Size]) -> List<Deferral> 
   claim @arrangement.grows(old @arrangement, orders) and week.cuts(old week, orders)
 
   spec is_first = (old @arrangement).runs.size == (old week).panels.size
-    and every run in (old @arrangement).runs { run == arranging.Run {} }
+    and every run in (old @arrangement).runs { run == Run {} }
   spec has_only_reruns = is_first
     and every order in orders { (old week).is_rerun(order) and orders.count_of(order) == 1 }
   claim if has_only_reruns {

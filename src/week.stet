@@ -149,6 +149,13 @@ pub fn Week.with_part(self, order: Size, length: Size) -> Week {
   Week { ..copy self, orders }
 }
 
+// Returns the week in which some orders are as they were in `uncut`.
+pub fn Week.with_whole(self, restored: [Size], uncut: Week) -> Week {
+  var orders = copy @orders
+  for order in restored { orders[order] = uncut.orders[order] }
+  Week { ..copy self, orders }
+}
+
 fn Order.part(self, length: Size) -> Order {
   require 0 < length < @sample_count - @parents.size
 
@@ -182,6 +189,15 @@ fn Order.part(self, length: Size) -> Order {
 
 // Whether an order may be held back for a fuller plate.
 pub fn Order.may_wait(self) -> Bool { @timing == :can_wait and not @is_rush }
+
+// Among the reruns, and among the new orders, the lowest rank has the first turn.
+pub fn Order.rank(self) -> (Bool, Int, time.Date) { (not @is_rush, Int(@timing), @deadline) }
+
+// Whether `other` is a new order whose turn comes after that of `order`.
+pub fn Week.gives_way(self, other: Size, order: Size) -> Bool {
+  if @orders[other].is_rerun { return false }
+  @orders[order].is_rerun or (@orders[order].rank(), order) < (@orders[other].rank(), other)
+}
 
 pub fn Order.is_part(self) -> Bool { @rest_count > 0 }
 
