@@ -5,7 +5,7 @@ import ./cases { lab_of, orders_due }
 import ./fixtures { family, order, partly_rushed }
 import ./plain
 import ./planner { plan_week }
-import ./request { Order, Request }
+import ./request { Order, Panel, Request }
 
 // Tries the orders as reruns and as new orders, rushed and not.
 fn with_any_marks(orders: [Order]) -> List<Order> {
@@ -69,4 +69,37 @@ test "no order that can't wait is deferred whole while its room is empty or goes
 ) {
   given = crowded_week(seed)
   expect plain.overlooked(given, plan_week(given)) == []
+}
+
+// Orders of 15 samples accept x, and y, which has 384 wells. There's reagent for all of them.
+fn like_orders(count: Size, max_plates: Size, others: [Order] = []) -> Request {
+  orders = with_any_marks(List.filled_by(count, at => order("o{at}", 15, "x y", days: 3)))
+  var given = lab_of(max_plates, "x y z w", orders + others)
+  given.panels[1] = Panel {
+    ..given.panels[1],
+    rows: 16,
+    columns: 24,
+    controls: ["A1", "P24"],
+    plate_cost: 900,
+  }
+
+  for edit panel in given.panels[..2] { panel.reagent_wells = 100_000 }
+  given
+}
+
+test "a spare plate makes no order late, and no week dearer" {
+  planned = plan_week(like_orders(50, max_plates: each(2..=5)))
+  expect planned.scheduled.size == 50
+  expect planned.plates.map(each => each.panel) == ["y", "y"] and planned.costs.total == 4062
+}
+
+test "like orders fill all of the larger plates" {
+  planned = plan_week(like_orders(76, max_plates: 3))
+  expect planned.scheduled.size == 76 and planned.costs.total == 6138
+}
+
+test "like orders gather on one panel, beside an order that doesn't accept it" {
+  other = order("other", 10, each("z", "z w"), days: 1)
+  planned = plan_week(like_orders(50, max_plates: 4, others: [other]))
+  expect planned.scheduled.size == 51 and planned.costs.total == 4498
 }
