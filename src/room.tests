@@ -5,7 +5,7 @@ import ./cases { lab_of, orders_due }
 import ./fixtures { family, order, partly_rushed }
 import ./plain
 import ./planner { plan_week }
-import ./request { Order, Panel, Request }
+import ./request { Family, Order, Panel, Request }
 
 // Tries the orders as reruns and as new orders, rushed and not.
 fn with_any_marks(orders: [Order]) -> List<Order> {
@@ -102,4 +102,43 @@ test "like orders gather on one panel, beside an order that doesn't accept it" {
   other = order("other", 10, each("z", "z w"), days: 1)
   planned = plan_week(like_orders(50, max_plates: 4, others: [other]))
   expect planned.scheduled.size == 51 and planned.costs.total == 4498
+}
+
+// Many pressing orders of about one size accept y, whose plates are larger and dearer. A few others
+// have no choice of panel.
+fn uniform_week(seed: u64) -> Request {
+  var rng = random.new(seed), orders = List<Order>()
+  smallest = 5 + rng.below(15)
+  spread = 1 + rng.below(2)
+  families = if rng.below(3) == 0 { [family("m f", "x", 3)] } else { List<Family>() }
+  for at in 0..30 + rng.below(25) {
+    panels = ["x y", "y x", "x y z", "x", "z"][rng.below(if at < 2 { 5 } else { 3 })]
+    orders.push(order("o{at}", smallest + rng.below(spread), panels, families: families))
+  }
+
+  var given = lab_of(2 + rng.below(4), "x y z", orders)
+  given.panels[1] = Panel {
+    ..given.panels[1],
+    rows: 16,
+    columns: 18 + rng.below(7),
+    plate_cost: 900,
+  }
+
+  given
+}
+
+test "an order runs if it would fit with those ahead of it, and all with a choice on one panel" (
+  seed: u64,
+) {
+  given = uniform_week(seed)
+  running = plain.running(given, plan_week(given))
+  for turn, next in given.orders {
+    if running.has(next) { continue }
+    together = given.orders[..turn].filter(each => running.has(each)) + [next]
+    gathered = together.map(each => {
+      if each.panels.size > 1 { Order { ..each, panels: ["y"] } } else { each }
+    })
+
+    expect not plain.can_run(given, gathered)
+  }
 }
