@@ -24,6 +24,8 @@ None.
 13. My rerun, or my order that can't wait, is never deferred whole if it, or a part that it allows,
     would fit the finished plan with the lower-ranked new orders taken out and the others left on
     their panels. With families, fitting means that the packer finds a way.
+14. My order that can't wait runs if it and those chosen ahead of it would fit with all that have a
+    choice together on one panel.
 
 ## Other rules that a user would notice
 - A customer's cap limits the samples run for them in a week, and not money. Reruns and repeated

@@ -233,12 +233,41 @@ fn cheapest(week: Week, members: [Size], take known: Arrangement?) -> Arrangemen
 
   // The large orders settle which plates are needed, and the small ones fill the gaps.
   choices.sort_by(choice => -choice.sample_count)
-  if not choices.is_empty() {
-    unplaced = choices.sum(choice => choice.sample_count)
-    search.visit(week, choices, unplaced, choices.sum(choice => choice.least_well_cost))
+  if choices.is_empty() { return search.best }
+  search.place(week, choices)
+  if search.steps_left > 0 { return search.best }
+
+  // A search that's cut short has only varied its last few choices, so it can't have moved them all
+  // to one panel. A panel that some don't accept takes another search, so it's a last resort.
+  for panel in copy search.panels {
+    if search.best is none or choices.all(choice => choice.panels.has(panel)) {
+      search.best = search.gathered_on(week, panel, choices)
+    }
   }
 
   take search.best
+}
+
+// Searches afresh, with all the choices that accept `panel` held there. Returns the best so far.
+fn Search.gathered_on(self, week: Week, panel: Size, choices: [Choice]) -> Arrangement? {
+  var search = Search { ..copy self, steps_left: search_steps / @panels.size }
+  var others = List<Choice>()
+  for choice in choices {
+    if choice.panels.has(panel) {
+      search.members[panel].push(choice.order)
+      search.sample_counts[panel] += choice.sample_count
+    } else {
+      others.push(choice)
+    }
+  }
+
+  search.place(week, others)
+  take search.best
+}
+
+fn Search.place(edit self, week: Week, choices: [Choice]) {
+  unplaced = choices.sum(choice => choice.sample_count)
+  @visit(week, choices, unplaced, choices.sum(choice => choice.least_well_cost))
 }
 
 fn accepted_panels(week: Week, members: [Size]) -> List<Size> {
