@@ -1,0 +1,59 @@
+// An order that may be split can't wait, if its cap leaves too few later weeks to finish it.
+import ./cases { capped, carried, outcome, paid }
+import ./fixtures { family, order, splittable }
+import ./planner { plan_week }
+import ./request { Family, Order, Request }
+
+fn bo_order(singles: Int, days: Int, families: [Family] = []) -> Order {
+  splittable(order("B", singles, "x", days, customer: "bo", families: families))
+}
+
+fn cy_order(singles: Int, days: Int) -> Order { order("C", singles, "x", days, customer: "cy") }
+
+// Bo's cap is 50.
+fn on_one_plate(orders: [Order]) -> Request { Request { ..capped(50, orders), max_plates: 1 } }
+
+// Carries Bo's order forward until it's done, and returns each week's outcome with his bill.
+fn weeks_of(whole: Order) -> List<Text> {
+  var given = capped(50, [whole]), weeks = List<Text>()
+  while not given.orders.is_empty() {
+    planned = plan_week(given)
+    expect not planned.scheduled.any(each => each.misses_deadline)
+    expect not planned.deferred.any(each => each.misses_deadline)
+    weeks.push("{outcome(given)}: {paid(given)[0]}")
+    given = carried(given)
+  }
+
+  weeks
+}
+
+test "weekly parts start in time to meet the deadline" {
+  expect weeks_of(bo_order(200, days: 28)) == [
+    "B 200 larger_than_cap: 0.00",
+    "B* 50 on x, B* 150 partly_run: 556.00",
+    "B* 50 on x, B* 100 partly_run: 556.00",
+    "B* 50 on x, B* 50 partly_run: 556.00",
+    "B 50 on x: 556.00",
+  ]
+}
+
+test "the parents count toward the cap again in each later week" {
+  expect weeks_of(bo_order(0, days: 14, families: [family("m f", "x", 98)])) == [
+    "B* 50 on x, B* 52 partly_run: 556.00",
+    "B* 50 on x, B* 4 partly_run: 556.00",
+    "B 4 on x: 418.00",
+  ]
+
+  expect weeks_of(bo_order(100, days: 14))
+    == ["B 100 larger_than_cap: 0.00", "B* 50 on x, B* 50 partly_run: 556.00", "B 50 on x: 556.00"]
+}
+
+test "an order that's pressed by its cap comes after late ones, and before those that can wait" {
+  ahead = on_one_plate([cy_order(80, days: 9), bo_order(200, days: 21)])
+  expect outcome(ahead) == "B* 50 on x, C 80 no_plates, B* 150 partly_run"
+  expect paid(ahead) == [556, 0, 0]
+  expect not plan_week(ahead).deferred.any(each => each.misses_deadline)
+
+  behind = on_one_plate([cy_order(80, days: each(3, -2)), bo_order(200, days: 21)])
+  expect outcome(behind) == "C 80 on x, B* 14 on x, B* 186 partly_run"
+}
