@@ -150,13 +150,28 @@ pub fn can_wait(given: Request, candidate: Order) -> Bool {
   not candidate.is_rerun
     and not candidate.is_rush
     and time.days_between(given.results_date, candidate.deadline) >= 7
+    and (not candidate.may_split or later_parts_would_finish(given, candidate))
+}
+
+// Runs the largest part within the cap on each later results date, as far as the deadline.
+fn later_parts_would_finish(given: Request, order: Order) -> Bool {
+  var rest = copy order
+  for _ in 7..=time.days_between(given.results_date, order.deadline) by 7 {
+    if is_within_caps(given, [rest]) { return true }
+    names = listed(rest)
+    var length = 0
+    while is_within_caps(given, [only(rest, names[..length + 1])]) { length += 1 }
+    rest = only(rest, names[length..])
+  }
+
+  false
 }
 
 // Returns the orders in the sequence that they're considered in.
 pub fn in_turn(given: Request) -> List<Order> {
   given.orders.sorted_by(each => {
     days = time.days_between(given.results_date, each.deadline)
-    (not each.is_rerun, not each.is_rush, days >= 7, days < 0, days)
+    (not each.is_rerun, not each.is_rush, days >= 7, days < 0, can_wait(given, each), days)
   })
 }
 
@@ -219,10 +234,8 @@ pub fn can_run(given: Request, orders: [Order]) -> Bool {
 // Returns what some of an order's samples would cost on a plate of `panel` with just the minimum
 // fill. Returns none if the order can't wait for one, or the panel has no minimum.
 pub fn waiting_price(given: Request, order: Order, samples: Int, panel: Panel) -> Money? {
-  if order.is_rush { return none }
-  if time.days_between(given.results_date, order.deadline) < 7 or panel.min_fill_percent == 0 {
-    return none
-  }
+  whole = given.orders[position(given, order)]
+  if not can_wait(given, whole) or panel.min_fill_percent == 0 { return none }
 
   var fill = 1
   while 100 * fill < room_on(panel) * panel.min_fill_percent { fill += 1 }

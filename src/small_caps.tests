@@ -1,6 +1,8 @@
 // An order that may be split can't wait, if its cap leaves too few later weeks to finish it.
+import random
 import ./cases { capped, carried, outcome, paid }
-import ./fixtures { family, order, splittable }
+import ./fixtures { family, order, rushed, splittable }
+import ./plain
 import ./planner { plan_week }
 import ./request { Family, Order, Request }
 
@@ -56,4 +58,41 @@ test "an order that's pressed by its cap comes after late ones, and before those
 
   behind = on_one_plate([cy_order(80, days: each(3, -2)), bo_order(200, days: 21)])
   expect outcome(behind) == "C 80 on x, B* 14 on x, B* 186 partly_run"
+}
+
+// Bo's order is alone in a lab with room to spare. His cap may be too small for some of its parts.
+fn capped_week(seed: u64) -> Request {
+  var rng = random.new(seed)
+  cap = rng.below([8, 30, 100][rng.below(3)])
+  families = List.filled_by(rng.below(4), at => {
+    family(["m", "m m", "m f", "f g", "h i j"][rng.below(5)], "x{at}-", 1 + rng.below(cap + 1))
+  })
+
+  singles = rng.below(2 * cap + 1) + if families.is_empty() { 1 } else { 0 }
+  capped(cap, [bo_order(singles, days: rng.below(50), families: families)])
+}
+
+fn is_done_in_time(first: Request) -> Bool {
+  var given = copy first
+  while given.results_date <= first.orders[0].deadline { given = carried(given) }
+  given.orders.is_empty()
+}
+
+// A rush order never waits, so this needs no rule for when an order may.
+test "waiting for a fuller plate never costs an order its deadline, in a lab that has room" (
+  seed: u64,
+) {
+  given = capped_week(seed)
+  expect is_done_in_time(given)
+    == is_done_in_time(Request { ..given, orders: [rushed(given.orders[0])] })
+}
+
+test "an order whose parts would leave a plate too empty waits just when the plain rule lets it" (
+  seed: u64,
+) {
+  var given = capped_week(seed)
+  given.panels[0].rows = 32
+  whole = given.orders[0]
+  expected = if plain.can_wait(given, whole) { List<Order>() } else { plain.chosen(given) }
+  expect plain.running(given, plan_week(given)) == expected
 }
