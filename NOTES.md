@@ -1,7 +1,9 @@
 # Notes
 
 ## Open questions
-None.
+- Should a rush order whose cap leaves too few later weeks go ahead of rush orders with earlier
+  deadlines? The ticket only ranks an order that can't wait "for this reason alone", so rush orders
+  still go by their dates.
 
 ## Rules that must always hold
 1. A well holds at most one sample, and a control well never holds one.
@@ -15,7 +17,7 @@ None.
    to the cent. I don't pay for the lab's failures.
 8. If my order could have waited, and runs only because of the lab's reruns, it adds no more than
    its waiting price to what I'd have paid without them. So do the samples that a part gains. A rush
-   order can't wait, whatever its deadline.
+   order can't wait, whatever its deadline, and nor can one that comes under rule 15.
 9. However often the request is carried forward, each of my offspring and samples with no family has
    run exactly once or is still in it, and never both.
 10. My order is cut only if I agreed, and all of its parts run on one panel.
@@ -26,6 +28,8 @@ None.
     their panels. With families, fitting means that the packer finds a way.
 14. My order that can't wait runs if it and those chosen ahead of it would fit with all that have a
     choice together on one panel.
+15. My order with `may_split` never waits for a fuller plate when my cap leaves too few later weeks
+    to finish it.
 
 ## Other rules that a user would notice
 - A customer's cap limits the samples run for them in a week, and not money. Reruns and repeated

@@ -246,8 +246,9 @@ pub fn waiting_price(given: Request, order: Order, samples: Int, panel: Panel) -
 // The rest is for weeks in which each order has one panel.
 
 // Returns how much of `waiting` should run beside the `pressing` orders, if it's the only one that
-// can wait. It may accept several panels.
+// isn't due yet. It may accept several panels.
 pub fn worth_running(given: Request, pressing: [Order], waiting: Order) -> Order? {
+  needs_fill = can_wait(given, waiting)
   for way in ways_to_run(waiting) {
     together = pressing + [way]
     if not is_within_caps(given, together) { continue }
@@ -256,7 +257,10 @@ pub fn worth_running(given: Request, pressing: [Order], waiting: Order) -> Order
       way.panels.has(panel.name) and cost_on(given, together, panels) is not none
     })
 
-    if roomy.any(panel => brings_minimum_fill(panel, pressing, way)) { return way }
+    if roomy.any(panel => not needs_fill or brings_minimum_fill(panel, pressing, way)) {
+      return way
+    }
+
     if way == waiting and not roomy.is_empty() { return none }
   }
 

@@ -126,7 +126,10 @@ spec fn most_added(
 
   panel = runs.find_where(run => run.members.has(at)) else return 0
   design = week.panels.get(panel) else return 0
-  if order.timing != :can_wait or order.is_rush or design.min_samples == 0 {
+  if order.timing != :can_wait
+      or order.is_rush
+      or order.is_pressed_by_cap
+      or design.min_samples == 0 {
     some(some(price)) = prices.get(at) else return 0
     return price.units * gained / order.sample_count
   }

@@ -4,7 +4,7 @@ import ./cases { capped, carried, outcome, paid }
 import ./fixtures { family, order, rushed, splittable }
 import ./plain
 import ./planner { plan_week }
-import ./request { Family, Order, Request }
+import ./request { Family, Money, Order, Request }
 
 fn bo_order(singles: Int, days: Int, families: [Family] = []) -> Order {
   splittable(order("B", singles, "x", days, customer: "bo", families: families))
@@ -58,6 +58,34 @@ test "an order that's pressed by its cap comes after late ones, and before those
 
   behind = on_one_plate([cy_order(80, days: each(3, -2)), bo_order(200, days: 21)])
   expect outcome(behind) == "C 80 on x, B* 14 on x, B* 186 partly_run"
+}
+
+test "a cap doesn't change a rush order's place among the others" {
+  given = on_one_plate([rushed(bo_order(200, days: 21)), rushed(cy_order(80, days: 9))])
+  expect outcome(given) == "B* 14 on x, C 80 on x, B* 186 partly_run"
+}
+
+test "a customer's other orders don't count toward the weeks that one needs" {
+  second = Order { ..bo_order(100, days: 14), id: "A" }
+  expect outcome(capped(50, [bo_order(100, days: 14), second]))
+    == "B 100 larger_than_cap, A 100 larger_than_cap"
+}
+
+test "an order that its cap would never finish can't wait, however far off its deadline" {
+  families = [family("m", "x", 1), family("g h", "y", 1)]
+  expect outcome(capped(2, [bo_order(0, days: 900_000, families: families)]))
+    == "B* 2 on x, B* 3 partly_run"
+}
+
+test "an order that's pressed by its cap has no waiting price" {
+  // Without the rerun, Cy's order would have taken the only plate.
+  (days, price) = each((21, Money(279.60)), (200, Money(104.61)))
+  orders = [
+    order("R", 8, "x", is_rerun: true),
+    order("C", 1, "y", customer: "cy"),
+    bo_order(200, days),
+  ]
+  expect paid(Request { ..capped(12, orders), max_plates: 1 })[0] == price
 }
 
 // Bo's order is alone in a lab with room to spare. His cap may be too small for some of its parts.

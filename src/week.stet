@@ -40,8 +40,9 @@ pub data Order {
   parents: List<Text>,     // in the order that they're first listed
   families: List<Family>,  // largest first, which is the order that they're packed in
   singles: List<Text>,
-  sample_count: Size,    // A parent counts once, however many wells it takes.
-  rest_count: Size = 0,  // If this is a part, it's the samples in the rest of the order.
+  sample_count: Size,               // A parent counts once, however many wells it takes.
+  rest_count: Size = 0,             // If this is a part, it's the samples in the rest of the order.
+  is_pressed_by_cap: Bool = false,  // whether its cap leaves too few later weeks to finish it
 }
 
 // `start` is the number of offspring that the order lists before this family's.
@@ -112,10 +113,11 @@ pub fn Week.new(given: Request) -> Week {
 
   var orders = List<Frozen<Order>>(), panels = List<Panel>()
   for order in given.orders {
-    checked = check_order(order, given.results_date, panel_at, customer_at) catch problem {
+    var checked = check_order(order, given.results_date, panel_at, customer_at) catch problem {
       fail Invalid { place: "order {order.id}", problem }
     }
 
+    checked.is_pressed_by_cap = is_pressed_by_cap(checked, given)
     orders.push(Frozen.of(checked))
   }
 
@@ -188,10 +190,14 @@ fn Order.part(self, length: Size) -> Order {
 }
 
 // Whether an order may be held back for a fuller plate.
-pub fn Order.may_wait(self) -> Bool { @timing == :can_wait and not @is_rush }
+pub fn Order.may_wait(self) -> Bool {
+  @timing == :can_wait and not @is_rush and not @is_pressed_by_cap
+}
 
 // Among the reruns, and among the new orders, the lowest rank has the first turn.
-pub fn Order.rank(self) -> (Bool, Int, time.Date) { (not @is_rush, Int(@timing), @deadline) }
+pub fn Order.rank(self) -> (Bool, Int, Bool, time.Date) {
+  (not @is_rush, Int(@timing), @may_wait(), @deadline)
+}
 
 // Whether `other` is a new order whose turn comes after that of `order`.
 pub fn Week.gives_way(self, other: Size, order: Size) -> Bool {
@@ -252,6 +258,7 @@ spec fn Order.stands_for(self, whole: Order) -> Bool {
     and @is_rerun == whole.is_rerun
     and @is_rush == whole.is_rush
     and @may_split == whole.may_split
+    and @is_pressed_by_cap == whole.is_pressed_by_cap
 }
 
 spec fn Order.counts_its_singles(self) -> Bool {
@@ -366,6 +373,37 @@ fn timing(results_date: time.Date, deadline: time.Date) -> Timing {
   days_to_spare = time.days_between(results_date, deadline)
   if days_to_spare < 0 { return :late }
   if days_to_spare < days_between_runs { :last_chance } else { :can_wait }
+}
+
+// This counts only the order and its customer's cap, and not their other orders or the lab's room.
+fn is_pressed_by_cap(order: Order, given: Request) -> Bool {
+  if order.is_rerun or not order.may_split { return false }
+  cap = given.customers[order.customer].max_samples else return false
+  weeks = order.weeks_to_finish(cap) else return true
+  weeks > time.days_between(given.results_date, order.deadline) / days_between_runs
+}
+
+// Returns how many weeks an order takes, if each has the largest part within `cap`. Returns none if
+// that would never finish it.
+fn Order.weeks_to_finish(self, cap: Size) -> Int? {
+  if cap == 0 or @families.any(family => family.parents.size >= cap) { return none }
+
+  // These are the room that's left in the latest week, and the parents that have been run in it.
+  var weeks = 1, room: Int = cap, parents = Set<Size>()
+  for family in @families.sorted_by(each => each.start) {
+    for _ in family.offspring {
+      room -= 1 + family.parents.count(parent => not parents.has(parent))
+      if room < 0 {
+        weeks += 1
+        room = cap - 1 - family.parents.size
+        parents.clear()
+      }
+
+      parents.extend(family.parents)
+    }
+  }
+
+  weeks + max(@singles.size - room, 0).ceil_div(cap)
 }
 
 // Returns the reagent that a run of this panel uses, in wells. `sample_wells` includes repeats.
