@@ -1,5 +1,6 @@
 // A week's only order isn't too large if two plates could hold it, and it has up to six families.
-import ./cases { outcome, with_plates }
+import random
+import ./cases { outcome, stocked, with_plates }
 import ./fixtures { family, order }
 import ./planner { plan_week }
 import ./report
@@ -28,4 +29,45 @@ test "the manager is only told that no way was found to fit an order" {
   expect outcome(given) == "A 189 too_large"
   expect report.text(plan_week(given))
     .contains("no way was found to fit it on this week's plates even alone: split it")
+}
+
+// Fills two plates at random, and returns the week whose only order is for what's on them. There's
+// just enough reagent for that layout, and sometimes a spare plate.
+fn week_from_plates(seed: u64) -> Request {
+  var rng = random.new(seed)
+  lines = 2 + rng.below(20)
+  parents = List.filled_by(1 + rng.below(6), _ => {
+    List<Text>.filled_by(1 + rng.below(3), _ => "p{rng.below(lines)}")
+  })
+
+  var sizes = List.filled(parents.size, 0), singles = 0, wells = 0
+  for _ in 0..2 {
+    var present = List<Size>(), on_plate = Set<Text>()
+    for at, theirs in parents {
+      if rng.below(if sizes[at] == 0 { 2 } else { 6 }) > 0 { continue }
+      present.push(at)
+      on_plate.extend(theirs)
+    }
+
+    filled = 94 - rng.below(2)
+    var left = filled - on_plate.size
+    for at in present {
+      count = if at == present.last() and rng.below(4) > 0 { left } else { rng.below(left + 1) }
+      sizes[at] += count
+      left -= count
+    }
+
+    singles += left
+    wells += filled
+  }
+
+  families = List.filled_by(parents.size, at => family(parents[at].join(" "), "x{at}-", sizes[at]))
+  whole = order("A", singles, "x", families: families.filter(each => not each.offspring.is_empty()))
+  Request { ..with_plates(2 + rng.below(2), [whole]), panels: [stocked("x", wells + 4)] }
+}
+
+test "a week's only order runs, if it was read off two plates" (seed: u64) {
+  var given = week_from_plates(seed)
+  given.panels[0].reagent_wells += each(0, 1000)
+  expect plan_week(given).deferred == []
 }
