@@ -30,6 +30,8 @@
     choice together on one panel.
 15. My order with `may_split` never waits for a fuller plate when my cap leaves too few later weeks
     to finish it.
+16. A week's only order, if it can't wait and has up to six families, runs whenever some packing
+    holds it on two plates within the limits.
 
 ## Other rules that a user would notice
 - A customer's cap limits the samples run for them in a week, and not money. Reruns and repeated

@@ -17,7 +17,7 @@ pub data Deferral { order: Size, reason: Reason }
 pub table Reason  | explanation: Str {
   larger_than_cap | "it's larger than the customer's cap: split it or raise the cap"
   cap_reached     | "the customer's other orders leave too little of their cap"
-  too_large       | "it wouldn't fit on this week's plates even alone: split it"
+  too_large       | "no way was found to fit it on this week's plates even alone: split it"
   no_reagent      | "there isn't enough reagent left"
   no_plates       | "there isn't enough room left on this week's plates"
   plate_too_empty | "it can wait a week for a fuller plate"

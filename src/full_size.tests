@@ -101,7 +101,7 @@ test "each panel has the plates and the repeated parents that the plain packer g
 
     plates = planned.plates.filter(each => each.panel == panel.name)
     wells = plates.sum(each => Int(each.wells.count(well => well is :sample(_))))
-    expect Load { plates: plates.size, wells } == plain.packed(panel, members)
+    expect Load { plates: plates.size, wells } == plain.packed(given, panel, members)
   }
 }
 

@@ -4,6 +4,9 @@
 import ./plate { Plate }
 import ./week { Capacity, Family, Order, Week }
 
+// Every way to divide an order between two plates can be tried, if it has up to this many families.
+const max_divided_families = 6
+
 // Where the samples go, as counts. It's cheap enough to work out for every plan that's considered.
 pub type Packing {
   pub readonly plate_count: Size,
@@ -36,7 +39,7 @@ pub fn pack(week: Week, panel: Size, members: [Size]) -> Packing? {
   fewest_plates = sample_count.ceil_div(capacity)
   prove if has_no_families(week, members) { sample_count == singles_of(week, largest_first) }
   packed = pack_tightly(week, largest_first, capacity, fewest_plates)
-  if packed.has_reagent(design) { return packed }
+  if packed.has_reagent(design) and packed.plate_count <= week.max_plates { return packed }
 
   // A plate that saves repeating some parents may take less reagent than they would.
   for plate_count in packed.plate_count + 1..=week.max_plates {
@@ -46,7 +49,9 @@ pub fn pack(week: Week, panel: Size, members: [Size]) -> Packing? {
     if looser.plate_count < plate_count { break }  // It has no use for more.
   }
 
-  packed
+  if fewest_plates != 2 or week.max_plates < 2 { return packed }
+  divided = pack_onto_two(week, largest_first, capacity) else return packed
+  if divided.has_reagent(design) or packed.plate_count > week.max_plates { divided } else { packed }
 }
 
 fn Packing.has_reagent(self, design: week.Panel) -> Bool {
@@ -62,6 +67,70 @@ fn pack_tightly(week: Week, members: [Size], capacity: Capacity, fewest_plates: 
   roomy = pack_onto(week, members, capacity, tight.plate_count)
   is_better = (roomy.plate_count, roomy.sample_wells) < (tight.plate_count, tight.sample_wells)
   if is_better { roomy } else { tight }
+}
+
+// Returns the packing on two plates that repeats the fewest parents. Returns none if there's no
+// such packing, or unless just one of the orders has families, and only a few.
+fn pack_onto_two(week: Week, members: [Size], capacity: Capacity) -> Packing? {
+  [member] = members.filter(each => not week.orders[each].families.is_empty()) else return none
+  order = week.orders[member]
+  if order.families.size > max_divided_families { return none }
+
+  best = try divisions(order, capacity).min_by(each => each.wells.sum())
+  sample_wells = best.wells.sum() + members.sum(each => Int(week.orders[each].singles.size))
+  if sample_wells > 2 * capacity { return none }
+
+  var packer = Packer { capacity, room: best.wells.map(wells => capacity - wells) }
+  for at, family in order.families {
+    for plate, (start, end) in [(0, best.cuts[at]), (best.cuts[at], Int(family.offspring.size))] {
+      if start < end {
+        packer.pieces.push(Piece { plate, order: member, family: at, start, end })
+      }
+    }
+  }
+
+  for each in members { packer.add_singles(each, week.orders[each].singles.size) }
+  Packing { plate_count: 2, sample_wells, pieces: take packer.pieces }
+}
+
+// An order's families on two plates.
+data Division {
+  cuts: List<Int>,  // for each family, how many of its offspring are on the first plate
+  wells: [Int; 2],  // for each plate, what the offspring and their parents take
+}
+
+fn Division.new(order: Order, cuts: [Int]) -> Division {
+  var wells = [0, 0], parents = [Set<Size>(), Set<Size>()]
+  for at, family in order.families {
+    for plate, count in [cuts[at], family.offspring.size - cuts[at]] {
+      wells[plate] += count
+      if count > 0 { parents[plate].extend(family.parents) }
+    }
+  }
+
+  Division { cuts, wells: [wells[0] + parents[0].size, wells[1] + parents[1].size] }
+}
+
+// Returns the divisions that fit, with at most one family split. There's no need to split two,
+// since they could swap offspring until one of them was on a single plate.
+fn divisions(order: Order, capacity: Capacity) -> List<Division> {
+  sizes = order.families.map(family => Int(family.offspring.size))
+  var found = List<Division>()
+  for on_first in 0..1 << sizes.size {
+    cuts = List.filled_by(sizes.size, at => sizes[at] * ((on_first >> at) % 2))
+    whole = Division.new(order, cuts)
+    excess = whole.wells[0] - capacity
+    if excess <= 0 { found.push(whole) }
+
+    for at, cut in cuts {
+      if not 0 < excess < cut { continue }
+      var spilled = copy cuts
+      spilled[at] -= excess
+      found.push(Division.new(order, spilled))
+    }
+  }
+
+  found.filter(division => division.wells[1] <= capacity)
 }
 
 spec fn has_no_families(week: Week, members: [Size]) -> Bool {

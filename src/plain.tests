@@ -48,12 +48,49 @@ fn Tray.lacks(self, order: Order, family: Family) -> List<(Text, Text)> {
 }
 
 // Packs by the rule in README.md. Returns none if a family's parents would fill a plate.
-pub fn packed(panel: Panel, orders: [Order]) -> Load? {
+pub fn packed(given: Request, panel: Panel, orders: [Order]) -> Load? {
   room = room_on(panel)
   if orders.any(order => order.families.any(family => Set.of(family.parents).size >= room)) {
     return none
   }
 
+  usual = packed_in_turn(panel, orders)
+  has_plates = usual.plates <= given.max_plates
+  if given.max_plates < 2 or (has_plates and reagent_for(panel, usual) <= panel.reagent_wells) {
+    return usual
+  }
+
+  two = best_on_two_plates(room, orders) else return usual
+  if has_plates and reagent_for(panel, two) > panel.reagent_wells { usual } else { two }
+}
+
+// Tries each family on the first plate, on the second and on both.
+fn best_on_two_plates(room: Int, orders: [Order]) -> Load? {
+  [order] = orders.filter(each => not each.families.is_empty()) else return none
+  if order.families.size > 6 or orders.sum(each => sample_count(each)) <= room { return none }
+
+  var fitting = List<Int>()
+  for way in 0..Int(3).pow(order.families.size) {
+    var parents = [Set<Name>(), Set<Name>()], confined = [0, 0]
+    for at, family in order.families {
+      place = way / Int(3).pow(at) % 3
+      for plate in 0..2 {
+        if place == plate { confined[plate] += family.offspring.size }
+        if place == plate or place == 2 { parents[plate].extend(family.parents) }
+      }
+    }
+
+    wells = parents[0].size + parents[1].size + orders.sum(each => Int(listed(each).size))
+    if wells <= 2 * room and [0, 1].all(plate => parents[plate].size + confined[plate] <= room) {
+      fitting.push(wells)
+    }
+  }
+
+  Load { plates: 2, wells: try fitting.min() }
+}
+
+fn packed_in_turn(panel: Panel, orders: [Order]) -> Load {
+  room = room_on(panel)
   first = packed_from(orders.sum(order => sample_count(order)).ceil_div(room), room, orders)
   second = packed_from(first.plates, room, orders)
   fewest = if (second.plates, second.wells) < (first.plates, first.wells) { second } else { first }
@@ -128,7 +165,7 @@ fn cost_on(given: Request, orders: [Order], panels: [Text]) -> Money? {
       if panels[at] == panel.name { members.push(order) }
     }
 
-    loads.push(try packed(panel, members))
+    loads.push(try packed(given, panel, members))
   }
 
   cost_of(given, loads)
@@ -257,7 +294,7 @@ pub fn worth_running(given: Request, pressing: [Order], waiting: Order) -> Order
       way.panels.has(panel.name) and cost_on(given, together, panels) is not none
     })
 
-    if roomy.any(panel => not needs_fill or brings_minimum_fill(panel, pressing, way)) {
+    if roomy.any(panel => not needs_fill or brings_minimum_fill(given, panel, pressing, way)) {
       return way
     }
 
@@ -267,16 +304,16 @@ pub fn worth_running(given: Request, pressing: [Order], waiting: Order) -> Order
   none
 }
 
-fn brings_minimum_fill(panel: Panel, others: [Order], order: Order) -> Bool {
+fn brings_minimum_fill(given: Request, panel: Panel, others: [Order], order: Order) -> Bool {
   company = others.filter(each => each.panels[0] == panel.name)
-  before = packed(panel, company) else panic("these orders were run")
-  after = packed(panel, company + [order]) else panic("it fits")
+  before = packed(given, panel, company) else panic("these orders were run")
+  after = packed(given, panel, company + [order]) else panic("it fits")
   fill = (room_on(panel) * panel.min_fill_percent).ceil_div(100)
   sample_count(order) >= fill * (after.plates - before.plates)
 }
 
-fn cost_of_panel(panel: Panel, orders: [Order]) -> Money {
-  load = packed(panel, orders) else panic("these orders were run")
+fn cost_of_panel(given: Request, panel: Panel, orders: [Order]) -> Money {
+  load = packed(given, panel, orders) else panic("these orders were run")
   panel.plate_cost * load.plates + panel.well_cost * reagent_for(panel, load)
 }
 
@@ -292,10 +329,10 @@ pub fn share(given: Request, orders: [Order], customer: Size, panel: Panel) -> M
   weights = given.customers.map(each => new_samples(members, each.name, panel.name))
   if weights[customer] == 0 { return 0 }
 
-  by_samples = cost_of_panel(panel, members)
+  by_samples = cost_of_panel(given, panel, members)
       .mul_div(weights.sum(), members.sum(each => sample_count(each)), :down)
     else panic("it's small")
-  owed = min(by_samples, cost_of_panel(panel, members.filter(each => not each.is_rerun)))
+  owed = min(by_samples, cost_of_panel(given, panel, members.filter(each => not each.is_rerun)))
   (owed.split_by_weights(weights) else panic("somebody has samples"))[customer]
 }
 

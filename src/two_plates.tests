@@ -31,6 +31,17 @@ test "the manager is only told that no way was found to fit an order" {
     .contains("no way was found to fit it on this week's plates even alone: split it")
 }
 
+test "an order that two plates would hold isn't too large, if it's the reagent that's short" {
+  given = Request { ..alone(unrelated([8, 18, 62, 23, 12, 53])), panels: [stocked("x", 191)] }
+  expect outcome(given) == "A 188 no_reagent"
+}
+
+test "samples with no family still fill the wells that such an order leaves" {
+  var given = alone(unrelated([8, 18, 62, 23, 12, 52]))
+  given.orders.push(order("B", 1, "x", days: each(2, 4)))
+  expect outcome(given) == "A 187 on x, B 1 on x"
+}
+
 // Fills two plates at random, and returns the week whose only order is for what's on them. There's
 // just enough reagent for that layout, and sometimes a spare plate.
 fn week_from_plates(seed: u64) -> Request {
