@@ -43,3 +43,13 @@ expect_whole() {
 }
 
 expect_whole 116 70 3000 300 2027-03-21 1 47 47
+
+# Other sizes leave other gaps. With 64, one more order would fit, and each looks for company.
+expect_whole 218 70 3000 300 2027-03-21 1 24 24
+expect_whole 102 70 3000 300 2027-03-21 1 46 60
+expect_whole 84 70 3000 300 2027-03-21 1 64 64
+expect_whole 40 70 3000 300 2027-03-21 1 140 140
+
+# An order that can't wait has every size of part tried, before it's deferred whole.
+expect_whole 116 70 3000 300 2027-03-04 1 47 47
+expect_whole 2 1000 19000 10 2027-03-04 300 48 48
