@@ -347,7 +347,9 @@ fn Search.try_packing(edit self, week: Week) {
 
   var runs = List<Run>()
   for panel, members in @members {
-    runs.push(packed_run(week, panel, members) else panic("orders only get panels that suit them"))
+    run = packed_run(week, panel, members) else panic("orders only get panels that suit them")
+    if not run.has_reagent(week.panels[panel]) { return }
+    runs.push(run)
   }
 
   found = within_limits(week, runs) else return

@@ -10,6 +10,10 @@ import ./week { Order, Week }
 // running.
 const max_extra_plates = 2
 
+// If more orders than this can wait, the searches for their parts and company skip the long shots,
+// which would otherwise be tried again for each of them.
+const many_waiting_orders = 50
+
 // In `week`, each order that was cut is replaced by its part. `deferred` doesn't have the rests.
 pub data Selection { week: Week, arrangement: Arrangement, deferred: List<Deferral> }
 pub data Deferral { order: Size, reason: Reason }
@@ -256,6 +260,21 @@ fn Draft.adding_largest_part(self, week: Week, at: Size) -> Step? {
   @adding_part(week, at, start + (more else panic("the first of them is worthwhile")))
 }
 
+// Whether an order's smallest part is worthwhile, or one that just reaches a minimum fill.
+fn Draft.has_worthwhile_stretch(self, week: Week, at: Size) -> Bool {
+  order = week.orders[at]
+  count = order.part_sizes().size
+  if not order.may_split or count == 0 { return false }
+
+  for start in stretch_starts(week, order, count + 1) {
+    cut = week.with_part(at, start)
+    alone = @adding(cut, at) else return false
+    if @worthwhile_batch(cut, at, alone, [at]) is not none { return true }
+  }
+
+  false
+}
+
 // A part may be too small for the plates that it adds, although a smaller one fills a plate fewer.
 // So this returns 1, and each length below `longest` that reaches the minimum fill for some plates.
 fn stretch_starts(week: Week, order: Order, longest: Size) -> List<Size> {
@@ -477,7 +496,9 @@ fn Draft.worthwhile_step(
     return Step { draft: try @worthwhile_batch(week, lead, whole, others), week }
   }
 
-  if stays_whole { none } else { @adding_largest_part(week, lead) }
+  if stays_whole { return none }
+  if others.size > many_waiting_orders and not @has_worthwhile_stretch(week, lead) { return none }
+  @adding_largest_part(week, lead)
 }
 
 // Adds the first of the orders that are waiting for a fuller plate of `panel`, or for a gap to put
@@ -586,6 +607,11 @@ fn Draft.topped_up(
       continue
     }
 
+    // It would only fit if adding it led to fewer repeated parents.
+    if others.size > many_waiting_orders and order.sample_count > batch.reagent_left(week, panel) {
+      continue
+    }
+
     next = batch.adding_to(week, panel, other) else continue
     if next.arrangement.runs[panel].plate_count > plate_limit { continue }
     if next.surplus(week) >= target { return next }
@@ -612,9 +638,13 @@ fn Draft.most_company(self, week: Week, panel: Size, others: [Size]) -> Int {
     if customer.max_samples is some(cap) { waiting[at] = min(waiting[at], cap - @cap_used[at]) }
   }
 
+  min(waiting.sum(), @reagent_left(week, panel))
+}
+
+fn Draft.reagent_left(self, week: Week, panel: Size) -> Int {
   run = @arrangement.runs[panel]
   design = week.panels[panel]
-  min(waiting.sum(), design.reagent_wells - design.reagent_for(run.plate_count, run.sample_wells))
+  design.reagent_wells - design.reagent_for(run.plate_count, run.sample_wells)
 }
 
 // Returns what the surplus would be if a panel had `plate_count` plates, with no empty well.

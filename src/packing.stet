@@ -2,6 +2,7 @@
 // and then the fewest repeated parents. This is bin packing, so it's a heuristic, and may miss the
 // very best packing.
 import ./plate { Plate }
+import ./repeats { RepeatFloor }
 import ./week { Capacity, Family, Order, Week }
 
 // Every way to divide an order between two plates can be tried, if it has up to this many families.
@@ -42,8 +43,11 @@ pub fn pack(week: Week, panel: Size, members: [Size]) -> Packing? {
   if packed.has_reagent(design) and packed.plate_count <= week.max_plates { return packed }
 
   // A plate that saves repeating some parents may take less reagent than they would.
+  repeat_floor = RepeatFloor.new(week, members, capacity)
   for plate_count in packed.plate_count + 1..=week.max_plates {
-    if design.reagent_for(plate_count, sample_count) > design.reagent_wells { break }
+    spare_reagent = design.reagent_wells - design.reagent_for(plate_count, sample_count)
+    if spare_reagent < 0 { break }
+    if repeat_floor.on_plates(plate_count) > spare_reagent { continue }
     looser = pack_onto(week, largest_first, capacity, plate_count)
     if looser.has_reagent(design) { return looser }
     if looser.plate_count < plate_count { break }  // It has no use for more.
@@ -235,10 +239,15 @@ fn Packer.add_families(edit self, member: Size, order: Order) {
 // Finds the plate that takes the most of a family's `left` offspring. Ties go to the one that needs
 // the fewest parents added, and then to the fullest. Returns none if no plate takes any.
 fn Packer.best_plate(self, family: Family, left: Int, parent_plates: [List<Size>]) -> Size? {
+  var present = List.filled(@room.size, 0)
+  for parent in family.parents {
+    for plate in parent_plates[parent] { present[plate] += 1 }
+  }
+
   var best: Size? = none, best_rank = (0, 0, 0)
   for plate, room in @room {
     if room == 0 { continue }
-    missing = family.parents.count(parent => not parent_plates[parent].has(plate))
+    missing = family.parents.size - present[plate]
     taken = min(left, room - missing)
     rank = (taken, -missing, -room)
     if taken > 0 and rank > best_rank {

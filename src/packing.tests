@@ -58,7 +58,8 @@ type Parent = a | b | c | d
 type Count = Int where 1 <= it <= 25
 data Cross { mother: Parent, father: Parent, offspring: Count }
 
-test "the counts match the plates, and no plate is empty" (shapes: List<(Count, List<Cross>)>) {
+// Each shape gives an order's single samples and its families.
+fn week_of(shapes: [(Count, List<Cross>)]) -> Week {
   var orders = List<request.Order>()
   for at, (singles, crosses) in shapes.first_items(6) {
     var families = List<request.Family>()
@@ -70,7 +71,22 @@ test "the counts match the plates, and no plate is empty" (shapes: List<(Count, 
     orders.push(order("o{at}", singles, families: families))
   }
 
-  week = Week.new(lab(9, orders))
+  Week.new(lab(9, orders))
+}
+
+test "no packing repeats fewer parents than the floor" (shapes: List<(Count, List<Cross>)>) {
+  week = week_of(shapes)
+  members = List<Size>.filled_by(week.orders.size, at => at)
+  repeat_floor = RepeatFloor.new(week, members, 10)
+  for plate_count in 0..50 {
+    packing = pack_onto(week, members, 10, plate_count)
+    repeats = packing.sample_wells - week.orders.sum(each => Int(each.sample_count))
+    expect repeat_floor.on_plates(packing.plate_count) <= repeats
+  }
+}
+
+test "the counts match the plates, and no plate is empty" (shapes: List<(Count, List<Cross>)>) {
+  week = week_of(shapes)
   packing = pack_all(week) else panic("two parents leave room")
   counts = packing.plates(week, 0).map(filled => sample_names(filled).size)
   expect counts.size == packing.plate_count and counts.sum() == packing.sample_wells
