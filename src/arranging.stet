@@ -79,6 +79,13 @@ pub fn Arrangement.adding_to(self, week: Week, panel: Size, order: Size) -> Arra
 
 // Adds an order to one of some runs. Returns none unless they all fit the lab's limits after that.
 pub fn placing(week: Week, runs: [Run], panel: Size, order: Size) -> Arrangement? {
+  claim (result is not none) == has_room_in(week, runs, panel, order)
+  claim if result is some(found) {
+    every each: Size {
+      times_in(found.runs, each) == times_in(runs, each) + if each == order { 1 } else { 0 }
+    }
+  }
+
   var next = copy runs
   next[panel] = try run_with(week, panel, runs[panel], order)
   within_limits(week, next)
@@ -87,6 +94,14 @@ pub fn placing(week: Week, runs: [Run], panel: Size, order: Size) -> Arrangement
 // Returns the runs without the new orders that give way to `order`. The others keep their panels.
 // Fewer orders are sometimes packed less well, so these may not fit the lab's limits.
 pub fn Arrangement.making_way(self, week: Week, order: Size) -> List<Run> {
+  claim result.size == @runs.size and every panel, run in result {
+    run.members == @runs[panel].members.filter(member => not week.gives_way(member, order))
+  }
+
+  claim every each: Size {
+    if week.is_rerun(each) { has_order(result, each) == @has(each) }
+  }
+
   List.filled_by(@runs.size, panel => {
     staying = @runs[panel].members.filter(member => not week.gives_way(member, order))
     if staying == @runs[panel].members { return @runs[panel] }
@@ -250,9 +265,18 @@ fn cheapest(week: Week, members: [Size], take known: Arrangement?) -> Arrangemen
 
 // Searches afresh, with all the choices that accept `panel` held there. Returns the best so far.
 fn Search.gathered_on(self, week: Week, panel: Size, choices: [Choice]) -> Arrangement? {
+  proved require are_accepted(week, @members, choices)
+
+  claim result == @best or is_answer(result, week, @members, choices)
+
   var search = Search { ..copy self, steps_left: search_steps / @panels.size }
   var others = List<Choice>()
-  for choice in choices {
+  for at, choice in choices {
+    invariant search.best == @best and are_accepted(week, search.members, others)
+    invariant every order: Size {
+      times_among(search.members, others, order) == times_among(@members, choices[..at], order)
+    }
+
     if choice.panels.has(panel) {
       search.members[panel].push(choice.order)
       search.sample_counts[panel] += choice.sample_count
@@ -266,6 +290,11 @@ fn Search.gathered_on(self, week: Week, panel: Size, choices: [Choice]) -> Arran
 }
 
 fn Search.place(edit self, week: Week, choices: [Choice]) {
+  proved require are_accepted(week, @members, choices)
+
+  claim @members == old @members
+  claim @best == old @best or is_answer(@best, week, @members, choices)
+
   unplaced = choices.sum(choice => choice.sample_count)
   @visit(week, choices, unplaced, choices.sum(choice => choice.least_well_cost))
 }
@@ -404,9 +433,13 @@ pub spec fn Arrangement.is_sound(self, week: Week) -> Bool {
 
 // Whether an order fits on a panel, with all the other orders staying on theirs.
 pub spec fn Arrangement.has_room(self, week: Week, panel: Size, order: Size) -> Bool {
-  panel < @runs.size
-    and run_with(week, panel, @runs[panel], order) is some(run)
-    and fit_the_lab(week, @runs.with_item_at(panel, run))
+  has_room_in(week, @runs, panel, order)
+}
+
+pub spec fn has_room_in(week: Week, runs: [Run], panel: Size, order: Size) -> Bool {
+  panel < runs.size
+    and run_with(week, panel, runs[panel], order) is some(run)
+    and fit_the_lab(week, runs.with_item_at(panel, run))
 }
 
 // Counts an order among those that a search has given a panel, and those that are waiting for one.

@@ -49,7 +49,7 @@ spec fn rerun_samples_of(week: Week, members: [Size]) -> Int {
   })
 }
 
-spec fn new_samples_of(week: Week, members: [Size], customer: Int) -> Int {
+pub spec fn new_samples_of(week: Week, members: [Size], customer: Int) -> Int {
   members.sum(member => {
     if week.orders.get(member) is some(order)
         and order.customer == customer

@@ -3,6 +3,7 @@
 // came to light afterward.
 import json { Json }
 import ./arranging { Arrangement, Run }
+import ./billing
 import ./searching { last_passing }
 import ./week { Order, Week }
 
@@ -56,6 +57,16 @@ pub fn choose(week: Week) -> Selection {
 
   claim holds_back_no_rush(week, result.deferred)
 
+  // No room that a rerun or a pressing order needs stands empty, or goes to a new order behind it.
+  claim every deferral in result.deferred {
+    result.week.orders[deferral.order].may_wait()
+      or is_shut_out(
+        result.week,
+        result.arrangement.making_way(result.week, deferral.order),
+        deferral.order,
+      )
+  }
+
   (draft, deferred, cut) = choose_reruns(week)
   with_new_orders(week, Step { draft, week: cut }, deferred)
 }
@@ -65,6 +76,20 @@ spec fn holds_back_no_rush(week: Week, deferred: [Deferral]) -> Bool {
   every deferral in deferred {
     if deferral.reason == :plate_too_empty { not week.is_rush(deferral.order) }
   }
+}
+
+// Whether the whole of an order would be over its cap beside some runs, or fits on none of them.
+spec fn is_shut_out(week: Week, runs: [Run], at: Size) -> Bool {
+  order = week.orders.get(at) else return false
+  is_over_cap(week, runs, order)
+    or every panel in order.panels { not arranging.has_room_in(week, runs, panel, at) }
+}
+
+spec fn is_over_cap(week: Week, runs: [Run], order: Order) -> Bool {
+  customer = week.customers.get(order.customer) else return false
+  cap = customer.max_samples else return false
+  used = runs.sum(run => billing.new_samples_of(week, run.members, order.customer))
+  not order.is_rerun and used + order.sample_count > cap
 }
 
 // Whether a rerun is run whole, or is crowded out. `cut` is `week` with the parts that are run.
@@ -128,6 +153,7 @@ fn choose_reruns(week: Week) -> (Draft, List<Deferral>, Week) {
 
   claim result.2.is_cut_from(week)
   claim every deferral in result.1 { deferral.reason != :plate_too_empty }
+  claim every deferral in result.1 { not result.0.arrangement.has(deferral.order) }
 
   var draft = Draft.new(week), cut = copy week
   deferred = draft.add_each(edit cut, queue(week, is_rerun: true))
@@ -181,9 +207,15 @@ fn Draft.of(week: Week, arrangement: Arrangement) -> Draft {
 
 // Returns how much of each customer's cap some runs take.
 fn cap_used_in(week: Week, runs: [Run]) -> List<Int> {
+  claim result.size == week.customers.size and every customer, used in result {
+    used == runs.sum(run => billing.new_samples_of(week, run.members, customer))
+  }
+
   var cap_used = List.filled(week.customers.size, 0)
-  for member in arranging.members_of(runs) {
-    cap_used[week.orders[member].customer] += capped_samples(week.orders[member])
+  for run in runs {
+    for member in run.members {
+      cap_used[week.orders[member].customer] += capped_samples(week.orders[member])
+    }
   }
 
   cap_used
@@ -304,9 +336,34 @@ fn Draft.adding_part(self, week: Week, order: Size, length: Size) -> Step? {
 // missed. The earlier order then takes it, and the new orders behind that one have their turns
 // again. This ends, since an order only ever loses its place to one that's ahead of it.
 fn with_new_orders(week: Week, start: Step, take deferred: List<Deferral>) -> Selection {
+  proved require start.week.is_cut_from(week) and holds_back_no_rush(week, deferred)
+
+  claim result.week.is_cut_from(week) and holds_back_no_rush(week, result.deferred)
+  claim every each in result.deferred {
+    if week.is_rerun(each.order) { (old deferred).has(each) }
+  }
+
+  claim keeps_reruns(week, start, old deferred, result.week, result.arrangement)
+  claim every each in result.deferred {
+    result.week.orders[each.order].may_wait()
+      or is_shut_out(
+        result.week,
+        result.arrangement.making_way(result.week, each.order),
+        each.order,
+      )
+  }
+
   new_orders = queue(week, is_rerun: false)
   var draft = copy start.draft, cut = copy start.week, turns = copy new_orders
   loop {
+    invariant cut.is_cut_from(week) and holds_back_no_rush(week, deferred)
+    invariant every at in turns { not week.is_rerun(at) }
+    invariant every each in deferred {
+      if week.is_rerun(each.order) { (old deferred).has(each) }
+    }
+
+    invariant keeps_reruns(week, start, old deferred, cut, draft.arrangement)
+
     pressing = turns.filter(at => not week.orders[at].may_wait())
     waiting = turns.filter(at => week.orders[at].may_wait())
 
@@ -328,11 +385,50 @@ fn with_new_orders(week: Week, start: Step, take deferred: List<Deferral>) -> Se
   }
 }
 
+// Whether the reruns are just as they were at `start`, but for those that were `deferred` then.
+spec fn keeps_reruns(
+  week: Week,
+  start: Step,
+  deferred: [Deferral],
+  cut: Week,
+  chosen: Arrangement,
+) -> Bool {
+  every order: Size {
+    if week.is_rerun(order) and every each in deferred { each.order != order } {
+      chosen.has(order) == start.draft.arrangement.has(order)
+        and cut.orders.get(order) == start.week.orders.get(order)
+    }
+  }
+}
+
+// Whether a step cuts no order but this one, and adds or drops no other rerun.
+spec fn Step.is_for(self, earlier: Draft, week: Week, order: Size) -> Bool {
+  @week.cuts(week, [order]) and every other: Size {
+    if week.is_rerun(other) and other != order {
+      @draft.arrangement.has(other) == earlier.arrangement.has(other)
+    }
+  }
+}
+
 // Adds the first deferred order that can't wait and has room after all, and says which it is.
 fn Draft.with_overlooked(self, week: Week, deferred: [Deferral]) -> (Size, Step)? {
+  claim if result is some((order, step)) {
+    step.is_for(self, week, order) and any each in deferred { each.order == order }
+  }
+
+  claim if result is none {
+    every each in deferred { each.order < week.orders.size }
+  }
+
+  claim if result is none {
+    every each in deferred {
+      week.orders[each.order].may_wait()
+        or is_shut_out(week, @arrangement.making_way(week, each.order), each.order)
+    }
+  }
+
   for deferral in deferred {
-    order = week.orders[deferral.order]
-    if order.may_wait() and not order.is_rerun { continue }
+    if week.orders[deferral.order].may_wait() { continue }
     if @reclaiming(week, deferral.order) is some(step) { return (deferral.order, step) }
   }
 
@@ -342,6 +438,9 @@ fn Draft.with_overlooked(self, week: Week, deferred: [Deferral]) -> (Size, Step)
 // Takes out the new orders that give way to an order, and adds it or its largest part that fits
 // with the others left on their panels. Returns none if there's no room even then.
 fn Draft.reclaiming(self, week: Week, at: Size) -> Step? {
+  claim if result is some(step) { step.is_for(self, week, at) }
+  claim if result is none { is_shut_out(week, @arrangement.making_way(week, at), at) }
+
   runs = @arrangement.making_way(week, at)
   if step_onto(week, runs, at) is some(step) { return step }
   if not week.orders[at].may_split { return none }
@@ -356,6 +455,13 @@ fn Draft.reclaiming(self, week: Week, at: Size) -> Step? {
 
 // Adds an order to the cheapest of some runs that has room for it, if its cap allows.
 fn step_onto(week: Week, runs: [Run], at: Size) -> Step? {
+  claim if result is none { is_shut_out(week, runs, at) }
+  claim if result is some(step) {
+    step.week == week and every other: Size {
+      step.draft.arrangement.has(other) == (other == at or arranging.has_order(runs, other))
+    }
+  }
+
   order = week.orders[at]
   if not cap_allows(week, order, cap_used_in(week, runs), order.sample_count) { return none }
 
@@ -397,6 +503,10 @@ fn Draft.add_each(edit self, edit week: Week, orders: [Size]) -> List<Deferral> 
     every order in orders { has_had_its_turn(old week, order, week, @arrangement) }
   }
 
+  claim if has_only_reruns {
+    every deferral in result { not @arrangement.has(deferral.order) }
+  }
+
   claim @is_chosen.size == old @is_chosen.size
   claim every at, is_chosen in @is_chosen {
     if is_chosen { (old @is_chosen)[at] or orders.has(at) }
@@ -414,6 +524,11 @@ fn Draft.add_each(edit self, edit week: Week, orders: [Size]) -> List<Deferral> 
 
     invariant if has_only_reruns {
       every done in orders[..at] { has_had_its_turn(old week, done, week, @arrangement) }
+    }
+
+    invariant every deferral in deferred { orders[..at].has(deferral.order) }
+    invariant if has_only_reruns {
+      every deferral in deferred { not @arrangement.has(deferral.order) }
     }
 
     if @adding(week, order) is some(next) {

@@ -153,6 +153,9 @@ pub fn Week.with_part(self, order: Size, length: Size) -> Week {
 
 // Returns the week in which some orders are as they were in `uncut`.
 pub fn Week.with_whole(self, restored: [Size], uncut: Week) -> Week {
+  claim if @is_cut_from(uncut) { result.is_cut_from(uncut) }
+  claim every at: Size { restored.has(at) or result.orders.get(at) == @orders.get(at) }
+
   var orders = copy @orders
   for order in restored { orders[order] = uncut.orders[order] }
   Week { ..copy self, orders }
@@ -191,7 +194,7 @@ fn Order.part(self, length: Size) -> Order {
 
 // Whether an order may be held back for a fuller plate.
 pub fn Order.may_wait(self) -> Bool {
-  @timing == :can_wait and not @is_rush and not @is_pressed_by_cap
+  @timing == :can_wait and not @is_rerun and not @is_rush and not @is_pressed_by_cap
 }
 
 // Among the reruns, and among the new orders, the lowest rank has the first turn.
