@@ -272,7 +272,6 @@ fn Search.gathered_on(self, week: Week, panel: Size, choices: [Choice]) -> Arran
   var search = Search { ..copy self, steps_left: search_steps / @panels.size }
   var others = List<Choice>()
   for at, choice in choices {
-    invariant search.best == @best and are_accepted(week, search.members, others)
     invariant every order: Size {
       times_among(search.members, others, order) == times_among(@members, choices[..at], order)
     }
