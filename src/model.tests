@@ -151,6 +151,15 @@ test "an order that can wait never displaces one that can't" (seed: u64) {
     == scheduled_of(plan_week(Request { ..given, orders: pressing }), pressing)
 }
 
+// On these small plates, the packer may fit a part although it fails with a smaller one.
+test "no order that can't wait is deferred whole while there's room for any part of it" (
+  seed: u64,
+) {
+  drawn = mostly_splittable(random_week(seed, latest: 20, has_families: true), seed)
+  given = each(drawn, partly_rushed(drawn, seed))
+  expect plain.overlooked(given, plan_week(given)) == []
+}
+
 test "the orders that run couldn't be run more cheaply" (seed: u64) {
   given = random_week(seed, latest: 30, has_families: false)
   planned = plan_week(given)

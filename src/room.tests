@@ -71,6 +71,14 @@ test "no order that can't wait is deferred whole while its room is empty or goes
   expect plain.overlooked(given, plan_week(given)) == []
 }
 
+test "new orders may find room for a rerun, but never take any from one" (seed: u64) {
+  var given = crowded_week(seed)
+  for edit each in given.orders[..32] { each.is_rerun = true }
+  reruns = Request { ..given, orders: given.orders.filter(each => each.is_rerun) }
+  running = plain.running(given, plan_week(given))
+  expect plain.running(reruns, plan_week(reruns)).all(each => running.has(each))
+}
+
 // Orders of 15 samples accept x, and y, which has 384 wells. There's reagent for all of them.
 fn like_orders(count: Size, max_plates: Size, others: [Order] = []) -> Request {
   orders = with_any_marks(List.filled_by(count, at => order("o{at}", 15, "x y", days: 3)))
