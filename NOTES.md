@@ -59,7 +59,11 @@
 - An order that can wait fills any gap, even on a rerun's nearly empty plate. One that would have
   run without the reruns shares its plates by samples, however empty they are.
 - The searches are bounded, so an order can be deferred for lack of room although some arrangement
-  would hold it, even a rerun or one on its last chance. README.md says how often.
+  would hold it, even a rerun or one on its last chance, beyond what rules 13, 14 and 16 promise.
+- A later order's turn can bring to light room for a deferred one, which may then take the place of
+  a new order that ranks between the two.
+- An order that only the exact packing fits on two plates still takes three, if the lab has three
+  and the reagent for them.
 - The packer ignores prices. It splits a family to save a plate, as long as the reagent lasts, even
   if the plate costs less than the repeats.
 - The CSV is for a robot and has names exactly as given, so a spreadsheet would run one that starts

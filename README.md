@@ -64,22 +64,34 @@ An order runs in full on one panel, or is deferred with a reason, unless it may 
 [parts](#parts). Orders are considered in this sequence, and within each group by deadline and then
 as listed:
 
-1. Reruns, ranked among themselves as the four groups below are.
-2. [Rush orders](#rush-orders), ranked among themselves as the three groups below are.
+1. Reruns, with those that are rushed in front.
+2. [Rush orders](#rush-orders).
 3. Orders for which next week would be too late.
 4. Orders that will be late anyway.
-5. Orders that can wait.
+5. Orders that can't wait only because of a [small cap](#small-caps).
+6. Orders that can wait.
 
-The first four run if they fit the plates, reagent and cap, however empty the plate. One that can
+Reruns and rush orders are ranked among themselves by their dates alone, as groups 3, 4 and 6 are.
+
+The first five run if they fit the plates, reagent and cap, however empty the plate. One that can
 wait must also fill a gap or, alone or with others, bring the minimum fill for the plates it adds.
 If it's passed over, it gets another turn before a later deadline takes room on one of its panels.
+
+The search for room is bounded, but an order in the first five groups can rely on two things:
+- It runs if it and those chosen ahead of it would fit with all that have a choice together on one
+  panel.
+- It's never deferred whole if it, or a part that it allows, would fit the finished plan with the
+  lower-ranked new orders taken out and the others left on their panels. If such room turns up
+  after its turn, it takes the room, and those new orders have their turns again. With families,
+  fitting means that the packing below finds a way.
 
 The search for an order's company goes as far as two plates beyond those that the order needs by
 itself. It tries no extra plate, then one and then two, on one of the order's panels at a time. Each
 try takes the other orders that can wait in the sequence above, skips those that don't fit, and
 stops when the minimum fill is reached. It tries no other combinations. So where a plate holds 94
 samples and needs 71, four orders of 70 run on three plates, but orders that would only reach the
-minimum on a third extra plate all wait.
+minimum on a third extra plate all wait. If more than 50 orders can wait, it also skips any that has
+more samples than the panel has reagent left, although repacking might have saved enough repeats.
 
 The chosen orders go on the cheapest panels that can be found. A family is split when none of the
 plates has room for all of it, and its parents are then repeated on each plate that it spans.
@@ -90,6 +102,12 @@ offspring, then on the one that lacks the fewest of its parents, and then on the
 with no family fill the gaps. If plates had to be added, it's tried again with those from the start.
 If the repeated parents then take more reagent than there is, it's tried with one more plate at a
 time.
+
+If that's still over the lab's plates or the panel's reagent, every packing on two plates is
+considered, provided that only one of the panel's orders has families, and it has at most six. So a
+week's only order, if it can't wait and has up to six families, runs whenever some packing holds it
+on two plates within the limits. With more families or more plates, packing may miss, and an order
+can be `too_large` although it would fit.
 
 The cost of each panel's plates, with their controls, repeats and empty wells, is shared by number
 of samples. The lab pays the reruns' share, and more if need be, so that the new orders beside a
@@ -114,7 +132,8 @@ A bill's lines keep their amounts from before the rebate, and its total is the l
 
 Packing, the choice of panels and the gathering of company for an order are bounded searches. They
 may miss a cheaper plan, or a way to fit one more order, most of all in a large week. These were
-measured once against exact searches, on made-up weeks with no families:
+measured once against exact searches, with an earlier and weaker search for room, on made-up weeks
+with no families:
 - With 60 pressing orders and scarce plates, 10 weeks in 100 deferred an order that could have
   fitted, and 17 more cost up to 10% over the lowest. With 30 orders, none did either.
 - With up to 9 orders that can wait, 3 weeks in 1,000 left some waiting that could have filled a
@@ -139,17 +158,32 @@ An order that's cut is both scheduled and deferred, with `is_part` true and its 
 in each entry. The rest's reason is `partly_run`. The text calls them `B (part)` and `B (rest)`.
 
 The search for a part is bounded, so it may miss a larger one:
-- It gives up if the smallest part doesn't fit.
+- It gives up if the smallest part doesn't fit. An order that can't wait then has every size tried,
+  with the other orders left on their panels.
 - Otherwise it halves the range of sizes. The packer can fit a larger part where it failed with a
   smaller one, so it then goes on upward until 24 in a row have failed, or two in a row once the
   part has 2,000 offspring and other samples.
 - If that part is too small for its plates, the same search is made among the smaller sizes that
   just reach the minimum fill for some number of plates, and then upward from the last that will do.
+- If more than 50 orders can wait, one of them only gets a part if its smallest would do, or one
+  that just reaches a minimum fill.
 
-On 96-well plates, cutting an order of 20,000 samples took from 0.1 s to 2 s, and up to 7 s when the
-reagent ran short for families of just over half a plate. That case is the packer's slowest, and
-took about a minute on 24-well plates, with over a thousand of them to spare. A week of 1,000 orders
-took 27 s when half of them were over caps of their own and could be cut.
+Cutting an order of 20,000 samples took under a second, even when the reagent ran short for families
+of just over half a plate. Weeks of 300 orders that could all be cut, on 70 plates and short of
+reagent, took from 0.3 s to 5 s.
+
+## Small caps
+
+A new order with `may_split` can't wait if the largest parts within its customer's cap, one on each
+later results date up to and including its deadline, wouldn't finish it. Parents count again in each
+part. So under a cap of 50, an order of 200 samples can wait with four later weeks, but not with
+three.
+
+Only that order and that cap are counted. The customer's other orders aren't, and nor are the later
+weeks' plates and reagent, so two orders that share a cap can still wait too long.
+
+Such an order is run, cut and billed like any that can't wait, with no waiting price. Whether it or
+its rest misses its deadline goes by the dates alone.
 
 ## Rush orders
 
@@ -178,19 +212,22 @@ The proofs are about plans that are returned. That the planner doesn't panic, or
 request, is only tested.
 
 It isn't proved that an order runs whenever the lab could fit it, even a rerun or a rush order. In a
-crowded week, one can be deferred while a later order gets room that would have held it.
-[REVIEWS.md](REVIEWS.md) has examples.
+crowded week, one can be deferred although moving others between panels would have made room.
 
 **Proved**
 - *Wells.* A well holds at most one sample, and adding a sample never replaces what's in a well. A
   plate's control wells never hold a sample.
 - *Families.* An offspring is on a plate with the parents that it was put there with. That those are
   the parents in the order is checked on every call.
-- *Reruns* are decided before any new order is chosen, and none is added, dropped or cut after that.
-  A rerun is only cut or deferred if it doesn't fit whole by itself, or beside other reruns that
-  run. That's proved for some choice of their panels, which may not be the best one. That it then
-  gets its largest part is only tested. Each time that one is cut, the others are checked to still
-  fit the lab's limits.
+- *Reruns* have their turns before any new order is chosen, and none that's chosen then is dropped
+  or cut after that. A rerun is only cut or deferred if it doesn't fit whole by itself, or beside
+  other reruns that run. That's proved for some choice of their panels, which may not be the best
+  one. That it then gets its largest part is only tested. Each time that one is cut, the others are
+  checked to still fit the lab's limits.
+- *Room.* If a rerun or an order that can't wait is deferred whole, then all of it is over its cap
+  or fits on none of its panels, even with the lower-ranked new orders taken out of the finished
+  plan and the others left on their panels. That no part of it fits either is only tested, and so
+  are which orders can wait and which rank lower.
 - *Parts.* An order is only cut if it has `may_split`.
 - *Rush orders.* A rush order is never deferred with the reason that it can wait for a fuller plate.
   It's ahead of every unrushed order in its queue, which is that of the new orders or of the reruns.
@@ -228,8 +265,9 @@ For rebates, these are only tested:
 These proofs start from the request as the planner has read it. That's proved to keep each order's
 id, whether it's a rerun or a rush order, and whether it may be split. Its customers, sample counts
 and prices are checked by the audit. These are only tested: that it has all of each order's panels
-and all of the reagent, which deadlines can wait, and how many samples make a minimum fill. The
-proofs tell orders apart by their ids, and refusing a repeated id is only tested too.
+and all of the reagent, which deadlines and caps let an order wait, and how many samples make a
+minimum fill. The proofs tell orders apart by their ids, and refusing a repeated id is only tested
+too.
 
 **Checked on every call.** A separate audit compares the finished plan with the request, and panics
 rather than return one that breaks any of these:
@@ -246,11 +284,15 @@ rather than return one that breaks any of these:
   samples would cost on the cheapest full plate.
 
 **Only tested**
-- The same reruns are run as if there were no new orders, and panels that no order asks for change
-  nothing.
-- An order on its own runs if the lab could give each of its families plates of their own.
+- Every rerun that would run if there were no new orders still runs, at the same size. Panels that
+  no order asks for change nothing.
+- An order that can't wait runs if it would fit with all that have a choice on one panel.
+- An order with `may_split` that's alone in a lab with room to spare never misses a deadline by
+  waiting for a fuller plate, however small its cap.
+- An order on its own runs if the lab could give each of its families plates of their own, or if it
+  has up to six and two plates could hold it.
 - An order that can't be split never waits while one just like it runs with a later deadline. That's
-  tested on up to ten orders that can wait, and fails in the crowded weeks mentioned above.
+  tested on up to ten orders that can wait, and may fail for such orders in a crowded week.
 - A rerun on a panel of its own changes no bill, if there are plates to spare.
 - Against a plain planner, on generated weeks of up to 30 orders with families: the plates used and
   the parents repeated, and, where at most seven orders have a choice of panels, the pressing orders
