@@ -1,5 +1,5 @@
 import time
-import ./fixtures { day, family, lab, order, panel }
+import ./fixtures { day, family, full_size_lab, lab, order, panel }
 import ./planner { plan_week }
 import ./request { Customer }
 
@@ -19,6 +19,12 @@ test "next week's request has the deferred orders as they were, in the request's
     panels: [panel("p", 988), panel("q")],
     orders: [waits, huge],
   }
+}
+
+test "an order that lists a panel twice is accepted, and is carried as it was given" {
+  given = full_size_lab([order("A", 10, "x x", days: 60)])
+  expect plan_week(given).deferred.map(each => each.reason) == [:plate_too_empty]
+  expect carried(given).orders.map(each => each.panels) == [["x", "x"]]
 }
 
 test "the reagent that's left allows for controls and repeated parents" {

@@ -33,6 +33,11 @@ test "the CSV has every well of every plate" {
   expect_every_well(csv.decode<Row>(csv_text(planned), ','), planned)
 }
 
+test "the CSV has a name exactly as given, even one that a spreadsheet would run" {
+  formula = request.Order { ..order("A", 0, "x", days: 3), samples: ["=1+1"] }
+  expect csv_text(planner.plan_week(full_size_lab([formula]))).lines().has("1,x,B1,single,A,=1+1")
+}
+
 test "the JSON has every well of every plate" {
   planned = three_plates()
   rows = json.decode<PlanEntry>(json_text(planned)).plates.flat_map(entry => {

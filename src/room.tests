@@ -1,7 +1,7 @@
 // A rerun, or an order that can't wait, isn't deferred while the lab has room for it. These weeks
 // have too many choices of panel for the search to try them all.
 import random
-import ./cases { lab_of, orders_due }
+import ./cases { lab_of, orders_due, stocked }
 import ./fixtures { family, order, partly_rushed }
 import ./plain
 import ./planner { plan_week }
@@ -110,6 +110,20 @@ test "like orders gather on one panel, beside an order that doesn't accept it" {
   other = order("other", 10, each("z", "z w"), days: 1)
   planned = plan_week(like_orders(50, max_plates: 4, others: [other]))
   expect planned.scheduled.size == 51 and planned.costs.total == 4498
+}
+
+test "like orders gather on the panel with dear plates and cheap wells, if that costs less" {
+  stock = stocked("x", 100_000)
+  planned = plan_week(Request {
+    ..lab_of(9, "x y", List.filled_by(37, at => order("o{at}", 5, "x y", days: 3))),
+    panels: [
+      Panel { ..stock, plate_cost: 100, well_cost: 12 },
+      Panel { ..stock, name: "y", plate_cost: 600, well_cost: 1 },
+    ],
+  })
+
+  expect planned.scheduled.size == 37
+  expect planned.plates.map(each => each.panel) == ["y", "y"] and planned.costs.total == 1389
 }
 
 // Many pressing orders of about one size accept y, whose plates are larger and dearer. A few others

@@ -3,7 +3,7 @@ import ./cases { capped, carried, outcome, paid, stocked, with_plates }
 import ./fixtures { full_size_lab, order, rushed, splittable }
 import ./planner { plan_week }
 import ./report
-import ./request { Order, Request }
+import ./request { Order, Panel, Request }
 
 fn bo_rush(singles: Int, days: Int = 60) -> Order {
   rushed(order("B", singles, "x", days, customer: "bo"))
@@ -118,4 +118,18 @@ test "a rush order has no waiting price, even if it only runs because of a rerun
   var unmarked = copy given
   unmarked.orders[2].is_rush = false
   expect paid(unmarked) == [104.61, 0, 361.39]
+}
+
+test "a rush order may take another's cheaper panel, which earns no rebate" {
+  cy = order("C", 80, "x y", days: 3, customer: "cy")
+  usual = Request {
+    ..full_size_lab([cy, order("B", 20, "x", days: 60, customer: "bo")]),
+    panels: [stocked("x", 96), Panel { ..stocked("y", 1000), well_cost: 12 }],
+  }
+
+  expect outcome(usual) == "C 80 on x, B 20 plate_too_empty" and paid(usual) == [0, 646, 0]
+
+  given = Request { ..usual, orders: [cy, bo_rush(20)] }
+  expect outcome(given) == "C 80 on y, B 20 on x" and paid(given) == [466, 1384, 0]
+  expect plan_week(given).costs.bills.all(bill => bill.rebate == 0)
 }

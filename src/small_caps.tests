@@ -77,6 +77,17 @@ test "an order that its cap would never finish can't wait, however far off its d
     == "B* 2 on x, B* 3 partly_run"
 }
 
+test "a cap of 0 lets only a rerun through" {
+  given = capped(0, [
+    order("R", 10, "x", days: 3, customer: "bo", is_rerun: true),
+    rushed(order("A", 1, "x", days: 3, customer: "bo")),
+    bo_order(5, days: 60),
+  ])
+
+  expect outcome(given) == "R 10 on x, A 1 larger_than_cap, B 5 larger_than_cap"
+  expect paid(given) == [0, 0, 436]
+}
+
 test "an order that's pressed by its cap has no waiting price" {
   // Without the rerun, Cy's order would have taken the only plate.
   (days, price) = each((21, Money(279.60)), (200, Money(104.61)))

@@ -4,7 +4,7 @@ import ./cases { outcome, stocked, with_plates }
 import ./fixtures { family, order }
 import ./planner { plan_week }
 import ./report
-import ./request { Family, Request }
+import ./request { Family, Panel, Request }
 
 fn unrelated(sizes: [Int]) -> List<Family> {
   List.filled_by(sizes.size, at => family("m{at} f{at}", "x{at}-", sizes[at]))
@@ -17,6 +17,25 @@ fn alone(families: [Family]) -> Request {
 test "an order runs if its families exactly fill two plates" {
   given = alone(unrelated([8, 18, 62, 23, 12, 53]))
   expect outcome(given) == "A 188 on x" and plan_week(given).costs.total == 1376
+}
+
+test "the exact packing isn't tried if the lab has a third plate for the usual one" {
+  given = Request { ..alone(unrelated([8, 18, 62, 23, 12, 53])), max_plates: 3 }
+  planned = plan_week(given)
+  expect planned.deferred.is_empty() and planned.plates.size == 3 and planned.costs.total == 1782
+}
+
+test "a family is split to fit on two plates while the reagent lasts, even if that costs more" {
+  (reagent_wells, plates, repeats, cost) = each((1000, 2, 2, 548), (181, 3, 0, 543))
+  planned = plan_week(Request {
+    ..alone(unrelated([58, 58, 58])),
+    max_plates: 5,
+    panels: [Panel { ..stocked("x", reagent_wells), controls: [], plate_cost: 1 }],
+  })
+
+  expect planned.deferred.is_empty() and planned.plates.size == plates
+  expect planned.plates.sum(each => Int(each.filled_wells())) == 180 + repeats
+  expect planned.costs.total.units == 100 * cost
 }
 
 test "an order runs if it fits with the right family split" {

@@ -17,3 +17,11 @@ code=0
 echo '{}' | "$PROGRAM" 2> complaint || code=$?
 test "$code" = 1
 grep -q 'results_date' complaint
+
+# Writing to /dev/full fails as it would on a full disk. Not every system has it.
+if [ -c /dev/full ]; then
+  code=0
+  "$PROGRAM" "$example" > /dev/full 2> complaint || code=$?
+  test "$code" = 3
+  grep -q '^wells: the output is incomplete' complaint
+fi

@@ -163,6 +163,15 @@ test "a missing file, and help" with scenarios {
   })
 }
 
+test "an unknown format gets no plan" with scenarios {
+  with_tool(() => {
+    expect run_command("week.json --format xml") == CommandResult {
+      exit_code: 2,
+      stderr: "wells: --format has to be one of text, json, csv, next (see --help)\n",
+    }
+  })
+}
+
 test "damaged input is planned or refused, and never panics" (position: u16, new_byte: u8?) {
   var input = copy small_week.bytes
   index = Int(position) % input.size
