@@ -3,7 +3,7 @@
 // came to light afterward.
 import json { Json }
 import ./arranging { Arrangement, Run }
-import ./billing
+import ./caps { CapUse }
 import ./searching { last_passing }
 import ./week { Order, Week }
 
@@ -81,15 +81,8 @@ spec fn holds_back_no_rush(week: Week, deferred: [Deferral]) -> Bool {
 // Whether the whole of an order would be over its cap beside some runs, or fits on none of them.
 spec fn is_shut_out(week: Week, runs: [Run], at: Size) -> Bool {
   order = week.orders.get(at) else return false
-  is_over_cap(week, runs, order)
+  caps.is_over_cap(week, runs, order)
     or every panel in order.panels { not arranging.has_room_in(week, runs, panel, at) }
-}
-
-spec fn is_over_cap(week: Week, runs: [Run], order: Order) -> Bool {
-  customer = week.customers.get(order.customer) else return false
-  cap = customer.max_samples else return false
-  used = runs.sum(run => billing.new_samples_of(week, run.members, order.customer))
-  not order.is_rerun and used + order.sample_count > cap
 }
 
 // Whether a rerun is run whole, or is crowded out. `cut` is `week` with the parts that are run.
@@ -189,68 +182,37 @@ fn queue(week: Week, is_rerun: Bool) -> List<Size> {
 }
 
 // The orders that have been chosen so far.
-type Draft { arrangement: Arrangement, is_chosen: List<Bool>, cap_used: List<Int> }
+type Draft { arrangement: Arrangement, is_chosen: List<Bool>, cap_use: CapUse }
 
 fn Draft.new(week: Week) -> Draft {
   Draft {
     arrangement: Arrangement.empty(week),
     is_chosen: List.filled(week.orders.size, false),
-    cap_used: List.filled(week.customers.size, 0),
+    cap_use: CapUse.empty(week),
   }
 }
 
 fn Draft.of(week: Week, arrangement: Arrangement) -> Draft {
   var is_chosen = List.filled(week.orders.size, false)
   for member in arranging.members_of(arrangement.runs) { is_chosen[member] = true }
-  Draft { arrangement, is_chosen, cap_used: cap_used_in(week, arrangement.runs) }
-}
-
-// Returns how much of each customer's cap some runs take.
-fn cap_used_in(week: Week, runs: [Run]) -> List<Int> {
-  claim result.size == week.customers.size and every customer, used in result {
-    used == runs.sum(run => billing.new_samples_of(week, run.members, customer))
-  }
-
-  var cap_used = List.filled(week.customers.size, 0)
-  for run in runs {
-    for member in run.members {
-      cap_used[week.orders[member].customer] += capped_samples(week.orders[member])
-    }
-  }
-
-  cap_used
-}
-
-// A rerun is the lab's fault, so it doesn't count toward the customer's cap.
-fn capped_samples(order: Order) -> Int {
-  if order.is_rerun { 0 } else { order.sample_count }
-}
-
-fn Draft.is_within_cap(self, week: Week, order: Order) -> Bool {
-  cap_allows(week, order, @cap_used, order.sample_count)
-}
-
-fn cap_allows(week: Week, order: Order, cap_used: [Int], sample_count: Int) -> Bool {
-  if order.is_rerun { return true }
-  cap = week.customers[order.customer].max_samples else return true
-  cap_used[order.customer] + sample_count <= cap
+  Draft { arrangement, is_chosen, cap_use: CapUse.of(week, arrangement.runs) }
 }
 
 fn Draft.adding(self, week: Week, order: Size) -> Draft? {
-  if not @is_within_cap(week, week.orders[order]) { return none }
+  if not @cap_use.allows(week, week.orders[order]) { return none }
   @after(week, order, try @arrangement.adding(week, order))
 }
 
 fn Draft.adding_to(self, week: Week, panel: Size, order: Size) -> Draft? {
-  if not @is_within_cap(week, week.orders[order]) { return none }
+  if not @cap_use.allows(week, week.orders[order]) { return none }
   @after(week, order, try @arrangement.adding_to(week, panel, order))
 }
 
 // Returns the draft in which `order` has been added, to give `arrangement`.
 fn Draft.after(self, week: Week, order: Size, take arrangement: Arrangement) -> Draft {
-  var next = Draft { arrangement, is_chosen: copy @is_chosen, cap_used: copy @cap_used }
+  var next = Draft { arrangement, is_chosen: copy @is_chosen, cap_use: copy @cap_use }
   next.is_chosen[order] = true
-  next.cap_used[week.orders[order].customer] += capped_samples(week.orders[order])
+  next.cap_use.add(week.orders[order])
   next
 }
 
@@ -262,7 +224,7 @@ fn Draft.longest_part(self, week: Week, at: Size) -> Size? {
   order = week.orders[at]
   if not order.may_split { return none }
 
-  count = order.part_sizes().count(size => cap_allows(week, order, @cap_used, size))
+  count = @cap_use.allowed_parts(week, order).size
   if count == 0 or @adding(week.with_part(at, 1), at) is none { return none }
   1 + try last_passing(count, each => @adding(week.with_part(at, each + 1), at) is not none)
 }
@@ -463,7 +425,7 @@ fn step_onto(week: Week, runs: [Run], at: Size) -> Step? {
   }
 
   order = week.orders[at]
-  if not cap_allows(week, order, cap_used_in(week, runs), order.sample_count) { return none }
+  if not CapUse.of(week, runs).allows(week, order) { return none }
 
   ways = order.panels.filter_map(panel => arranging.placing(week, runs, panel, at))
   Step { draft: Draft.of(week, try ways.min_by(each => each.cost)), week }
@@ -472,8 +434,7 @@ fn step_onto(week: Week, runs: [Run], at: Size) -> Step? {
 // Returns a length beyond which no part of an order could join some runs, however it was packed.
 fn part_limit(week: Week, runs: [Run], at: Size) -> Int {
   order = week.orders[at]
-  cap_used = cap_used_in(week, runs)
-  sizes = order.part_sizes().filter(size => cap_allows(week, order, cap_used, size))
+  sizes = CapUse.of(week, runs).allowed_parts(week, order)
   var limit = 0
   for panel in order.panels {
     room = arranging.most_room(week, runs, panel)
@@ -749,8 +710,8 @@ fn Draft.most_company(self, week: Week, panel: Size, others: [Size]) -> Int {
     }
   }
 
-  for at, customer in week.customers {
-    if customer.max_samples is some(cap) { waiting[at] = min(waiting[at], cap - @cap_used[at]) }
+  for customer, edit samples in waiting {
+    if @cap_use.left_for(week, customer) is some(left) { samples = min(samples, left) }
   }
 
   min(waiting.sum(), @reagent_left(week, panel))
@@ -775,14 +736,14 @@ fn Draft.obstacle(self, week: Week, at: Size) -> Reason {
   claim result != :plate_too_empty
 
   order = week.orders[at]
-  if not Draft.new(week).is_within_cap(week, order) { return :larger_than_cap }
+  if not CapUse.empty(week).allows(week, order) { return :larger_than_cap }
 
   roomy_panels = order.panels.filter(panel => {
     arranging.packed_run(week, panel, [at]) is some(run) and run.plate_count <= week.max_plates
   })
 
   if roomy_panels.is_empty() { return :too_large }
-  if not @is_within_cap(week, order) { return :cap_reached }
+  if not @cap_use.allows(week, order) { return :cap_reached }
 
   has_reagent = roomy_panels.any(panel => {
     arranging.packed_run(week, panel, @arrangement.runs[panel].members + [at]) is some(run)
