@@ -17,6 +17,11 @@ const many_waiting_orders = 50
 
 // In `week`, each order that was cut is replaced by its part. `deferred` doesn't have the rests.
 pub data Selection { week: Week, arrangement: Arrangement, deferred: List<Deferral> }
+
+pub fn Selection.empty(week: Week) -> Selection {
+  Selection { week, arrangement: Arrangement.empty(week), deferred: [] }
+}
+
 pub data Deferral { order: Size, reason: Reason }
 
 pub table Reason  | explanation: Str {
@@ -32,16 +37,18 @@ pub table Reason  | explanation: Str {
 pub Reason is Json
 
 pub fn choose(week: Week) -> Selection {
+  spec reruns = choose_reruns(week)
+
   // A rerun is only deferred if it didn't fit while there was nothing but reruns on the plates.
   claim every deferral in result.deferred {
-    if week.orders[deferral.order].is_rerun { choose_reruns(week).1.has(deferral) }
+    if week.orders[deferral.order].is_rerun { reruns.deferred.has(deferral) }
   }
 
   // New orders never take a rerun off the plates, and never change its part.
   claim every order: Size {
-    if week.is_rerun(order) and choose_reruns(week).0.arrangement.has(order) {
+    if week.is_rerun(order) and reruns.arrangement.has(order) {
       result.arrangement.has(order)
-        and result.week.orders.get(order) == choose_reruns(week).2.orders.get(order)
+        and result.week.orders.get(order) == reruns.week.orders.get(order)
     }
   }
 
@@ -58,23 +65,24 @@ pub fn choose(week: Week) -> Selection {
   claim holds_back_no_rush(week, result.deferred)
 
   // No room that a rerun or a pressing order needs stands empty, or goes to a new order behind it.
-  claim every deferral in result.deferred {
-    result.week.orders[deferral.order].may_wait()
-      or is_shut_out(
-        result.week,
-        result.arrangement.making_way(result.week, deferral.order),
-        deferral.order,
-      )
-  }
+  claim overlooks_no_room(result.week, result.arrangement, result.deferred)
 
-  (draft, deferred, cut) = choose_reruns(week)
-  with_new_orders(week, Step { draft, week: cut }, deferred)
+  with_new_orders(week, choose_reruns(week))
 }
 
 // Whether none of the orders that wait for a fuller plate is a rush order.
 spec fn holds_back_no_rush(week: Week, deferred: [Deferral]) -> Bool {
   every deferral in deferred {
     if deferral.reason == :plate_too_empty { not week.is_rush(deferral.order) }
+  }
+}
+
+// Whether each deferred order that can't wait is shut out, even once the new orders that give way
+// to it are taken out of `chosen`.
+spec fn overlooks_no_room(week: Week, chosen: Arrangement, deferred: [Deferral]) -> Bool {
+  every each in deferred {
+    week.orders.get(each.order) is some(order)
+      and (order.may_wait() or is_shut_out(week, chosen.making_way(week, each.order), each.order))
   }
 }
 
@@ -129,28 +137,26 @@ pub fn choose_without_reruns(week: Week) -> Selection {
   claim every order: Size { not (result.arrangement.has(order) and week.is_rerun(order)) }
   claim result.week.is_cut_from(week)
 
-  with_new_orders(week, Step { draft: Draft.new(week), week }, [])
+  with_new_orders(week, Selection.empty(week))
 }
 
-fn choose_reruns(week: Week) -> (Draft, List<Deferral>, Week) {
+fn choose_reruns(week: Week) -> Selection {
   // No new order is chosen while the reruns are being decided.
-  claim every at, is_chosen in result.0.is_chosen {
-    if is_chosen { week.orders[at].is_rerun }
-  }
+  claim every order: Size { not result.arrangement.has(order) or week.is_rerun(order) }
 
   claim every order in 0..week.orders.size {
     if week.is_rerun(order) {
-      has_had_its_turn(week, order, result.2, result.0.arrangement)
+      has_had_its_turn(week, order, result.week, result.arrangement)
     }
   }
 
-  claim result.2.is_cut_from(week)
-  claim every deferral in result.1 { deferral.reason != :plate_too_empty }
-  claim every deferral in result.1 { not result.0.arrangement.has(deferral.order) }
+  claim result.week.is_cut_from(week)
+  claim every deferral in result.deferred { deferral.reason != :plate_too_empty }
+  claim every deferral in result.deferred { not result.arrangement.has(deferral.order) }
 
   var draft = Draft.new(week), cut = copy week
   deferred = draft.add_each(edit cut, queue(week, is_rerun: true))
-  (draft, deferred, cut)
+  Selection { week: cut, arrangement: draft.arrangement, deferred }
 }
 
 // Returns the reruns or the new orders, with the rush orders in front, and otherwise the most
@@ -292,39 +298,31 @@ fn Draft.adding_part(self, week: Week, order: Size, length: Size) -> Step? {
   Step { draft: try @worthwhile_batch(cut, order, try @adding(cut, order), [order]), week: cut }
 }
 
-// Gives the new orders their turns, after reruns that led to `start` and left some `deferred`.
+// Gives the new orders their turns, once the reruns have had theirs.
 //
 // An order's turn may move others between panels, and so open room that an earlier order's search
 // missed. The earlier order then takes it, and the new orders behind that one have their turns
 // again. This ends, since an order only ever loses its place to one that's ahead of it.
-fn with_new_orders(week: Week, start: Step, take deferred: List<Deferral>) -> Selection {
-  proved require start.week.is_cut_from(week) and holds_back_no_rush(week, deferred)
+fn with_new_orders(week: Week, reruns: Selection) -> Selection {
+  proved require reruns.week.is_cut_from(week) and holds_back_no_rush(week, reruns.deferred)
 
   claim result.week.is_cut_from(week) and holds_back_no_rush(week, result.deferred)
+  claim keeps_reruns(week, reruns, result.week, result.arrangement)
+  claim overlooks_no_room(result.week, result.arrangement, result.deferred)
   claim every each in result.deferred {
-    if week.is_rerun(each.order) { (old deferred).has(each) }
-  }
-
-  claim keeps_reruns(week, start, old deferred, result.week, result.arrangement)
-  claim every each in result.deferred {
-    result.week.orders[each.order].may_wait()
-      or is_shut_out(
-        result.week,
-        result.arrangement.making_way(result.week, each.order),
-        each.order,
-      )
+    if week.is_rerun(each.order) { reruns.deferred.has(each) }
   }
 
   new_orders = queue(week, is_rerun: false)
-  var draft = copy start.draft, cut = copy start.week, turns = copy new_orders
+  var draft = Draft.of(reruns.week, reruns.arrangement), cut = copy reruns.week
+  var deferred = copy reruns.deferred, turns = copy new_orders
   loop {
     invariant cut.is_cut_from(week) and holds_back_no_rush(week, deferred)
+    invariant keeps_reruns(week, reruns, cut, draft.arrangement)
     invariant every at in turns { not week.is_rerun(at) }
     invariant every each in deferred {
-      if week.is_rerun(each.order) { (old deferred).has(each) }
+      if week.is_rerun(each.order) { reruns.deferred.has(each) }
     }
-
-    invariant keeps_reruns(week, start, old deferred, cut, draft.arrangement)
 
     pressing = turns.filter(at => not week.orders[at].may_wait())
     waiting = turns.filter(at => week.orders[at].may_wait())
@@ -347,18 +345,12 @@ fn with_new_orders(week: Week, start: Step, take deferred: List<Deferral>) -> Se
   }
 }
 
-// Whether the reruns are just as they were at `start`, but for those that were `deferred` then.
-spec fn keeps_reruns(
-  week: Week,
-  start: Step,
-  deferred: [Deferral],
-  cut: Week,
-  chosen: Arrangement,
-) -> Bool {
+// Whether the reruns are just as their own turns left them, but for those that were deferred then.
+spec fn keeps_reruns(week: Week, reruns: Selection, cut: Week, chosen: Arrangement) -> Bool {
   every order: Size {
-    if week.is_rerun(order) and every each in deferred { each.order != order } {
-      chosen.has(order) == start.draft.arrangement.has(order)
-        and cut.orders.get(order) == start.week.orders.get(order)
+    if week.is_rerun(order) and every each in reruns.deferred { each.order != order } {
+      chosen.has(order) == reruns.arrangement.has(order)
+        and cut.orders.get(order) == reruns.week.orders.get(order)
     }
   }
 }
@@ -378,16 +370,7 @@ fn Draft.with_overlooked(self, week: Week, deferred: [Deferral]) -> (Size, Step)
     step.is_for(self, week, order) and any each in deferred { each.order == order }
   }
 
-  claim if result is none {
-    every each in deferred { each.order < week.orders.size }
-  }
-
-  claim if result is none {
-    every each in deferred {
-      week.orders[each.order].may_wait()
-        or is_shut_out(week, @arrangement.making_way(week, each.order), each.order)
-    }
-  }
+  claim if result is none { overlooks_no_room(week, @arrangement, deferred) }
 
   for deferral in deferred {
     if week.orders[deferral.order].may_wait() { continue }

@@ -1,7 +1,7 @@
 // The library's entry point: `plan_week` turns a request.Request into a plan.Plan. It uses no
 // files, clock or randomness, so the same request always gets the same plan.
 import parallel
-import ./arranging { Arrangement, Run }
+import ./arranging { Run }
 import ./audit
 import ./choosing { Deferral, Selection }
 import ./packing
@@ -86,10 +86,7 @@ fn undisturbed_selection(week: Week) -> Selection {
     result == choosing.choose_without_reruns(week)
   }
 
-  if not week.orders.any(order => order.is_rerun) {
-    return Selection { week, arrangement: Arrangement.empty(week), deferred: [] }
-  }
-
+  if not week.orders.any(order => order.is_rerun) { return Selection.empty(week) }
   choosing.choose_without_reruns(week)
 }
 
