@@ -3,7 +3,7 @@ pub module
 
 import ./src/billing
 import ./src/carrying
-import ./src/choosing
+import ./src/deferring
 import ./src/exports
 import ./src/plan
 import ./src/planner
@@ -25,7 +25,7 @@ pub type Percent = request.Percent
 pub type Plan = plan.Plan
 pub type Scheduled = plan.Scheduled
 pub type Deferred = plan.Deferred
-pub type Reason = choosing.Reason
+pub type Reason = deferring.Reason
 pub type Costs = billing.Costs
 pub type Bill = billing.Bill
 pub type Charge = billing.Charge

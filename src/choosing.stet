@@ -1,9 +1,10 @@
 // Decides which orders run this week. Orders are taken in turn, most pressing first, and one that
 // has been chosen is never dropped for a later one. It may be for an earlier one, whose room only
 // came to light afterward.
-import json { Json }
 import ./arranging { Arrangement, Run }
 import ./caps { CapUse }
+import ./deferring { Deferral, Reason }
+import ./drafting { Draft, Step, is_shut_out, step_onto }
 import ./searching { last_passing }
 import ./week { Order, Week }
 
@@ -21,20 +22,6 @@ pub data Selection { week: Week, arrangement: Arrangement, deferred: List<Deferr
 pub fn Selection.empty(week: Week) -> Selection {
   Selection { week, arrangement: Arrangement.empty(week), deferred: [] }
 }
-
-pub data Deferral { order: Size, reason: Reason }
-
-pub table Reason  | explanation: Str {
-  larger_than_cap | "it's larger than the customer's cap: split it or raise the cap"
-  cap_reached     | "the customer's other orders leave too little of their cap"
-  too_large       | "no way was found to fit it on this week's plates even alone: split it"
-  no_reagent      | "there isn't enough reagent left"
-  no_plates       | "there isn't enough room left on this week's plates"
-  plate_too_empty | "it can wait a week for a fuller plate"
-  partly_run      | "only part of it runs this week"
-}
-
-pub Reason is Json
 
 pub fn choose(week: Week) -> Selection {
   spec reruns = choose_reruns(week)
@@ -84,13 +71,6 @@ spec fn overlooks_no_room(week: Week, chosen: Arrangement, deferred: [Deferral])
     week.orders.get(each.order) is some(order)
       and (order.may_wait() or is_shut_out(week, chosen.making_way(week, each.order), each.order))
   }
-}
-
-// Whether the whole of an order would be over its cap beside some runs, or fits on none of them.
-spec fn is_shut_out(week: Week, runs: [Run], at: Size) -> Bool {
-  order = week.orders.get(at) else return false
-  caps.is_over_cap(week, runs, order)
-    or every panel in order.panels { not arranging.has_room_in(week, runs, panel, at) }
 }
 
 // Whether a rerun is run whole, or is crowded out. `cut` is `week` with the parts that are run.
@@ -155,7 +135,7 @@ fn choose_reruns(week: Week) -> Selection {
   claim every deferral in result.deferred { not result.arrangement.has(deferral.order) }
 
   var draft = Draft.new(week), cut = copy week
-  deferred = draft.add_each(edit cut, queue(week, is_rerun: true))
+  deferred = add_each(edit draft, edit cut, queue(week, is_rerun: true))
   Selection { week: cut, arrangement: draft.arrangement, deferred }
 }
 
@@ -187,89 +167,47 @@ fn queue(week: Week, is_rerun: Bool) -> List<Size> {
   orders.sorted_by(at => week.orders[at].rank())
 }
 
-// The orders that have been chosen so far.
-type Draft { arrangement: Arrangement, is_chosen: List<Bool>, cap_use: CapUse }
-
-fn Draft.new(week: Week) -> Draft {
-  Draft {
-    arrangement: Arrangement.empty(week),
-    is_chosen: List.filled(week.orders.size, false),
-    cap_use: CapUse.empty(week),
-  }
-}
-
-fn Draft.of(week: Week, arrangement: Arrangement) -> Draft {
-  var is_chosen = List.filled(week.orders.size, false)
-  for member in arranging.members_of(arrangement.runs) { is_chosen[member] = true }
-  Draft { arrangement, is_chosen, cap_use: CapUse.of(week, arrangement.runs) }
-}
-
-fn Draft.adding(self, week: Week, order: Size) -> Draft? {
-  if not @cap_use.allows(week, week.orders[order]) { return none }
-  @after(week, order, try @arrangement.adding(week, order))
-}
-
-fn Draft.adding_to(self, week: Week, panel: Size, order: Size) -> Draft? {
-  if not @cap_use.allows(week, week.orders[order]) { return none }
-  @after(week, order, try @arrangement.adding_to(week, panel, order))
-}
-
-// Returns the draft in which `order` has been added, to give `arrangement`.
-fn Draft.after(self, week: Week, order: Size, take arrangement: Arrangement) -> Draft {
-  var next = Draft { arrangement, is_chosen: copy @is_chosen, cap_use: copy @cap_use }
-  next.is_chosen[order] = true
-  next.cap_use.add(week.orders[order])
-  next
-}
-
 // Returns the length of the largest part of an order that can be found to fit. Returns none if
 // there's no such part, or the order has to stay whole.
-fn Draft.longest_part(self, week: Week, at: Size) -> Size? {
+fn longest_part(draft: Draft, week: Week, at: Size) -> Size? {
   claim if result is not none { week.orders[at].may_split }
 
   order = week.orders[at]
   if not order.may_split { return none }
 
-  count = @cap_use.allowed_parts(week, order).size
-  if count == 0 or @adding(week.with_part(at, 1), at) is none { return none }
-  1 + try last_passing(count, each => @adding(week.with_part(at, each + 1), at) is not none)
-}
-
-// A draft with one more order or part, and the week that it's a draft of.
-data Step { draft: Draft, week: Week }
-
-// Whether a step only adds and cuts some of the `candidates`.
-spec fn Step.follows(self, earlier: Draft, week: Week, candidates: [Size]) -> Bool {
-  @draft.arrangement.grows(earlier.arrangement, candidates) and @week.cuts(week, candidates)
+  count = draft.cap_use.allowed_parts(week, order).size
+  if count == 0 or draft.adding(week.with_part(at, 1), at) is none { return none }
+  1 + try last_passing(count, each => draft.adding(week.with_part(at, each + 1), at) is not none)
 }
 
 // Adds the largest part of an order that can be found to be worthwhile.
-fn Draft.adding_largest_part(self, week: Week, at: Size) -> Step? {
-  claim if result is some(next) { next.follows(self, week, [at]) }
+fn adding_largest_part(draft: Draft, week: Week, at: Size) -> Step? {
+  claim if result is some(next) { next.follows(draft, week, [at]) }
 
-  longest = try @longest_part(week, at)
-  if @adding_part(week, at, longest) is some(step) { return step }
+  longest = try longest_part(draft, week, at)
+  if adding_part(draft, week, at, longest) is some(step) { return step }
 
   // That part would leave its plates too empty. The last stretch of shorter ones that begins with a
   // worthwhile part is found next, and then the last such part in that stretch.
   starts = stretch_starts(week, week.orders[at], longest)
-  stretch = try last_passing(starts.size, each => @adding_part(week, at, starts[each]) is not none)
+  stretch =
+    try last_passing(starts.size, each => adding_part(draft, week, at, starts[each]) is not none)
   start = starts[stretch]
   end = starts.get(stretch + 1) else longest
-  more = last_passing(end - start, each => @adding_part(week, at, start + each) is not none)
-  @adding_part(week, at, start + (more else panic("the first of them is worthwhile")))
+  more = last_passing(end - start, each => adding_part(draft, week, at, start + each) is not none)
+  adding_part(draft, week, at, start + (more else panic("the first of them is worthwhile")))
 }
 
 // Whether an order's smallest part is worthwhile, or one that just reaches a minimum fill.
-fn Draft.has_worthwhile_stretch(self, week: Week, at: Size) -> Bool {
+fn has_worthwhile_stretch(draft: Draft, week: Week, at: Size) -> Bool {
   order = week.orders[at]
   count = order.part_sizes().size
   if not order.may_split or count == 0 { return false }
 
   for start in stretch_starts(week, order, count + 1) {
     cut = week.with_part(at, start)
-    alone = @adding(cut, at) else return false
-    if @worthwhile_batch(cut, at, alone, [at]) is not none { return true }
+    alone = draft.adding(cut, at) else return false
+    if worthwhile_batch(draft, cut, at, alone, [at]) is not none { return true }
   }
 
   false
@@ -289,13 +227,16 @@ fn stretch_starts(week: Week, order: Order, longest: Size) -> List<Size> {
 }
 
 // Returns none unless the part is worthwhile by itself, since it's offered no company.
-fn Draft.adding_part(self, week: Week, order: Size, length: Size) -> Step? {
+fn adding_part(draft: Draft, week: Week, order: Size, length: Size) -> Step? {
   proved require order < week.orders.size and week.orders[order].may_split
 
-  claim if result is some(next) { next.follows(self, week, [order]) }
+  claim if result is some(next) { next.follows(draft, week, [order]) }
 
   cut = week.with_part(order, length)
-  Step { draft: try @worthwhile_batch(cut, order, try @adding(cut, order), [order]), week: cut }
+  Step {
+    draft: try worthwhile_batch(draft, cut, order, try draft.adding(cut, order), [order]),
+    week: cut,
+  }
 }
 
 // Gives the new orders their turns, once the reruns have had theirs.
@@ -328,16 +269,16 @@ fn with_new_orders(week: Week, reruns: Selection) -> Selection {
     waiting = turns.filter(at => week.orders[at].may_wait())
 
     // Room is looked for before each group's turns too, since they might close it again.
-    if draft.with_overlooked(cut, deferred) is some((order, step)) {
+    if with_overlooked(draft, cut, deferred) is some((order, step)) {
       turns = new_orders.filter(at => week.gives_way(at, order))
       deferred.retain(each => each.order != order and not week.gives_way(each.order, order))
       draft = step.draft
       cut = step.week.with_whole(turns, week)
     } else if not pressing.is_empty() {
-      deferred += draft.add_each(edit cut, pressing)
+      deferred += add_each(edit draft, edit cut, pressing)
       turns = waiting
     } else if not waiting.is_empty() {
-      deferred += draft.add_if_worthwhile(edit cut, waiting)
+      deferred += add_if_worthwhile(edit draft, edit cut, waiting)
       turns = []
     } else {
       return Selection { week: cut, arrangement: draft.arrangement, deferred }
@@ -356,25 +297,25 @@ spec fn keeps_reruns(week: Week, reruns: Selection, cut: Week, chosen: Arrangeme
 }
 
 // Whether a step cuts no order but this one, and adds or drops no other rerun.
-spec fn Step.is_for(self, earlier: Draft, week: Week, order: Size) -> Bool {
-  @week.cuts(week, [order]) and every other: Size {
+spec fn is_step_for(step: Step, earlier: Draft, week: Week, order: Size) -> Bool {
+  step.week.cuts(week, [order]) and every other: Size {
     if week.is_rerun(other) and other != order {
-      @draft.arrangement.has(other) == earlier.arrangement.has(other)
+      step.draft.arrangement.has(other) == earlier.arrangement.has(other)
     }
   }
 }
 
 // Adds the first deferred order that can't wait and has room after all, and says which it is.
-fn Draft.with_overlooked(self, week: Week, deferred: [Deferral]) -> (Size, Step)? {
+fn with_overlooked(draft: Draft, week: Week, deferred: [Deferral]) -> (Size, Step)? {
   claim if result is some((order, step)) {
-    step.is_for(self, week, order) and any each in deferred { each.order == order }
+    is_step_for(step, draft, week, order) and any each in deferred { each.order == order }
   }
 
-  claim if result is none { overlooks_no_room(week, @arrangement, deferred) }
+  claim if result is none { overlooks_no_room(week, draft.arrangement, deferred) }
 
   for deferral in deferred {
     if week.orders[deferral.order].may_wait() { continue }
-    if @reclaiming(week, deferral.order) is some(step) { return (deferral.order, step) }
+    if reclaiming(draft, week, deferral.order) is some(step) { return (deferral.order, step) }
   }
 
   none
@@ -382,11 +323,13 @@ fn Draft.with_overlooked(self, week: Week, deferred: [Deferral]) -> (Size, Step)
 
 // Takes out the new orders that give way to an order, and adds it or its largest part that fits
 // with the others left on their panels. Returns none if there's no room even then.
-fn Draft.reclaiming(self, week: Week, at: Size) -> Step? {
-  claim if result is some(step) { step.is_for(self, week, at) }
-  claim if result is none { is_shut_out(week, @arrangement.making_way(week, at), at) }
+fn reclaiming(draft: Draft, week: Week, at: Size) -> Step? {
+  claim if result is some(step) { is_step_for(step, draft, week, at) }
+  claim if result is none {
+    is_shut_out(week, draft.arrangement.making_way(week, at), at)
+  }
 
-  runs = @arrangement.making_way(week, at)
+  runs = draft.arrangement.making_way(week, at)
   if step_onto(week, runs, at) is some(step) { return step }
   if not week.orders[at].may_split { return none }
 
@@ -396,22 +339,6 @@ fn Draft.reclaiming(self, week: Week, at: Size) -> Step? {
   }
 
   none
-}
-
-// Adds an order to the cheapest of some runs that has room for it, if its cap allows.
-fn step_onto(week: Week, runs: [Run], at: Size) -> Step? {
-  claim if result is none { is_shut_out(week, runs, at) }
-  claim if result is some(step) {
-    step.week == week and every other: Size {
-      step.draft.arrangement.has(other) == (other == at or arranging.has_order(runs, other))
-    }
-  }
-
-  order = week.orders[at]
-  if not CapUse.of(week, runs).allows(week, order) { return none }
-
-  ways = order.panels.filter_map(panel => arranging.placing(week, runs, panel, at))
-  Step { draft: Draft.of(week, try ways.min_by(each => each.cost)), week }
 }
 
 // Returns a length beyond which no part of an order could join some runs, however it was packed.
@@ -434,67 +361,67 @@ fn part_limit(week: Week, runs: [Run], at: Size) -> Int {
 
 // Adds each order that fits, or else a part of it, however empty that leaves a plate. Returns the
 // others.
-fn Draft.add_each(edit self, edit week: Week, orders: [Size]) -> List<Deferral> {
+fn add_each(edit draft: Draft, edit week: Week, orders: [Size]) -> List<Deferral> {
   claim every deferral in result { orders.has(deferral.order) }
   claim every deferral in result { deferral.reason != :plate_too_empty }
-  claim @arrangement.grows(old @arrangement, orders) and week.cuts(old week, orders)
+  claim draft.arrangement.grows(old draft.arrangement, orders) and week.cuts(old week, orders)
 
-  spec is_first = (old @arrangement).runs.size == (old week).panels.size
-    and every run in (old @arrangement).runs { run == Run {} }
+  spec is_first = (old draft.arrangement).runs.size == (old week).panels.size
+    and every run in (old draft.arrangement).runs { run == Run {} }
   spec has_only_reruns = is_first
     and every order in orders { (old week).is_rerun(order) and orders.count_of(order) == 1 }
   claim if has_only_reruns {
-    every order in orders { has_had_its_turn(old week, order, week, @arrangement) }
+    every order in orders { has_had_its_turn(old week, order, week, draft.arrangement) }
   }
 
   claim if has_only_reruns {
-    every deferral in result { not @arrangement.has(deferral.order) }
+    every deferral in result { not draft.arrangement.has(deferral.order) }
   }
 
-  claim @is_chosen.size == old @is_chosen.size
-  claim every at, is_chosen in @is_chosen {
-    if is_chosen { (old @is_chosen)[at] or orders.has(at) }
+  claim draft.is_chosen.size == old draft.is_chosen.size
+  claim every at, is_chosen in draft.is_chosen {
+    if is_chosen { (old draft.is_chosen)[at] or orders.has(at) }
   }
 
   var deferred = List<Deferral>()
   for at, order in orders {
-    invariant @arrangement.grows(old @arrangement, orders) and week.cuts(old week, orders[..at])
-    invariant if has_only_reruns { @arrangement.is_sound(week) }
+    invariant draft.arrangement.grows(old draft.arrangement, orders)
+      and week.cuts(old week, orders[..at])
+    invariant if has_only_reruns { draft.arrangement.is_sound(week) }
     invariant if has_only_reruns {
       every each: Size {
-        arranging.times_in(@arrangement.runs, each) <= orders[..at].count_of(each)
+        arranging.times_in(draft.arrangement.runs, each) <= orders[..at].count_of(each)
       }
     }
 
     invariant if has_only_reruns {
-      every done in orders[..at] { has_had_its_turn(old week, done, week, @arrangement) }
+      every done in orders[..at] { has_had_its_turn(old week, done, week, draft.arrangement) }
     }
 
     invariant every deferral in deferred { orders[..at].has(deferral.order) }
     invariant if has_only_reruns {
-      every deferral in deferred { not @arrangement.has(deferral.order) }
+      every deferral in deferred { not draft.arrangement.has(deferral.order) }
     }
 
-    if @adding(week, order) is some(next) {
-      self = next
+    if draft.adding(week, order) is some(next) {
+      draft = next
       continue
     }
 
     spec stage = week
-    spec earlier = @arrangement
+    spec earlier = draft.arrangement
     prove if has_only_reruns {
-      crowds_out(stage, earlier, old week, order, week, @arrangement)
+      crowds_out(stage, earlier, old week, order, week, draft.arrangement)
     }
 
-    if @longest_part(week, order) is some(length) {
+    if longest_part(draft, week, order) is some(length) {
       week = week.with_part(order, length)
-      @arrangement = @arrangement.repacked(week)
-      self = @adding(week, order) else panic("this part was found to fit")
+      draft = draft.repacked(week).adding(week, order) else panic("this part was found to fit")
       prove if has_only_reruns {
-        crowds_out(stage, earlier, old week, order, week, @arrangement)
+        crowds_out(stage, earlier, old week, order, week, draft.arrangement)
       }
     } else {
-      deferred.push(Deferral { order, reason: @obstacle(week, order) })
+      deferred.push(Deferral { order, reason: deferring.obstacle(draft, week, order) })
     }
   }
 
@@ -503,9 +430,9 @@ fn Draft.add_each(edit self, edit week: Week, orders: [Size]) -> List<Deferral> 
 
 // Adds the orders and parts that fit in gaps, or that bring enough samples for the plates that they
 // open. Returns the other orders.
-fn Draft.add_if_worthwhile(edit self, edit week: Week, orders: [Size]) -> List<Deferral> {
+fn add_if_worthwhile(edit draft: Draft, edit week: Week, orders: [Size]) -> List<Deferral> {
   claim every deferral in result { orders.has(deferral.order) }
-  claim @arrangement.grows(old @arrangement, orders) and week.cuts(old week, orders)
+  claim draft.arrangement.grows(old draft.arrangement, orders) and week.cuts(old week, orders)
 
   // An order that fitted whole and was left to wait isn't cut, even if its room is taken later.
   var stays_whole = List.filled(week.orders.size, false)
@@ -514,19 +441,24 @@ fn Draft.add_if_worthwhile(edit self, edit week: Week, orders: [Size]) -> List<D
   loop {
     var deferred = List<Deferral>(), has_grown = false
     for order in orders {
-      while not @is_chosen[order] {
-        alone = @adding(week, order)
-        next = @worthwhile_step(week, order, alone, stays_whole[order], orders) else {
+      while not draft.is_chosen[order] {
+        alone = draft.adding(week, order)
+        next = worthwhile_step(draft, week, order, alone, stays_whole[order], orders) else {
           if alone is not none { stays_whole[order] = true }
-          reason = if alone is none { @obstacle(week, order) } else { Reason.plate_too_empty }
+          reason = if alone is none {
+            deferring.obstacle(draft, week, order)
+          } else {
+            Reason.plate_too_empty
+          }
+
           deferred.push(Deferral { order, reason })
           break
         }
 
         // The earlier deadlines get the first chance at the room that this order would take.
         panel = next.draft.arrangement.panel_of(order)
-        step = @with_passed_over(week, panel, deferred, stays_whole, orders) else next
-        self = step.draft
+        step = with_passed_over(draft, week, panel, deferred, stays_whole, orders) else next
+        draft = step.draft
         week = step.week
         has_grown = true
       }
@@ -538,8 +470,8 @@ fn Draft.add_if_worthwhile(edit self, edit week: Week, orders: [Size]) -> List<D
 
 // Finds a worthwhile way to add `lead`. `alone` is the cheapest way to add all of it by itself, and
 // it's only cut if there's none.
-fn Draft.worthwhile_step(
-  self,
+fn worthwhile_step(
+  draft: Draft,
   week: Week,
   lead: Size,
   alone: Draft?,
@@ -547,23 +479,26 @@ fn Draft.worthwhile_step(
   others: [Size],
 ) -> Step? {
   proved require others.has(lead)
-  proved require if alone is some(whole) { whole.arrangement.adds(@arrangement, lead) }
+  proved require if alone is some(whole) { whole.arrangement.adds(draft.arrangement, lead) }
 
-  claim if result is some(next) { next.follows(self, week, others) }
+  claim if result is some(next) { next.follows(draft, week, others) }
 
   if alone is some(whole) {
-    return Step { draft: try @worthwhile_batch(week, lead, whole, others), week }
+    return Step { draft: try worthwhile_batch(draft, week, lead, whole, others), week }
   }
 
   if stays_whole { return none }
-  if others.size > many_waiting_orders and not @has_worthwhile_stretch(week, lead) { return none }
-  @adding_largest_part(week, lead)
+  if others.size > many_waiting_orders and not has_worthwhile_stretch(draft, week, lead) {
+    return none
+  }
+
+  adding_largest_part(draft, week, lead)
 }
 
 // Adds the first of the orders that are waiting for a fuller plate of `panel`, or for a gap to put
 // a part in, and have since become worthwhile. Returns none if there's no such order.
-fn Draft.with_passed_over(
-  self,
+fn with_passed_over(
+  draft: Draft,
   week: Week,
   panel: Size,
   deferred: [Deferral],
@@ -572,14 +507,15 @@ fn Draft.with_passed_over(
 ) -> Step? {
   proved require every deferral in deferred { others.has(deferral.order) }
 
-  claim if result is some(next) { next.follows(self, week, others) }
+  claim if result is some(next) { next.follows(draft, week, others) }
 
   for deferral in deferred {
     order = deferral.order
-    if @is_chosen[order] or not week.orders[order].panels.has(panel) { continue }
-    may_cut = not stays_whole[order] and @has_gap_for_part(week, panel, order)
+    if draft.is_chosen[order] or not week.orders[order].panels.has(panel) { continue }
+    may_cut = not stays_whole[order] and has_gap_for_part(draft, week, panel, order)
     if deferral.reason != :plate_too_empty and not may_cut { continue }
-    if @worthwhile_step(week, order, @adding(week, order), not may_cut, others) is some(next) {
+    if worthwhile_step(draft, week, order, draft.adding(week, order), not may_cut, others)
+        is some(next) {
       return next
     }
   }
@@ -589,19 +525,19 @@ fn Draft.with_passed_over(
 
 // Whether an order has a part that would go on a panel without adding a plate. It's far quicker
 // than looking for the largest part.
-fn Draft.has_gap_for_part(self, week: Week, panel: Size, order: Size) -> Bool {
+fn has_gap_for_part(draft: Draft, week: Week, panel: Size, order: Size) -> Bool {
   week.orders[order].may_split
     and not week.orders[order].part_sizes().is_empty()
-    and @adding_to(week.with_part(order, 1), panel, order) is some(next)
-    and next.arrangement.plate_count() <= @arrangement.plate_count()
+    and draft.adding_to(week.with_part(order, 1), panel, order) is some(next)
+    and next.arrangement.plate_count() <= draft.arrangement.plate_count()
 }
 
 // Returns the samples beyond those that it takes to make each plate worth running. An addition is
 // worthwhile if it doesn't lower this, so full plates never excuse opening a nearly empty one
 // later.
-fn Draft.surplus(self, week: Week) -> Int {
+fn surplus(draft: Draft, week: Week) -> Int {
   var total = 0
-  for panel, run in @arrangement.runs {
+  for panel, run in draft.arrangement.runs {
     total += run.members.sum(member => Int(week.orders[member].sample_count))
     total -= run.plate_count * week.panels[panel].min_samples
   }
@@ -611,29 +547,29 @@ fn Draft.surplus(self, week: Week) -> Int {
 
 // Finds a worthwhile way to add `lead`, if need be with some of the `others` for company. `alone`
 // is the cheapest way to add it by itself.
-fn Draft.worthwhile_batch(self, week: Week, lead: Size, alone: Draft, others: [Size]) -> Draft? {
-  proved require others.has(lead) and alone.arrangement.adds(@arrangement, lead)
+fn worthwhile_batch(draft: Draft, week: Week, lead: Size, alone: Draft, others: [Size]) -> Draft? {
+  proved require others.has(lead) and alone.arrangement.adds(draft.arrangement, lead)
 
-  claim if result is some(next) { next.arrangement.grows(@arrangement, others) }
+  claim if result is some(next) { next.arrangement.grows(draft.arrangement, others) }
 
-  target = @surplus(week)
-  if alone.surplus(week) >= target { return alone }
+  target = surplus(draft, week)
+  if surplus(alone, week) >= target { return alone }
 
   // `alone` may have moved other orders to save money, so leaving them where they are is tried too.
   var starts = List<(Size, Draft)>()
   for panel in week.orders[lead].panels {
-    invariant every start in starts { start.1.arrangement.adds(@arrangement, lead) }
+    invariant every start in starts { start.1.arrangement.adds(draft.arrangement, lead) }
 
     if alone.arrangement.runs[panel].members.has(lead) { starts.insert(0, (panel, alone)) }
-    if @adding_to(week, panel, lead) is some(start) { starts.push((panel, start)) }
+    if draft.adding_to(week, panel, lead) is some(start) { starts.push((panel, start)) }
   }
 
   for extra_plates in 0..=max_extra_plates {
     for (panel, start) in starts {
-      batch = start.topped_up(week, panel, others, extra_plates, target) else continue
+      batch = topped_up(start, week, panel, others, extra_plates, target) else continue
 
       // The minimum fill is there to save money, so it's no reason to stay on a dearer panel.
-      return Draft { ..batch, arrangement: batch.arrangement.improved(week) }
+      return batch.improved(week)
     }
   }
 
@@ -641,24 +577,24 @@ fn Draft.worthwhile_batch(self, week: Week, lead: Size, alone: Draft, others: [S
 }
 
 // Adds `others` to a panel in turn, until the surplus reaches `target`. Returns none if it doesn't.
-fn Draft.topped_up(
-  self,
+fn topped_up(
+  draft: Draft,
   week: Week,
   panel: Size,
   others: [Size],
   extra_plates: Int,
   target: Int,
 ) -> Draft? {
-  claim if result is some(next) { next.arrangement.grows(@arrangement, others) }
+  claim if result is some(next) { next.arrangement.grows(draft.arrangement, others) }
 
-  if @surplus(week) >= target { return self }
-  if @surplus(week) + @most_company(week, panel, others) < target { return none }
+  if surplus(draft, week) >= target { return draft }
+  if surplus(draft, week) + most_company(draft, week, panel, others) < target { return none }
 
-  var batch = copy self
-  spare_plates = week.max_plates - @arrangement.plate_count()
-  plate_limit = @arrangement.runs[panel].plate_count + min(extra_plates, spare_plates)
+  var batch = copy draft
+  spare_plates = week.max_plates - draft.arrangement.plate_count()
+  plate_limit = draft.arrangement.runs[panel].plate_count + min(extra_plates, spare_plates)
   for other in others {
-    invariant batch.arrangement.grows(@arrangement, others)
+    invariant batch.arrangement.grows(draft.arrangement, others)
 
     order = week.orders[other]
     room = plate_limit * week.panels[panel].capacity - batch.arrangement.runs[panel].sample_wells
@@ -667,71 +603,49 @@ fn Draft.topped_up(
     }
 
     // It would only fit if adding it led to fewer repeated parents.
-    if others.size > many_waiting_orders and order.sample_count > batch.reagent_left(week, panel) {
+    if others.size > many_waiting_orders and order.sample_count > reagent_left(batch, week, panel) {
       continue
     }
 
     next = batch.adding_to(week, panel, other) else continue
     if next.arrangement.runs[panel].plate_count > plate_limit { continue }
-    if next.surplus(week) >= target { return next }
+    if surplus(next, week) >= target { return next }
     batch = next
 
     // Repeated parents can use up so many wells that filling all the others wouldn't be enough.
-    if batch.best_surplus(week, panel, plate_limit) < target { break }
+    if best_surplus(batch, week, panel, plate_limit) < target { break }
   }
 
   none
 }
 
 // Returns the most samples that `others` could add to a panel, given its reagent and their caps.
-fn Draft.most_company(self, week: Week, panel: Size, others: [Size]) -> Int {
+fn most_company(draft: Draft, week: Week, panel: Size, others: [Size]) -> Int {
   var waiting = List.filled(week.customers.size, 0)
   for other in others {
     order = week.orders[other]
-    if not @is_chosen[other] and order.panels.has(panel) {
+    if not draft.is_chosen[other] and order.panels.has(panel) {
       waiting[order.customer] += order.sample_count
     }
   }
 
   for customer, edit samples in waiting {
-    if @cap_use.left_for(week, customer) is some(left) { samples = min(samples, left) }
+    if draft.cap_use.left_for(week, customer) is some(left) { samples = min(samples, left) }
   }
 
-  min(waiting.sum(), @reagent_left(week, panel))
+  min(waiting.sum(), reagent_left(draft, week, panel))
 }
 
-fn Draft.reagent_left(self, week: Week, panel: Size) -> Int {
-  run = @arrangement.runs[panel]
+fn reagent_left(draft: Draft, week: Week, panel: Size) -> Int {
+  run = draft.arrangement.runs[panel]
   design = week.panels[panel]
   design.reagent_wells - design.reagent_for(run.plate_count, run.sample_wells)
 }
 
 // Returns what the surplus would be if a panel had `plate_count` plates, with no empty well.
-fn Draft.best_surplus(self, week: Week, panel: Size, plate_count: Int) -> Int {
-  run = @arrangement.runs[panel]
+fn best_surplus(draft: Draft, week: Week, panel: Size, plate_count: Int) -> Int {
+  run = draft.arrangement.runs[panel]
   design = week.panels[panel]
   more_samples = plate_count * design.capacity - run.sample_wells
-  @surplus(week) + more_samples - (plate_count - run.plate_count) * design.min_samples
-}
-
-// Says why an order couldn't be added. Reasons that waiting won't cure come first.
-fn Draft.obstacle(self, week: Week, at: Size) -> Reason {
-  claim result != :plate_too_empty
-
-  order = week.orders[at]
-  if not CapUse.empty(week).allows(week, order) { return :larger_than_cap }
-
-  roomy_panels = order.panels.filter(panel => {
-    arranging.packed_run(week, panel, [at]) is some(run) and run.plate_count <= week.max_plates
-  })
-
-  if roomy_panels.is_empty() { return :too_large }
-  if not @cap_use.allows(week, order) { return :cap_reached }
-
-  has_reagent = roomy_panels.any(panel => {
-    arranging.packed_run(week, panel, @arrangement.runs[panel].members + [at]) is some(run)
-      and run.has_reagent(week.panels[panel])
-  })
-
-  if has_reagent { :no_plates } else { :no_reagent }
+  surplus(draft, week) + more_samples - (plate_count - run.plate_count) * design.min_samples
 }

@@ -2,7 +2,7 @@
 import json { Json }
 import time
 import ./billing { Costs }
-import ./choosing { Reason }
+import ./deferring { Reason }
 import ./plate { Plate }
 
 // Each of the request's orders is in `scheduled` or in `deferred`, which keep the request's order.

@@ -3,7 +3,8 @@
 import parallel
 import ./arranging { Run }
 import ./audit
-import ./choosing { Deferral, Selection }
+import ./choosing { Selection }
+import ./deferring { Deferral }
 import ./packing
 import ./plan { Deferred, Plan, Scheduled }
 import ./plate { Plate }
