@@ -3,18 +3,11 @@
 // came to light afterward.
 import ./arranging { Arrangement, Run }
 import ./caps { CapUse }
+import ./company { WaitingList, worthwhile_batch }
 import ./deferring { Deferral, Reason }
 import ./drafting { Draft, Step, is_shut_out, step_onto }
 import ./searching { last_passing }
 import ./week { Order, Week }
-
-// How many plates beyond its own an order may open, to gather the company that makes it worth
-// running.
-const max_extra_plates = 2
-
-// If more orders than this can wait, the searches for their parts and company skip the long shots,
-// which would otherwise be tried again for each of them.
-const many_waiting_orders = 50
 
 // In `week`, each order that was cut is replaced by its part. `deferred` doesn't have the rests.
 pub data Selection { week: Week, arrangement: Arrangement, deferred: List<Deferral> }
@@ -207,7 +200,7 @@ fn has_worthwhile_stretch(draft: Draft, week: Week, at: Size) -> Bool {
   for start in stretch_starts(week, order, count + 1) {
     cut = week.with_part(at, start)
     alone = draft.adding(cut, at) else return false
-    if worthwhile_batch(draft, cut, at, alone, [at]) is not none { return true }
+    if worthwhile_batch(draft, cut, at, alone, WaitingList.new([at])) is not none { return true }
   }
 
   false
@@ -233,8 +226,9 @@ fn adding_part(draft: Draft, week: Week, order: Size, length: Size) -> Step? {
   claim if result is some(next) { next.follows(draft, week, [order]) }
 
   cut = week.with_part(order, length)
+  alone = try draft.adding(cut, order)
   Step {
-    draft: try worthwhile_batch(draft, cut, order, try draft.adding(cut, order), [order]),
+    draft: try worthwhile_batch(draft, cut, order, alone, WaitingList.new([order])),
     week: cut,
   }
 }
@@ -434,6 +428,8 @@ fn add_if_worthwhile(edit draft: Draft, edit week: Week, orders: [Size]) -> List
   claim every deferral in result { orders.has(deferral.order) }
   claim draft.arrangement.grows(old draft.arrangement, orders) and week.cuts(old week, orders)
 
+  others = WaitingList.new(orders)
+
   // An order that fitted whole and was left to wait isn't cut, even if its room is taken later.
   var stays_whole = List.filled(week.orders.size, false)
 
@@ -443,7 +439,7 @@ fn add_if_worthwhile(edit draft: Draft, edit week: Week, orders: [Size]) -> List
     for order in orders {
       while not draft.is_chosen[order] {
         alone = draft.adding(week, order)
-        next = worthwhile_step(draft, week, order, alone, stays_whole[order], orders) else {
+        next = worthwhile_step(draft, week, order, alone, stays_whole[order], others) else {
           if alone is not none { stays_whole[order] = true }
           reason = if alone is none {
             deferring.obstacle(draft, week, order)
@@ -457,7 +453,7 @@ fn add_if_worthwhile(edit draft: Draft, edit week: Week, orders: [Size]) -> List
 
         // The earlier deadlines get the first chance at the room that this order would take.
         panel = next.draft.arrangement.panel_of(order)
-        step = with_passed_over(draft, week, panel, deferred, stays_whole, orders) else next
+        step = with_passed_over(draft, week, panel, deferred, stays_whole, others) else next
         draft = step.draft
         week = step.week
         has_grown = true
@@ -476,21 +472,19 @@ fn worthwhile_step(
   lead: Size,
   alone: Draft?,
   stays_whole: Bool,
-  others: [Size],
+  others: WaitingList,
 ) -> Step? {
-  proved require others.has(lead)
+  proved require others.orders.has(lead)
   proved require if alone is some(whole) { whole.arrangement.adds(draft.arrangement, lead) }
 
-  claim if result is some(next) { next.follows(draft, week, others) }
+  claim if result is some(next) { next.follows(draft, week, others.orders) }
 
   if alone is some(whole) {
     return Step { draft: try worthwhile_batch(draft, week, lead, whole, others), week }
   }
 
   if stays_whole { return none }
-  if others.size > many_waiting_orders and not has_worthwhile_stretch(draft, week, lead) {
-    return none
-  }
+  if others.skips_long_shots and not has_worthwhile_stretch(draft, week, lead) { return none }
 
   adding_largest_part(draft, week, lead)
 }
@@ -503,11 +497,11 @@ fn with_passed_over(
   panel: Size,
   deferred: [Deferral],
   stays_whole: [Bool],
-  others: [Size],
+  others: WaitingList,
 ) -> Step? {
-  proved require every deferral in deferred { others.has(deferral.order) }
+  proved require every deferral in deferred { others.orders.has(deferral.order) }
 
-  claim if result is some(next) { next.follows(draft, week, others) }
+  claim if result is some(next) { next.follows(draft, week, others.orders) }
 
   for deferral in deferred {
     order = deferral.order
@@ -530,122 +524,4 @@ fn has_gap_for_part(draft: Draft, week: Week, panel: Size, order: Size) -> Bool 
     and not week.orders[order].part_sizes().is_empty()
     and draft.adding_to(week.with_part(order, 1), panel, order) is some(next)
     and next.arrangement.plate_count() <= draft.arrangement.plate_count()
-}
-
-// Returns the samples beyond those that it takes to make each plate worth running. An addition is
-// worthwhile if it doesn't lower this, so full plates never excuse opening a nearly empty one
-// later.
-fn surplus(draft: Draft, week: Week) -> Int {
-  var total = 0
-  for panel, run in draft.arrangement.runs {
-    total += run.members.sum(member => Int(week.orders[member].sample_count))
-    total -= run.plate_count * week.panels[panel].min_samples
-  }
-
-  total
-}
-
-// Finds a worthwhile way to add `lead`, if need be with some of the `others` for company. `alone`
-// is the cheapest way to add it by itself.
-fn worthwhile_batch(draft: Draft, week: Week, lead: Size, alone: Draft, others: [Size]) -> Draft? {
-  proved require others.has(lead) and alone.arrangement.adds(draft.arrangement, lead)
-
-  claim if result is some(next) { next.arrangement.grows(draft.arrangement, others) }
-
-  target = surplus(draft, week)
-  if surplus(alone, week) >= target { return alone }
-
-  // `alone` may have moved other orders to save money, so leaving them where they are is tried too.
-  var starts = List<(Size, Draft)>()
-  for panel in week.orders[lead].panels {
-    invariant every start in starts { start.1.arrangement.adds(draft.arrangement, lead) }
-
-    if alone.arrangement.runs[panel].members.has(lead) { starts.insert(0, (panel, alone)) }
-    if draft.adding_to(week, panel, lead) is some(start) { starts.push((panel, start)) }
-  }
-
-  for extra_plates in 0..=max_extra_plates {
-    for (panel, start) in starts {
-      batch = topped_up(start, week, panel, others, extra_plates, target) else continue
-
-      // The minimum fill is there to save money, so it's no reason to stay on a dearer panel.
-      return batch.improved(week)
-    }
-  }
-
-  none
-}
-
-// Adds `others` to a panel in turn, until the surplus reaches `target`. Returns none if it doesn't.
-fn topped_up(
-  draft: Draft,
-  week: Week,
-  panel: Size,
-  others: [Size],
-  extra_plates: Int,
-  target: Int,
-) -> Draft? {
-  claim if result is some(next) { next.arrangement.grows(draft.arrangement, others) }
-
-  if surplus(draft, week) >= target { return draft }
-  if surplus(draft, week) + most_company(draft, week, panel, others) < target { return none }
-
-  var batch = copy draft
-  spare_plates = week.max_plates - draft.arrangement.plate_count()
-  plate_limit = draft.arrangement.runs[panel].plate_count + min(extra_plates, spare_plates)
-  for other in others {
-    invariant batch.arrangement.grows(draft.arrangement, others)
-
-    order = week.orders[other]
-    room = plate_limit * week.panels[panel].capacity - batch.arrangement.runs[panel].sample_wells
-    if batch.is_chosen[other] or not order.panels.has(panel) or order.sample_count > room {
-      continue
-    }
-
-    // It would only fit if adding it led to fewer repeated parents.
-    if others.size > many_waiting_orders and order.sample_count > reagent_left(batch, week, panel) {
-      continue
-    }
-
-    next = batch.adding_to(week, panel, other) else continue
-    if next.arrangement.runs[panel].plate_count > plate_limit { continue }
-    if surplus(next, week) >= target { return next }
-    batch = next
-
-    // Repeated parents can use up so many wells that filling all the others wouldn't be enough.
-    if best_surplus(batch, week, panel, plate_limit) < target { break }
-  }
-
-  none
-}
-
-// Returns the most samples that `others` could add to a panel, given its reagent and their caps.
-fn most_company(draft: Draft, week: Week, panel: Size, others: [Size]) -> Int {
-  var waiting = List.filled(week.customers.size, 0)
-  for other in others {
-    order = week.orders[other]
-    if not draft.is_chosen[other] and order.panels.has(panel) {
-      waiting[order.customer] += order.sample_count
-    }
-  }
-
-  for customer, edit samples in waiting {
-    if draft.cap_use.left_for(week, customer) is some(left) { samples = min(samples, left) }
-  }
-
-  min(waiting.sum(), reagent_left(draft, week, panel))
-}
-
-fn reagent_left(draft: Draft, week: Week, panel: Size) -> Int {
-  run = draft.arrangement.runs[panel]
-  design = week.panels[panel]
-  design.reagent_wells - design.reagent_for(run.plate_count, run.sample_wells)
-}
-
-// Returns what the surplus would be if a panel had `plate_count` plates, with no empty well.
-fn best_surplus(draft: Draft, week: Week, panel: Size, plate_count: Int) -> Int {
-  run = draft.arrangement.runs[panel]
-  design = week.panels[panel]
-  more_samples = plate_count * design.capacity - run.sample_wells
-  surplus(draft, week) + more_samples - (plate_count - run.plate_count) * design.min_samples
 }
