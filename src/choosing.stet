@@ -2,12 +2,11 @@
 // has been chosen is never dropped for a later one. It may be for an earlier one, whose room only
 // came to light afterward.
 import ./arranging { Arrangement, Run }
-import ./caps { CapUse }
 import ./company { WaitingList, worthwhile_batch }
+import ./cutting
 import ./deferring { Deferral, Reason }
-import ./drafting { Draft, Step, is_shut_out, step_onto }
-import ./searching { last_passing }
-import ./week { Order, Week }
+import ./drafting { Draft, Step, is_shut_out }
+import ./week { Week }
 
 // In `week`, each order that was cut is replaced by its part. `deferred` doesn't have the rests.
 pub data Selection { week: Week, arrangement: Arrangement, deferred: List<Deferral> }
@@ -160,79 +159,6 @@ fn queue(week: Week, is_rerun: Bool) -> List<Size> {
   orders.sorted_by(at => week.orders[at].rank())
 }
 
-// Returns the length of the largest part of an order that can be found to fit. Returns none if
-// there's no such part, or the order has to stay whole.
-fn longest_part(draft: Draft, week: Week, at: Size) -> Size? {
-  claim if result is not none { week.orders[at].may_split }
-
-  order = week.orders[at]
-  if not order.may_split { return none }
-
-  count = draft.cap_use.allowed_parts(week, order).size
-  if count == 0 or draft.adding(week.with_part(at, 1), at) is none { return none }
-  1 + try last_passing(count, each => draft.adding(week.with_part(at, each + 1), at) is not none)
-}
-
-// Adds the largest part of an order that can be found to be worthwhile.
-fn adding_largest_part(draft: Draft, week: Week, at: Size) -> Step? {
-  claim if result is some(next) { next.follows(draft, week, [at]) }
-
-  longest = try longest_part(draft, week, at)
-  if adding_part(draft, week, at, longest) is some(step) { return step }
-
-  // That part would leave its plates too empty. The last stretch of shorter ones that begins with a
-  // worthwhile part is found next, and then the last such part in that stretch.
-  starts = stretch_starts(week, week.orders[at], longest)
-  stretch =
-    try last_passing(starts.size, each => adding_part(draft, week, at, starts[each]) is not none)
-  start = starts[stretch]
-  end = starts.get(stretch + 1) else longest
-  more = last_passing(end - start, each => adding_part(draft, week, at, start + each) is not none)
-  adding_part(draft, week, at, start + (more else panic("the first of them is worthwhile")))
-}
-
-// Whether an order's smallest part is worthwhile, or one that just reaches a minimum fill.
-fn has_worthwhile_stretch(draft: Draft, week: Week, at: Size) -> Bool {
-  order = week.orders[at]
-  count = order.part_sizes().size
-  if not order.may_split or count == 0 { return false }
-
-  for start in stretch_starts(week, order, count + 1) {
-    cut = week.with_part(at, start)
-    alone = draft.adding(cut, at) else return false
-    if worthwhile_batch(draft, cut, at, alone, WaitingList.new([at])) is not none { return true }
-  }
-
-  false
-}
-
-// A part may be too small for the plates that it adds, although a smaller one fills a plate fewer.
-// So this returns 1, and each length below `longest` that reaches the minimum fill for some plates.
-fn stretch_starts(week: Week, order: Order, longest: Size) -> List<Size> {
-  sizes = order.part_sizes()
-  fills = order.panels.map(panel => week.panels[panel].min_samples).filter(fill => fill > 0)
-  var starts: List<Size> = [1]
-  for at in 1..longest - 1 {
-    if fills.any(fill => sizes[at] / fill > sizes[at - 1] / fill) { starts.push(at + 1) }
-  }
-
-  starts
-}
-
-// Returns none unless the part is worthwhile by itself, since it's offered no company.
-fn adding_part(draft: Draft, week: Week, order: Size, length: Size) -> Step? {
-  proved require order < week.orders.size and week.orders[order].may_split
-
-  claim if result is some(next) { next.follows(draft, week, [order]) }
-
-  cut = week.with_part(order, length)
-  alone = try draft.adding(cut, order)
-  Step {
-    draft: try worthwhile_batch(draft, cut, order, alone, WaitingList.new([order])),
-    week: cut,
-  }
-}
-
 // Gives the new orders their turns, once the reruns have had theirs.
 //
 // An order's turn may move others between panels, and so open room that an earlier order's search
@@ -324,33 +250,7 @@ fn reclaiming(draft: Draft, week: Week, at: Size) -> Step? {
   }
 
   runs = draft.arrangement.making_way(week, at)
-  if step_onto(week, runs, at) is some(step) { return step }
-  if not week.orders[at].may_split { return none }
-
-  // The packer can fit a part where it fails with a smaller one, so no length is skipped.
-  for length in reverse 1..part_limit(week, runs, at) + 1 {
-    if step_onto(week.with_part(at, length), runs, at) is some(step) { return step }
-  }
-
-  none
-}
-
-// Returns a length beyond which no part of an order could join some runs, however it was packed.
-fn part_limit(week: Week, runs: [Run], at: Size) -> Int {
-  order = week.orders[at]
-  sizes = CapUse.of(week, runs).allowed_parts(week, order)
-  var limit = 0
-  for panel in order.panels {
-    room = arranging.most_room(week, runs, panel)
-    var length: Int = sizes.count(size => size <= room)
-    for family in order.families {
-      if family.parents.size >= week.panels[panel].capacity { length = min(length, family.start) }
-    }
-
-    limit = max(limit, length)
-  }
-
-  limit
+  drafting.step_onto(week, runs, at) else cutting.adding_longest_in_place(week, runs, at)
 }
 
 // Adds each order that fits, or else a part of it, however empty that leaves a plate. Returns the
@@ -408,7 +308,7 @@ fn add_each(edit draft: Draft, edit week: Week, orders: [Size]) -> List<Deferral
       crowds_out(stage, earlier, old week, order, week, draft.arrangement)
     }
 
-    if longest_part(draft, week, order) is some(length) {
+    if cutting.longest_that_fits(draft, week, order) is some(length) {
       week = week.with_part(order, length)
       draft = draft.repacked(week).adding(week, order) else panic("this part was found to fit")
       prove if has_only_reruns {
@@ -484,9 +384,11 @@ fn worthwhile_step(
   }
 
   if stays_whole { return none }
-  if others.skips_long_shots and not has_worthwhile_stretch(draft, week, lead) { return none }
+  if others.skips_long_shots and not cutting.has_worthwhile_stretch(draft, week, lead) {
+    return none
+  }
 
-  adding_largest_part(draft, week, lead)
+  cutting.adding_longest_worthwhile(draft, week, lead)
 }
 
 // Adds the first of the orders that are waiting for a fuller plate of `panel`, or for a gap to put
@@ -506,7 +408,7 @@ fn with_passed_over(
   for deferral in deferred {
     order = deferral.order
     if draft.is_chosen[order] or not week.orders[order].panels.has(panel) { continue }
-    may_cut = not stays_whole[order] and has_gap_for_part(draft, week, panel, order)
+    may_cut = not stays_whole[order] and cutting.has_gap_for_part(draft, week, panel, order)
     if deferral.reason != :plate_too_empty and not may_cut { continue }
     if worthwhile_step(draft, week, order, draft.adding(week, order), not may_cut, others)
         is some(next) {
@@ -515,13 +417,4 @@ fn with_passed_over(
   }
 
   none
-}
-
-// Whether an order has a part that would go on a panel without adding a plate. It's far quicker
-// than looking for the largest part.
-fn has_gap_for_part(draft: Draft, week: Week, panel: Size, order: Size) -> Bool {
-  week.orders[order].may_split
-    and not week.orders[order].part_sizes().is_empty()
-    and draft.adding_to(week.with_part(order, 1), panel, order) is some(next)
-    and next.arrangement.plate_count() <= draft.arrangement.plate_count()
 }

@@ -63,14 +63,17 @@ pub spec fn Step.follows(self, earlier: Draft, week: Week, candidates: [Size]) -
   @draft.arrangement.grows(earlier.arrangement, candidates) and @week.cuts(week, candidates)
 }
 
+// Whether a step has just the orders in `runs`, and `order`.
+pub spec fn Step.adds_to(self, runs: [Run], order: Size) -> Bool {
+  every each: Size {
+    @draft.arrangement.has(each) == (each == order or arranging.has_order(runs, each))
+  }
+}
+
 // Adds an order to the cheapest of some runs that has room for it, if its cap allows.
 pub fn step_onto(week: Week, runs: [Run], at: Size) -> Step? {
   claim if result is none { is_shut_out(week, runs, at) }
-  claim if result is some(step) {
-    step.week == week and every other: Size {
-      step.draft.arrangement.has(other) == (other == at or arranging.has_order(runs, other))
-    }
-  }
+  claim if result is some(step) { step.week == week and step.adds_to(runs, at) }
 
   order = week.orders[at]
   if not CapUse.of(week, runs).allows(week, order) { return none }
