@@ -8,6 +8,7 @@ import ./deferring { Deferral }
 import ./packing
 import ./plan { Deferred, Plan, Scheduled }
 import ./plate { Plate }
+import ./pressing
 import ./rebating
 import ./request { Request }
 import ./week { Week }
@@ -24,7 +25,7 @@ pub fn plan_week(given: Request) -> Plan uses nothing {
     every at, order in given.orders {
       (if chosen.arrangement.has(at) { result.scheduled.any(each => each.order == order.id) })
         and (if order.is_rerun {
-          choosing.has_had_its_turn(checked, at, chosen.week, chosen.arrangement)
+          pressing.has_had_its_turn(checked, at, chosen.week, chosen.arrangement)
         })
     }
   }
