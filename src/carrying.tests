@@ -1,18 +1,12 @@
 import time
-import ./fixtures { day, family, full_size_lab, lab, order, panel }
+import ./fixtures { capped, day, family, full_size_lab, lab, order, panel }
+import ./outcomes { carried }
 import ./planner { plan_week }
-import ./request { Customer }
-
-fn carried(given: Request) -> Request { next_request(given, plan_week(given)) }
 
 test "next week's request has the deferred orders as they were, in the request's sequence" {
   waits = order("waits", 1, "q p", days: 30, families: [family("m m", "x", 1)])
   huge = order("huge", 21, days: -1, is_rerun: true)
-  given = Request {
-    ..lab(2, [waits, order("runs", 10), huge]),
-    customers: [Customer { name: "ann", max_samples: 15 }, Customer { name: "bo" }],
-  }
-
+  given = capped("ann", 15, lab(2, [waits, order("runs", 10), huge]))
   expect carried(given) == Request {
     ..given,
     results_date: day(7),

@@ -1,18 +1,11 @@
-import ./fixtures { family, full_size_lab, lab, order, panel }
+import ./fixtures { capped, family, full_size_lab, lab, order, panel }
 import ./planner
-import ./request { Customer, Request }
+import ./request { Request }
 
 // Returns the orders that were left out, each with its reason.
 fn deferrals(given: Request) -> Text {
   week = Week.new(given)
   choose(week).deferred.map(each => "{week.orders[each.order].id} {each.reason.name}").join(", ")
-}
-
-fn with_cap(given: Request, cap: Size) -> Request {
-  Request {
-    ..given,
-    customers: [Customer { name: "ann", max_samples: cap }, Customer { name: "bo" }],
-  }
 }
 
 test "a rerun comes before a new order, whatever their deadlines" {
@@ -56,12 +49,12 @@ test "a cap limits one customer's new samples" {
     order("d", 7),
     order("e", 9, customer: "bo"),
   ]
-  expect deferrals(with_cap(lab(5, orders), 6)) == "b cap_reached, d larger_than_cap"
+  expect deferrals(capped("ann", 6, lab(5, orders))) == "b cap_reached, d larger_than_cap"
 }
 
 test "reruns and repeated parents don't count toward a cap" {
   orders = [order("a", 0, families: [family("m f", "x", 11)]), order("b", 20, is_rerun: true)]
-  expect deferrals(with_cap(lab(5, orders), 13)) == ""
+  expect deferrals(capped("ann", 13, lab(5, orders))) == ""
 }
 
 test "an order that can never fit is reported, and holds up nothing" {
@@ -141,7 +134,7 @@ test "like orders run just when some of them can fill up to two more plates than
 
 test "the company that an order gathers stays within its caps" {
   orders = [order("a", 4, days: 7), order("b", 4, days: 7)]
-  expect deferrals(with_cap(lab(2, orders), 7)) == "a plate_too_empty, b plate_too_empty"
+  expect deferrals(capped("ann", 7, lab(2, orders))) == "a plate_too_empty, b plate_too_empty"
 }
 
 test "the minimum fill never keeps an order on a dearer panel, or out of a gap" {

@@ -1,4 +1,5 @@
-// Short ways to write a request in a test.
+// Helpers that write a request, or a piece of one, and never plan it. Those that plan a week and
+// read what came of it belong in outcomes.tests.
 import random
 import time
 import ./request { Customer, Family, Name, Order, Panel, Request }
@@ -62,13 +63,9 @@ pub fn lab(max_plates: Size, orders: [Order]) -> Request {
   }
 }
 
-pub fn without_reruns(given: Request) -> Request {
-  Request { ..given, orders: given.orders.filter(each => not each.is_rerun) }
-}
-
 // Each plate has room for 94 samples, and is worth running with 71, which cost 619.00.
-pub fn full_size_panel(name: Str) -> Panel {
-  Panel { name, controls: ["A1", "H12"], reagent_wells: 1000, plate_cost: 400, well_cost: 3 }
+pub fn full_size_panel(name: Str, reagent_wells: Size = 1000) -> Panel {
+  Panel { name, controls: ["A1", "H12"], reagent_wells, plate_cost: 400, well_cost: 3 }
 }
 
 // The lab has five plates, the full-size panels x and y, and the customers ann, bo, cy and di.
@@ -80,9 +77,46 @@ pub fn full_size_lab(orders: [Order]) -> Request {
   }
 }
 
+pub fn with_plates(max_plates: Size, orders: [Order]) -> Request {
+  Request { ..full_size_lab(orders), max_plates }
+}
+
+// `panels` is a list of words. Each order gets a customer of its own, with no cap.
+pub fn lab_of(max_plates: Size, panels: Str, orders: [Order]) -> Request {
+  Request {
+    ..with_plates(max_plates, orders.map(each => Order { ..each, customer: each.id })),
+    panels: panels.words().map(name => full_size_panel(name)),
+    customers: orders.map(each => Customer { name: each.id }),
+  }
+}
+
+// These three are for the full-size lab. By default, this week is their last chance.
+pub fn ann_rerun(singles: Int, panels: Str = "x", days: Int = 3) -> Order {
+  order("R", singles, panels, days, is_rerun: true)
+}
+
+pub fn bo_order(singles: Int, panels: Str = "x", days: Int = 3, families: [Family] = []) -> Order {
+  order("B", singles, panels, days, customer: "bo", families: families)
+}
+
+pub fn cy_order(singles: Int, panels: Str = "x", days: Int = 3) -> Order {
+  order("C", singles, panels, days, customer: "cy")
+}
+
 pub fn splittable(whole: Order) -> Order { Order { ..whole, may_split: true } }
 
 pub fn rushed(usual: Order) -> Order { Order { ..usual, is_rush: true } }
+
+pub fn capped(customer: Str, max_samples: Size, given: Request) -> Request {
+  var changed = copy given
+  at = given.customers.find_where(each => each.name == customer) else panic("they're listed")
+  changed.customers[at].max_samples = max_samples
+  changed
+}
+
+pub fn without_reruns(given: Request) -> Request {
+  Request { ..given, orders: given.orders.filter(each => not each.is_rerun) }
+}
 
 // Lets about two orders in three be split.
 pub fn mostly_splittable(given: Request, seed: u64) -> Request {

@@ -5,7 +5,6 @@ import ./fixtures {
   family, lab, mostly_splittable, order, partly_rushed, splittable, without_reruns,
 }
 import ./plain { Load, running }
-import ./plan { Plan }
 import ./planner { plan_week }
 import ./request { Customer, Family, Money, Order, Panel, Request }
 
@@ -238,7 +237,7 @@ test "an order that could have waited adds at most its waiting price to a bill w
       .map(ran => (ran, plain.sample_count(ran) - plain.samples_among(would_run, ran)))
       .filter(((ran, gained)) => ran.customer == bill.customer and gained > 0)
       .map(((ran, gained)) => {
-        plain.waiting_price(given, ran, gained, panel_run_on(given, planned, ran))
+        plain.waiting_price(given, ran, gained, plain.panel_run_on(given, planned, ran))
       })
 
     if prices.all(price => price is not none) {
@@ -246,11 +245,6 @@ test "an order that could have waited adds at most its waiting price to a bill w
         <= undisturbed.costs.bills[at].total + prices.filter_map(price => price).sum()
     }
   }
-}
-
-fn panel_run_on(given: Request, planned: Plan, ran: Order) -> Panel {
-  listed = planned.scheduled.first_where(each => each.order == ran.id) else panic("it's run")
-  given.panels.first_where(each => each.name == listed.panel) else panic("it's listed")
 }
 
 test "the same reruns are run as if there were no new orders, even if the search is cut short" (

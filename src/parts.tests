@@ -1,15 +1,12 @@
 // Follows orders that may be split through the plan, the bills and next week's request.
-import ./cases { capped, carried, outcome, paid, stocked, with_plates }
-import ./fixtures { day, family, full_size_lab, full_size_panel, names, order, splittable }
+import ./fixtures {
+  ann_rerun, bo_order, capped, cy_order, day, family, full_size_lab, full_size_panel, names, order,
+  splittable, with_plates,
+}
+import ./outcomes { carried, outcome, paid }
 import ./planner { plan_week }
 import ./report
 import ./request { Customer, Family, Money, Order, Panel, Request }
-
-fn bo_order(singles: Int, days: Int = 3, panels: Str = "x", families: [Family] = []) -> Order {
-  splittable(order("B", singles, panels, days, customer: "bo", families: families))
-}
-
-fn cy_order(singles: Int, days: Int = 3) -> Order { order("C", singles, "x", days, customer: "cy") }
 
 // Returns a family without its first few offspring.
 fn after(count: Size, whole: Family) -> Family {
@@ -29,37 +26,46 @@ test "a rerun is cut before a new order gets any room, and its rest is still a r
 
 test "a part fits the cap, with the parents of its own offspring" {
   second = family("a c", "y", 40)
-  orders = [bo_order(5, families: [family("a b", "x", 30), second])]
-  expect outcome(capped(50, orders)) == "B* 50 on x, B* 30 partly_run"
-  expect paid(capped(50, orders)) == [556, 0, 0]
-  expect carried(capped(50, orders)).orders == [bo_order(5, families: [after(17, second)])]
+  given = full_size_lab([splittable(bo_order(5, families: [family("a b", "x", 30), second]))])
 
-  expect outcome(capped(33, orders)) == "B* 32 on x, B* 47 partly_run"
-  expect paid(capped(33, orders)) == [502, 0, 0]
-  expect carried(capped(33, orders)).orders == [bo_order(5, families: [second])]
+  roomy = capped("bo", 50, given)
+  expect outcome(roomy) == "B* 50 on x, B* 30 partly_run" and paid(roomy) == [556, 0, 0]
+  expect carried(roomy).orders == [splittable(bo_order(5, families: [after(17, second)]))]
 
-  expect outcome(capped(2, orders)) == "B 78 larger_than_cap"
-  expect carried(capped(2, orders)).orders == orders
+  tight = capped("bo", 33, given)
+  expect outcome(tight) == "B* 32 on x, B* 47 partly_run" and paid(tight) == [502, 0, 0]
+  expect carried(tight).orders == [splittable(bo_order(5, families: [second]))]
+
+  tiny = capped("bo", 2, given)
+  expect outcome(tiny) == "B 78 larger_than_cap" and carried(tiny).orders == given.orders
 }
 
 test "a part uses up its customer's cap, unless it's a rerun" {
-  later = order("later", 1, "x", days: 4, customer: "bo")
-  expect outcome(capped(50, [bo_order(60), later]))
+  orders = [splittable(bo_order(60)), order("later", 1, "x", days: 4, customer: "bo")]
+  expect outcome(capped("bo", 50, full_size_lab(orders)))
     == "B* 50 on x, B* 10 partly_run, later 1 cap_reached"
-  expect outcome(capped(50, [Order { ..bo_order(500), is_rerun: true }]))
-    == "B* 470 on x, B* 30 partly_run"
+
+  rerun = Order { ..splittable(bo_order(500)), is_rerun: true }
+  expect outcome(capped("bo", 50, full_size_lab([rerun]))) == "B* 470 on x, B* 30 partly_run"
 }
 
 test "a part that can't wait takes the last of the reagent" {
-  given = Request { ..full_size_lab([bo_order(200)]), panels: [stocked("x", 130)] }
+  given = Request {
+    ..full_size_lab([splittable(bo_order(200))]),
+    panels: [full_size_panel("x", 130)],
+  }
+
   expect outcome(given) == "B* 126 on x, B* 74 partly_run" and paid(given) == [1190, 0, 0]
-  expect carried(given).panels == [stocked("x", 0)]
+  expect carried(given).panels == [full_size_panel("x", 0)]
 }
 
 test "size comes before price, and a rest stays on its part's panel" {
   given = Request {
-    ..full_size_lab([bo_order(250, panels: "x y")]),
-    panels: [Panel { ..stocked("x", 96), plate_cost: each(400, 1) }, stocked("y", 192)],
+    ..full_size_lab([splittable(bo_order(250, "x y"))]),
+    panels: [
+      Panel { ..full_size_panel("x", 96), plate_cost: each(400, 1) },
+      full_size_panel("y", 192),
+    ],
   }
 
   expect outcome(given) == "B* 188 on y, B* 62 partly_run" and paid(given) == [1376, 0, 0]
@@ -68,7 +74,7 @@ test "size comes before price, and a rest stays on its part's panel" {
 }
 
 test "an order is cut at its own turn, and its rest misses the deadline" {
-  first = with_plates(1, [bo_order(120), cy_order(20, days: 4)])
+  first = with_plates(1, [splittable(bo_order(120)), cy_order(20, days: 4)])
   expect outcome(first) == "B* 94 on x, B* 26 partly_run, C 20 no_plates"
 
   expected = """
@@ -82,37 +88,37 @@ test "an order is cut at its own turn, and its rest misses the deadline" {
 
   expect report.text(plan_week(first)).contains(expected)
 
-  second = with_plates(1, [bo_order(120), cy_order(20, days: 2)])
+  second = with_plates(1, [splittable(bo_order(120)), cy_order(20, days: 2)])
   expect outcome(second) == "B* 74 on x, C 20 on x, B* 46 partly_run"
   expect paid(second) == [541.62, 146.38, 0]
 }
 
 test "another order moves to its other panel to make a part larger" {
-  orders = [order("C", 90, "x y", days: 2, customer: "cy"), bo_order(200)]
-  given = Request { ..full_size_lab(orders), panels: [stocked("x", 96), stocked("y", 96)] }
+  orders = [cy_order(90, "x y", days: 2), splittable(bo_order(200))]
+  given = Request {
+    ..full_size_lab(orders),
+    panels: [full_size_panel("x", 96), full_size_panel("y", 96)],
+  }
+
   expect outcome(given) == "C 90 on y, B* 94 on x, B* 106 partly_run"
 }
 
 test "a part stops before a family whose parents would fill a plate" {
   crowded = Family { parents: names("p", 94), offspring: ["z"] }
-  given = full_size_lab([bo_order(1, families: [family("a b", "x", 3), crowded])])
+  given = full_size_lab([splittable(bo_order(1, families: [family("a b", "x", 3), crowded]))])
   expect outcome(given) == "B* 5 on x, B* 96 partly_run"
   expect outcome(carried(given)) == "B 96 too_large"
 }
 
 test "an order of one sample has no parts" {
-  expect outcome(with_plates(0, [bo_order(1)])) == "B 1 too_large"
-}
-
-fn ann_rerun(samples: Int, panels: Str) -> Order {
-  order("R", samples, panels, days: 3, is_rerun: true)
+  expect outcome(with_plates(0, [splittable(bo_order(1))])) == "B 1 too_large"
 }
 
 test "samples that are lost to a rerun come off the price that the order would have had" {
-  cheap = Panel { ..stocked("w", 96), plate_cost: 100, well_cost: 1 }
+  cheap = Panel { ..full_size_panel("w", 96), plate_cost: 100, well_cost: 1 }
   given = Request {
-    ..full_size_lab([ann_rerun(94, "w"), bo_order(90, panels: "w x")]),
-    panels: [stocked("x", 52), cheap],
+    ..full_size_lab([ann_rerun(94, "w"), splittable(bo_order(90, "w x"))]),
+    panels: [full_size_panel("x", 52), cheap],
   }
 
   expect outcome(given) == "R 94 on w, B* 50 on x, B* 40 partly_run"
@@ -128,15 +134,15 @@ fn in_place_of_cy(bo: Order) -> Request {
 
 test "samples that are gained through a rerun are added at their share of the order's price" {
   // Bo's 50 cost 556.00 by themselves, and the 12 that are gained add 133.44.
-  given = in_place_of_cy(bo_order(50))
+  given = in_place_of_cy(splittable(bo_order(50)))
   expect outcome(given) == "R 1 on y, B 50 on x, C 150 no_plates"
   expect paid(given) == [411.57, 0, 553.43]
 }
 
 test "three families of 100 run over two weeks in a lab with three plates" {
   families = [family("a b", "x", 100), family("c d", "y", 100), family("e f", "z", 100)]
-  whole = bo_order(0, days: 10, families: families)
-  given = Request { ..with_plates(3, [whole]), panels: [stocked("x", 1000)] }
+  whole = splittable(bo_order(0, days: 10, families: families))
+  given = Request { ..with_plates(3, [whole]), panels: [full_size_panel("x")] }
   expect outcome(given) == "B* 278 on x, B* 30 partly_run" and paid(given) == [2064, 0, 0]
   expect not plan_week(given).deferred[0].misses_deadline
 
@@ -144,21 +150,25 @@ test "three families of 100 run over two weeks in a lab with three plates" {
   expect next == Request {
     ..given,
     results_date: day(7),
-    panels: [stocked("x", 712)],
+    panels: [full_size_panel("x", 712)],
     orders: [Order { ..whole, families: [after(72, families[2])] }],
   }
 
   expect outcome(next) == "B 30 on x" and paid(next) == [496, 0, 0]
-  expect carried(next).orders.is_empty() and carried(next).panels == [stocked("x", 680)]
+  expect carried(next).orders.is_empty() and carried(next).panels == [full_size_panel("x", 680)]
 
   uncut = Request { ..given, orders: [Order { ..whole, may_split: false }] }
   expect outcome(uncut) == "B 306 too_large" and carried(uncut).orders == uncut.orders
 }
 
 test "a part that can wait leaves out a plate that would be too empty" {
-  given = Request { ..full_size_lab([bo_order(200, days: 60)]), panels: [stocked("x", 130)] }
+  given = Request {
+    ..full_size_lab([splittable(bo_order(200, days: 60))]),
+    panels: [full_size_panel("x", 130)],
+  }
+
   expect outcome(given) == "B* 94 on x, B* 106 partly_run" and paid(given) == [688, 0, 0]
-  expect carried(given).panels == [stocked("x", 34)]
+  expect carried(given).panels == [full_size_panel("x", 34)]
 }
 
 test "a part that can wait needs just the minimum fill for the plates that it adds" {
@@ -169,11 +179,12 @@ test "a part that can wait needs just the minimum fill for the plates that it ad
     (142, "B* 142 on x, B* 58 partly_run"),
   )
 
-  expect outcome(capped(cap, [bo_order(200, days: 60)])) == expected
+  given = capped("bo", cap, full_size_lab([splittable(bo_order(200, days: 60))]))
+  expect outcome(given) == expected
 }
 
 test "a part that can wait fills a gap, unless the order fits whole" {
-  orders = [cy_order(60), bo_order(50, days: 60)]
+  orders = [cy_order(60), splittable(bo_order(50, days: 60))]
   expect outcome(with_plates(1, orders)) == "C 60 on x, B* 34 on x, B* 16 partly_run"
   expect paid(with_plates(1, orders)) == [248.85, 439.15, 0]
   expect outcome(with_plates(2, orders)) == "C 60 on x, B 50 plate_too_empty"
@@ -182,30 +193,36 @@ test "a part that can wait fills a gap, unless the order fits whole" {
 
 test "an order that fitted whole isn't cut when a later one takes its room" {
   later = order("D", 80, "y", days: 61, customer: "di")
-  expect outcome(with_plates(2, [cy_order(60), bo_order(50, days: 60), later]))
+  expect outcome(with_plates(2, [cy_order(60), splittable(bo_order(50, days: 60)), later]))
     == "C 60 on x, D 80 on y, B 50 no_plates"
 }
 
 test "a part gathers no company, and is nobody's company" {
-  orders = [bo_order(200, days: each(30, 90)), cy_order(30, days: 60)]
-  expect outcome(capped(50, orders)) == "B 200 larger_than_cap, C 30 plate_too_empty"
+  orders = [splittable(bo_order(200, days: each(30, 90))), cy_order(30, days: 60)]
+  expect outcome(capped("bo", 50, full_size_lab(orders)))
+    == "B 200 larger_than_cap, C 30 plate_too_empty"
 }
 
 test "an order that had no part gets one in a gap that opens, ahead of a later deadline" {
   later = order("D", 23, "x", days: 90, customer: "di")
-  expect outcome(capped(50, [bo_order(200, days: 30), cy_order(71, days: 60), later]))
+  orders = [splittable(bo_order(200, days: 30)), cy_order(71, days: 60), later]
+  expect outcome(capped("bo", 50, full_size_lab(orders)))
     == "B* 23 on x, C 71 on x, B* 177 partly_run, D 23 plate_too_empty"
 }
 
 test "a part leaves a gap to an earlier deadline that was passed over" {
-  orders = [order("D", 10, "x", days: 7), cy_order(460, days: 14), bo_order(200, days: 60)]
+  orders = [
+    order("D", 10, "x", days: 7),
+    cy_order(460, days: 14),
+    splittable(bo_order(200, days: 60)),
+  ]
   expect outcome(full_size_lab(orders)) == "D 10 on x, C 460 on x, B 200 no_plates"
 }
 
 test "samples that are gained through a rerun add at most their waiting price" {
   // Without the rerun, Cy's 90 would have run, and 4 of Bo's for 29.28. With it, Cy's don't fit.
   // The 16 that Bo gains would add 372.80 of the 466.00 that 20 cost, but can wait for 139.49.
-  given = with_plates(1, [ann_rerun(8, "x"), cy_order(90), bo_order(20, days: 60)])
+  given = with_plates(1, [ann_rerun(8), cy_order(90), splittable(bo_order(20, days: 60))])
   expect outcome(given) == "R 8 on x, B 20 on x, C 90 no_plates"
   expect paid(given) == [168.77, 0, 321.23]
 }

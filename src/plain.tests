@@ -250,15 +250,16 @@ pub fn overlooked(given: Request, planned: Plan) -> List<Name> {
   for turn, order in turns {
     if can_wait(given, order) or samples_among(all_running, order) > 0 { continue }
     staying = all_running.filter(each => each.is_rerun or samples_among(turns[..turn], each) > 0)
-    fixed = staying.map(each => Order { ..each, panels: [panel_name(planned, each)] })
+    fixed = staying.map(each => Order { ..each, panels: [panel_run_on(given, planned, each).name] })
     if ways_to_run(order).any(way => can_run(given, fixed + [way])) { found.push(order.id) }
   }
 
   found
 }
 
-fn panel_name(planned: Plan, order: Order) -> Text {
-  planned.scheduled.first_where(each => each.order == order.id)?.panel else panic("it's run")
+pub fn panel_run_on(given: Request, planned: Plan, order: Order) -> Panel {
+  entry = planned.scheduled.first_where(each => each.order == order.id) else panic("it's run")
+  given.panels.first_where(each => each.name == entry.panel) else panic("it's listed")
 }
 
 // Whether there's any way to run all of `orders`, within their caps and the lab's limits.

@@ -1,5 +1,7 @@
 import ./billing { Charge }
-import ./fixtures { full_size_lab, full_size_panel, lab, order, panel }
+import ./fixtures {
+  ann_rerun, bo_order, cy_order, full_size_lab, full_size_panel, lab, order, panel,
+}
 import ./planner { plan_week }
 import ./request { Order, Panel, Request }
 
@@ -86,14 +88,10 @@ test "rebates work at the highest prices that are accepted" {
 
 // Ann's rerun is on a full-size plate of x, and leaves a gap there.
 fn beside_rerun(rerun_samples: Int, orders: [Order]) -> Request {
-  full_size_lab([order("rerun", rerun_samples, "x", days: 3, is_rerun: true)] + orders)
+  full_size_lab([ann_rerun(rerun_samples)] + orders)
 }
 
 fn rebates(given: Request) -> List<Money> { plan_week(given).costs.bills.map(bill => bill.rebate) }
-
-fn bo_order(samples: Int, days: Int, panels: Str = "x") -> Order {
-  order("b{samples}", samples, panels, days, customer: "bo")
-}
 
 test "an order that could have waited pays its waiting price for a gap on a rerun's plate" {
   given = beside_rerun(8, [bo_order(12, days: 60)])
@@ -101,16 +99,16 @@ test "an order that could have waited pays its waiting price for a gap on a reru
 }
 
 test "each order that could have waited pays its own waiting price" {
-  orders = [bo_order(12, days: 60), order("c", 20, "x", days: 60, customer: "cy")]
+  orders = [bo_order(12, days: 60), cy_order(20, days: 60)]
   expect paid(beside_rerun(8, orders)) == [0, 104.61, 174.36, 0, 247.03]
   expect rebates(beside_rerun(8, orders)) == [0, 53.19, 88.64, 0]
 }
 
 test "an order that would have run anyway shares its plate by samples, however empty it is" {
-  pressing = beside_rerun(8, [bo_order(12, days: 3)])
+  pressing = beside_rerun(8, [bo_order(12)])
   expect paid(pressing) == [0, 279.60, 0, 0, 186.40] and rebates(pressing) == [0, 0, 0, 0]
 
-  orders = [bo_order(12, days: 60), order("c", 10, "x", days: 3, customer: "cy")]
+  orders = [bo_order(12, days: 60), cy_order(10)]
   expect paid(beside_rerun(8, orders)) == [0, 198.40, 165.33, 0, 132.27]
   expect rebates(beside_rerun(8, orders)) == [0, 0, 0, 0]
 }
@@ -121,19 +119,19 @@ test "a waiting price that's above an order's share raises no bill" {
 }
 
 test "a waiting price is added to what the customer's other orders cost" {
-  orders = [bo_order(12, days: 60), bo_order(10, days: 3, panels: "y")]
+  orders = [bo_order(12, days: 60), Order { ..bo_order(10, "y"), id: "A" }]
   expect paid(beside_rerun(8, orders)) == [0, 540.61, 0, 0, 361.39]
 }
 
 test "a waiting price is for the panel that the order runs on, even if it accepts a cheaper one" {
   cheap = Panel { ..full_size_panel("y"), plate_cost: 100 }
-  given = beside_rerun(8, [bo_order(12, days: 60, panels: "y x")])
+  given = beside_rerun(8, [bo_order(12, "y x", days: 60)])
   expect paid(Request { ..given, panels: [cheap, full_size_panel("x")] })[1] == 104.61
 }
 
 // Without the rerun, Cy's order would have taken the only plate, and Bo's wouldn't have run.
 fn paid_in_place_of_cy(days: Int, min_fill_percent: request.Percent) -> Money {
-  given = beside_rerun(8, [bo_order(12, days), order("c", 1, "y", customer: "cy")])
+  given = beside_rerun(8, [bo_order(12, days: days), order("c", 1, "y", customer: "cy")])
   panels = [Panel { ..full_size_panel("x"), min_fill_percent }, full_size_panel("y")]
   paid(Request { ..given, max_plates: 1, panels })[1]
 }

@@ -1,11 +1,19 @@
 // A rerun, or an order that can't wait, isn't deferred while the lab has room for it. These weeks
 // have too many choices of panel for the search to try them all.
 import random
-import ./cases { lab_of, orders_due, stocked }
-import ./fixtures { family, order, partly_rushed }
+import ./fixtures { family, full_size_panel, lab_of, order, partly_rushed }
 import ./plain
 import ./planner { plan_week }
 import ./request { Family, Order, Panel, Request }
+
+// Reads a list such as "87 x z, 26 x", which gives each order's samples and then its panels.
+fn orders_due(days: Int, listed: Str) -> List<Order> {
+  entries = listed.split(',').list()
+  List.filled_by(entries.size, at => {
+    (samples, some(panels)) = entries[at].trim().cut(' ') else panic("an order has panels")
+    order("o{at}", samples.to_int() else panic("it's a number"), panels, days)
+  })
+}
 
 // Tries the orders as reruns and as new orders, rushed and not.
 fn with_any_marks(orders: [Order]) -> List<Order> {
@@ -113,7 +121,7 @@ test "like orders gather on one panel, beside an order that doesn't accept it" {
 }
 
 test "like orders gather on the panel with dear plates and cheap wells, if that costs less" {
-  stock = stocked("x", 100_000)
+  stock = full_size_panel("x", 100_000)
   planned = plan_week(Request {
     ..lab_of(9, "x y", List.filled_by(37, at => order("o{at}", 5, "x y", days: 3))),
     panels: [

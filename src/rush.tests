@@ -1,15 +1,14 @@
 // Follows rush orders through the plan, the bills and next week's request.
-import ./cases { capped, carried, outcome, paid, stocked, with_plates }
-import ./fixtures { full_size_lab, order, rushed, splittable }
+import ./fixtures {
+  ann_rerun, bo_order, capped, cy_order, full_size_lab, full_size_panel, order, rushed, splittable,
+  with_plates,
+}
+import ./outcomes { carried, outcome, paid }
 import ./planner { plan_week }
 import ./report
 import ./request { Order, Panel, Request }
 
-fn bo_rush(singles: Int, days: Int = 60) -> Order {
-  rushed(order("B", singles, "x", days, customer: "bo"))
-}
-
-fn cy_order(singles: Int, days: Int = 3) -> Order { order("C", singles, "x", days, customer: "cy") }
+fn bo_rush(singles: Int, days: Int = 60) -> Order { rushed(bo_order(singles, days: days)) }
 
 // Returns the orders, parts and rests that miss their deadlines.
 fn missed(given: Request) -> List<Text> {
@@ -81,7 +80,7 @@ test "an order that can wait fills the gap on a rush order's plate" {
 
 test "a rush order is cut or deferred as one on its last chance would be" {
   whole = splittable(bo_rush(200))
-  given = Request { ..full_size_lab([whole]), panels: [stocked("x", 130)] }
+  given = Request { ..full_size_lab([whole]), panels: [full_size_panel("x", 130)] }
   expect outcome(given) == "B* 126 on x, B* 74 partly_run" and paid(given) == [1190, 0, 0]
   expect has_labels(given, ["B (rush, part)", "B (rush, rest)"]) and missed(given).is_empty()
   expect carried(given).orders == [Order { ..whole, samples: whole.samples[126..] }]
@@ -90,27 +89,28 @@ test "a rush order is cut or deferred as one on its last chance would be" {
 
 test "a rush order gets the first of its customer's cap, and no more than that" {
   usual = order("A", 30, "x", days: 3, customer: "bo")
-  given = capped(50, [usual, bo_rush(30)])
+  given = capped("bo", 50, full_size_lab([usual, bo_rush(30)]))
   expect outcome(given) == "B 30 on x, A 30 cap_reached" and paid(given) == [496, 0, 0]
-  expect outcome(capped(50, [usual, bo_rush(51)])) == "A 30 on x, B 51 larger_than_cap"
+  expect outcome(capped("bo", 50, full_size_lab([usual, bo_rush(51)])))
+    == "A 30 on x, B 51 larger_than_cap"
 }
 
 test "a new rush order never costs a rerun its place" {
-  rerun = order("R", 60, "x", days: each(-1, 3, 90), is_rerun: true)
+  rerun = ann_rerun(60, days: each(-1, 3, 90))
   expect outcome(with_plates(1, [bo_rush(60), rerun])) == "R 60 on x, B 60 no_plates"
   expect outcome(with_plates(1, [splittable(bo_rush(60)), splittable(rerun)]))
     == "B* 34 on x, R 60 on x, B* 26 partly_run"
 }
 
 test "a rerun that's rushed goes ahead of the other reruns, and is still free" {
-  other = order("R", 60, "x", days: 3, is_rerun: true)
+  other = ann_rerun(60)
   given = with_plates(1, [other, Order { ..bo_rush(60), is_rerun: true }])
   expect outcome(given) == "B 60 on x, R 60 no_plates" and paid(given) == [0, 0, 586]
 }
 
 test "a rush order has no waiting price, even if it only runs because of a rerun" {
   // Without the rerun, Cy's order would have taken the only plate.
-  rerun = order("R", 8, "x", days: 3, is_rerun: true)
+  rerun = ann_rerun(8)
   given = with_plates(1, [rerun, rushed(order("C", 1, "y", customer: "cy")), bo_rush(12)])
   expect outcome(given) == "R 8 on x, B 12 on x, C 1 no_plates"
   expect paid(given) == [279.60, 0, 186.40]
@@ -121,10 +121,10 @@ test "a rush order has no waiting price, even if it only runs because of a rerun
 }
 
 test "a rush order may take another's cheaper panel, which earns no rebate" {
-  cy = order("C", 80, "x y", days: 3, customer: "cy")
+  cy = cy_order(80, "x y")
   usual = Request {
-    ..full_size_lab([cy, order("B", 20, "x", days: 60, customer: "bo")]),
-    panels: [stocked("x", 96), Panel { ..stocked("y", 1000), well_cost: 12 }],
+    ..full_size_lab([cy, bo_order(20, days: 60)]),
+    panels: [full_size_panel("x", 96), Panel { ..full_size_panel("y"), well_cost: 12 }],
   }
 
   expect outcome(usual) == "C 80 on x, B 20 plate_too_empty" and paid(usual) == [0, 646, 0]

@@ -1,23 +1,18 @@
 // An order that may be split can't wait, if its cap leaves too few later weeks to finish it.
 import random
-import ./cases { capped, carried, outcome, paid }
-import ./fixtures { family, order, rushed, splittable }
+import ./fixtures {
+  bo_order, capped, cy_order, family, full_size_lab, order, rushed, splittable, with_plates,
+}
+import ./outcomes { carried, outcome, paid }
 import ./plain
 import ./planner { plan_week }
 import ./request { Family, Money, Order, Request }
 
-fn bo_order(singles: Int, days: Int, families: [Family] = []) -> Order {
-  splittable(order("B", singles, "x", days, customer: "bo", families: families))
-}
-
-fn cy_order(singles: Int, days: Int) -> Order { order("C", singles, "x", days, customer: "cy") }
-
-// Bo's cap is 50.
-fn on_one_plate(orders: [Order]) -> Request { Request { ..capped(50, orders), max_plates: 1 } }
+fn on_one_plate(orders: [Order]) -> Request { capped("bo", 50, with_plates(1, orders)) }
 
 // Carries Bo's order forward until it's done, and returns each week's outcome with his bill.
 fn weeks_of(whole: Order) -> List<Text> {
-  var given = capped(50, [whole]), weeks = List<Text>()
+  var given = capped("bo", 50, full_size_lab([whole])), weeks = List<Text>()
   while not given.orders.is_empty() {
     planned = plan_week(given)
     expect not planned.scheduled.any(each => each.misses_deadline)
@@ -30,7 +25,7 @@ fn weeks_of(whole: Order) -> List<Text> {
 }
 
 test "weekly parts start in time to meet the deadline" {
-  expect weeks_of(bo_order(200, days: 28)) == [
+  expect weeks_of(splittable(bo_order(200, days: 28))) == [
     "B 200 larger_than_cap: 0.00",
     "B* 50 on x, B* 150 partly_run: 556.00",
     "B* 50 on x, B* 100 partly_run: 556.00",
@@ -40,49 +35,49 @@ test "weekly parts start in time to meet the deadline" {
 }
 
 test "the parents count toward the cap again in each later week" {
-  expect weeks_of(bo_order(0, days: 14, families: [family("m f", "x", 98)])) == [
+  expect weeks_of(splittable(bo_order(0, days: 14, families: [family("m f", "x", 98)]))) == [
     "B* 50 on x, B* 52 partly_run: 556.00",
     "B* 50 on x, B* 4 partly_run: 556.00",
     "B 4 on x: 418.00",
   ]
 
-  expect weeks_of(bo_order(100, days: 14))
+  expect weeks_of(splittable(bo_order(100, days: 14)))
     == ["B 100 larger_than_cap: 0.00", "B* 50 on x, B* 50 partly_run: 556.00", "B 50 on x: 556.00"]
 }
 
 test "an order that's pressed by its cap comes after late ones, and before those that can wait" {
-  ahead = on_one_plate([cy_order(80, days: 9), bo_order(200, days: 21)])
+  ahead = on_one_plate([cy_order(80, days: 9), splittable(bo_order(200, days: 21))])
   expect outcome(ahead) == "B* 50 on x, C 80 no_plates, B* 150 partly_run"
   expect paid(ahead) == [556, 0, 0]
   expect not plan_week(ahead).deferred.any(each => each.misses_deadline)
 
-  behind = on_one_plate([cy_order(80, days: each(3, -2)), bo_order(200, days: 21)])
+  behind = on_one_plate([cy_order(80, days: each(3, -2)), splittable(bo_order(200, days: 21))])
   expect outcome(behind) == "C 80 on x, B* 14 on x, B* 186 partly_run"
 }
 
 test "a cap doesn't change a rush order's place among the others" {
-  given = on_one_plate([rushed(bo_order(200, days: 21)), rushed(cy_order(80, days: 9))])
+  given = on_one_plate([rushed(splittable(bo_order(200, days: 21))), rushed(cy_order(80, days: 9))])
   expect outcome(given) == "B* 14 on x, C 80 on x, B* 186 partly_run"
 }
 
 test "a customer's other orders don't count toward the weeks that one needs" {
-  second = Order { ..bo_order(100, days: 14), id: "A" }
-  expect outcome(capped(50, [bo_order(100, days: 14), second]))
+  first = splittable(bo_order(100, days: 14))
+  expect outcome(capped("bo", 50, full_size_lab([first, Order { ..first, id: "A" }])))
     == "B 100 larger_than_cap, A 100 larger_than_cap"
 }
 
 test "an order that its cap would never finish can't wait, however far off its deadline" {
   families = [family("m", "x", 1), family("g h", "y", 1)]
-  expect outcome(capped(2, [bo_order(0, days: 900_000, families: families)]))
-    == "B* 2 on x, B* 3 partly_run"
+  whole = splittable(bo_order(0, days: 900_000, families: families))
+  expect outcome(capped("bo", 2, full_size_lab([whole]))) == "B* 2 on x, B* 3 partly_run"
 }
 
 test "a cap of 0 lets only a rerun through" {
-  given = capped(0, [
+  given = capped("bo", 0, full_size_lab([
     order("R", 10, "x", days: 3, customer: "bo", is_rerun: true),
     rushed(order("A", 1, "x", days: 3, customer: "bo")),
-    bo_order(5, days: 60),
-  ])
+    splittable(bo_order(5, days: 60)),
+  ]))
 
   expect outcome(given) == "R 10 on x, A 1 larger_than_cap, B 5 larger_than_cap"
   expect paid(given) == [0, 0, 436]
@@ -94,9 +89,9 @@ test "an order that's pressed by its cap has no waiting price" {
   orders = [
     order("R", 8, "x", is_rerun: true),
     order("C", 1, "y", customer: "cy"),
-    bo_order(200, days),
+    splittable(bo_order(200, days: days)),
   ]
-  expect paid(Request { ..capped(12, orders), max_plates: 1 })[0] == price
+  expect paid(capped("bo", 12, with_plates(1, orders)))[0] == price
 }
 
 // Bo's order is alone in a lab with room to spare. His cap may be too small for some of its parts.
@@ -108,7 +103,8 @@ fn capped_week(seed: u64) -> Request {
   })
 
   singles = rng.below(2 * cap + 1) + if families.is_empty() { 1 } else { 0 }
-  capped(cap, [bo_order(singles, days: rng.below(50), families: families)])
+  whole = splittable(bo_order(singles, days: rng.below(50), families: families))
+  capped("bo", cap, full_size_lab([whole]))
 }
 
 fn is_done_in_time(first: Request) -> Bool {

@@ -1,7 +1,7 @@
 // A week's only order isn't too large if two plates could hold it, and it has up to six families.
 import random
-import ./cases { outcome, stocked, with_plates }
-import ./fixtures { family, order }
+import ./fixtures { family, full_size_panel, order, with_plates }
+import ./outcomes { outcome }
 import ./planner { plan_week }
 import ./report
 import ./request { Family, Panel, Request }
@@ -30,7 +30,7 @@ test "a family is split to fit on two plates while the reagent lasts, even if th
   planned = plan_week(Request {
     ..alone(unrelated([58, 58, 58])),
     max_plates: 5,
-    panels: [Panel { ..stocked("x", reagent_wells), controls: [], plate_cost: 1 }],
+    panels: [Panel { ..full_size_panel("x", reagent_wells), controls: [], plate_cost: 1 }],
   })
 
   expect planned.deferred.is_empty() and planned.plates.size == plates
@@ -51,7 +51,11 @@ test "the manager is only told that no way was found to fit an order" {
 }
 
 test "an order that two plates would hold isn't too large, if it's the reagent that's short" {
-  given = Request { ..alone(unrelated([8, 18, 62, 23, 12, 53])), panels: [stocked("x", 191)] }
+  given = Request {
+    ..alone(unrelated([8, 18, 62, 23, 12, 53])),
+    panels: [full_size_panel("x", 191)],
+  }
+
   expect outcome(given) == "A 188 no_reagent"
 }
 
@@ -93,7 +97,7 @@ fn week_from_plates(seed: u64) -> Request {
 
   families = List.filled_by(parents.size, at => family(parents[at].join(" "), "x{at}-", sizes[at]))
   whole = order("A", singles, "x", families: families.filter(each => not each.offspring.is_empty()))
-  Request { ..with_plates(2 + rng.below(2), [whole]), panels: [stocked("x", wells + 4)] }
+  Request { ..with_plates(2 + rng.below(2), [whole]), panels: [full_size_panel("x", wells + 4)] }
 }
 
 test "a week's only order runs, if it was read off two plates" (seed: u64) {
