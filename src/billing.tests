@@ -1,41 +1,43 @@
 import ./choosing
 import ./fixtures { family, lab, order }
+import ./outcomes { payers }
 
-// Returns what ann, bo and the lab pay. A plate costs 100, and 1 for each filled well.
-fn paid(orders: [request.Order]) -> List<Money> {
+// Says who pays what, before any rebate. A plate costs 100, and 1 for each filled well.
+fn shares(orders: [request.Order]) -> Text {
   week = Week.new(lab(9, orders))
-  costs = share_costs(week, choosing.choose(week).arrangement.runs)
-  costs.bills.map(bill => bill.total) + [costs.lab_share]
+  payers(share_costs(week, choosing.choose(week).arrangement.runs))
 }
 
 test "controls and empty wells are shared by the number of samples" {
-  expect paid([order("a", 3), order("b", 1, customer: "bo")]) == [79.50, 26.50, 0]
+  expect shares([order("a", 3), order("b", 1, customer: "bo")]) == "ann 79.50, bo 26.50"
 }
 
 test "an odd cent is paid once" {
-  expect paid([order("a", 6), order("b", 3, customer: "bo")]) == [74, 37, 0]
-  expect paid([order("a", 5), order("b", 2, customer: "bo")]) == [77.86, 31.14, 0]
+  expect shares([order("a", 6), order("b", 3, customer: "bo")]) == "ann 74.00, bo 37.00"
+  expect shares([order("a", 5), order("b", 2, customer: "bo")]) == "ann 77.86, bo 31.14"
 }
 
 test "whoever lands on the emptier plate pays no more for it" {
-  expect paid([order("a", 10), order("b", 1, customer: "bo")]) == [195.45, 19.55, 0]
+  expect shares([order("a", 10), order("b", 1, customer: "bo")]) == "ann 195.45, bo 19.55"
 }
 
 test "nobody pays toward a panel that they aren't on" {
-  expect paid([order("a", 3), order("b", 1, "q", customer: "bo")]) == [105, 103, 0]
+  expect shares([order("a", 3), order("b", 1, "q", customer: "bo")]) == "ann 105.00, bo 103.00"
 }
 
 test "the reagent for repeated parents is paid for" {
-  expect paid([order("a", 0, families: [family("m f", "x", 11)])]) == [219, 0, 0]
+  expect shares([order("a", 0, families: [family("m f", "x", 11)])]) == "ann 219.00"
 }
 
 test "the lab pays for a rerun" {
-  expect paid([order("a", 4, is_rerun: true)]) == [0, 0, 106]
-  expect paid([order("a", 4, is_rerun: true), order("b", 4, customer: "bo")]) == [0, 55, 55]
+  expect shares([order("a", 4, is_rerun: true)]) == "lab 106.00"
+  expect shares([order("a", 4, is_rerun: true), order("b", 4, customer: "bo")])
+    == "bo 55.00, lab 55.00"
 }
 
 test "the lab pays for all of a plate that its rerun made necessary" {
-  expect paid([order("a", 1, is_rerun: true), order("b", 10, customer: "bo")]) == [0, 112, 103]
+  expect shares([order("a", 1, is_rerun: true), order("b", 10, customer: "bo")])
+    == "bo 112.00, lab 103.00"
 }
 
 test "a bill has a line for each panel" {

@@ -1,5 +1,6 @@
 // Helpers that plan a week and read what came of it. Those that only write a request belong in
 // fixtures.tests.
+import ./billing { Costs }
 import ./carrying
 import ./planner { plan_week }
 import ./request { Money, Request }
@@ -18,10 +19,27 @@ pub fn outcome(given: Request) -> Text {
   (scheduled + deferred).join(", ")
 }
 
-// Returns what Bo, Cy and the lab pay.
-pub fn paid(given: Request) -> List<Money> {
-  costs = plan_week(given).costs
-  [costs.bills[1].total, costs.bills[2].total, costs.lab_share]
+// Says who pays what, as in "bo 106.67, lab 645.33". Those who pay nothing are left out.
+pub fn payers(costs: Costs) -> Text {
+  amounts_text(costs.bills.map(bill => (bill.customer, bill.total)) + [("lab", costs.lab_share)])
+}
+
+pub fn paid(given: Request) -> Text { payers(plan_week(given).costs) }
+
+// Says who gets what rebate, in the same way.
+pub fn rebates(given: Request) -> Text {
+  amounts_text(plan_week(given).costs.bills.map(bill => (bill.customer, bill.rebate)))
+}
+
+fn amounts_text(amounts: [(Text, Money)]) -> Text {
+  words: List<Text> =
+    amounts.filter(((_, amount)) => amount != 0).map(((name, amount)) => "{name} {amount}")
+  if words.is_empty() { "nobody" } else { words.join(", ") }
+}
+
+pub fn billed_to(customer: Str, given: Request) -> Money {
+  plan_week(given).costs.bills.first_where(bill => bill.customer == customer)?.total
+    else panic("each customer has a bill")
 }
 
 // Returns next week's request.

@@ -6,7 +6,7 @@ import ./fixtures {
 import ./outcomes { carried, outcome, paid }
 import ./planner { plan_week }
 import ./report
-import ./request { Customer, Family, Money, Order, Panel, Request }
+import ./request { Family, Order, Panel, Request }
 
 // Returns a family without its first few offspring.
 fn after(count: Size, whole: Family) -> Family {
@@ -17,7 +17,7 @@ test "a rerun is cut before a new order gets any room, and its rest is still a r
   second = splittable(order("R2", 100, "x", days: each(3, 60), is_rerun: true))
   given = with_plates(2, [order("R1", 100, "x", days: 3, is_rerun: true), second, cy_order(80)])
   expect outcome(given) == "R1 100 on x, R2* 88 on x, R2* 12 partly_run, C 80 no_plates"
-  expect paid(given) == [0, 0, 1376]
+  expect paid(given) == "lab 1376.00"
   expect carried(given).orders == [Order { ..second, samples: second.samples[88..] }, cy_order(80)]
 
   text = report.text(plan_week(given))
@@ -29,11 +29,11 @@ test "a part fits the cap, with the parents of its own offspring" {
   given = full_size_lab([splittable(bo_order(5, families: [family("a b", "x", 30), second]))])
 
   roomy = capped("bo", 50, given)
-  expect outcome(roomy) == "B* 50 on x, B* 30 partly_run" and paid(roomy) == [556, 0, 0]
+  expect outcome(roomy) == "B* 50 on x, B* 30 partly_run" and paid(roomy) == "bo 556.00"
   expect carried(roomy).orders == [splittable(bo_order(5, families: [after(17, second)]))]
 
   tight = capped("bo", 33, given)
-  expect outcome(tight) == "B* 32 on x, B* 47 partly_run" and paid(tight) == [502, 0, 0]
+  expect outcome(tight) == "B* 32 on x, B* 47 partly_run" and paid(tight) == "bo 502.00"
   expect carried(tight).orders == [splittable(bo_order(5, families: [second]))]
 
   tiny = capped("bo", 2, given)
@@ -55,7 +55,7 @@ test "a part that can't wait takes the last of the reagent" {
     panels: [full_size_panel("x", 130)],
   }
 
-  expect outcome(given) == "B* 126 on x, B* 74 partly_run" and paid(given) == [1190, 0, 0]
+  expect outcome(given) == "B* 126 on x, B* 74 partly_run" and paid(given) == "bo 1190.00"
   expect carried(given).panels == [full_size_panel("x", 0)]
 }
 
@@ -68,7 +68,7 @@ test "size comes before price, and a rest stays on its part's panel" {
     ],
   }
 
-  expect outcome(given) == "B* 188 on y, B* 62 partly_run" and paid(given) == [1376, 0, 0]
+  expect outcome(given) == "B* 188 on y, B* 62 partly_run" and paid(given) == "bo 1376.00"
   expect carried(given).orders.map(each => each.panels) == [["y"]]
   expect outcome(carried(given)) == "B 62 no_reagent"
 }
@@ -90,7 +90,7 @@ test "an order is cut at its own turn, and its rest misses the deadline" {
 
   second = with_plates(1, [splittable(bo_order(120)), cy_order(20, days: 2)])
   expect outcome(second) == "B* 74 on x, C 20 on x, B* 46 partly_run"
-  expect paid(second) == [541.62, 146.38, 0]
+  expect paid(second) == "bo 541.62, cy 146.38"
 }
 
 test "another order moves to its other panel to make a part larger" {
@@ -122,7 +122,7 @@ test "samples that are lost to a rerun come off the price that the order would h
   }
 
   expect outcome(given) == "R 94 on w, B* 50 on x, B* 40 partly_run"
-  expect plan_week(given).costs.total == 752 and paid(given) == [106.67, 0, 645.33]
+  expect plan_week(given).costs.total == 752 and paid(given) == "bo 106.67, lab 645.33"
   expect report.text(plan_week(given)).contains("50 on x (556.00), less 449.33 for reruns")
 }
 
@@ -136,14 +136,14 @@ test "samples that are gained through a rerun are added at their share of the or
   // Bo's 50 cost 556.00 by themselves, and the 12 that are gained add 133.44.
   given = in_place_of_cy(splittable(bo_order(50)))
   expect outcome(given) == "R 1 on y, B 50 on x, C 150 no_plates"
-  expect paid(given) == [411.57, 0, 553.43]
+  expect paid(given) == "bo 411.57, lab 553.43"
 }
 
 test "three families of 100 run over two weeks in a lab with three plates" {
   families = [family("a b", "x", 100), family("c d", "y", 100), family("e f", "z", 100)]
   whole = splittable(bo_order(0, days: 10, families: families))
   given = Request { ..with_plates(3, [whole]), panels: [full_size_panel("x")] }
-  expect outcome(given) == "B* 278 on x, B* 30 partly_run" and paid(given) == [2064, 0, 0]
+  expect outcome(given) == "B* 278 on x, B* 30 partly_run" and paid(given) == "bo 2064.00"
   expect not plan_week(given).deferred[0].misses_deadline
 
   next = carried(given)
@@ -154,7 +154,7 @@ test "three families of 100 run over two weeks in a lab with three plates" {
     orders: [Order { ..whole, families: [after(72, families[2])] }],
   }
 
-  expect outcome(next) == "B 30 on x" and paid(next) == [496, 0, 0]
+  expect outcome(next) == "B 30 on x" and paid(next) == "bo 496.00"
   expect carried(next).orders.is_empty() and carried(next).panels == [full_size_panel("x", 680)]
 
   uncut = Request { ..given, orders: [Order { ..whole, may_split: false }] }
@@ -167,7 +167,7 @@ test "a part that can wait leaves out a plate that would be too empty" {
     panels: [full_size_panel("x", 130)],
   }
 
-  expect outcome(given) == "B* 94 on x, B* 106 partly_run" and paid(given) == [688, 0, 0]
+  expect outcome(given) == "B* 94 on x, B* 106 partly_run" and paid(given) == "bo 688.00"
   expect carried(given).panels == [full_size_panel("x", 34)]
 }
 
@@ -186,9 +186,9 @@ test "a part that can wait needs just the minimum fill for the plates that it ad
 test "a part that can wait fills a gap, unless the order fits whole" {
   orders = [cy_order(60), splittable(bo_order(50, days: 60))]
   expect outcome(with_plates(1, orders)) == "C 60 on x, B* 34 on x, B* 16 partly_run"
-  expect paid(with_plates(1, orders)) == [248.85, 439.15, 0]
+  expect paid(with_plates(1, orders)) == "bo 248.85, cy 439.15"
   expect outcome(with_plates(2, orders)) == "C 60 on x, B 50 plate_too_empty"
-  expect paid(with_plates(2, orders)) == [0, 586, 0]
+  expect paid(with_plates(2, orders)) == "cy 586.00"
 }
 
 test "an order that fitted whole isn't cut when a later one takes its room" {
@@ -224,5 +224,5 @@ test "samples that are gained through a rerun add at most their waiting price" {
   // The 16 that Bo gains would add 372.80 of the 466.00 that 20 cost, but can wait for 139.49.
   given = with_plates(1, [ann_rerun(8), cy_order(90), splittable(bo_order(20, days: 60))])
   expect outcome(given) == "R 8 on x, B 20 on x, C 90 no_plates"
-  expect paid(given) == [168.77, 0, 321.23]
+  expect paid(given) == "bo 168.77, lab 321.23"
 }

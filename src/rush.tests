@@ -3,7 +3,7 @@ import ./fixtures {
   ann_rerun, bo_order, capped, cy_order, full_size_lab, full_size_panel, order, rushed, splittable,
   with_plates,
 }
-import ./outcomes { carried, outcome, paid }
+import ./outcomes { carried, outcome, paid, rebates }
 import ./planner { plan_week }
 import ./report
 import ./request { Order, Panel, Request }
@@ -40,19 +40,19 @@ test "a rerun that's rushed has both marks" {
 
 test "a rush order doesn't wait for a fuller plate, and pays no fee" {
   given = full_size_lab([bo_rush(10, days: each(7, 60, 99_999))])
-  expect outcome(given) == "B 10 on x" and paid(given) == [436, 0, 0]
+  expect outcome(given) == "B 10 on x" and paid(given) == "bo 436.00"
   expect plan_week(given).scheduled[0].is_rush and has_labels(given, ["B (rush)"])
   expect outcome(full_size_lab([Order { ..bo_rush(10), is_rush: false }])) == "B 10 plate_too_empty"
 }
 
 test "a rush order goes ahead of an earlier deadline, even if that's then missed" {
   given = with_plates(1, [cy_order(60), bo_rush(60)])
-  expect outcome(given) == "B 60 on x, C 60 no_plates" and paid(given) == [586, 0, 0]
+  expect outcome(given) == "B 60 on x, C 60 no_plates" and paid(given) == "bo 586.00"
   expect missed(given) == ["C"] and not plan_week(given).deferred[0].is_rush
 
   shared = with_plates(1, [splittable(cy_order(60)), bo_rush(60)])
   expect outcome(shared) == "C* 34 on x, B 60 on x, C* 26 partly_run"
-  expect paid(shared) == [439.15, 248.85, 0]
+  expect paid(shared) == "bo 439.15, cy 248.85"
 }
 
 test "rush orders go by deadline and then as listed, this week and next" {
@@ -75,13 +75,13 @@ test "a late rush order comes after one on its last chance, and before all other
 
 test "an order that can wait fills the gap on a rush order's plate" {
   given = full_size_lab([bo_rush(10), cy_order(20, days: 30)])
-  expect outcome(given) == "B 10 on x, C 20 on x" and paid(given) == [165.33, 330.67, 0]
+  expect outcome(given) == "B 10 on x, C 20 on x" and paid(given) == "bo 165.33, cy 330.67"
 }
 
 test "a rush order is cut or deferred as one on its last chance would be" {
   whole = splittable(bo_rush(200))
   given = Request { ..full_size_lab([whole]), panels: [full_size_panel("x", 130)] }
-  expect outcome(given) == "B* 126 on x, B* 74 partly_run" and paid(given) == [1190, 0, 0]
+  expect outcome(given) == "B* 126 on x, B* 74 partly_run" and paid(given) == "bo 1190.00"
   expect has_labels(given, ["B (rush, part)", "B (rush, rest)"]) and missed(given).is_empty()
   expect carried(given).orders == [Order { ..whole, samples: whole.samples[126..] }]
   expect outcome(Request { ..given, orders: [bo_rush(200)] }) == "B 200 no_reagent"
@@ -90,7 +90,7 @@ test "a rush order is cut or deferred as one on its last chance would be" {
 test "a rush order gets the first of its customer's cap, and no more than that" {
   usual = order("A", 30, "x", days: 3, customer: "bo")
   given = capped("bo", 50, full_size_lab([usual, bo_rush(30)]))
-  expect outcome(given) == "B 30 on x, A 30 cap_reached" and paid(given) == [496, 0, 0]
+  expect outcome(given) == "B 30 on x, A 30 cap_reached" and paid(given) == "bo 496.00"
   expect outcome(capped("bo", 50, full_size_lab([usual, bo_rush(51)])))
     == "A 30 on x, B 51 larger_than_cap"
 }
@@ -105,7 +105,7 @@ test "a new rush order never costs a rerun its place" {
 test "a rerun that's rushed goes ahead of the other reruns, and is still free" {
   other = ann_rerun(60)
   given = with_plates(1, [other, Order { ..bo_rush(60), is_rerun: true }])
-  expect outcome(given) == "B 60 on x, R 60 no_plates" and paid(given) == [0, 0, 586]
+  expect outcome(given) == "B 60 on x, R 60 no_plates" and paid(given) == "lab 586.00"
 }
 
 test "a rush order has no waiting price, even if it only runs because of a rerun" {
@@ -113,11 +113,11 @@ test "a rush order has no waiting price, even if it only runs because of a rerun
   rerun = ann_rerun(8)
   given = with_plates(1, [rerun, rushed(order("C", 1, "y", customer: "cy")), bo_rush(12)])
   expect outcome(given) == "R 8 on x, B 12 on x, C 1 no_plates"
-  expect paid(given) == [279.60, 0, 186.40]
+  expect paid(given) == "bo 279.60, lab 186.40"
 
   var unmarked = copy given
   unmarked.orders[2].is_rush = false
-  expect paid(unmarked) == [104.61, 0, 361.39]
+  expect paid(unmarked) == "bo 104.61, lab 361.39"
 }
 
 test "a rush order may take another's cheaper panel, which earns no rebate" {
@@ -127,9 +127,9 @@ test "a rush order may take another's cheaper panel, which earns no rebate" {
     panels: [full_size_panel("x", 96), Panel { ..full_size_panel("y"), well_cost: 12 }],
   }
 
-  expect outcome(usual) == "C 80 on x, B 20 plate_too_empty" and paid(usual) == [0, 646, 0]
+  expect outcome(usual) == "C 80 on x, B 20 plate_too_empty" and paid(usual) == "cy 646.00"
 
   given = Request { ..usual, orders: [cy, bo_rush(20)] }
-  expect outcome(given) == "C 80 on y, B 20 on x" and paid(given) == [466, 1384, 0]
-  expect plan_week(given).costs.bills.all(bill => bill.rebate == 0)
+  expect outcome(given) == "C 80 on y, B 20 on x" and paid(given) == "bo 466.00, cy 1384.00"
+  expect rebates(given) == "nobody"
 }

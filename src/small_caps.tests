@@ -3,7 +3,7 @@ import random
 import ./fixtures {
   bo_order, capped, cy_order, family, full_size_lab, order, rushed, splittable, with_plates,
 }
-import ./outcomes { carried, outcome, paid }
+import ./outcomes { billed_to, carried, outcome, paid }
 import ./plain
 import ./planner { plan_week }
 import ./request { Family, Money, Order, Request }
@@ -17,7 +17,7 @@ fn weeks_of(whole: Order) -> List<Text> {
     planned = plan_week(given)
     expect not planned.scheduled.any(each => each.misses_deadline)
     expect not planned.deferred.any(each => each.misses_deadline)
-    weeks.push("{outcome(given)}: {paid(given)[0]}")
+    weeks.push("{outcome(given)}: {billed_to("bo", given)}")
     given = carried(given)
   }
 
@@ -48,7 +48,7 @@ test "the parents count toward the cap again in each later week" {
 test "an order that's pressed by its cap comes after late ones, and before those that can wait" {
   ahead = on_one_plate([cy_order(80, days: 9), splittable(bo_order(200, days: 21))])
   expect outcome(ahead) == "B* 50 on x, C 80 no_plates, B* 150 partly_run"
-  expect paid(ahead) == [556, 0, 0]
+  expect paid(ahead) == "bo 556.00"
   expect not plan_week(ahead).deferred.any(each => each.misses_deadline)
 
   behind = on_one_plate([cy_order(80, days: each(3, -2)), splittable(bo_order(200, days: 21))])
@@ -80,7 +80,7 @@ test "a cap of 0 lets only a rerun through" {
   ]))
 
   expect outcome(given) == "R 10 on x, A 1 larger_than_cap, B 5 larger_than_cap"
-  expect paid(given) == [0, 0, 436]
+  expect paid(given) == "lab 436.00"
 }
 
 test "an order that's pressed by its cap has no waiting price" {
@@ -91,7 +91,7 @@ test "an order that's pressed by its cap has no waiting price" {
     order("C", 1, "y", customer: "cy"),
     splittable(bo_order(200, days: days)),
   ]
-  expect paid(capped("bo", 12, with_plates(1, orders)))[0] == price
+  expect billed_to("bo", capped("bo", 12, with_plates(1, orders))) == price
 }
 
 // Bo's order is alone in a lab with room to spare. His cap may be too small for some of its parts.
