@@ -1,11 +1,6 @@
 #!/bin/sh
 # Adds the library to a new project, as a user would, and plans a week from there.
-set -e
-
-project="$(cd "$(dirname "$0")/.." && pwd)"
-user="$(mktemp -d)"
-trap 'rm -rf "$user"' EXIT
-cd "$user"
+. test/setup.sh
 
 stet new . tool empty > /dev/null
 stet add "$project" lab/wells

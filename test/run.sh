@@ -1,13 +1,8 @@
 #!/bin/sh
 # Runs the built program, $PROGRAM, on the example week.
-set -e
+. test/setup.sh
 
-example="$PWD/examples/week.json"
-
-# A package's scripts start in the project's folder, so this one's files go elsewhere.
-scratch="$(mktemp -d)"
-trap 'rm -rf "$scratch"' EXIT
-cd "$scratch"
+example="$project/examples/week.json"
 
 "$PROGRAM" "$example" > plan
 grep -q '^Results on 2027-03-01: 3 plates' plan
