@@ -102,8 +102,8 @@ fn with_new_orders(week: Week, reruns: Selection) -> Selection {
       if week.is_rerun(each.order) { reruns.deferred.has(each) }
     }
 
-    urgent = turns.filter(at => not week.orders[at].may_wait())
-    unhurried = turns.filter(at => week.orders[at].may_wait())
+    urgent = turns.filter(at => not week.orders[at].can_wait())
+    unhurried = turns.filter(at => week.orders[at].can_wait())
 
     // Room is looked for before each group's turns too, since they might close it again.
     if reclaiming.with_overlooked(draft, cut, deferred) is some((order, step)) {

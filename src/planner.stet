@@ -120,7 +120,7 @@ fn scheduled_orders(week: Week, runs: [Run]) -> List<Scheduled> {
       is_rush: order.is_rush,
       samples: order.sample_count,
       deadline: order.deadline,
-      misses_deadline: order.timing == :late,
+      misses_deadline: order.urgency.misses_now,
       panel: week.panels[panel].name,
       is_part: order.is_part(),
     }
@@ -164,7 +164,7 @@ fn deferred_orders(week: Week, deferrals: [Deferral]) -> List<Deferred> {
       is_rush: order.is_rush,
       samples: if order.is_part() { order.rest_count } else { order.sample_count },
       deadline: order.deadline,
-      misses_deadline: order.timing != :can_wait,
+      misses_deadline: order.urgency.misses_next_week,
       reason: deferral.reason,
       is_part: order.is_part(),
     }

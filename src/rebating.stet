@@ -126,10 +126,7 @@ spec fn most_added(
 
   panel = runs.find_where(run => run.members.has(at)) else return 0
   design = week.panels.get(panel) else return 0
-  if order.timing != :can_wait
-      or order.is_rush
-      or order.is_pressed_by_cap
-      or design.min_samples == 0 {
+  if order.urgency != :can_wait or design.min_samples == 0 {
     some(some(price)) = prices.get(at) else return 0
     return price.units * gained / order.sample_count
   }
@@ -233,7 +230,7 @@ fn share_of(amount: Money, samples: Size, all_samples: Size) -> Money {
 // Returns what some of an order's samples would cost on a plate that has just the minimum fill.
 // Returns none if the order can't wait for such a plate, or the panel has no minimum.
 fn waiting_price(order: week.Order, samples: Size, design: week.Panel) -> Price? {
-  if not order.may_wait() or design.min_samples == 0 { return none }
+  if not order.can_wait() or design.min_samples == 0 { return none }
 
   design.cost_of(1, design.min_samples).mul_div(samples, design.min_samples, :down)
     else panic("a full plate for each sample is known to fit")

@@ -15,7 +15,7 @@ pub fn with_overlooked(draft: Draft, week: Week, deferred: [Deferral]) -> (Size,
   claim if result is none { overlooks_no_room(week, draft.arrangement, deferred) }
 
   for deferral in deferred {
-    if week.orders[deferral.order].may_wait() { continue }
+    if week.orders[deferral.order].can_wait() { continue }
     if second_turn(draft, week, deferral.order) is some(step) { return (deferral.order, step) }
   }
 
@@ -39,7 +39,7 @@ fn second_turn(draft: Draft, week: Week, at: Size) -> Step? {
 pub spec fn overlooks_no_room(week: Week, chosen: Arrangement, deferred: [Deferral]) -> Bool {
   every each in deferred {
     week.orders.get(each.order) is some(order)
-      and (order.may_wait() or is_shut_out(week, chosen.making_way(week, each.order), each.order))
+      and (order.can_wait() or is_shut_out(week, chosen.making_way(week, each.order), each.order))
   }
 }
 

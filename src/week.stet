@@ -13,7 +13,7 @@ pub type Week {
   pub readonly customers: List<Customer>,
   pub readonly orders: List<Frozen<Order>>,  // shared, since each part that's tried makes a week
 }
-  claim every order in @orders { order.counts_its_singles() }
+  claim every order in @orders { order.counts_its_singles() and order.heeds_its_marks() }
 
 pub data Panel {
   name: Text,
@@ -33,26 +33,28 @@ pub data Order {
   customer: Size,
   panels: List<Size>,
   deadline: time.Date,
-  timing: Timing,
+  urgency: Urgency,
   is_rerun: Bool,
   is_rush: Bool,
   may_split: Bool,
   parents: List<Text>,     // in the order that they're first listed
   families: List<Family>,  // largest first, which is the order that they're packed in
   singles: List<Text>,
-  sample_count: Size,               // A parent counts once, however many wells it takes.
-  rest_count: Size = 0,             // If this is a part, it's the samples in the rest of the order.
-  is_pressed_by_cap: Bool = false,  // whether its cap leaves too few later weeks to finish it
+  sample_count: Size,    // A parent counts once, however many wells it takes.
+  rest_count: Size = 0,  // If this is a part, it's the samples in the rest of the order.
 }
 
 // `start` is the number of offspring that the order lists before this family's.
 pub data Family { parents: List<Size>, offspring: List<Text>, start: Size }
 
-// This goes by the dates alone, even for a rush order. The cases are in order of priority.
-pub type Timing =
-  | last_chance  // This week's results are in time, and next week's wouldn't be.
-  | late         // Even this week's results miss the deadline.
-  | can_wait
+// How soon an order has to run, with the cases in order of priority. The columns say whether it
+// misses its deadline, if it's run this week and if it's run next week.
+pub table Urgency | misses_now: Bool | misses_next_week: Bool {
+  last_chance     | false            | true
+  late            | true             | true
+  pressed         | false            | false  // It's a rerun, a rush order or under a small cap.
+  can_wait        | false            | false  // It may be held back for a fuller plate.
+}
 
 // Why a request can't be planned. `place` names the panel, customer, order or date that's at fault.
 pub data Invalid { place: Text, problem: Problem }
@@ -113,11 +115,10 @@ pub fn Week.new(given: Request) -> Week {
 
   var orders = List<Frozen<Order>>(), panels = List<Panel>()
   for order in given.orders {
-    var checked = check_order(order, given.results_date, panel_at, customer_at) catch problem {
+    checked = check_order(order, given, panel_at, customer_at) catch problem {
       fail Invalid { place: "order {order.id}", problem }
     }
 
-    checked.is_pressed_by_cap = is_pressed_by_cap(checked, given)
     orders.push(Frozen.of(checked))
   }
 
@@ -192,15 +193,10 @@ fn Order.part(self, length: Size) -> Order {
   }
 }
 
-// Whether an order may be held back for a fuller plate.
-pub fn Order.may_wait(self) -> Bool {
-  @timing == :can_wait and not @is_rerun and not @is_rush and not @is_pressed_by_cap
-}
+pub fn Order.can_wait(self) -> Bool { @urgency == :can_wait }
 
 // Among the reruns, and among the new orders, the lowest rank has the first turn.
-pub fn Order.rank(self) -> (Bool, Int, Bool, time.Date) {
-  (not @is_rush, Int(@timing), @may_wait(), @deadline)
-}
+pub fn Order.rank(self) -> (Bool, Int, time.Date) { (not @is_rush, Int(@urgency), @deadline) }
 
 // Whether `other` is a new order whose turn comes after that of `order`.
 pub fn Week.gives_way(self, other: Size, order: Size) -> Bool {
@@ -257,16 +253,18 @@ spec fn Order.stands_for(self, whole: Order) -> Bool {
   @id == whole.id
     and @customer == whole.customer
     and @panels == whole.panels
-    and @timing == whole.timing
+    and @urgency == whole.urgency
     and @is_rerun == whole.is_rerun
     and @is_rush == whole.is_rush
     and @may_split == whole.may_split
-    and @is_pressed_by_cap == whole.is_pressed_by_cap
 }
 
 spec fn Order.counts_its_singles(self) -> Bool {
   @sample_count == @singles.size or not @families.is_empty()
 }
+
+// A rerun or a rush order can't wait, whatever its deadline.
+spec fn Order.heeds_its_marks(self) -> Bool { @urgency != :can_wait or not (@is_rerun or @is_rush) }
 
 fn positions(kind: Str, names: [Text]) -> Map<Text, Size> {
   var found = Map<Text, Size>()
@@ -311,14 +309,14 @@ fn check_panel(panel: request.Panel, sample_count: Int) -> Panel {
 
 fn check_order(
   order: request.Order,
-  results_date: time.Date,
+  given: Request,
   panel_at: Map<Text, Size>,
   customer_at: Map<Text, Size>,
 ) -> Order {
   claim if succeeds { result.id == order.id and result.is_rerun == order.is_rerun }
   claim if succeeds { result.is_rush == order.is_rush }
   claim if succeeds { result.may_split == order.may_split and not result.is_part() }
-  claim if succeeds { result.counts_its_singles() }
+  claim if succeeds { result.counts_its_singles() and result.heeds_its_marks() }
 
   customer = customer_at.get(order.customer) else fail Problem.unknown_customer(order.customer)
 
@@ -361,7 +359,7 @@ fn check_order(
     customer,
     panels,
     deadline: order.deadline,
-    timing: timing(results_date, order.deadline),
+    urgency: urgency_of(order, families, given.customers[customer].max_samples, given.results_date),
     is_rerun: order.is_rerun,
     is_rush: order.is_rush,
     may_split: order.may_split,
@@ -372,28 +370,50 @@ fn check_order(
   }
 }
 
-fn timing(results_date: time.Date, deadline: time.Date) -> Timing {
-  days_to_spare = time.days_between(results_date, deadline)
+// `families` are those of `order`, once they've been checked, and `cap` is its customer's.
+fn urgency_of(
+  order: request.Order,
+  families: [Family],
+  cap: Size?,
+  results_date: time.Date,
+) -> Urgency {
+  spec days = time.days_between(results_date, order.deadline)
+  claim (result == :can_wait)
+    == (days >= days_between_runs
+      and not order.is_rerun
+      and not order.is_rush
+      and not is_pressed_by_cap(order, families, cap, days / days_between_runs))
+
+  days_to_spare = time.days_between(results_date, order.deadline)
   if days_to_spare < 0 { return :late }
-  if days_to_spare < days_between_runs { :last_chance } else { :can_wait }
+
+  later_weeks = days_to_spare / days_between_runs
+  if later_weeks == 0 { return :last_chance }
+  if order.is_rerun or order.is_rush { return :pressed }
+  if is_pressed_by_cap(order, families, cap, later_weeks) { :pressed } else { :can_wait }
 }
 
-// This counts only the order and its customer's cap, and not their other orders or the lab's room.
-fn is_pressed_by_cap(order: Order, given: Request) -> Bool {
-  if order.is_rerun or not order.may_split { return false }
-  cap = given.customers[order.customer].max_samples else return false
-  weeks = order.weeks_to_finish(cap) else return true
-  weeks > time.days_between(given.results_date, order.deadline) / days_between_runs
+// Whether a cap leaves too few later weeks to finish an order in parts. This counts only the order
+// and the cap, and not the customer's other orders or the lab's room.
+fn is_pressed_by_cap(
+  order: request.Order,
+  families: [Family],
+  cap: Size?,
+  later_weeks: Int,
+) -> Bool {
+  if not order.may_split { return false }
+  weeks = weeks_to_finish(families, order.samples.size, cap else return false) else return true
+  weeks > later_weeks
 }
 
 // Returns how many weeks an order takes, if each has the largest part within `cap`. Returns none if
 // that would never finish it.
-fn Order.weeks_to_finish(self, cap: Size) -> Int? {
-  if cap == 0 or @families.any(family => family.parents.size >= cap) { return none }
+fn weeks_to_finish(families: [Family], single_count: Size, cap: Size) -> Int? {
+  if cap == 0 or families.any(family => family.parents.size >= cap) { return none }
 
   // These are the room that's left in the latest week, and the parents that have been run in it.
   var weeks = 1, room: Int = cap, parents = Set<Size>()
-  for family in @families.sorted_by(each => each.start) {
+  for family in families.sorted_by(each => each.start) {
     for _ in family.offspring {
       room -= 1 + family.parents.count(parent => not parents.has(parent))
       if room < 0 {
@@ -406,7 +426,7 @@ fn Order.weeks_to_finish(self, cap: Size) -> Int? {
     }
   }
 
-  weeks + max(@singles.size - room, 0).ceil_div(cap)
+  weeks + max(single_count - room, 0).ceil_div(cap)
 }
 
 // Returns the reagent that a run of this panel uses, in wells. `sample_wells` includes repeats.

@@ -1,4 +1,4 @@
-import ./fixtures { day, family, lab, order, panel }
+import ./fixtures { family, lab, order, panel, rushed }
 import ./plain
 
 fn refusal(given: Request) -> Text {
@@ -12,9 +12,17 @@ fn panel_refusal(given: request.Panel) -> Text {
   refusal(Request { ..lab(1, [order("a", 2)]), panels: [given] })
 }
 
+fn urgency(given: request.Order) -> Urgency { Week.new(lab(1, [given])).orders[0].urgency }
+
 test "an order can wait if next week's results are still in time" {
-  expect [-1, 0, 6, 7, 900_000].map(days => timing(day(0), day(days)))
+  expect [-1, 0, 6, 7, 900_000].map(days => urgency(order("a", 1, days: days)))
     == [:late, :last_chance, :last_chance, :can_wait, :can_wait]
+}
+
+test "a rerun or a rush order can't wait, and still goes by its deadline" {
+  (days, expected) = each((-1, Urgency.late), (6, Urgency.last_chance), (7, Urgency.pressed))
+  expect urgency(order("a", 1, days: days, is_rerun: true)) == expected
+  expect urgency(rushed(order("a", 1, days: days))) == expected
 }
 
 test "a parent counts once, even if it's selfed or in two families" {
