@@ -123,8 +123,7 @@ fn with_new_orders(week: Week, reruns: Selection) -> Selection {
   }
 }
 
-// Returns the reruns or the new orders, with the rush orders in front, and otherwise the most
-// pressing first. Ties go to the one listed first.
+// Returns the reruns or the new orders, in the sequence of their turns.
 fn queue(week: Week, is_rerun: Bool) -> List<Size> {
   claim every at in result {
     at < week.orders.size and week.orders[at].is_rerun == is_rerun
@@ -148,7 +147,7 @@ fn queue(week: Week, is_rerun: Bool) -> List<Size> {
     if order.is_rerun == is_rerun { orders.push(at) }
   }
 
-  orders.sorted_by(at => week.orders[at].rank())
+  orders.sorted_by(at => week.rank(at))
 }
 
 // Whether none of the orders that wait for a fuller plate is a rush order.

@@ -195,13 +195,32 @@ fn Order.part(self, length: Size) -> Order {
 
 pub fn Order.can_wait(self) -> Bool { @urgency == :can_wait }
 
-// Among the reruns, and among the new orders, the lowest rank has the first turn.
-pub fn Order.rank(self) -> (Bool, Int, time.Date) { (not @is_rush, Int(@urgency), @deadline) }
+// An order's place in the sequence of turns. The lowest goes first, and the fields are compared
+// from the top, with false before true.
+pub data Rank {
+  is_new: Bool,
+  is_unrushed: Bool,
+  urgency: Int,
+  deadline: time.Date,
+  position: Size,  // in the request, which settles ties
+}
+
+Rank is Ordered
+
+pub fn Week.rank(self, at: Size) -> Rank {
+  order = @orders[at]
+  Rank {
+    is_new: not order.is_rerun,
+    is_unrushed: not order.is_rush,
+    urgency: Int(order.urgency),
+    deadline: order.deadline,
+    position: at,
+  }
+}
 
 // Whether `other` is a new order whose turn comes after that of `order`.
 pub fn Week.gives_way(self, other: Size, order: Size) -> Bool {
-  if @orders[other].is_rerun { return false }
-  @orders[order].is_rerun or (@orders[order].rank(), order) < (@orders[other].rank(), other)
+  not @orders[other].is_rerun and @rank(order) < @rank(other)
 }
 
 pub fn Order.is_part(self) -> Bool { @rest_count > 0 }
