@@ -40,8 +40,15 @@ pub fn packed_run(week: Week, panel: Size, take members: List<Size>) -> Run? {
   Run { members, plate_count: packed.plate_count, sample_wells: packed.sample_wells }
 }
 
-pub fn Run.has_reagent(self, design: week.Panel) -> Bool {
-  design.reagent_for(@plate_count, @sample_wells) <= design.reagent_wells
+// Returns a run without some of its orders, and with the others packed afresh.
+pub fn Run.without(self, week: Week, panel: Size, is_taken_out: pure fn(Size) -> Bool) -> Run {
+  staying = @members.filter(member => not is_taken_out(member))
+  if staying.size == @members.size { return self }
+  packed_run(week, panel, staying) else panic("orders only get panels that suit them")
+}
+
+pub fn Run.without_reruns(self, week: Week, panel: Size) -> Run {
+  @without(week, panel, member => week.orders[member].is_rerun)
 }
 
 pub fn Run.cost(self, design: week.Panel) -> Money { design.cost_of(@plate_count, @sample_wells) }
@@ -52,7 +59,7 @@ fn within_limits(week: Week, take runs: List<Run>) -> Arrangement? {
 
   var cost: Money = 0
   for panel, run in runs {
-    if not run.has_reagent(week.panels[panel]) { return none }
+    if not week.panels[panel].has_reagent_for(run.plate_count, run.sample_wells) { return none }
     cost += run.cost(week.panels[panel])
   }
 
@@ -103,9 +110,7 @@ pub fn Arrangement.making_way(self, week: Week, order: Size) -> List<Run> {
   }
 
   List.filled_by(@runs.size, panel => {
-    staying = @runs[panel].members.filter(member => not week.gives_way(member, order))
-    if staying == @runs[panel].members { return @runs[panel] }
-    packed_run(week, panel, staying) else panic("orders only get panels that suit them")
+    @runs[panel].without(week, panel, member => week.gives_way(member, order))
   })
 }
 
@@ -114,7 +119,10 @@ pub fn most_room(week: Week, runs: [Run], panel: Size) -> Int {
   design = week.panels[panel]
   sample_count = runs[panel].members.sum(member => Int(week.orders[member].sample_count))
   plates = week.max_plates - runs.sum(run => Int(run.plate_count)) + runs[panel].plate_count
-  wells = design.reagent_wells - design.reagent_for(sample_count / design.capacity + 1, 0)
+
+  // Any addition is of one sample at least, so the controls of these plates take reagent too.
+  fewest_plates = (sample_count + 1).ceil_div(design.capacity)
+  wells = design.reagent_after(fewest_plates, 0)
 
   // A lab may have so many plates that their wells can't be counted.
   (if plates > wells / design.capacity { wells } else { plates * design.capacity }) - sample_count
@@ -174,11 +182,7 @@ pub fn Arrangement.without_reruns(self, week: Week) -> List<Run> {
     if @has(order) and not week.is_rerun(order) { has_order(result, order) }
   }
 
-  in_place = List.filled_by(@runs.size, panel => {
-    new_orders = @runs[panel].members.filter(member => not week.orders[member].is_rerun)
-    packed_run(week, panel, new_orders) else panic("orders only get panels that suit them")
-  })
-
+  in_place = List.filled_by(@runs.size, panel => @runs[panel].without_reruns(week, panel))
   members = members_of(in_place)
   prove every order: Size {
     has_order(in_place, order) == (@has(order) and not week.is_rerun(order))
@@ -352,7 +356,7 @@ fn Search.cost_floor(self, week: Week, unplaced: Int) -> Money? {
     design = week.panels[panel]
     sample_count = @sample_counts[panel]
     plates = sample_count.ceil_div(design.capacity)
-    if design.reagent_for(plates, sample_count) > design.reagent_wells { return none }
+    if not design.has_reagent_for(plates, sample_count) { return none }
     cost += design.cost_of(plates, sample_count)
     plate_count += plates
     room += plates * design.capacity - sample_count
@@ -376,7 +380,7 @@ fn Search.try_packing(edit self, week: Week) {
   var runs = List<Run>()
   for panel, members in @members {
     run = packed_run(week, panel, members) else panic("orders only get panels that suit them")
-    if not run.has_reagent(week.panels[panel]) { return }
+    if not week.panels[panel].has_reagent_for(run.plate_count, run.sample_wells) { return }
     runs.push(run)
   }
 

@@ -252,12 +252,10 @@ fn usage_of(week: Week, panel: Size, run: Run) -> Usage {
   // Without the reruns, the new orders might have needed fewer plates. Whether they could have gone
   // on a cheaper panel depends on the rest of the week, so that's left to the rebates.
   cost = run.cost(week.panels[panel])
-  new_orders = run.members.filter(member => not week.orders[member].is_rerun)
   cost_without_reruns = if rerun_samples == 0 {
     cost
   } else {
-    alone = arranging.packed_run(week, panel, new_orders) else panic("they're on this panel")
-    alone.cost(week.panels[panel])
+    run.without_reruns(week, panel).cost(week.panels[panel])
   }
 
   Usage { cost, cost_without_reruns, rerun_samples, new_samples }

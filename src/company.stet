@@ -120,8 +120,7 @@ fn most_company(draft: Draft, week: Week, panel: Size, others: [Size]) -> Int {
 
 fn reagent_left(draft: Draft, week: Week, panel: Size) -> Int {
   run = draft.arrangement.runs[panel]
-  design = week.panels[panel]
-  design.reagent_wells - design.reagent_for(run.plate_count, run.sample_wells)
+  week.panels[panel].reagent_after(run.plate_count, run.sample_wells)
 }
 
 // Returns the samples beyond those that it takes to make each plate worth running. An addition is

@@ -35,7 +35,7 @@ pub fn obstacle(draft: Draft, week: Week, at: Size) -> Reason {
 
   has_reagent = roomy_panels.any(panel => {
     arranging.packed_run(week, panel, draft.arrangement.runs[panel].members + [at]) is some(run)
-      and run.has_reagent(week.panels[panel])
+      and week.panels[panel].has_reagent_for(run.plate_count, run.sample_wells)
   })
 
   if has_reagent { :no_plates } else { :no_reagent }

@@ -40,26 +40,30 @@ pub fn pack(week: Week, panel: Size, members: [Size]) -> Packing? {
   fewest_plates = sample_count.ceil_div(capacity)
   prove if has_no_families(week, members) { sample_count == singles_of(week, largest_first) }
   packed = pack_tightly(week, largest_first, capacity, fewest_plates)
-  if packed.has_reagent(design) and packed.plate_count <= week.max_plates { return packed }
+  if design.has_reagent_for(packed.plate_count, packed.sample_wells)
+      and packed.plate_count <= week.max_plates {
+    return packed
+  }
 
   // A plate that saves repeating some parents may take less reagent than they would.
   repeat_floor = RepeatFloor.new(week, members, capacity)
   for plate_count in packed.plate_count + 1..=week.max_plates {
-    spare_reagent = design.reagent_wells - design.reagent_for(plate_count, sample_count)
+    spare_reagent = design.reagent_after(plate_count, sample_count)
     if spare_reagent < 0 { break }
     if repeat_floor.on_plates(plate_count) > spare_reagent { continue }
     looser = pack_onto(week, largest_first, capacity, plate_count)
-    if looser.has_reagent(design) { return looser }
+    if design.has_reagent_for(looser.plate_count, looser.sample_wells) { return looser }
     if looser.plate_count < plate_count { break }  // It has no use for more.
   }
 
   if fewest_plates != 2 or week.max_plates < 2 { return packed }
   divided = pack_onto_two(week, largest_first, capacity) else return packed
-  if divided.has_reagent(design) or packed.plate_count > week.max_plates { divided } else { packed }
-}
-
-fn Packing.has_reagent(self, design: week.Panel) -> Bool {
-  design.reagent_for(@plate_count, @sample_wells) <= design.reagent_wells
+  if design.has_reagent_for(divided.plate_count, divided.sample_wells)
+      or packed.plate_count > week.max_plates {
+    divided
+  } else {
+    packed
+  }
 }
 
 fn pack_tightly(week: Week, members: [Size], capacity: Capacity, fewest_plates: Int) -> Packing {

@@ -453,6 +453,15 @@ pub fn Panel.reagent_for(self, plates: Int, sample_wells: Int) -> Int {
   sample_wells + plates * @controls.size
 }
 
+// Returns the reagent that such a run leaves. It's negative if there isn't enough.
+pub fn Panel.reagent_after(self, plates: Int, sample_wells: Int) -> Int {
+  @reagent_wells - @reagent_for(plates, sample_wells)
+}
+
+pub fn Panel.has_reagent_for(self, plates: Int, sample_wells: Int) -> Bool {
+  @reagent_for(plates, sample_wells) <= @reagent_wells
+}
+
 pub fn Panel.cost_of(self, plates: Int, sample_wells: Int) -> Money {
   @plate_cost * plates + @well_cost * @reagent_for(plates, sample_wells)
 }
