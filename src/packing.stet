@@ -1,12 +1,10 @@
 // Packs the orders of one panel onto plates. It aims for the fewest plates that the reagent allows,
 // and then the fewest repeated parents. This is bin packing, so it's a heuristic, and may miss the
 // very best packing.
+import ./dividing
 import ./plate { Plate }
 import ./repeats { RepeatFloor }
 import ./week { Capacity, Family, Order, Week }
-
-// Every way to divide an order between two plates can be tried, if it has up to this many families.
-const max_divided_families = 6
 
 // Where the samples go, as counts. It's cheap enough to work out for every plan that's considered.
 pub type Packing {
@@ -18,7 +16,9 @@ pub type Packing {
 // The offspring of a family, or the single samples if `family` is none, from `start` to `end`.
 data Piece { plate: Size, order: Size, family: Size?, start: Int, end: Int }
 
-// Returns none if a family's parents would leave no room on a plate for any offspring.
+// Tries a tight packing, then looser ones, and then the best on two plates, until one fits the lab.
+// If none does, the result is over its limits, so callers have to check them. Returns none if a
+// family's parents would leave no room on a plate for any offspring.
 pub fn pack(week: Week, panel: Size, members: [Size]) -> Packing? {
   claim (result is none) == any member in members {
     week.orders.get(member) is some(order)
@@ -39,33 +39,23 @@ pub fn pack(week: Week, panel: Size, members: [Size]) -> Packing? {
   sample_count = members.sum(member => Int(week.orders[member].sample_count))
   fewest_plates = sample_count.ceil_div(capacity)
   prove if has_no_families(week, members) { sample_count == singles_of(week, largest_first) }
-  packed = pack_tightly(week, largest_first, capacity, fewest_plates)
-  if design.has_reagent_for(packed.plate_count, packed.sample_wells)
-      and packed.plate_count <= week.max_plates {
-    return packed
-  }
+  tight = pack_tightly(week, largest_first, capacity, fewest_plates)
+  has_plates = tight.plate_count <= week.max_plates
+  if has_plates and design.has_reagent_for(tight.plate_count, tight.sample_wells) { return tight }
 
-  // A plate that saves repeating some parents may take less reagent than they would.
   repeat_floor = RepeatFloor.new(week, members, capacity)
-  for plate_count in packed.plate_count + 1..=week.max_plates {
-    spare_reagent = design.reagent_after(plate_count, sample_count)
-    if spare_reagent < 0 { break }
-    if repeat_floor.on_plates(plate_count) > spare_reagent { continue }
-    looser = pack_onto(week, largest_first, capacity, plate_count)
-    if design.has_reagent_for(looser.plate_count, looser.sample_wells) { return looser }
-    if looser.plate_count < plate_count { break }  // It has no use for more.
-  }
+  if pack_loosely(week, largest_first, design, tight, repeat_floor) is some(loose) { return loose }
 
-  if fewest_plates != 2 or week.max_plates < 2 { return packed }
-  divided = pack_onto_two(week, largest_first, capacity) else return packed
-  if design.has_reagent_for(divided.plate_count, divided.sample_wells)
-      or packed.plate_count > week.max_plates {
-    divided
-  } else {
-    packed
-  }
+  if fewest_plates != 2 or week.max_plates < 2 { return tight }
+  on_two = pack_onto_two(week, largest_first, capacity) else return tight
+  if design.has_reagent_for(on_two.plate_count, on_two.sample_wells) { return on_two }
+
+  // Neither fits. One that the lab has the plates for shows that only the reagent is short, so the
+  // order is deferred for that, and not as too large.
+  if has_plates { tight } else { on_two }
 }
 
+// Returns the packing on the fewest plates that can be found, whatever reagent it takes.
 fn pack_tightly(week: Week, members: [Size], capacity: Capacity, fewest_plates: Int) -> Packing {
   tight = pack_onto(week, members, capacity, fewest_plates)
   if tight.plate_count == fewest_plates { return tight }
@@ -77,14 +67,34 @@ fn pack_tightly(week: Week, members: [Size], capacity: Capacity, fewest_plates: 
   if is_better { roomy } else { tight }
 }
 
+// Tries one more plate than `tight` at a time, since a plate that saves repeating some parents may
+// take less reagent than they would. Returns the first packing that the reagent covers.
+fn pack_loosely(
+  week: Week,
+  members: [Size],
+  design: week.Panel,
+  tight: Packing,
+  repeat_floor: RepeatFloor,
+) -> Packing? {
+  sample_count = members.sum(member => Int(week.orders[member].sample_count))
+  for plate_count in tight.plate_count + 1..=week.max_plates {
+    spare_reagent = design.reagent_after(plate_count, sample_count)
+    if spare_reagent < 0 { break }
+    if repeat_floor.on_plates(plate_count) > spare_reagent { continue }
+    loose = pack_onto(week, members, design.capacity, plate_count)
+    if design.has_reagent_for(loose.plate_count, loose.sample_wells) { return loose }
+    if loose.plate_count < plate_count { break }  // It has no use for more.
+  }
+
+  none
+}
+
 // Returns the packing on two plates that repeats the fewest parents. Returns none if there's no
 // such packing, or unless just one of the orders has families, and only a few.
 fn pack_onto_two(week: Week, members: [Size], capacity: Capacity) -> Packing? {
   [member] = members.filter(each => not week.orders[each].families.is_empty()) else return none
   order = week.orders[member]
-  if order.families.size > max_divided_families { return none }
-
-  best = try divisions(order, capacity).min_by(each => each.wells.sum())
+  best = try dividing.best_division(order, capacity)
   sample_wells = best.wells.sum() + members.sum(each => Int(week.orders[each].singles.size))
   if sample_wells > 2 * capacity { return none }
 
@@ -99,46 +109,6 @@ fn pack_onto_two(week: Week, members: [Size], capacity: Capacity) -> Packing? {
 
   for each in members { packer.add_singles(each, week.orders[each].singles.size) }
   Packing { plate_count: 2, sample_wells, pieces: take packer.pieces }
-}
-
-// An order's families on two plates.
-data Division {
-  cuts: List<Int>,  // for each family, how many of its offspring are on the first plate
-  wells: [Int; 2],  // for each plate, what the offspring and their parents take
-}
-
-fn Division.new(order: Order, cuts: [Int]) -> Division {
-  var wells = [0, 0], parents = [Set<Size>(), Set<Size>()]
-  for at, family in order.families {
-    for plate, count in [cuts[at], family.offspring.size - cuts[at]] {
-      wells[plate] += count
-      if count > 0 { parents[plate].extend(family.parents) }
-    }
-  }
-
-  Division { cuts, wells: [wells[0] + parents[0].size, wells[1] + parents[1].size] }
-}
-
-// Returns the divisions that fit, with at most one family split. There's no need to split two,
-// since they could swap offspring until one of them was on a single plate.
-fn divisions(order: Order, capacity: Capacity) -> List<Division> {
-  sizes = order.families.map(family => Int(family.offspring.size))
-  var found = List<Division>()
-  for on_first in 0..1 << sizes.size {
-    cuts = List.filled_by(sizes.size, at => sizes[at] * ((on_first >> at) % 2))
-    whole = Division.new(order, cuts)
-    excess = whole.wells[0] - capacity
-    if excess <= 0 { found.push(whole) }
-
-    for at, cut in cuts {
-      if not 0 < excess < cut { continue }
-      var spilled = copy cuts
-      spilled[at] -= excess
-      found.push(Division.new(order, spilled))
-    }
-  }
-
-  found.filter(division => division.wells[1] <= capacity)
 }
 
 spec fn has_no_families(week: Week, members: [Size]) -> Bool {
