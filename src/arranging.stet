@@ -214,19 +214,43 @@ fn cheapest(week: Week, members: [Size], take known: Arrangement?) -> Arrangemen
 
   claim if old known is not none { result is not none }
 
-  var choices = List<Choice>()
-  var search = Search {
+  var search = Search.new(week, members, known)
+  choices = search.settle(week, members) else return search.best
+  if choices.is_empty() { return search.best }
+
+  search.place(week, choices)
+  if search.steps_left <= 0 { search.try_gathering(week, choices) }
+  take search.best
+}
+
+// Returns a search in which no order has a panel yet.
+fn Search.new(week: Week, members: [Size], take known: Arrangement?) -> Search {
+  Search {
     panels: accepted_panels(week, members),
     members: List.filled(week.panels.size, List<Size>()),
     sample_counts: List.filled(week.panels.size, 0),
     best: known,
     packing_steps: members.sum(member => 1 + week.orders[member].families.size),
   }
+}
 
+// Gives their panels to the orders that only one would suit, and returns the others' choices.
+// Returns none if no panel suits some order.
+fn Search.settle(edit self, week: Week, members: [Size]) -> List<Choice>? {
+  proved require @members.size == week.panels.size and every placed in @members { placed == [] }
+
+  claim @best == old @best
+  claim if result is some(choices) {
+    are_accepted(week, @members, choices) and every order: Size {
+      times_among(@members, choices, order) == members.count_of(order)
+    }
+  }
+
+  var choices = List<Choice>()
   for at, member in members {
-    invariant are_accepted(week, search.members, choices)
+    invariant are_accepted(week, @members, choices)
     invariant every order: Size {
-      times_among(search.members, choices, order) == members[..at].count_of(order)
+      times_among(@members, choices, order) == members[..at].count_of(order)
     }
 
     order = week.orders[member]
@@ -234,11 +258,10 @@ fn cheapest(week: Week, members: [Size], take known: Arrangement?) -> Arrangemen
       packing.has_room_for_families(order, week.panels[panel].capacity)
     })
 
-    well_cost =
-      panels.map(panel => Money(week.panels[panel].well_cost)).min() else return search.best
+    well_cost = try panels.map(panel => Money(week.panels[panel].well_cost)).min()
     if panels is [only] {
-      search.members[only].push(member)
-      search.sample_counts[only] += order.sample_count
+      @members[only].push(member)
+      @sample_counts[only] += order.sample_count
     } else {
       least_well_cost = well_cost * order.sample_count
       choices.push(Choice {
@@ -250,21 +273,25 @@ fn cheapest(week: Week, members: [Size], take known: Arrangement?) -> Arrangemen
     }
   }
 
-  // The large orders settle which plates are needed, and the small ones fill the gaps.
+  // The large orders decide which plates are needed, and the small ones fill the gaps.
   choices.sort_by(choice => -choice.sample_count)
-  if choices.is_empty() { return search.best }
-  search.place(week, choices)
-  if search.steps_left > 0 { return search.best }
+  choices
+}
 
-  // A search that's cut short has only varied its last few choices, so it can't have moved them all
-  // to one panel. A panel that some don't accept takes another search, so it's a last resort.
-  for panel in copy search.panels {
-    if search.best is none or choices.all(choice => choice.panels.has(panel)) {
-      search.best = search.gathered_on(week, panel, choices)
+// Tries the choices together on each panel. A search that's cut short has only varied its last few
+// choices, so it can't have tried that.
+fn Search.try_gathering(edit self, week: Week, choices: [Choice]) {
+  proved require are_accepted(week, @members, choices)
+
+  claim @members == old @members
+  claim @best == old @best or is_answer(@best, week, @members, choices)
+
+  for panel in copy @panels {
+    // A panel that some don't accept takes another search, so it's a last resort.
+    if @best is none or choices.all(choice => choice.panels.has(panel)) {
+      @best = @gathered_on(week, panel, choices)
     }
   }
-
-  take search.best
 }
 
 // Searches afresh, with all the choices that accept `panel` held there. Returns the best so far.
