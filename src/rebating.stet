@@ -1,18 +1,25 @@
 // Keeps the lab's failures off its customers' bills. A rerun can raise a bill from any panel: it
 // may take the cheap panel's reagent, or the place of an order that would have shared the plate.
-// So each bill is compared with a week that has no reruns, and the lab pays the difference.
+// So each bill is compared with two weeks that have no reruns, and the lab pays the difference:
+// - The *same* week has just the new orders and parts that really run, perhaps on other panels.
+// - The *undisturbed* week has what would have been chosen if the lab had failed at nothing. Its
+//   parts may be of other sizes.
 import ./arranging { Arrangement, Run }
 import ./billing { Bill, Costs }
 import ./choosing { Selection }
 import ./request { Money, Price }
 import ./week { Week }
 
-// Returns the costs of `actual`, after the rebates. `undisturbed` is what would have been chosen if
-// the lab had failed at nothing, and its parts may not be the size of those in `week`.
+// Returns the costs of `actual`, after the rebates.
 pub fn final_costs(week: Week, actual: Arrangement, undisturbed: Selection) -> Costs {
   proved require undisturbed.week.has_lab_of(week)
 
   spec before = billing.share_costs(week, actual.runs)
+  spec same_runs = actual.without_reruns(week)
+  spec same_bills = billing.share_costs(week, same_runs).bills
+  spec same_prices = order_prices(week, same_runs, same_bills)
+  spec undisturbed_bills = billing.share_costs(undisturbed.week, undisturbed.arrangement.runs).bills
+
   claim result.adds_up() and result.total == before.total
 
   // A rebate leaves a bill's lines alone, and is never negative or more than they come to. There's
@@ -21,40 +28,24 @@ pub fn final_costs(week: Week, actual: Arrangement, undisturbed: Selection) -> C
   claim every at, bill in result.bills { is_rebated(bill, before.bills[at]) }
   claim if not actual.has_rerun(week) { result == before }
 
-  // I pay no more than I would if the same new orders were run with no reruns. Nor do I pay more
-  // than if the lab had failed at nothing, provided that my samples would have run then.
+  // I pay no more than I would if the same new orders were run with no reruns.
   claim if actual.has_rerun(week) {
-    spec same_bills = billing.share_costs(week, actual.without_reruns(week)).bills
-    spec undisturbed_bills =
-      billing.share_costs(undisturbed.week, undisturbed.arrangement.runs).bills
-    every at, bill in result.bills {
-      bill.total <= same_bills[at].total
-        and (if gains_nothing(week, at, actual.runs, undisturbed) {
-          bill.total <= undisturbed_bills[at].total
-        })
-    }
+    every at, bill in result.bills { bill.total <= same_bills[at].total }
   }
 
-  // Samples of mine that run only because of the reruns add no more than their waiting price to
-  // what I'd have paid without them. Those that have no such price add at most their usual one.
+  // Nor do I pay more than if the lab had failed at nothing, but for any samples of mine that run
+  // only because of the reruns. Those add at most their waiting price, or else their usual one.
   claim if actual.has_rerun(week) {
-    spec undisturbed_bills =
-      billing.share_costs(undisturbed.week, undisturbed.arrangement.runs).bills
-    spec same_runs = actual.without_reruns(week)
-    spec prices = order_prices(week, same_runs, billing.share_costs(week, same_runs).bills)
     every at, bill in result.bills {
       bill.total.units - undisturbed_bills[at].total.units
         <= range_list(0, week.orders.size).sum(order => {
-          most_added(week, at, order, actual.runs, undisturbed, prices)
+          most_added(week, at, order, actual.runs, undisturbed, same_prices)
         })
     }
   }
 
   // If the reruns didn't change which of my samples run, the rebate is no larger than that takes.
   claim if actual.has_rerun(week) {
-    spec same_bills = billing.share_costs(week, actual.without_reruns(week)).bills
-    spec undisturbed_bills =
-      billing.share_costs(undisturbed.week, undisturbed.arrangement.runs).bills
     every at, bill in result.bills {
       if gains_nothing(week, at, actual.runs, undisturbed)
           and loses_nothing(week, at, actual.runs, undisturbed) {
@@ -67,122 +58,57 @@ pub fn final_costs(week: Week, actual: Arrangement, undisturbed: Selection) -> C
   costs = billing.share_costs(week, actual.runs)
   if not actual.has_rerun(week) { return costs }
 
-  same_orders = actual.without_reruns(week)
-  prove every at in 0..week.customers.size {
-    gains_nothing(week, at, same_orders, undisturbed)
-      == gains_nothing(week, at, actual.runs, undisturbed)
-  }
+  same_runs = actual.without_reruns(week)
+  same_bills = billing.share_costs(week, same_runs).bills
+  same_prices = order_prices(week, same_runs, same_bills)
+  undisturbed_bills = billing.share_costs(undisturbed.week, undisturbed.arrangement.runs).bills
+  adjusted = adjusted_totals(week, actual, same_prices, undisturbed, undisturbed_bills)
 
-  prove every at in 0..week.customers.size {
-    loses_nothing(week, at, same_orders, undisturbed)
-      == loses_nothing(week, at, actual.runs, undisturbed)
-  }
+  bills = List.filled_by(costs.bills.size, at => {
+    limited(costs.bills[at], min(adjusted[at], same_bills[at].total))
+  })
 
-  limits = bill_limits(week, actual, same_orders, undisturbed)
-  bills = List.filled_by(costs.bills.size, at => limited(costs.bills[at], limits[at]))
   Costs.new(costs.total, bills)
 }
 
-// How many more of an order's samples are in `runs` than would have run with no reruns.
-spec fn samples_gained(week: Week, at: Int, runs: [Run], undisturbed: Selection) -> Int {
-  samples_run(week, at, runs) - samples_run(undisturbed.week, at, undisturbed.arrangement.runs)
-}
-
-spec fn samples_run(week: Week, at: Int, runs: [Run]) -> Int {
-  order = week.orders.get(at) else return 0
-  if arranging.has_order(runs, at) { order.sample_count } else { 0 }
-}
-
-// Whether all that `runs` has of a customer's new orders would have run with no reruns.
-spec fn gains_nothing(week: Week, customer: Int, runs: [Run], undisturbed: Selection) -> Bool {
-  every at, order in week.orders {
-    if order.customer == customer and not order.is_rerun {
-      samples_gained(week, at, runs, undisturbed) <= 0
-    }
-  }
-}
-
-// Whether `runs` has all of a customer's new orders that would have run with no reruns.
-spec fn loses_nothing(week: Week, customer: Int, runs: [Run], undisturbed: Selection) -> Bool {
-  every at, order in week.orders {
-    if order.customer == customer and not order.is_rerun {
-      samples_gained(week, at, runs, undisturbed) >= 0
-    }
-  }
-}
-
-// The most cents that an order may add to a customer's bill by being in `runs`.
-spec fn most_added(
-  week: Week,
-  customer: Int,
-  at: Int,
-  runs: [Run],
-  undisturbed: Selection,
-  prices: [Price?],
-) -> Int {
-  order = week.orders.get(at) else return 0
-  gained = samples_gained(week, at, runs, undisturbed)
-  if order.customer != customer or order.is_rerun or gained <= 0 { return 0 }
-
-  panel = runs.find_where(run => run.members.has(at)) else return 0
-  design = week.panels.get(panel) else return 0
-  if order.urgency != :can_wait or design.min_samples == 0 {
-    some(some(price)) = prices.get(at) else return 0
-    return price.units * gained / order.sample_count
-  }
-
-  filled_wells = design.controls.size + design.min_samples
-  (design.plate_cost.units + filled_wells * design.well_cost.units) * gained / design.min_samples
-}
-
-spec fn is_rebated(bill: Bill, before: Bill) -> Bool {
-  bill.customer == before.customer
-    and bill.charges == before.charges
-    and 0 <= bill.rebate <= bill.charges.sum(charge => charge.amount)
-}
-
-// Returns the most that each customer may be billed. `same_orders` has just the new orders of
-// `actual`, which may be on other panels there.
-fn bill_limits(
+// Returns each customer's total in the undisturbed week, less the samples that the reruns cost them
+// and plus those that they gained.
+fn adjusted_totals(
   week: Week,
   actual: Arrangement,
-  same_orders: [Run],
+  same_prices: [Price?],
   undisturbed: Selection,
+  undisturbed_bills: [Bill],
 ) -> List<Money> {
-  proved require undisturbed.week.has_lab_of(week)
+  proved require same_prices.size == week.orders.size and every at, price in same_prices {
+    (price is not none) == (actual.has(at) and not week.is_rerun(at))
+  }
 
-  spec same = billing.share_costs(week, same_orders).bills
-  spec other = billing.share_costs(undisturbed.week, undisturbed.arrangement.runs).bills
-  claim result.size == week.customers.size
-  claim every at, limit in result {
-    limit <= same[at].total
-      and (if gains_nothing(week, at, same_orders, undisturbed) { limit <= other[at].total })
-      and (if loses_nothing(week, at, same_orders, undisturbed) {
-        limit >= min(same[at].total, other[at].total)
+  claim result.size == undisturbed_bills.size
+  claim every at, total in result {
+    (if gains_nothing(week, at, actual.runs, undisturbed) { total <= undisturbed_bills[at].total })
+      and (if loses_nothing(week, at, actual.runs, undisturbed) {
+        total >= undisturbed_bills[at].total
       })
   }
 
-  spec prices = order_prices(week, same_orders, same)
-  claim every customer, limit in result {
-    limit.units - other[customer].total.units <= range_list(0, week.orders.size).sum(order => {
-      most_added(week, customer, order, actual.runs, undisturbed, prices)
-    })
+  claim every at, total in result {
+    total.units - undisturbed_bills[at].total.units
+      <= range_list(0, week.orders.size).sum(order => {
+        most_added(week, at, order, actual.runs, undisturbed, same_prices)
+      })
   }
 
-  same_bills = billing.share_costs(week, same_orders).bills
-  same_prices = order_prices(week, same_orders, same_bills)
-  undisturbed_bills = billing.share_costs(undisturbed.week, undisturbed.arrangement.runs).bills
   undisturbed_prices =
     order_prices(undisturbed.week, undisturbed.arrangement.runs, undisturbed_bills)
 
-  // The reruns may have changed which of a customer's orders run, and the sizes of their parts.
   var adjusted = undisturbed_bills.map(bill => bill.total)
   for at, order in week.orders {
     invariant every customer, total in adjusted {
-      (if gains_nothing(week, customer, same_orders, undisturbed) {
+      (if gains_nothing(week, customer, actual.runs, undisturbed) {
         total <= undisturbed_bills[customer].total
       })
-        and (if loses_nothing(week, customer, same_orders, undisturbed) {
+        and (if loses_nothing(week, customer, actual.runs, undisturbed) {
           total >= undisturbed_bills[customer].total
         })
     }
@@ -212,7 +138,7 @@ fn bill_limits(
     }
   }
 
-  List.filled_by(adjusted.size, at => min(adjusted[at], same_bills[at].total))
+  adjusted
 }
 
 // Returns what an order adds for the samples that only run because of the reruns. `price` is for
@@ -270,4 +196,67 @@ fn limited(bill: Bill, limit: Price) -> Bill {
   claim result.total == result.charges.sum(charge => charge.amount) - result.rebate
 
   Bill.new(bill.customer, bill.charges, rebate: max(bill.total - limit, 0))
+}
+
+// The rest of this file defines the terms that claims use.
+
+// How many more of an order's samples are in `runs` than would have run with no reruns.
+spec fn samples_gained(week: Week, at: Int, runs: [Run], undisturbed: Selection) -> Int {
+  samples_run(week, at, runs) - samples_run(undisturbed.week, at, undisturbed.arrangement.runs)
+}
+
+spec fn samples_run(week: Week, at: Int, runs: [Run]) -> Int {
+  order = week.orders.get(at) else return 0
+  if arranging.has_order(runs, at) { order.sample_count } else { 0 }
+}
+
+// Whether all that `runs` has of a customer's new orders would have run with no reruns.
+spec fn gains_nothing(week: Week, customer: Int, runs: [Run], undisturbed: Selection) -> Bool {
+  every at, order in week.orders {
+    if order.customer == customer and not order.is_rerun {
+      samples_gained(week, at, runs, undisturbed) <= 0
+    }
+  }
+}
+
+// Whether `runs` has all of a customer's new orders that would have run with no reruns.
+spec fn loses_nothing(week: Week, customer: Int, runs: [Run], undisturbed: Selection) -> Bool {
+  every at, order in week.orders {
+    if order.customer == customer and not order.is_rerun {
+      samples_gained(week, at, runs, undisturbed) >= 0
+    }
+  }
+}
+
+// The most cents that an order may add to a customer's bill by being in `runs`.
+spec fn most_added(
+  week: Week,
+  customer: Int,
+  at: Int,
+  runs: [Run],
+  undisturbed: Selection,
+  prices: [Price?],
+) -> Int {
+  // So a customer who gains nothing pays no more than in the undisturbed week.
+  claim if gains_nothing(week, customer, runs, undisturbed) { result == 0 }
+
+  order = week.orders.get(at) else return 0
+  gained = samples_gained(week, at, runs, undisturbed)
+  if order.customer != customer or order.is_rerun or gained <= 0 { return 0 }
+
+  panel = runs.find_where(run => run.members.has(at)) else return 0
+  design = week.panels.get(panel) else return 0
+  if order.urgency != :can_wait or design.min_samples == 0 {
+    some(some(price)) = prices.get(at) else return 0
+    return price.units * gained / order.sample_count
+  }
+
+  filled_wells = design.controls.size + design.min_samples
+  (design.plate_cost.units + filled_wells * design.well_cost.units) * gained / design.min_samples
+}
+
+spec fn is_rebated(bill: Bill, before: Bill) -> Bool {
+  bill.customer == before.customer
+    and bill.charges == before.charges
+    and 0 <= bill.rebate <= bill.charges.sum(charge => charge.amount)
 }
