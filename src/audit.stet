@@ -24,8 +24,8 @@ pub type Breach =
 // Returns a rule that the plan breaks, if there is one. The request has to be a valid one.
 pub fn find_breach(given: Request, planned: Plan) -> Breach? {
   check_plates(given, planned) catch breach { return breach }
-  work = check_orders(given, planned) catch breach { return breach }
-  check_bills(given, planned, work) catch breach { return breach }
+  tally = check_orders(given, planned) catch breach { return breach }
+  check_bills(given, planned, tally) catch breach { return breach }
   none
 }
 
@@ -61,14 +61,14 @@ fn has_layout(filled: Plate, panel: Panel) -> Bool {
 // A sample, and the plate that it was found on.
 data Found { plate: Size, sample: read Sample }
 
-// The samples that were found in the wells. A repeated parent counts once.
-data Work {
+// How many samples were found in the wells. A repeated parent counts once.
+data Tally {
   all_samples: Map<Text, Int> = Map(),          // by panel
   new_samples: Map<(Text, Text), Int> = Map(),  // by customer and panel
   has_rerun: Bool = false,
 }
 
-fn check_orders(given: Request, planned: Plan) -> Work {
+fn check_orders(given: Request, planned: Plan) -> Tally {
   answered = planned.scheduled.map(each => each.order)
     + planned.deferred.filter(each => not each.is_part).map(each => each.order)
   if answered.sorted() != given.orders.map(order => Text(order.id)).sorted() {
@@ -91,7 +91,7 @@ fn check_orders(given: Request, planned: Plan) -> Work {
     }
   }
 
-  var work = Work {}, new_samples = Map<Text, Int>()
+  var tally = Tally {}, new_samples = Map<Text, Int>()
   for order in given.orders {
     panel = panel_of.get(order.id) else continue
     if not order.panels.has(panel) { fail Breach.wrong_panel }
@@ -102,12 +102,12 @@ fn check_orders(given: Request, planned: Plan) -> Work {
       check_samples(order, samples)
     }
 
-    work.all_samples.get_or_insert(panel, 0) += count
+    tally.all_samples.get_or_insert(panel, 0) += count
     if order.is_rerun {
-      work.has_rerun = true
+      tally.has_rerun = true
     } else {
       new_samples.get_or_insert(order.customer, 0) += count
-      work.new_samples.get_or_insert((order.customer, panel), 0) += count
+      tally.new_samples.get_or_insert((order.customer, panel), 0) += count
     }
   }
 
@@ -119,7 +119,7 @@ fn check_orders(given: Request, planned: Plan) -> Work {
     }
   }
 
-  work
+  tally
 }
 
 // Checks that an order may be cut, and that the wells hold the start of it and not all of it.
@@ -163,16 +163,16 @@ fn check_samples(order: Order, found: [Found]) -> Int {
   plate_of.size
 }
 
-fn check_bills(given: Request, planned: Plan, work: Work) {
+fn check_bills(given: Request, planned: Plan, tally: Tally) {
   costs = planned.costs
   if costs.bills.map(bill => bill.customer) != given.customers.map(each => Text(each.name)) {
     fail Breach.wrong_bill_lines
   }
 
-  for bill in costs.bills { check_lines(given, bill, work) }
+  for bill in costs.bills { check_lines(given, bill, tally) }
   if costs.lab_share + costs.bills.sum(bill => bill.total) != costs.total { fail Breach.wrong_sum }
-  for panel in given.panels { check_shares(panel, planned, work) }
-  if costs.lab_share != 0 and not work.has_rerun { fail Breach.undercharged }
+  for panel in given.panels { check_shares(panel, planned, tally) }
+  if costs.lab_share != 0 and not tally.has_rerun { fail Breach.undercharged }
 
   // A rebate depends on a plan that the audit can't see, but no plan beats the cheapest full plate.
   least_price = given.panels.map(panel => full_plate_price(panel)).min() else return
@@ -185,9 +185,9 @@ fn check_bills(given: Request, planned: Plan, work: Work) {
 
 // Checks that a bill has a line for each panel with the customer's new samples, and is their sum
 // less its rebate.
-fn check_lines(given: Request, bill: Bill, work: Work) {
+fn check_lines(given: Request, bill: Bill, tally: Tally) {
   expected = given.panels.filter_map(panel => {
-    (Text(panel.name), try work.new_samples.get((bill.customer, panel.name)))
+    (Text(panel.name), try tally.new_samples.get((bill.customer, panel.name)))
   })
 
   if bill.charges.map(charge => (charge.panel, Int(charge.samples))) != expected {
@@ -201,8 +201,8 @@ fn check_lines(given: Request, bill: Bill, work: Work) {
 
 // Checks that each line for a panel is within a cent of its samples' part of what the plates cost.
 // It may be less in a week with reruns, and the reruns' part is never charged.
-fn check_shares(panel: Panel, planned: Plan, work: Work) {
-  all_samples = work.all_samples.get(panel.name) else return
+fn check_shares(panel: Panel, planned: Plan, tally: Tally) {
+  all_samples = tally.all_samples.get(panel.name) else return
   cost = planned.plates.sum(each => {
     if each.panel == panel.name { cost_of(panel, each.filled_wells()) } else { 0 }
   })
@@ -213,7 +213,7 @@ fn check_shares(panel: Panel, planned: Plan, work: Work) {
     charge = bill.charges.first_where(each => each.panel == panel.name) else continue
     excess = i128(charge.amount.units) * all_samples - i128(cost.units) * charge.samples
     if excess >= all_samples { fail Breach.overcharged }
-    if charge.amount < 0 or (excess <= -all_samples and not work.has_rerun) {
+    if charge.amount < 0 or (excess <= -all_samples and not tally.has_rerun) {
       fail Breach.undercharged
     }
 

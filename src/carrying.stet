@@ -48,7 +48,7 @@ pub fn next_request(given: Request, planned: Plan) -> Request {
 
   results_date = given.results_date.plus_days(week.days_between_runs)
     else fail Invalid { place: "results_date", problem: :no_next_week }
-  work = work_done(planned)
+  progress = progress_by_order(planned)
 
   Request {
     ..given,
@@ -57,7 +57,9 @@ pub fn next_request(given: Request, planned: Plan) -> Request {
       ..panel,
       reagent_wells: panel.reagent_wells - filled_wells(planned, panel.name),
     }),
-    orders: given.orders.filter_map(order => rest_of(order, work.get(order.id) else return order)),
+    orders: given.orders.filter_map(
+      order => rest_of(order, progress.get(order.id) else return order)
+    ),
   }
 }
 
@@ -84,37 +86,38 @@ spec fn wells_in_use(planned: Plan, panel: Text) -> Int {
   })
 }
 
-spec fn records(work: Map<Text, Work>, id: Text, name: Text) -> Bool {
-  work.get(id) is some(done) and done.names.has(name)
+spec fn records(progress: Map<Text, Progress>, id: Text, name: Text) -> Bool {
+  progress.get(id) is some(done) and done.names.has(name)
 }
 
 // The names of an order's samples that are in wells, and the panel that they're on.
-data Work { panel: Text, names: Set<Text> = Set() }
+data Progress { panel: Text, names: Set<Text> = Set() }
 
-fn work_done(planned: Plan) -> Map<Text, Work> {
+fn progress_by_order(planned: Plan) -> Map<Text, Progress> {
   claim every id: Text, name: Text {
     records(result, id, name) == is_in_a_well(planned.plates, id, name)
   }
 
-  var work = Map<Text, Work>()
+  var progress = Map<Text, Progress>()
   for done, plate in planned.plates {
     for at, well in plate.wells {
       invariant every id: Text, name: Text {
-        records(work, id, name)
+        records(progress, id, name)
           == (is_in_a_well(planned.plates[..done], id, name) or holds(plate.wells[..at], id, name))
       }
 
       :sample(sample) = well else continue
-      _ = work.get_or_insert(sample.order, Work { panel: plate.panel }).names.add(sample.name)
+      _ = progress.get_or_insert(sample.order, Progress { panel: plate.panel }).names
+        .add(sample.name)
     }
   }
 
-  work
+  progress
 }
 
 // Returns what didn't run of an order, or none if it's finished. A rest stays on its part's panel,
 // so that the results can be compared.
-fn rest_of(order: Order, done: Work) -> Order? {
+fn rest_of(order: Order, done: Progress) -> Order? {
   claim if result is some(rest) { rest.id == order.id and rest.panels == [done.panel] }
   claim if result is some(rest) { rest.is_rush == order.is_rush }
   claim every name: Text {

@@ -1,5 +1,5 @@
-// Compares the planner with plain.tests on weeks of a real lab's size: up to 30 orders, with
-// families, on 96-well plates.
+// Compares the planner with the model in plain.tests, on weeks of a real lab's size: up to 30
+// orders, with families, on 96-well plates.
 import random
 import ./fixtures {
   family, lab, mostly_splittable, order, partly_rushed, splittable, without_reruns,
@@ -105,7 +105,9 @@ test "each panel has the plates and the repeated parents that the plain packer g
 }
 
 // With six choices at most, the search has the steps to try every arrangement.
-test "pressing orders with families are chosen and costed as the plain planner would" (seed: u64) {
+test "on full-size plates, pressing orders are chosen and costed as the plain planner would" (
+  seed: u64,
+) {
   given = full_week(seed, Mix { max_choices: 6 })
   planned = plan_week(given)
   expected = plain.chosen(given)
@@ -247,7 +249,9 @@ test "an order that could have waited adds at most its waiting price to a bill w
   }
 }
 
-test "the same reruns are run as if there were no new orders, even if the search is cut short" (
+// These weeks have only about four reruns. Among many more, the search may miss room that a new
+// order then finds for one, as room.tests allows.
+test "among a few reruns, new orders add, drop and resize none, even if their search is cut short" (
   seed: u64,
 ) {
   drawn = full_week(seed, Mix { latest: 20 })
@@ -268,7 +272,7 @@ test "panels that no order asks for change nothing, even if the search is cut sh
 }
 
 // The search for a part is bounded, so the weeks here are fixed.
-test "pressing orders get the parts that trying every size would give them" {
+test "on full-size plates, pressing orders get the parts that trying every size would give them" {
   set_time_limit(120s)
   var missed = List<u64>(), parts = 0
   for seed in u64(0)..40 {

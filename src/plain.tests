@@ -1,5 +1,5 @@
-// A slow and plain planner to compare the real one with. It works from the request, and uses none
-// of the planner's code.
+// The model: a slow and plain planner to compare the real one with. It works from the request, and
+// uses none of the planner's code.
 import time
 import ./plan { Plan }
 import ./request { Family, Money, Name, Order, Panel, Request }
@@ -241,6 +241,11 @@ pub fn running(given: Request, planned: Plan) -> List<Order> {
   })
 }
 
+// Returns how many of an order's samples run, if `orders` has it or a part of it.
+pub fn samples_among(orders: [Order], order: Order) -> Int {
+  orders.filter(each => each.id == order.id).sum(each => sample_count(each))
+}
+
 // Returns the reruns and the orders that can't wait which a plan defers whole, although it has room
 // for them or for a part once the new orders behind them are taken out.
 pub fn overlooked(given: Request, planned: Plan) -> List<Name> {
@@ -281,10 +286,8 @@ pub fn waiting_price(given: Request, order: Order, samples: Int, panel: Panel) -
   Money.units(plate.units * samples / fill)
 }
 
-// The rest is for weeks in which each order has one panel.
-
 // Returns how much of `waiting` should run beside the `pressing` orders, if it's the only one that
-// isn't due yet. It may accept several panels.
+// isn't due yet. It may accept several panels, but each of the others has to have just one.
 pub fn worth_running(given: Request, pressing: [Order], waiting: Order) -> Order? {
   needs_fill = can_wait(given, waiting)
   for way in ways_to_run(waiting) {
@@ -313,6 +316,8 @@ fn brings_minimum_fill(given: Request, panel: Panel, others: [Order], order: Ord
   sample_count(order) >= fill * (after.plates - before.plates)
 }
 
+// The rest works out bills, for weeks in which each order has one panel.
+
 fn cost_of_panel(given: Request, panel: Panel, orders: [Order]) -> Money {
   load = packed(given, panel, orders) else panic("these orders were run")
   panel.plate_cost * load.plates + panel.well_cost * reagent_for(panel, load)
@@ -339,11 +344,6 @@ pub fn share(given: Request, orders: [Order], customer: Size, panel: Panel) -> M
 
 fn panel_for(given: Request, order: Order) -> Panel {
   given.panels.first_where(each => each.name == order.panels[0]) else panic("it's listed")
-}
-
-// Returns how many of an order's samples run, if `orders` has it or a part of it.
-pub fn samples_among(orders: [Order], order: Order) -> Int {
-  orders.filter(each => each.id == order.id).sum(each => sample_count(each))
 }
 
 // Returns an order's part of its customer's bill, if `orders` are run.

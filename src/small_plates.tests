@@ -1,5 +1,6 @@
-// Tries the planner on generated weeks. It audits each of its own plans, so these tests are for
-// what the audit can't see: that the right orders were chosen, and that the right people pay.
+// Tries the planner on generated weeks of up to seven orders on small plates, often against the
+// model in plain.tests. It audits each of its own plans, so these tests are for what the audit
+// can't see: that the right orders were chosen, and that the right people pay.
 import random
 import time
 import ./billing { Charge }
@@ -82,7 +83,9 @@ fn cost_of_loads(given: Request, loads: [Int]) -> Money? {
 }
 
 // On these small plates, most families have to be split.
-test "pressing orders with families are chosen and costed as the plain planner would" (seed: u64) {
+test "on small plates, pressing orders are chosen and costed as the plain planner would" (
+  seed: u64,
+) {
   drawn = random_week(seed, latest: 6, has_families: true)
   given = each(drawn, partly_rushed(drawn, seed))
   planned = plan_week(given)
@@ -135,7 +138,8 @@ fn scheduled_of(planned: Plan, orders: [Order]) -> List<Text> {
   planned.scheduled.map(each => each.order).filter(id => orders.any(each => each.id == id))
 }
 
-test "the same reruns are run as if there were no new orders" (seed: u64) {
+// With so few orders, the reruns' own turns miss no room that a new order could bring to light.
+test "in a small week, new orders neither add a rerun nor drop one" (seed: u64) {
   drawn = random_week(seed, latest: 20, has_families: true)
   given = each(drawn, partly_rushed(drawn, seed))
   reruns = given.orders.filter(each => each.is_rerun)
@@ -336,7 +340,7 @@ test "each order is listed with its own details" (seed: u64) {
 }
 
 // The search for a part is bounded, so the weeks here are fixed.
-test "pressing orders get the parts that trying every size would give them" {
+test "on small plates, pressing orders get the parts that trying every size would give them" {
   set_time_limit(120s)
   var missed = List<u64>()
   for seed in u64(0)..1000 {
