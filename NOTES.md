@@ -31,7 +31,6 @@
 ## Other rules that a user would notice
 
 Turns and panels:
-- Rush orders go by their dates, whatever their caps.
 - A rerun that can't fit holds up nothing, and new orders may use the plates and reagent it leaves.
 - An order whose results will be late is marked as late, and billed as usual.
 - An order that can wait may run ahead of an earlier deadline that can also wait, if it's needed to
@@ -48,8 +47,6 @@ Turns and panels:
 Parts:
 - A part's size is settled at its turn, and it may still move to another of its panels after that.
   It takes all the room that it can, even if a later order would have run whole there.
-- An order that fitted whole and waited for a fuller plate isn't cut that week, even if later orders
-  then take its room.
 - An order that can wait, and had no part at its turn, gets one if a gap opens afterward, ahead of
   later deadlines.
 - A part's panel is chosen without regard to its rest, which is then held to that panel even if it
@@ -69,10 +66,6 @@ Requests and output:
   each generation goes in an order of its own.
 - Names have to match exactly, including their case. Well names don't: `a01` is `A1`.
 - An unknown field in the JSON is refused, and so is a price with more than two decimal places.
-- The text calls a rerun that's rushed `R (rerun, rush)`.
-- The CSV is for a robot and has names exactly as given, so a spreadsheet would run one that starts
-  with `=`.
-- The same request always gets the same plan. Nothing is saved, so the manager keeps next week's
-  request, and adds new orders and deliveries of reagent to it.
+- The same request always gets the same plan.
 - Next week's request spells out the fields that were left to their defaults. There's none for a
   week whose next results would come after the year 9999.

@@ -1,45 +1,115 @@
 # Wells on the Genotyping Plate
 
-A library, and a command called `wells`, that plans one week of a crop testing lab's plates. From
-the orders, panels, deadlines, reagent stocks and customer caps, it picks the panels to run, packs
-the orders onto plates, and gives the plate maps, the deferred orders and each customer's bill.
-It can run an order in parts, and writes next week's request with whatever is left.
+Plant breeders need genetic results before they choose what to sow. A crop testing lab runs their
+samples on *plates*, which are trays of wells, and it can only run so many in a week. Each plate is
+for one test *panel*, and each filled well uses some of that panel's reagent.
 
-## Running it
+This library, and its command `wells`, plans one such week for the lab's manager. It decides which
+orders run, puts each sample in a well on a plate with its parents, and shares the cost among the
+customers. *Reruns* of work that the lab failed at go first, and the lab pays for them. An order
+with time to spare may wait for a fuller plate.
 
-    stet build src/wells/main.stet -o tmp/wells
-    tmp/wells examples/week.json                  # orders, bills and plate maps, for people
-    tmp/wells examples/week.json --format csv     # a row for each well, for a robot
-    tmp/wells --format json < examples/week.json  # the whole plan
-    tmp/wells examples/week.json --format next    # next week's request
+## Planning a week
 
-It exits with 1 for a faulty request, 2 for a wrong option or a file that can't be read, and 3 if
-output was lost. Deferring orders is no failure.
+Build the command with `stet build src/wells/main.stet -o tmp/wells`, in this folder. Then describe
+the week in a JSON file, which is called the *request*. This one has a single small plate, and two
+orders that don't both fit on it:
 
-In another Stet project, run `stet add DIR lab/wells` with this folder as DIR, and write `import
-lab/wells`. Then call `wells.plan_week` with a [Request](src/request.stet), and get a
+```console
+$ cat examples/small_week.json
+{
+  "results_date": "2027-03-01",
+  "max_plates": 1,
+  "panels": [
+    {"name": "wheat", "rows": 3, "columns": 4, "controls": ["A1", "C4"],
+     "reagent_wells": 50, "plate_cost": 100.00, "well_cost": 2.00}
+  ],
+  "customers": [{"name": "Hill Farm"}, {"name": "Vale Cereals"}],
+  "orders": [
+    {"id": "H-1", "customer": "Hill Farm", "panels": ["wheat"], "deadline": "2027-03-05",
+     "families": [{"parents": ["Avon", "Brue"], "offspring": ["AB1", "AB2", "AB3", "AB4"]}]},
+    {"id": "V-1", "customer": "Vale Cereals", "panels": ["wheat"], "deadline": "2027-03-12",
+     "samples": ["V1", "V2", "V3", "V4", "V5", "V6"], "may_split": true}
+  ]
+}
+$ tmp/wells examples/small_week.json
+Results on 2027-03-01: 1 plate, costing 124.00
+
+Running     Customer      Samples  Deadline    Panel
+H-1         Hill Farm           6  2027-03-05  wheat
+V-1 (part)  Vale Cereals        4  2027-03-12  wheat
+
+Deferred    Customer      Samples  Deadline    Because
+V-1 (rest)  Vale Cereals        2  2027-03-12  only part of it runs this week
+
+Paid by       Share  For
+Hill Farm     74.40  6 on wheat (74.40)
+Vale Cereals  49.60  4 on wheat (49.60)
+
+Plate 1: wheat, 0 wells empty
+   1      2    3    4
+A  [ctl]  AB1  AB4  V3
+B  Avon*  AB2  V1   V4
+C  Brue*  AB3  V2   [ctl]
+Down each column: H-1 in B1-A3, V-1 in B3-B4 (* is a parent)
+```
+
+Hill Farm's order goes first, since next week would be too late for it. Vale Cereals agreed to
+results in parts, so four of its samples fill the gap. [examples/week.json](examples/week.json) is a
+larger week, on plates of 96 wells.
+
+Add `--format csv` to get a row for each well, as a robot takes them, or `--format json` to get the
+whole plan. With no file, the command reads standard input. It exits with 1 for a faulty request, 2
+for a wrong option or a file that can't be read, and 3 if output was lost. Deferring orders is no
+failure.
+
+## Carrying it forward
+
+The program saves nothing. Instead, `--format next` prints next week's request, with the orders and
+the reagent that are left. Keep that file, add any new orders and deliveries of reagent to it, and
+plan it in the same way:
+
+```console
+$ tmp/wells examples/small_week.json --format next > tmp/next_week.json
+$ tmp/wells tmp/next_week.json | head -n 4
+Results on 2027-03-08: 1 plate, costing 108.00
+
+Running  Customer      Samples  Deadline    Panel
+V-1      Vale Cereals        2  2027-03-12  wheat
+```
+
+## Calling the library
+
+In another Stet project, run `stet add DIR lab/wells` with this folder as DIR, and write
+`import lab/wells`. Then call `wells.plan_week` with a [Request](src/request.stet) to get a
 [Plan](src/plan.stet), as [examples/from_code.stet](examples/from_code.stet) does.
 `wells.next_request` gives next week's request, and [wells.stet](wells.stet) lists all that a caller
 can use.
 
-## The request
+## What you can rely on
 
-```json
-{
-  "results_date": "2027-03-01",
-  "max_plates": 2,
-  "panels": [
-    {"name": "wheat-2k", "controls": ["A1", "H12"], "reagent_wells": 400,
-     "plate_cost": 420.00, "well_cost": 3.50}
-  ],
-  "customers": [{"name": "Hill Farm", "max_samples": 80}],
-  "orders": [
-    {"id": "H-1", "customer": "Hill Farm", "panels": ["wheat-2k"], "deadline": "2027-03-05",
-     "families": [{"parents": ["Avon", "Brue"], "offspring": ["AB1", "AB2"]}],
-     "samples": ["check-1"]}
-  ]
-}
-```
+These things are **proved** of every plan that's returned:
+- A well holds at most one sample, and a control well never holds one.
+- Reruns have their turns before any new order, and none that's chosen then is dropped or cut later.
+- An order is only cut if its breeder agreed.
+- A rush order is never deferred with the reason that it can wait for a fuller plate.
+- The bills and the lab's share add up to the week's total, to the cent.
+- Next week's request has just the offspring and samples with no family that didn't run.
+
+An audit also **checks every plan** against its request. It sees that offspring are with their own
+parents on a panel that was asked for, and that the plates, reagent and caps are within their
+limits. The program stops rather than return a plan that fails it.
+
+It's **only tested** that a sound request gets a plan at all, that the plan is cheap and well
+packed, and that the right orders wait. The searches are bounded, so in a crowded week even a rerun
+can be deferred although some arrangement would hold it. [The last section](#proofs-and-tests) says
+exactly what's covered.
+
+## The exact rules
+
+[NOTES.md](NOTES.md) has the rules that must always hold, and some finer points.
+
+### The request
 
 | Field | Meaning |
 |-|-|
@@ -58,32 +128,38 @@ can use.
 | order `may_split` | True if its breeder agrees to results in parts. It's false unless given. |
 | order `families`, `samples` | Parents with their offspring, and samples with no family. |
 
-## How it decides
+The output has names exactly as they're given, so some can mislead. In the text's plate map, a
+sample named `.` looks like an empty well, `[ctl]` like a control, and `a*` like a parent named `a`.
+A spreadsheet that opens the CSV would run a name that starts with `=`.
+
+### Turns
 
 An order runs in full on one panel, or is deferred with a reason, unless it may be run in
-[parts](#parts). Orders are considered in this sequence, and within each group by deadline and then
-as listed:
+[parts](#parts). Orders have their turns in this sequence, and within each group by deadline and
+then as listed:
 
 1. Reruns, with those that are rushed in front.
-2. [Rush orders](#rush-orders).
+2. Rush orders, even if others then miss their deadlines.
 3. Orders for which next week would be too late.
 4. Orders that will be late anyway.
 5. Orders that can't wait only because of a [small cap](#small-caps).
 6. Orders that can wait.
 
-Reruns and rush orders are ranked among themselves by their dates alone, as groups 3, 4 and 6 are.
+Reruns and rush orders are ranked among themselves by their dates alone, as groups 3, 4 and 6 are,
+whatever their caps. The dates alone also say whether an order or its rest misses its deadline.
 
-The first five run if they fit the plates, reagent and cap, however empty the plate. One that can
-wait must also fill a gap or, alone or with others, bring the minimum fill for the plates it adds.
-If it's passed over, it gets another turn before a later deadline takes room on one of its panels.
-
-The search for room is bounded, but an order in the first five groups can rely on two things:
+Orders in the first five groups *can't wait*. They run if they fit the plates, reagent and cap,
+however empty the plate. The search for room is bounded, but such an order can rely on two things:
 - It runs if it and those chosen ahead of it would fit with all that have a choice together on one
   panel.
 - It's never deferred whole if it, or a part that it allows, would fit the finished plan with the
   lower-ranked new orders taken out and the others left on their panels. If such room turns up
   after its turn, it takes the room, and those new orders have their turns again. With families,
-  fitting means that the packing below finds a way.
+  fitting means that the packer finds a way.
+
+An order that can wait must also fill a gap or, alone or with others, bring the minimum fill for the
+plates that it adds. If it's passed over, it gets another turn before a later deadline takes room on
+one of its panels.
 
 The search for an order's company goes as far as two plates beyond those that the order needs by
 itself. It tries no extra plate, then one and then two, on one of the order's panels at a time. Each
@@ -93,8 +169,15 @@ samples and needs 71, four orders of 70 run on three plates, but orders that wou
 minimum on a third extra plate all wait. If more than 50 orders can wait, it also skips any that has
 more samples than the panel has reagent left, although repacking might have saved enough repeats.
 
-The chosen orders go on the cheapest panels that can be found. A family is split when none of the
-plates has room for all of it, and its parents are then repeated on each plate that it spans.
+A rush order, or one under a small cap, is cut and billed like any other that can't wait, with no
+fee and no waiting price. Each scheduled and deferred entry has `is_rush`. The text calls a rush
+order `B (rush)`, `B (rush, part)`, `B (rush, rest)` or `R (rerun, rush)`.
+
+### Packing
+
+The chosen orders go on the cheapest panels that a bounded search finds, and in a large week it may
+miss a cheaper plan. A family is split when none of the plates has room for all of it, and its
+parents are then repeated on each plate that it spans.
 
 Packing starts with the fewest plates that could hold the samples. It takes the largest order first,
 and within an order the largest family. A family goes on the plate that takes the most of its
@@ -108,6 +191,8 @@ considered, provided that only one of the panel's orders has families, and it ha
 week's only order, if it can't wait and has up to six families, runs whenever some packing holds it
 on two plates within the limits. With more families or more plates, packing may miss, and an order
 can be `too_large` although it would fit.
+
+### Bills
 
 The cost of each panel's plates, with their controls, repeats and empty wells, is shared by number
 of samples. The lab pays the reruns' share, and more if need be, so that the new orders beside a
@@ -130,20 +215,7 @@ A bill's lines keep their amounts from before the rebate, and its total is the l
 `rebate`, which is 0.00 if there's none. In the text, a bill that has one reads like
 `12 on x (279.60), less 174.99 for reruns`.
 
-Packing, the choice of panels and the gathering of company for an order are bounded searches. They
-may miss a cheaper plan, or a way to fit one more order, most of all in a large week. These were
-measured once against exact searches, with an earlier and weaker search for room, on made-up weeks
-with no families:
-- With 60 pressing orders and scarce plates, 10 weeks in 100 deferred an order that could have
-  fitted, and 17 more cost up to 10% over the lowest. With 30 orders, none did either.
-- With up to 9 orders that can wait, 3 weeks in 1,000 left some waiting that could have filled a
-  plate.
-
-On made-up weeks, 100 orders on 40 plates took 0.1 s, and 2,000 orders on 845 plates took 4 s. A
-week with reruns is planned twice, on two cores at once, so it takes twice as long on a machine that
-has only one.
-
-## Parts
+### Parts
 
 An order with `may_split` that doesn't fit whole at its turn gets the largest part that fits the
 plates, reagent and cap, on whichever of its panels takes the most. A part is the start of the order
@@ -151,8 +223,9 @@ as listed: the offspring, family by family, and then the samples with no family.
 of those offspring, and counts as an order of its own for caps, the minimum fill and bills.
 
 A new order that can wait gets the largest part that also fills a gap or, with no company, brings
-the minimum fill for the plates that it adds. One that fits whole isn't cut, even if it then waits.
-If there's no such part, the order is deferred whole, for the reason that it would have had anyway.
+the minimum fill for the plates that it adds. If there's no such part, the order is deferred whole,
+for the reason that it would have had anyway. One that fits whole at its turn isn't cut that week,
+even if it waits and later orders take its room.
 
 An order that's cut is both scheduled and deferred, with `is_part` true and its own count of samples
 in each entry. The rest's reason is `partly_run`. The text calls them `B (part)` and `B (rest)`.
@@ -168,11 +241,7 @@ The search for a part is bounded, so it may miss a larger one:
 - If more than 50 orders can wait, one of them only gets a part if its smallest would do, or one
   that just reaches a minimum fill.
 
-Cutting an order of 20,000 samples took under a second, even when the reagent ran short for families
-of just over half a plate. Weeks of 300 orders that could all be cut, on 70 plates and short of
-reagent, took from 0.3 s to 5 s.
-
-## Small caps
+### Small caps
 
 A new order with `may_split` can't wait if the largest parts within its customer's cap, one on each
 later results date up to and including its deadline, wouldn't finish it. Parents count again in each
@@ -182,39 +251,27 @@ three.
 Only that order and that cap are counted. The customer's other orders aren't, and nor are the later
 weeks' plates and reagent, so two orders that share a cap can still wait too long.
 
-Such an order is run, cut and billed like any that can't wait, with no waiting price. Whether it or
-its rest misses its deadline goes by the dates alone.
+### Next week's request
 
-## Rush orders
+The results date is 7 days later, and each panel's reagent is less the wells that were filled,
+counting controls and repeated parents. The orders are the deferred ones and the rests, in the
+request's sequence. A rest has the offspring and other samples that didn't run, with the parents of
+those offspring. It accepts only the panel that its part ran on, and can be cut again. Everything
+else is as given, including the caps and rush marks.
 
-An order with `is_rush` goes ahead of all other new orders, even if they then miss their deadlines.
-Reruns still come first, and one that's rushed goes ahead of the other reruns.
+### Speed
 
-A rush order never counts as one that can wait. It's run, cut or deferred as an order on its last
-chance would be, and billed like one, with no fee and no waiting price. Whether it or its rest
-misses its deadline goes by the dates alone.
+On made-up weeks, 100 orders on 40 plates took under 0.1 s, and 2,000 orders on 850 plates took 4 s.
+Cutting an order of 20,000 samples took under a second. Weeks of 300 orders that could all be cut,
+on 70 plates and short of reagent, took up to 3 s. A week with reruns is planned twice, on two cores
+at once, so it takes twice as long on a machine that has only one.
 
-Each scheduled and deferred entry has `is_rush`. The text calls a rush order `B (rush)`,
-`B (rush, part)` or `B (rush, rest)`, and next week's request keeps the mark.
+## Proofs and tests
 
-## Next week's request
+`stet prove` checks the proofs, and `stet test --scripts` runs the tests.
 
-`--format next` prints it, as JSON that the command accepts as it stands. The results date is 7 days
-later, and each panel's reagent is less the wells that were filled, counting controls and repeated
-parents. The orders are the deferred ones and the rests, in the request's sequence. A rest has the
-offspring and other samples that didn't run, with the parents of those offspring. It accepts only
-the panel that its part ran on, and can be cut again. Everything else is as given, including the
-caps.
+### Proved
 
-## What's proved, checked and tested
-
-The proofs are about plans that are returned. That the planner doesn't panic, or refuse a sound
-request, is only tested.
-
-It isn't proved that an order runs whenever the lab could fit it, even a rerun or a rush order. In a
-crowded week, one can be deferred although moving others between panels would have made room.
-
-**Proved**
 - *Wells.* A well holds at most one sample, and adding a sample never replaces what's in a well. A
   plate's control wells never hold a sample.
 - *Families.* An offspring is on a plate with the parents that it was put there with. That those are
@@ -269,8 +326,10 @@ and all of the reagent, which deadlines and caps let an order wait, and how many
 minimum fill. The proofs tell orders apart by their ids, and refusing a repeated id is only tested
 too.
 
-**Checked on every call.** A separate audit compares the finished plan with the request, and panics
-rather than return one that breaks any of these:
+### Checked on every call
+
+A separate audit compares the finished plan with the request, and panics rather than return one that
+breaks any of these:
 - Each order is either deferred, or has all its samples, with their parents, on a panel that it
   asked for. If it may be split, it can instead have just the start of them there, and a rest that's
   deferred. Each plate has its panel's shape and controls.
@@ -283,7 +342,8 @@ rather than return one that breaks any of these:
   audit doesn't know what the rebates should be, and only checks that no bill is less than the
   samples would cost on the cheapest full plate.
 
-**Only tested**
+### Only tested
+
 - Every rerun that would run if there were no new orders still runs, at the same size. Panels that
   no order asks for change nothing.
 - An order that can't wait runs if it would fit with all that have a choice on one panel.
@@ -294,24 +354,24 @@ rather than return one that breaks any of these:
 - An order that can't be split never waits while one just like it runs with a later deadline. That's
   tested on up to ten orders that can wait, and may fail for such orders in a crowded week.
 - A rerun on a panel of its own changes no bill, if there are plates to spare.
-- Against a plain planner, on generated weeks of up to 30 orders with families: the plates used and
-  the parents repeated, and, where at most seven orders have a choice of panels, the pressing orders
-  chosen and the cost. Where none has a choice, every bill matches to the cent, also in quiet weeks
-  with small reruns, and with parts. The plain planner packs by the same rule as the real one.
-- Against trying every size of part, on 1,040 fixed weeks of pressing orders and 100 with one order
-  that can wait: the parts are the same in all of them.
+- A slow, plain planner gives the same plates and repeated parents, on generated weeks of up to 30
+  orders with families. Where at most seven orders have a choice of panels, it chooses the same
+  orders among those that can't wait, at the same cost. Where none has a choice, every bill matches
+  to the cent, also with small reruns and with parts. It packs by the same rule as the real one.
+- Trying every size of part gives the same parts, on 1,040 fixed weeks of orders that can't wait,
+  and on 100 with one order that can.
 - Rush orders get the places and parts that the plain planner gives them, on 500 fixed weeks. On
   generated weeks, they get the plates and bills that a deadline on the results date would.
 - Over five weeks of carrying a request forward, each sample has run once or is still asked for, and
   all of an order's parts are on one panel.
-- Against every possible arrangement, on 400 fixed weeks of up to 30 pressing orders with no
-  families: the same orders run in all of them, and the cost is the lowest in all but one.
-- Against every possible packing, on 4,096 orders of three small families: the packer uses 45 more
-  plates in all than the best packings do.
-- How far the search for company goes, on every week of up to seven like orders of up to 25 samples,
-  on ten-sample plates with four minimum fills.
-- The minimum fill and the reasons for deferring, by examples and a few general rules. No model says
-  which of a mix of orders that can wait should run, so the totals of 400 fixed weeks are recorded
-  instead.
-- Refusing faulty requests, the text, JSON and CSV output, and using the library from another
-  project.
+- Trying every arrangement runs the same orders, on 400 fixed weeks of up to 30 orders that can't
+  wait and have no families. The planner's cost is the lowest in all but one.
+- On 4,096 orders of three small families, the packer uses 45 more plates in all than the best
+  packings do.
+- The search for company goes as far as it should, on every week of up to seven like orders of up to
+  25 samples, on ten-sample plates with four minimum fills.
+- The minimum fill and the reasons for deferring are tested by examples and a few general rules. No
+  model says which of a mix of orders that can wait should run, so the totals of 400 fixed weeks are
+  recorded instead.
+- Examples test the refusal of faulty requests, the text, JSON and CSV output, the commands on this
+  page, and using the library from another project.
