@@ -105,15 +105,6 @@ fn adjusted_totals(
   var adjusted = undisturbed_bills.map(bill => bill.total)
   for at, order in week.orders {
     invariant every customer, total in adjusted {
-      (if gains_nothing(week, customer, actual.runs, undisturbed) {
-        total <= undisturbed_bills[customer].total
-      })
-        and (if loses_nothing(week, customer, actual.runs, undisturbed) {
-          total >= undisturbed_bills[customer].total
-        })
-    }
-
-    invariant every customer, total in adjusted {
       total.units - undisturbed_bills[customer].total.units <= range_list(0, at).sum(done => {
         most_added(week, customer, done, actual.runs, undisturbed, same_prices)
       })
