@@ -49,25 +49,34 @@ pub fn add_each(edit draft: Draft, edit week: Week, orders: [Size]) -> List<Defe
       every deferral in deferred { not draft.arrangement.has(deferral.order) }
     }
 
-    if draft.adding(week, order) is some(next) {
-      draft = next
-      continue
+    // Each rerun has one turn, so this can't add one that was deferred.
+    prove if has_only_reruns {
+      not orders[..at].has(order) and not draft.arrangement.has(order)
     }
 
     spec stage = week
     spec earlier = draft.arrangement
-    prove if has_only_reruns {
-      crowds_out(stage, earlier, old week, order, week, draft.arrangement)
-    }
+    if draft.adding(week, order) is some(next) {
+      draft = next
+    } else {
+      if cutting.longest_that_fits(draft, week, order) is some(length) {
+        week = week.with_part(order, length)
+        draft = draft.repacked(week).adding(week, order) else panic("this part was found to fit")
+      } else {
+        deferred.push(Deferral { order, reason: deferring.obstacle(draft, week, order) })
+      }
 
-    if cutting.longest_that_fits(draft, week, order) is some(length) {
-      week = week.with_part(order, length)
-      draft = draft.repacked(week).adding(week, order) else panic("this part was found to fit")
       prove if has_only_reruns {
         crowds_out(stage, earlier, old week, order, week, draft.arrangement)
       }
-    } else {
-      deferred.push(Deferral { order, reason: deferring.obstacle(draft, week, order) })
+    }
+
+    // Without these steps, the proof that earlier turns still stand takes a long search.
+    prove draft.arrangement.grows(earlier, [order])
+    prove every done in orders[..at] {
+      if has_only_reruns { has_had_its_turn(old week, done, week, draft.arrangement) }
+    } by {
+      turn_stands(old week, done, stage, earlier, week, draft.arrangement)
     }
   }
 
@@ -111,4 +120,23 @@ spec fn has_no_room(week: Week, earlier: Arrangement, order: Size) -> Bool {
   earlier.is_sound(week)
     and order < week.orders.size
     and every panel in week.orders[order].panels { not earlier.has_room(week, panel, order) }
+}
+
+// A rerun has still had its turn after later ones, if those drop and cut nothing that was chosen.
+proof fn turn_stands(
+  week: Week,
+  order: Size,
+  cut: Week,
+  chosen: Arrangement,
+  later_cut: Week,
+  later: Arrangement,
+) {
+  require has_had_its_turn(week, order, cut, chosen)
+  require every other: Size {
+    if chosen.has(other) {
+      later.has(other) and later_cut.orders.get(other) == cut.orders.get(other)
+    }
+  }
+
+  claim has_had_its_turn(week, order, later_cut, later)
 }
