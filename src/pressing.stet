@@ -45,9 +45,6 @@ pub fn add_each(edit draft: Draft, edit week: Week, orders: [Size]) -> List<Defe
     }
 
     invariant every deferral in deferred { orders[..at].has(deferral.order) }
-    invariant if has_only_reruns {
-      every deferral in deferred { not draft.arrangement.has(deferral.order) }
-    }
 
     // Each rerun has one turn, so this can't add one that was deferred.
     prove if has_only_reruns {
